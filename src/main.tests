@@ -1,0 +1,57 @@
+// These tests run the real server on a simulated network, disk and clock.
+import server/access_test { Customer }
+import server/request_search
+import server/scenarios { anonymous, day, kill, start, stored_rows, wait }
+import ./clients { log_in, sign_up, start_job }
+
+fn with_server(scenario: fn()) { scenarios.run(main, scenario) }
+
+test "a job is saved once for each idempotency key, and survives a crash" with scenarios {
+  with_server(() => {
+    ann = sign_up("ann")
+    for _ in 0..2 {
+      created = ann.with_header("idempotency-key", "k").post("/jobs", `{"kind":"export"}`)
+      expect created.status() == 201
+      expect created.text_at("status") == "queued" and created.int_at("percent") == 0
+    }
+
+    kill()
+    start([])
+    expect stored_rows("jobs").size == 1
+  })
+}
+
+test "a job needs an owner and a well-formed kind" with scenarios {
+  with_server(() => {
+    expect anonymous().post("/jobs", `{"kind":"export"}`).status() == 401
+    ann = sign_up("ann")
+    for body in [`{}`, `{"kind":""}`, `{"kind":"a/b"}`] {
+      expect ann.post("/jobs", body).status() == 400
+    }
+  })
+}
+
+// The next tests find each route by themselves, starting from what this sends.
+fn set_up_customer(name: Str) -> Customer {
+  (owner, spare) = (sign_up(name), log_in(name))
+  _ = start_job(owner, "{name}-export")
+  Customer { people: [owner], leavers: [(spare, spare.new_request("POST", "/logout", ""))] }
+}
+
+test "each route keeps owners apart" with scenarios {
+  set_time_limit(5m)
+  access_test.run(with_server, set_up_customer)
+}
+
+test "no sequence of requests breaks a rule" (seed: request_search.Seed) with scenarios {
+  request_search.run(with_server, seed, set_up_customer)
+}
+
+test "an old session needs the password to delete the account" with scenarios {
+  with_server(() => {
+    ann = sign_up("ann")
+    wait(day)
+    expect ann.delete("/me").status() == 403
+    expect ann.call("DELETE", "/me", `{"password":"ann password"}`).status() == 204
+  })
+}

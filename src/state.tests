@@ -1,0 +1,38 @@
+// These tests break each rule in `State.rules` on purpose. The routes never do, so nothing else
+// would notice if a rule were weakened or removed.
+
+const start = Moment.epoch()
+
+fn queued_job() -> Job { Job("export", start) }
+
+// Returns whether the rules let `user_id` make this edit, when Ann's only job, "0", is `job`.
+fn is_allowed(user_id: Str, job: Job, make_edit: fn(edit State)) -> Bool {
+  var before = State {}
+  before.jobs.put("0", Private("ann", job))
+  var after = copy before, tx = saved_state.fake_tx(user_id, start)
+  make_edit(edit after)
+  saved_state.run_rules(before, after, edit tx)
+  tx.broken_rule is none
+}
+
+fn add_job(edit state: State, owner: Str, number: Int) {
+  state.jobs.put("{number}", Private(owner, queued_job()))
+}
+
+test "a job belongs to the member who started it" {
+  expect is_allowed("bo", queued_job(), state => add_job(edit state, "bo", 1))
+  expect not is_allowed("bo", queued_job(), state => add_job(edit state, "ann", 1))
+}
+
+test "a member has at most 1,000 jobs" {
+  job = queued_job()
+  expect is_allowed("ann", job, state => for i in 1..1_000 { add_job(edit state, "ann", i) })
+  expect not is_allowed("ann", job, state => for i in 1..1_001 { add_job(edit state, "ann", i) })
+}
+
+test "a removed member's jobs are deleted, and nobody else's are" {
+  var state = State {}, tx = saved_state.fake_tx("ann", start)
+  for i, owner in ["ann", "bo"] { add_job(edit state, owner, i) }
+  state.remove_member(edit tx, "ann")
+  expect state.jobs.all().keys() == ["1"]
+}

@@ -1,0 +1,16 @@
+// What an owner is told about a job.
+import json { Json }
+import ./job { Job, Status }
+
+pub data JobView { id: Text, kind: Text, status: Status, percent: Int, created_at: Moment }
+pub JobView is Json { writes_null = true }
+
+pub fn of_job(id: Str, job: Job) -> JobView {
+  JobView {
+    id,
+    kind: job.kind,
+    status: job.status,
+    percent: job.percent,
+    created_at: job.created_at,
+  }
+}
