@@ -1,4 +1,5 @@
 // One job's life. Its fields change only through the methods here.
+import error
 import server/store
 
 // The name of a kind of job, such as "orders-export". Jobs of one kind learn from each other.
@@ -16,8 +17,22 @@ pub type Job {
   pub readonly created_at: Moment,
   pub readonly status: Status = :queued,
   pub readonly percent: Percent = 0,
+  pub readonly ended_at: Moment? = none,
 }
 
 pub Job is store.Row
 
 pub fn Job.new(take kind: Kind, now: Moment) -> Job { Job { kind, created_at: now } }
+
+pub fn Job.has_ended(self) -> Bool { @status is :succeeded | :failed | :canceled }
+
+// Canceling a job again does nothing, so that an owner can safely retry.
+pub fn Job.cancel(edit self, now: Moment) {
+  if @status is :canceled { return }
+  if @has_ended() {
+    fail error.conflict("The job has already ended.", code: "ended")
+  }
+
+  @status = :canceled
+  @ended_at = now
+}

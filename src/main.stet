@@ -8,10 +8,15 @@ import server/auth
 import server/config
 import server/http
 import server/members
+import server/private_rows
 import server/saved_state
+import ./access
 import ./accounts
 import ./owners
 import ./state { database }
+
+// A saved job can only be read through these functions, each of which says whom it lets in.
+claim never uses private_rows.read_as except [access.owner_for, access.owner_in, state.State.rules]
 
 fn add_routes(edit router: http.Router<Text>) {
   accounts.add_routes(edit router)

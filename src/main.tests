@@ -2,9 +2,8 @@
 import server/access_test { Customer }
 import server/request_search
 import server/scenarios { anonymous, day, kill, start, stored_rows, wait }
-import ./clients { log_in, sign_up, start_job }
-
-fn with_server(scenario: fn()) { scenarios.run(main, scenario) }
+import server/two_worlds
+import ./clients { log_in, sign_up, start_job, with_server }
 
 test "a job is saved once for each idempotency key, and survives a crash" with scenarios {
   with_server(() => {
@@ -45,6 +44,18 @@ test "each route keeps owners apart" with scenarios {
 
 test "no sequence of requests breaks a rule" (seed: request_search.Seed) with scenarios {
   request_search.run(with_server, seed, set_up_customer)
+}
+
+// Ann starts a job in only one of two worlds. Then Bo and a guest try every route in both.
+test "no other owner can tell that Ann has a job" with scenarios {
+  two_worlds.run(with_server, worlds => {
+    (ann, bo) = (set_up_customer("ann").people[0], set_up_customer("bo").people[0])
+    _ = worlds.secretly(
+      owner: ann,
+      outsiders: [bo, anonymous()],
+      () => ann.post("/jobs", `{"kind":"payroll"}`),
+    )
+  })
 }
 
 test "an old session needs the password to delete the account" with scenarios {

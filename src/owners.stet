@@ -1,13 +1,21 @@
 // The routes for people who start jobs.
+import error
 import json { Json }
 import server/http { Created, Reply, Request, Response, SignedIn }
 import server/private_rows { Private }
 import server/verbs { Verbs }
+import ./access
 import ./job { Job, Kind }
 import ./state { database }
-import ./views
+import ./views { JobView }
 
-pub fn add_routes(edit router: http.Router<Text>) { router.write("POST /jobs", create) }
+pub fn add_routes(edit router: http.Router<Text>) {
+  router.write("POST /jobs", create)
+  router.read("GET /jobs", list)
+  router.read("GET /jobs/:id", show)
+  router.write("POST /jobs/:id/cancel", cancel)
+  router.write("DELETE /jobs/:id", delete)
+}
 
 data NewJob is Json { kind: Kind }
 
@@ -16,5 +24,42 @@ fn create(caller: SignedIn<Text>, request: Request, new: NewJob) -> Response {
     (id, job) = (tx.new_id(), Job(new.kind, tx.now))
     state.jobs.insert(id, Private(tx.user_id, job))
     Created(views.of_job(id, job)).respond()
+  })
+}
+
+data JobList { jobs: List<JobView>, next: Text? }
+JobList is Json { writes_null = true }
+
+// Lists the caller's jobs, newest first.
+fn list(caller: SignedIn<Text>, request: Request, wanted: views.WantedPage) -> JobList {
+  database.read(request, state => {
+    owner = access.owner_for(caller)
+    rows = state.jobs.all_with_key(it => it.owner, caller.id).reversed()
+    page = rows.page(wanted.from, wanted.limit, (id, _) => views.of_job(id, owner.job(state, id)))
+    JobList { jobs: page.items, next: page.next }
+  })
+}
+
+fn show(caller: SignedIn<Text>, request: Request, id: Str) -> JobView {
+  database.read(request, state => views.of_job(id, access.owner_for(caller).job(state, id)))
+}
+
+fn cancel(caller: SignedIn<Text>, request: Request, id: Str) -> Response {
+  database.write(request, caller, (state, tx) => {
+    var job = access.owner_in(tx).job(state, id)
+    job.cancel(tx.now)
+    state.jobs.put(id, Private(tx.user_id, job))
+    http.json_of(200, views.of_job(id, job))
+  })
+}
+
+fn delete(caller: SignedIn<Text>, request: Request, id: Str) -> Response {
+  database.write(request, caller, (state, tx) => {
+    if not access.owner_in(tx).job(state, id).has_ended() {
+      fail error.conflict("Cancel the job before you delete it.", code: "not_ended")
+    }
+
+    state.jobs.remove(id)
+    http.empty(204)
   })
 }

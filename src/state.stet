@@ -33,6 +33,13 @@ pub State is saved_state.Stored {
   fn rules(before: State, after: State, edit tx: Tx) {
     State { jobs } = after  // A new table won't compile until it's listed here.
 
+    ended_stays = jobs.all_changes(before.jobs, (_, old_row, new_row) => {
+      was = old_row else return true
+      new_row is none or not (was.read(private_rows.read_as(was.owner))?.has_ended() else false)
+    })
+
+    tx.guard_rule("a job that has ended never changes", ended_stays)
+
     true_owner = jobs.all_new_values(before.jobs, row => row.owner, id => id == tx.user_id)
     tx.guard_rule("a job belongs to the member who started it", true_owner)
 

@@ -19,6 +19,23 @@ fn add_job(edit state: State, owner: Str, number: Int) {
   state.jobs.put("{number}", Private(owner, queued_job()))
 }
 
+fn canceled_job() -> Job {
+  var job = queued_job()
+  job.cancel(start) catch _ { panic("a queued job can be canceled") }
+  job
+}
+
+// Returns whether the rules let `user_id` turn Ann's job from `was` into `now`.
+fn may_change(user_id: Str, was: Job, now: Job) -> Bool {
+  is_allowed(user_id, was, state => state.jobs.put("0", Private("ann", now)))
+}
+
+test "a job that has ended never changes" {
+  expect may_change("ann", queued_job(), canceled_job())
+  expect not may_change("ann", canceled_job(), queued_job())
+  expect is_allowed("ann", canceled_job(), state => state.jobs.remove("0"))
+}
+
 test "a job belongs to the member who started it" {
   expect is_allowed("bo", queued_job(), state => add_job(edit state, "bo", 1))
   expect not is_allowed("bo", queued_job(), state => add_job(edit state, "ann", 1))

@@ -1,8 +1,20 @@
 // What an owner is told about a job.
 import json { Json }
+import server/http
 import ./job { Job, Status }
 
-pub data JobView { id: Text, kind: Text, status: Status, percent: Int, created_at: Moment }
+pub type PageSize = Int where 1 <= it <= 200
+pub data WantedPage is http.Query { from: Text = "", limit: PageSize = 50 }
+
+pub data JobView {
+  id: Text,
+  kind: Text,
+  status: Status,
+  percent: Int,
+  created_at: Moment,
+  ended_at: Moment?,
+}
+
 pub JobView is Json { writes_null = true }
 
 pub fn of_job(id: Str, job: Job) -> JobView {
@@ -12,5 +24,6 @@ pub fn of_job(id: Str, job: Job) -> JobView {
     status: job.status,
     percent: job.percent,
     created_at: job.created_at,
+    ended_at: job.ended_at,
   }
 }
