@@ -6,6 +6,13 @@ import server/saved_state { Tx }
 import ./job { Job }
 import ./state { State }
 
+// A member's role. Each includes those of lower rank.
+pub table Role | rank: Int {
+  owner        | 0
+  worker       | 1
+  operator     | 2
+}
+
 // A member who is asking about their own jobs.
 pub check Owner { reader: Reader }
 

@@ -2,7 +2,14 @@
 import server/scenarios { TestClient, anonymous, as_user }
 import ./main
 
-pub fn with_server(scene: fn()) { scenarios.run(main.main, scene) }
+// Olga is the first operator.
+pub fn with_server(scene: fn()) {
+  scenarios.run(
+    main.main,
+    settings: ["OPERATOR_NAME=olga", "OPERATOR_PASSWORD=olga password"],
+    scene,
+  )
+}
 
 pub fn sign_up(name: Str) -> TestClient {
   as_user(name).with_login(anonymous().post("/join", "name={name}&password={name}+password", :form))
@@ -11,6 +18,13 @@ pub fn sign_up(name: Str) -> TestClient {
 pub fn log_in(name: Str) -> TestClient {
   as_user(name)
     .with_login(anonymous().post("/login", "name={name}&password={name}+password", :form))
+}
+
+// Signs someone up, and has Olga give them a role.
+pub fn appoint(name: Str, role: Str) -> TestClient {
+  member = sign_up(name)
+  expect log_in("olga").put("/members/{name}/role", "\{\"role\":\"{role}\"}").status() == 204
+  member
 }
 
 // Returns the new job's id.

@@ -12,6 +12,7 @@ import server/private_rows
 import server/saved_state
 import ./access
 import ./accounts
+import ./operators
 import ./owners
 import ./state { database }
 
@@ -21,6 +22,7 @@ claim never uses private_rows.read_as except [access.owner_for, access.owner_in,
 fn add_routes(edit router: http.Router<Text>) {
   accounts.add_routes(edit router)
   owners.add_routes(edit router)
+  operators.add_routes(edit router)
   router.health("/healthz", () => true)
 }
 
@@ -36,12 +38,19 @@ fn main() {
 
   http_config = http.Config {
     max_body: 65_536,
+    staff_role: access.Role.operator.rank,
     logged_params: ["id"],  // The log shows each write's :id, so it mustn't be a secret.
   }
 
   // Check the settings first, since opening the data may upgrade it, and that can't be undone.
   http_config.validate(host)
   with saved_state.Store = database.open() {
+    members.add_admin_from_env(
+      "OPERATOR_NAME",
+      "OPERATOR_PASSWORD",
+      database,
+      role: access.Role.operator.rank,
+    )
     cores.each(config.core_count(port), _ => {
       http.serve(
         host,

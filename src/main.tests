@@ -34,7 +34,12 @@ test "a job needs an owner and a well-formed kind" with scenarios {
 fn set_up_customer(name: Str) -> Customer {
   (owner, spare) = (sign_up(name), log_in(name))
   _ = start_job(owner, "{name}-export")
-  Customer { people: [owner], leavers: [(spare, spare.new_request("POST", "/logout", ""))] }
+  Customer {
+    people: [owner],
+    staff: [log_in("olga")],
+    staff_only: ["/members/*"],
+    leavers: [(spare, spare.new_request("POST", "/logout", ""))],
+  }
 }
 
 test "each route keeps owners apart" with scenarios {
