@@ -1,8 +1,9 @@
 // Who may see what. Handlers look inside rows only through these functions.
 import error
 import server/http
-import server/private_rows { Reader }
+import server/private_rows { Private, Reader }
 import server/saved_state { Tx }
+import server/verbs
 import ./job { Job }
 import ./state { State }
 
@@ -36,3 +37,20 @@ pub fn Owner.job(self, state: State, id: Str) -> Job {
   stored = error.found(state.jobs.get(id))
   error.found(stored.read(@reader))
 }
+
+// A caller whose role is at least `Role.worker`.
+pub type Worker = verbs.HasRole<Text, 1>
+
+// A copy of anyone's job, for a worker to edit and then save.
+pub type Work { pub job: Job, id: Text, reader: Reader }
+
+// Only a worker's route has a Worker to pass. The job itself checks who holds it.
+pub fn work_on(state: State, _worker: Worker, id: Str) -> Work {
+  stored = error.found(state.jobs.get(id))
+  reader = private_rows.read_as(stored.owner)
+  Work { job: error.found(stored.read(reader)), id, reader }
+}
+
+pub fn Work.input(self, state: State) -> Text? { state.inputs.get(@id)?.read(@reader) }
+
+pub fn Work.save(self, edit state: State) { state.jobs.put(@id, Private(@reader.owner, @job)) }

@@ -1,5 +1,6 @@
 // The people who call the server in scenes.
-import server/scenarios { TestClient, anonymous, as_user }
+import json
+import server/scenarios { Reply, TestClient, anonymous, as_user }
 import ./main
 
 // Olga is the first operator.
@@ -30,4 +31,20 @@ pub fn appoint(name: Str, role: Str) -> TestClient {
 // Returns the new job's id.
 pub fn start_job(owner: TestClient, kind: Str = "export") -> Text {
   owner.post("/jobs", "\{\"kind\":\"{kind}\"}").text_at("id")
+}
+
+pub fn claim_job(worker: TestClient, kind: Str = "export") -> Reply {
+  worker.post("/work/claim", "\{\"kinds\":[\"{kind}\"]}")
+}
+
+pub fn finish_job(
+  worker: TestClient,
+  id: Str,
+  outcome: Str = "succeeded",
+  attempt: Int = 1,
+) -> Reply {
+  worker.post(
+    "/work/{id}/finish",
+    json.object().put("attempt", attempt).put("outcome", outcome).finish(),
+  )
 }

@@ -12,27 +12,96 @@ fn is_kind(text: Str) -> Bool {
 pub type Status = queued | running | succeeded | failed | canceled
 pub type Percent = Int where 0 <= it <= 100
 
+pub type Outcome = succeeded | failed
+
+// One worker's claim on a job. The number tells apart two claims by the same worker.
+pub data Holder { worker: Text, attempt: Int }
+
+// The latest attempt at a job.
+pub data Run { holder: Holder, lease: Duration, heard_at: Moment }
+
+pub fn Run.lease_ends_at(self) -> Moment { @heard_at + @lease }
+
 pub type Job {
   pub readonly kind: Kind,
   pub readonly created_at: Moment,
   pub readonly status: Status = :queued,
   pub readonly percent: Percent = 0,
+  pub readonly run: Run? = none,
   pub readonly ended_at: Moment? = none,
+  pub readonly message: Text? = none,  // what the worker said as it finished
 }
+  claim (@percent == 100) == (@status is :succeeded)
 
 pub Job is store.Row
+pub Job is Equal
 
 pub fn Job.new(take kind: Kind, now: Moment) -> Job { Job { kind, created_at: now } }
 
 pub fn Job.has_ended(self) -> Bool { @status is :succeeded | :failed | :canceled }
 
+// How many times the job has been claimed.
+pub fn Job.attempts(self) -> Int { @run?.holder.attempt else 0 }
+
+// A lease that has run out only lets another worker in. So if it's this server that was down, the
+// holder carries on.
+pub fn Job.is_claimable(self, now: Moment) -> Bool {
+  not @has_ended() and (@run is none or (@run is some(run) and run.lease_ends_at() <= now))
+}
+
+// Gives the job to a worker, and returns the number of this attempt.
+pub fn Job.start(edit self, worker: Str, lease: Duration, now: Moment) -> Int {
+  require @is_claimable(now)
+
+  attempt = @attempts() + 1
+  @status = :running
+  @run = Run { holder: Holder { worker, attempt }, lease, heard_at: now }
+  attempt
+}
+
+// Returns the run, or fails with the reason that this worker has to stop.
+fn Job.run_held_by(self, holder: Holder) -> Run {
+  if @status is :canceled {
+    fail error.conflict("The owner canceled the job.", code: "canceled")
+  }
+
+  if @run is some(run) and run.holder == holder {
+    if @has_ended() { fail already_ended() }
+    return run
+  }
+
+  fail error.conflict("You don't hold this attempt at the job.", code: "not_yours")
+}
+
+// Returns false if this repeats the call that ended the job, so that a worker can safely retry.
+pub fn Job.finish(
+  edit self,
+  holder: Holder,
+  outcome: Outcome,
+  take message: Text?,
+  now: Moment,
+) -> Bool {
+  ending: Status = match outcome {
+    :succeeded => :succeeded
+    :failed => :failed
+  }
+
+  if @status == ending and @run?.holder == holder { return false }
+
+  _ = @run_held_by(holder)
+  @status = ending
+  @ended_at = now
+  @message = message
+  if outcome is :succeeded { @percent = 100 }
+  true
+}
+
 // Canceling a job again does nothing, so that an owner can safely retry.
 pub fn Job.cancel(edit self, now: Moment) {
   if @status is :canceled { return }
-  if @has_ended() {
-    fail error.conflict("The job has already ended.", code: "ended")
-  }
-
+  if @has_ended() { fail already_ended() }
   @status = :canceled
   @ended_at = now
 }
+
+fn already_ended() -> error.Error { error.conflict("The job has already ended.", code: "ended") }

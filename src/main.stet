@@ -15,13 +15,20 @@ import ./accounts
 import ./operators
 import ./owners
 import ./state { database }
+import ./workers
 
 // A saved job can only be read through these functions, each of which says whom it lets in.
-claim never uses private_rows.read_as except [access.owner_for, access.owner_in, state.State.rules]
+claim never uses private_rows.read_as except [
+  access.owner_for,
+  access.owner_in,
+  access.work_on,
+  state.State.rules,
+]
 
 fn add_routes(edit router: http.Router<Text>) {
   accounts.add_routes(edit router)
   owners.add_routes(edit router)
+  workers.add_routes(edit router)
   operators.add_routes(edit router)
   router.health("/healthz", () => true)
 }

@@ -3,7 +3,7 @@ import server/access_test { Customer }
 import server/request_search
 import server/scenarios { anonymous, day, kill, start, stored_rows, wait }
 import server/two_worlds
-import ./clients { log_in, sign_up, start_job, with_server }
+import ./clients { claim_job, finish_job, log_in, sign_up, start_job, with_server }
 
 test "a job is saved once for each idempotency key, and survives a crash" with scenarios {
   with_server(() => {
@@ -20,11 +20,16 @@ test "a job is saved once for each idempotency key, and survives a crash" with s
   })
 }
 
-test "a job needs an owner and a well-formed kind" with scenarios {
+test "a job needs an owner, a well-formed kind and an input that fits" with scenarios {
   with_server(() => {
     expect anonymous().post("/jobs", `{"kind":"export"}`).status() == 401
     ann = sign_up("ann")
-    for body in [`{}`, `{"kind":""}`, `{"kind":"a/b"}`] {
+    for body in [
+      `{}`,
+      `{"kind":""}`,
+      `{"kind":"a/b"}`,
+      "\{\"kind\":\"a\",\"input\":\"{"x".repeat(16_383)}\"}",
+    ] {
       expect ann.post("/jobs", body).status() == 400
     }
   })
@@ -33,11 +38,15 @@ test "a job needs an owner and a well-formed kind" with scenarios {
 // The next tests find each route by themselves, starting from what this sends.
 fn set_up_customer(name: Str) -> Customer {
   (owner, spare) = (sign_up(name), log_in(name))
-  _ = start_job(owner, "{name}-export")
+  (operator, kind) = (log_in("olga"), "{name}-export")
+  ids = List.filled_by(3, _ => start_job(owner, kind))
+  for _ in 0..2 { _ = claim_job(operator, kind) }
+  _ = finish_job(operator, ids[0])
+
   Customer {
     people: [owner],
-    staff: [log_in("olga")],
-    staff_only: ["/members/*"],
+    staff: [operator],
+    staff_only: ["/members/*", "/work/*"],
     leavers: [(spare, spare.new_request("POST", "/logout", ""))],
   }
 }

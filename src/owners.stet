@@ -1,6 +1,6 @@
 // The routes for people who start jobs.
 import error
-import json { Json }
+import json { Json, RawJson }
 import server/http { Created, Reply, Request, Response, SignedIn }
 import server/private_rows { Private }
 import server/verbs { Verbs }
@@ -17,12 +17,17 @@ pub fn add_routes(edit router: http.Router<Text>) {
   router.write("DELETE /jobs/:id", delete)
 }
 
-data NewJob is Json { kind: Kind }
+const max_input_bytes = 16_384
+
+data NewJob is Json { kind: Kind, input: RawJson? }
 
 fn create(caller: SignedIn<Text>, request: Request, new: NewJob) -> Response {
+  input = new.input?.json()
+  error.check((input?.size else 0) <= max_input_bytes, "An input may have {max_input_bytes} bytes.")
   database.write(request, caller, (state, tx) => {
     (id, job) = (tx.new_id(), Job(new.kind, tx.now))
     state.jobs.insert(id, Private(tx.user_id, job))
+    if input is some(text) { state.inputs.insert(id, Private(tx.user_id, text)) }
     Created(views.of_job(id, job)).respond()
   })
 }
@@ -59,7 +64,7 @@ fn delete(caller: SignedIn<Text>, request: Request, id: Str) -> Response {
       fail error.conflict("Cancel the job before you delete it.", code: "not_ended")
     }
 
-    state.jobs.remove(id)
+    state.remove_job(id)
     http.empty(204)
   })
 }

@@ -2,28 +2,79 @@
 import server/private_rows { Private }
 import server/saved_state { Tx }
 import server/store
-import ./job { Job }
+import ./job { Job, Kind }
 
 const max_jobs_per_owner = 1_000
 
-pub data JobIndexes { owner: store.Index<Text> }
+pub data JobIndexes {
+  owner: store.Index<Text>,
+  queued: store.Index<Text>,            // by kind
+  leased: store.Index<(Text, Moment)>,  // by kind, and when the lease ends
+}
 
 pub JobIndexes is store.Indexes<Text, Private<Job>> {
-  fn add_keys(edit self, _id: Text, stored: Private<Job>) { @owner.add(stored.owner) }
+  fn add_keys(edit self, _id: Text, stored: Private<Job>) {
+    @owner.add(stored.owner)
+    job = stored.read_for_index(@queued)
+    if job.status is :queued { @queued.add(job.kind) }
+    if job.status is :running and job.run is some(run) {
+      @leased.add((job.kind, run.lease_ends_at()))
+    }
+  }
 }
 
 pub type State {
   pub jobs: store.Table<Text, Private<Job>, store.InMemory, JobIndexes> = store.Table(),
+
+  // Each job's input, as JSON. It's kept apart so that a report doesn't write it again.
+  pub inputs: store.Table<Text, Private<Text>> = store.Table(),
 }
 
 pub State is store.Tables
 
 pub const database = saved_state.Database<State>.new()
 
+// Returns the id of the job that a worker of these kinds should get. Ids are in order of age.
+pub fn State.next_job(self, kinds: [Kind], now: Moment) -> Text? {
+  var candidates = List<Text>()
+  for kind in kinds {
+    candidates.append(@jobs.all_with_key(it => it.queued, kind).limit(1).keys())
+    lapsed = @jobs.all_by(it => it.leased).under(kind).through((kind, now))
+    candidates.append(lapsed.limit(1).keys())
+  }
+
+  candidates.min()
+}
+
+pub fn State.remove_job(edit self, id: Str) {
+  @jobs.remove(id)
+  @inputs.remove(id)
+}
+
 // Deletes a removed member's jobs. The library calls it as that member.
 pub fn State.remove_member(edit self, edit tx: Tx, _member_id: Str) {
-  State { jobs: _ } = self  // A new table won't compile until it's listed here.
-  for id in @jobs.all_with_key(it => it.owner, tx.user_id).keys() { @jobs.remove(id) }
+  State { jobs: _, inputs: _ } = self  // A new table won't compile until it's listed here.
+  for id in @jobs.all_with_key(it => it.owner, tx.user_id).keys() { @remove_job(id) }
+}
+
+// Whether a change to a job is one that `user` may make: a worker's to a job that it holds or has
+// just claimed, and an owner's to cancel it.
+fn is_by_right_hands(was: Job, job: Job, owner: Str, user: Str, now: Moment) -> Bool {
+  if job.status is :canceled { return user == owner and job.run == was.run }
+  run = job.run else return false
+  earlier = was.run else return run.holder.worker == user
+  run.holder.worker == user
+    and (run.holder == earlier.holder or earlier.heard_at + earlier.lease <= now)
+}
+
+// Tests each job that a change edited, as it was and as it is, along with its owner.
+inline fn all_edits(before: State, after: State, rule: fn(Job, Job, Str) -> Bool) -> Bool {
+  after.jobs.all_changes(before.jobs, (_, old_row, new_row) => {
+    was = old_row else return true
+    now = new_row else return true
+    reader = private_rows.read_as(was.owner)
+    rule(was.read(reader) else return false, now.read(reader) else return false, was.owner)
+  })
 }
 
 pub State is saved_state.Stored {
@@ -31,14 +82,22 @@ pub State is saved_state.Stored {
 
   // This runs after every change, whichever route made it. If a rule is broken, nothing is saved.
   fn rules(before: State, after: State, edit tx: Tx) {
-    State { jobs } = after  // A new table won't compile until it's listed here.
+    State { jobs, inputs } = after  // A new table won't compile until it's listed here.
 
-    ended_stays = jobs.all_changes(before.jobs, (_, old_row, new_row) => {
-      was = old_row else return true
-      new_row is none or not (was.read(private_rows.read_as(was.owner))?.has_ended() else false)
+    ended_stays = all_edits(before, after, (was, _, _) => not was.has_ended())
+    tx.guard_rule("a job that has ended never changes", ended_stays)
+
+    right_hands = all_edits(before, after, (was, job, owner) => {
+      is_by_right_hands(was, job, owner, tx.user_id, tx.now)
     })
 
-    tx.guard_rule("a job that has ended never changes", ended_stays)
+    tx.guard_rule("only its holder works on a job, and only its owner cancels it", right_hands)
+
+    owner_deletes = jobs.all_changes(before.jobs, (id, old_row, new_row) => {
+      new_row is not none or (old_row?.owner == tx.user_id and not inputs.has(id))
+    })
+
+    tx.guard_rule("only its owner deletes a job, and its input goes with it", owner_deletes)
 
     true_owner = jobs.all_new_values(before.jobs, row => row.owner, id => id == tx.user_id)
     tx.guard_rule("a job belongs to the member who started it", true_owner)

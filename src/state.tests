@@ -1,6 +1,8 @@
 // These tests break each rule in `State.rules` on purpose. The routes never do, so nothing else
 // would notice if a rule were weakened or removed.
 
+import ./job { Holder }
+
 const start = Moment.epoch()
 
 fn queued_job() -> Job { Job("export", start) }
@@ -34,6 +36,38 @@ test "a job that has ended never changes" {
   expect may_change("ann", queued_job(), canceled_job())
   expect not may_change("ann", canceled_job(), queued_job())
   expect is_allowed("ann", canceled_job(), state => state.jobs.remove("0"))
+}
+
+fn claimed_by(worker: Str, take job: Job, now: Moment = start) -> Job {
+  _ = job.start(worker, 1m, now)
+  job
+}
+
+test "only its holder works on a job, and only its owner cancels it" {
+  held = claimed_by("will", queued_job())
+  expect may_change("will", queued_job(), held)
+  expect not may_change("wanda", queued_job(), held)
+  expect not may_change("bo", queued_job(), canceled_job())
+
+  var finished = copy held
+  _ = finished.finish(Holder { worker: "will", attempt: 1 }, :succeeded, none, start)
+  expect may_change("will", held, finished)
+  expect not may_change("ann", held, finished)
+
+  // The rules are run at `start`, when only the first of these leases has run out.
+  for (claimed_at, is_free) in [(start - 1m, true), (start - 59s, false)] {
+    was = claimed_by("will", queued_job(), claimed_at)
+    expect may_change("wanda", was, claimed_by("wanda", was, start + 1h)) == is_free
+  }
+}
+
+test "only its owner deletes a job, and its input goes with it" {
+  expect is_allowed("ann", canceled_job(), state => state.remove_job("0"))
+  expect not is_allowed("bo", canceled_job(), state => state.remove_job("0"))
+  expect not is_allowed("ann", canceled_job(), state => {
+    state.inputs.put("0", Private("ann", "1"))
+    state.jobs.remove("0")
+  })
 }
 
 test "a job belongs to the member who started it" {

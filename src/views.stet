@@ -13,6 +13,8 @@ pub data JobView {
   percent: Int,
   created_at: Moment,
   ended_at: Moment?,
+  attempts: Int,
+  message: Text?,
 }
 
 pub JobView is Json { writes_null = true }
@@ -25,5 +27,7 @@ pub fn of_job(id: Str, job: Job) -> JobView {
     percent: job.percent,
     created_at: job.created_at,
     ended_at: job.ended_at,
+    attempts: job.attempts(),
+    message: job.message,
   }
 }

@@ -1,0 +1,41 @@
+// The routes for the programs that do the jobs.
+import json { Json, RawJson }
+import server/http { Request, Response }
+import server/verbs { Verbs }
+import ./access { Worker }
+import ./job { Holder, Kind, Outcome }
+import ./state { database }
+
+pub fn add_routes(edit router: http.Router<Text>) {
+  router.write("POST /work/claim", hand_out)
+  router.write("POST /work/:id/finish", finish)
+}
+
+type Kinds = List<Kind> where 1 <= it.size <= 100
+type LeaseSeconds = Int where 1 <= it <= 86_400
+
+data Wanted is Json { kinds: Kinds, lease_seconds: LeaseSeconds = 600 }
+data Claimed is Json { id: Text, kind: Text, attempt: Int, input: RawJson? }
+
+fn hand_out(worker: Worker, request: Request, wanted: Wanted) -> Response {
+  database.write(request, worker.caller, (state, tx) => {
+    id = state.next_job(wanted.kinds, tx.now) else return http.empty(204)
+    var work = access.work_on(state, worker, id)
+    attempt = work.job.start(tx.user_id, Duration.from_seconds(wanted.lease_seconds), tx.now)
+    work.save(edit state)
+    input = work.input(state).map(text => RawJson.read_json(text) else panic("an input is JSON"))
+    http.json_of(200, Claimed { id, kind: work.job.kind, attempt, input })
+  })
+}
+
+type Message = Text where it.size <= 4_000
+data Finish is Json { attempt: Int, outcome: Outcome, message: Message? }
+
+fn finish(worker: Worker, request: Request, id: Str, sent: Finish) -> Response {
+  database.write(request, worker.caller, (state, tx) => {
+    var work = access.work_on(state, worker, id)
+    holder = Holder { worker: tx.user_id, attempt: sent.attempt }
+    if work.job.finish(holder, sent.outcome, sent.message, tx.now) { work.save(edit state) }
+    http.empty(204)
+  })
+}

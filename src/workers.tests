@@ -1,0 +1,111 @@
+import tasks
+import server/scenarios { wait }
+import ./clients { appoint, claim_job, finish_job, sign_up, start_job, with_server }
+
+with scenarios
+
+test "a worker is given the oldest job of its kinds, with its input" {
+  with_server(() => {
+    (ann, will) = (sign_up("ann"), appoint("will", "worker"))
+    _ = start_job(ann, "backup")
+    first = ann.post("/jobs", `{"kind":"import","input":{"year":2026}}`).text_at("id")
+    second = start_job(ann, "export")
+    wanted = `{"kinds":["export","import"]}`
+    expect ann.post("/work/claim", wanted).status() == 403
+
+    claimed = will.post("/work/claim", wanted)
+    expect claimed.text_at("id") == first and claimed.int_at("input.year") == 2026
+    expect ann.get("/jobs/{first}").text_at("status") == "running"
+    expect will.post("/work/claim", wanted).text_at("id") == second
+    expect will.post("/work/claim", wanted).status() == 204
+  })
+}
+
+test "workers who claim at the same time never get the same job" {
+  with_server(() => {
+    ann = sign_up("ann")
+    workers = ["will", "wanda", "walt"].map(name => appoint(name, "worker"))
+    ids = [start_job(ann), start_job(ann)]
+    replies = simulate(only: [], () => tasks.map_index(3, i => claim_job(workers[i])))
+    expect replies.filter(it => it.status() == 200).map(it => it.text_at("id")).sorted()
+      == ids.sorted()
+  })
+}
+
+test "only success gives 100, and a repeated finish changes nothing" {
+  with_server(() => {
+    (ann, will) = (sign_up("ann"), appoint("will", "worker"))
+    for (outcome, other, percent) in [("succeeded", "failed", 100), ("failed", "succeeded", 0)] {
+      id = start_job(ann)
+      expect finish_job(will, id, outcome).text_at("error") == "not_yours"
+      _ = claim_job(will)
+      body = "\{\"attempt\":1,\"outcome\":\"{outcome}\",\"message\":\"see the file\"}"
+      expect will.post("/work/{id}/finish", body).status() == 204
+      seen = ann.get("/jobs/{id}")
+      expect seen.text_at("status") == outcome and seen.int_at("percent") == percent
+      expect seen.text_at("message") == "see the file"
+
+      wait(1s)
+      expect finish_job(will, id, outcome).status() == 204
+      expect finish_job(will, id, other).text_at("error") == "ended"
+      expect ann.post("/jobs/{id}/cancel", "").text_at("error") == "ended"
+      expect ann.get("/jobs/{id}").body == seen.body
+    }
+  })
+}
+
+test "a canceled job isn't handed out, and can't be finished" {
+  with_server(() => {
+    (ann, will) = (sign_up("ann"), appoint("will", "worker"))
+    ids = [start_job(ann), start_job(ann)]
+    _ = claim_job(will)
+    for id in ids { _ = ann.post("/jobs/{id}/cancel", "") }
+    wait(1h)
+    expect claim_job(will).status() == 204
+    expect finish_job(will, ids[0]).text_at("error") == "canceled"
+  })
+}
+
+test "when a cancel and a finish race, one wins and the other is told" {
+  with_server(() => {
+    (ann, will) = (sign_up("ann"), appoint("will", "worker"))
+    id = start_job(ann)
+    _ = claim_job(will)
+    (canceled, finished) = simulate(only: [], () => {
+      tasks.all(
+        () => ann.post("/jobs/{id}/cancel", "").status(),
+        () => finish_job(will, id).status(),
+      )
+    })
+
+    ending = (canceled, finished, ann.get("/jobs/{id}").text_at("status"))
+    expect ending == (200, 409, "canceled") or ending == (409, 204, "succeeded")
+  })
+}
+
+test "another worker takes a job over once its lease has run out, and not before" {
+  with_server(() => {
+    (ann, will, wanda) = (sign_up("ann"), appoint("will", "worker"), appoint("wanda", "worker"))
+    id = start_job(ann)
+    _ = will.post("/work/claim", `{"kinds":["export"],"lease_seconds":60}`)
+    wait(58s)
+    expect claim_job(wanda).status() == 204
+    expect finish_job(wanda, id).text_at("error") == "not_yours"
+
+    wait(3s)
+    expect claim_job(wanda).int_at("attempt") == 2
+    expect finish_job(will, id).text_at("error") == "not_yours"
+    expect finish_job(wanda, id, attempt: 1).text_at("error") == "not_yours"
+    expect finish_job(wanda, id, attempt: 2).status() == 204
+  })
+}
+
+test "a worker whose lease has run out may carry on if nobody took over" {
+  with_server(() => {
+    (ann, will) = (sign_up("ann"), appoint("will", "worker"))
+    id = start_job(ann)
+    _ = claim_job(will)
+    wait(1h)
+    expect finish_job(will, id).status() == 204
+  })
+}
