@@ -1,0 +1,34 @@
+// Short ways for tests to write reports, and the runs that they add up to.
+import ./report { Count, Name, Reported }
+import ./stage { Stage }
+
+pub fn waiting(take name: Name) -> Reported { Reported { name, state: :waiting } }
+
+pub fn done(take name: Name) -> Reported { Reported { name, state: :done } }
+
+pub fn running(take name: Name, take stages: List<Reported> = []) -> Reported {
+  Reported { name, state: :running, stages }
+}
+
+pub fn counting(take name: Name, so_far: Count, total: Count?) -> Reported {
+  Reported { name, state: :running, done: so_far, total }
+}
+
+pub fn at(seconds: Int) -> Moment { Moment.epoch() + Duration.from_seconds(seconds) }
+
+// Returns the tree after these reports, each of which has the second at which it came.
+pub fn run_of(reports: List<(Int, List<Reported>)>) -> Stage {
+  var tree = stage.root(at(0)), since = at(0)
+  for (second, stages) in reports {
+    tree = tree.after_report(stages, since, at(second))
+    since = at(second)
+  }
+
+  tree
+}
+
+// The same for a run that succeeded at its last report.
+pub fn success_of(reports: List<(Int, List<Reported>)>) -> Stage {
+  end = at(reports.last()?.0 else 0)
+  run_of(reports).after_success(end, end)
+}
