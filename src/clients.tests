@@ -2,6 +2,7 @@
 import json
 import server/scenarios { Reply, TestClient, anonymous, as_user }
 import ./main
+import ./report { Reported }
 
 // Olga is the first operator.
 pub fn with_server(scene: fn()) {
@@ -47,4 +48,17 @@ pub fn finish_job(
     "/work/{id}/finish",
     json.object().put("attempt", attempt).put("outcome", outcome).finish(),
   )
+}
+
+data Report is json.Json { attempt: Int, sequence: Int, stages: List<Reported> }
+
+pub fn send_report(
+  worker: TestClient,
+  id: Str,
+  sequence: Int,
+  take stages: List<Reported>,
+  attempt: Int = 1,
+) -> Reply {
+  body = json.encode_deep(Report { attempt, sequence, stages }) catch _ { panic("it's too deep") }
+  worker.post("/work/{id}/reports", body)
 }

@@ -1,6 +1,9 @@
 // One job's life. Its fields change only through the methods here.
 import error
 import server/store
+import ./progress
+import ./report { Reported }
+import ./stage { Stage }
 
 // The name of a kind of job, such as "orders-export". Jobs of one kind learn from each other.
 pub type Kind = Text where is_kind(it), "must be 1 to 64 letters, digits, dashes or underscores"
@@ -18,7 +21,13 @@ pub type Outcome = succeeded | failed
 pub data Holder { worker: Text, attempt: Int }
 
 // The latest attempt at a job.
-pub data Run { holder: Holder, lease: Duration, heard_at: Moment }
+pub data Run {
+  holder: Holder,
+  lease: Duration,
+  heard_at: Moment,   // when it was claimed, or its newest report came
+  sequence: Int = 0,  // the worker's number for that report
+  tree: Stage,
+}
 
 pub fn Run.lease_ends_at(self) -> Moment { @heard_at + @lease }
 
@@ -43,6 +52,9 @@ pub fn Job.has_ended(self) -> Bool { @status is :succeeded | :failed | :canceled
 // How many times the job has been claimed.
 pub fn Job.attempts(self) -> Int { @run?.holder.attempt else 0 }
 
+// The number of this attempt's newest report, or 0 before its first.
+pub fn Job.sequence(self) -> Int { @run?.sequence else 0 }
+
 // A lease that has run out only lets another worker in. So if it's this server that was down, the
 // holder carries on.
 pub fn Job.is_claimable(self, now: Moment) -> Bool {
@@ -55,7 +67,7 @@ pub fn Job.start(edit self, worker: Str, lease: Duration, now: Moment) -> Int {
 
   attempt = @attempts() + 1
   @status = :running
-  @run = Run { holder: Holder { worker, attempt }, lease, heard_at: now }
+  @run = Run { holder: Holder { worker, attempt }, lease, heard_at: now, tree: stage.root(now) }
   attempt
 }
 
@@ -73,6 +85,23 @@ fn Job.run_held_by(self, holder: Holder) -> Run {
   fail error.conflict("You don't hold this attempt at the job.", code: "not_yours")
 }
 
+// Returns false, and changes nothing, if the report is no newer than one that has been applied.
+pub fn Job.report(
+  edit self,
+  holder: Holder,
+  sequence: Int,
+  take stages: List<Reported>,
+  now: Moment,
+) -> Bool {
+  run = @run_held_by(holder)
+  if sequence <= run.sequence { return false }
+
+  tree = run.tree.after_report(stages, run.heard_at, now)
+  @percent = progress.steady_percent(@percent, progress.fraction_done(tree))
+  @run = Run { ..run, heard_at: now, sequence, tree }
+  true
+}
+
 // Returns false if this repeats the call that ended the job, so that a worker can safely retry.
 pub fn Job.finish(
   edit self,
@@ -88,11 +117,15 @@ pub fn Job.finish(
 
   if @status == ending and @run?.holder == holder { return false }
 
-  _ = @run_held_by(holder)
+  run = @run_held_by(holder)
   @status = ending
   @ended_at = now
   @message = message
-  if outcome is :succeeded { @percent = 100 }
+  if outcome is :succeeded {
+    @percent = 100
+    @run = Run { ..run, tree: run.tree.after_success(run.heard_at, now) }
+  }
+
   true
 }
 

@@ -3,7 +3,8 @@ import server/access_test { Customer }
 import server/request_search
 import server/scenarios { anonymous, day, kill, start, stored_rows, wait }
 import server/two_worlds
-import ./clients { claim_job, finish_job, log_in, sign_up, start_job, with_server }
+import ./clients { claim_job, finish_job, log_in, send_report, sign_up, start_job, with_server }
+import ./runs { counting, running }
 
 test "a job is saved once for each idempotency key, and survives a crash" with scenarios {
   with_server(() => {
@@ -39,9 +40,14 @@ test "a job needs an owner, a well-formed kind and an input that fits" with scen
 fn set_up_customer(name: Str) -> Customer {
   (owner, spare) = (sign_up(name), log_in(name))
   (operator, kind) = (log_in("olga"), "{name}-export")
-  ids = List.filled_by(3, _ => start_job(owner, kind))
-  for _ in 0..2 { _ = claim_job(operator, kind) }
+  ids = List.filled_by(4, _ => start_job(owner, kind))
+  for id in ids[..3] {
+    _ = claim_job(operator, kind)
+    _ = send_report(operator, id, 1, [running("{name}-render", [counting("pages", 1, 3)])])
+  }
+
   _ = finish_job(operator, ids[0])
+  _ = finish_job(operator, ids[1], "failed")
 
   Customer {
     people: [owner],

@@ -40,7 +40,7 @@ fn list(caller: SignedIn<Text>, request: Request, wanted: views.WantedPage) -> J
   database.read(request, state => {
     owner = access.owner_for(caller)
     rows = state.jobs.all_with_key(it => it.owner, caller.id).reversed()
-    page = rows.page(wanted.from, wanted.limit, (id, _) => views.of_job(id, owner.job(state, id)))
+    page = rows.page(wanted.from, wanted.limit, (id, _) => views.summary(id, owner.job(state, id)))
     JobList { jobs: page.items, next: page.next }
   })
 }

@@ -67,6 +67,18 @@ fn is_by_right_hands(was: Job, job: Job, owner: Str, user: Str, now: Moment) -> 
     and (run.holder == earlier.holder or earlier.heard_at + earlier.lease <= now)
 }
 
+// Success may also close the stages that were still open.
+fn keeps_newest_report(was: Job, job: Job) -> Bool {
+  earlier = was.run else return true
+  run = job.run else return false
+  run == earlier
+    or run.holder.attempt > earlier.holder.attempt
+    or (run.holder == earlier.holder and run.sequence > earlier.sequence)
+    or (run.holder == earlier.holder
+      and run.sequence == earlier.sequence
+      and job.status is :succeeded)
+}
+
 // Tests each job that a change edited, as it was and as it is, along with its owner.
 inline fn all_edits(before: State, after: State, rule: fn(Job, Job, Str) -> Bool) -> Bool {
   after.jobs.all_changes(before.jobs, (_, old_row, new_row) => {
@@ -83,6 +95,12 @@ pub State is saved_state.Stored {
   // This runs after every change, whichever route made it. If a rule is broken, nothing is saved.
   fn rules(before: State, after: State, edit tx: Tx) {
     State { jobs, inputs } = after  // A new table won't compile until it's listed here.
+
+    never_falls = all_edits(before, after, (was, job, _) => job.percent >= was.percent)
+    tx.guard_rule("a job's percentage never falls", never_falls)
+
+    newest_stays = all_edits(before, after, (was, job, _) => keeps_newest_report(was, job))
+    tx.guard_rule("only a newer report replaces a report", newest_stays)
 
     ended_stays = all_edits(before, after, (was, _, _) => not was.has_ended())
     tx.guard_rule("a job that has ended never changes", ended_stays)

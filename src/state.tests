@@ -2,6 +2,8 @@
 // would notice if a rule were weakened or removed.
 
 import ./job { Holder }
+import ./report { Count }
+import ./runs { counting }
 
 const start = Moment.epoch()
 
@@ -59,6 +61,28 @@ test "only its holder works on a job, and only its owner cancels it" {
     was = claimed_by("will", queued_job(), claimed_at)
     expect may_change("wanda", was, claimed_by("wanda", was, start + 1h)) == is_free
   }
+}
+
+// A job on which Will has sent one report, of so many rows out of ten.
+fn reported(sequence: Int, rows: Count) -> Job {
+  var job = claimed_by("will", queued_job())
+  holder = Holder { worker: "will", attempt: 1 }
+  _ = job.report(holder, sequence, [counting("rows", rows, 10)], start) catch _ {
+    panic("Will holds it")
+  }
+
+  job
+}
+
+test "a job's percentage never falls" {
+  expect may_change("will", reported(1, 5), reported(2, 5))
+  expect not may_change("will", reported(1, 5), reported(2, 4))
+}
+
+test "only a newer report replaces a report" {
+  expect may_change("will", reported(2, 5), reported(3, 6))
+  expect not may_change("will", reported(2, 5), reported(2, 6))
+  expect not may_change("will", reported(2, 5), reported(1, 6))
 }
 
 test "only its owner deletes a job, and its input goes with it" {

@@ -2,6 +2,8 @@
 import json { Json }
 import server/http
 import ./job { Job, Status }
+import ./report { Phase }
+import ./stage { Stage }
 
 pub type PageSize = Int where 1 <= it <= 200
 pub data WantedPage is http.Query { from: Text = "", limit: PageSize = 50 }
@@ -15,11 +17,38 @@ pub data JobView {
   ended_at: Moment?,
   attempts: Int,
   message: Text?,
+  stages: List<StageView>?? = none,  // left out of lists
 }
 
 pub JobView is Json { writes_null = true }
 
+pub data StageView { path: List<Text>, state: Phase, done: Int, total: Int? }
+
 pub fn of_job(id: Str, job: Job) -> JobView {
+  stages = if job.run is some(run) { stages_under(run.tree, []) } else { [] }
+  JobView { ..summary(id, job), stages: some(some(stages)) }
+}
+
+// Lists each stage, followed by its substages.
+fn stages_under(parent: Stage, parent_path: List<Text>) -> List<StageView> {
+  var views = List<StageView>()
+  for stage in parent.stages {
+    var path = copy parent_path
+    path.push(stage.name)
+    views.push(StageView {
+      path,
+      state: stage.tally.state,
+      done: stage.tally.done,
+      total: stage.tally.total,
+    })
+
+    views.append(stages_under(stage, path))
+  }
+
+  views
+}
+
+pub fn summary(id: Str, job: Job) -> JobView {
   JobView {
     id,
     kind: job.kind,

@@ -4,10 +4,15 @@ import server/http { Request, Response }
 import server/verbs { Verbs }
 import ./access { Worker }
 import ./job { Holder, Kind, Outcome }
+import ./report { Reported }
 import ./state { database }
 
 pub fn add_routes(edit router: http.Router<Text>) {
   router.write("POST /work/claim", hand_out)
+  router.with(http.Options { max_body: 262_144 }, group => {
+    group.write("POST /work/:id/reports", add_report)
+  })
+
   router.write("POST /work/:id/finish", finish)
 }
 
@@ -25,6 +30,22 @@ fn hand_out(worker: Worker, request: Request, wanted: Wanted) -> Response {
     work.save(edit state)
     input = work.input(state).map(text => RawJson.read_json(text) else panic("an input is JSON"))
     http.json_of(200, Claimed { id, kind: work.job.kind, attempt, input })
+  })
+}
+
+type Sequence = Int where 1 <= it
+
+data Report is Json { attempt: Int, sequence: Sequence, stages: List<Reported> }
+data Receipt is Json { applied: Bool, sequence: Int, percent: Int }
+
+fn add_report(worker: Worker, request: Request, id: Str, sent: Report) -> Response {
+  report.validate(sent.stages)
+  database.write(request, worker.caller, (state, tx) => {
+    var work = access.work_on(state, worker, id)
+    holder = Holder { worker: tx.user_id, attempt: sent.attempt }
+    applied = work.job.report(holder, sent.sequence, sent.stages, tx.now)
+    if applied { work.save(edit state) }
+    http.json_of(200, Receipt { applied, sequence: work.job.sequence(), percent: work.job.percent })
   })
 }
 

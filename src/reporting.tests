@@ -1,0 +1,128 @@
+// Scenes in which a worker reports, and the owner looks at the job.
+import tasks
+import server/scenarios { TestClient, power_loss, start, wait }
+import ./clients { appoint, claim_job, finish_job, send_report, sign_up, start_job, with_server }
+import ./runs { counting, done, running, waiting }
+
+with scenarios
+
+// Returns Ann, Will, and the id of a job of hers that he has claimed.
+fn claimed_job() -> (TestClient, TestClient, Text) {
+  (ann, will) = (sign_up("ann"), appoint("will", "worker"))
+  id = start_job(ann)
+  _ = claim_job(will)
+  (ann, will, id)
+}
+
+test "the percentage holds when more work turns up, and waits at 99 for success" {
+  with_server(() => {
+    (ann, will, id) = claimed_job()
+    percents = List.filled_by(5, i => {
+      (so_far, total) = [(29, 100), (40, 400), (100, 400), (200, 400), (400, 400)][i]
+      _ = send_report(will, id, i + 1, [counting("rows", so_far, total)])
+      ann.get("/jobs/{id}").int_at("percent")
+    })
+
+    expect percents == [29, 29, 29, 50, 99]
+
+    _ = finish_job(will, id)
+    seen = ann.get("/jobs/{id}")
+    expect seen.int_at("percent") == 100 and seen.text_at("stages.0.state") == "done"
+  })
+}
+
+test "the owner sees the nested stages" {
+  with_server(() => {
+    (ann, will, id) = claimed_job()
+    _ = send_report(will, id, 1, [
+      done("query"),
+      running("render", [counting("pages", 1, 2), waiting("index")]),
+    ])
+    seen = ann.get("/jobs/{id}")
+    expect seen.int_at("percent") == 62
+    expect seen.json_at("stages.2.path") == `["render","pages"]`
+      and seen.int_at("stages.2.done") == 1
+  })
+}
+
+test "a late or repeated report changes nothing, even after a power failure" {
+  with_server(() => {
+    (ann, will, id) = claimed_job()
+    expect send_report(will, id, 5, [counting("rows", 5, 10)]).json_at("applied") == "true"
+    seen = ann.get("/jobs/{id}")
+
+    power_loss()
+    start([])
+    for sequence in [4, 5] {
+      reply = send_report(will, id, sequence, [counting("rows", 9, 10)])
+      expect reply.json_at("applied") == "false" and reply.int_at("sequence") == 5
+    }
+
+    expect ann.get("/jobs/{id}").body == seen.body
+  })
+}
+
+// This runs many times, with the reports in other orders and a crash or a disk fault among them.
+test "whatever fails, the newest report that was acknowledged is never lost" {
+  with_server(() => {
+    (ann, will, id) = claimed_job()
+    replies = simulate(() => {
+      tasks.map_index(3, i => send_report(will, id, i + 1, [counting("rows", i + 1, 10)]))
+    })
+
+    seen = ann.get("/jobs/{id}")
+    for i, reply in replies {
+      if reply.end is :status(200) { expect seen.int_at("stages.0.done") >= i + 1 }
+    }
+
+    for i in reverse 0..3 {
+      _ = send_report(will, id, i + 1, [counting("rows", i + 1, 10)])
+    }
+
+    retried = ann.get("/jobs/{id}")
+    expect retried.int_at("stages.0.done") == 3 and retried.int_at("percent") == 30
+  })
+}
+
+test "new reports renew the lease, and after a takeover the old attempt's are refused" {
+  with_server(() => {
+    (ann, will, id) = claimed_job()
+    wait(9m)
+    _ = send_report(will, id, 7, [counting("rows", 6, 10)])
+    wait(9m)
+    expect claim_job(will).status() == 204
+    _ = send_report(will, id, 7, [counting("rows", 6, 10)])
+    wait(2m)
+    expect claim_job(will).int_at("attempt") == 2
+
+    _ = send_report(will, id, 1, [counting("rows", 1, 10)], attempt: 2)
+    expect send_report(will, id, 8, [counting("rows", 9, 10)]).text_at("error") == "not_yours"
+    seen = ann.get("/jobs/{id}")
+    expect seen.int_at("percent") == 60 and seen.int_at("stages.0.done") == 1
+  })
+}
+
+test "a report on a job that has ended tells the worker to stop" {
+  with_server(() => {
+    (ann, will, id) = claimed_job()
+    _ = send_report(will, id, 1, [counting("rows", 3, 10)])
+    if each(true, false) {
+      _ = ann.post("/jobs/{id}/cancel", "")
+    } else {
+      _ = finish_job(will, id, "failed")
+    }
+
+    seen = ann.get("/jobs/{id}")
+    why = if seen.text_at("status") == "canceled" { "canceled" } else { "ended" }
+    expect send_report(will, id, 2, [done("rows")]).text_at("error") == why
+    expect ann.get("/jobs/{id}").body == seen.body and seen.int_at("percent") == 30
+  })
+}
+
+test "a report that contradicts itself is refused, and doesn't use up its number" {
+  with_server(() => {
+    (_, will, id) = claimed_job()
+    expect send_report(will, id, 1, [counting("rows", 11, 10)]).status() == 400
+    expect send_report(will, id, 1, [counting("rows", 1, 10)]).json_at("applied") == "true"
+  })
+}
