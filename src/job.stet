@@ -1,6 +1,7 @@
 // One job's life. Its fields change only through the methods here.
 import error
 import server/store
+import ./history
 import ./progress
 import ./report { Reported }
 import ./stage { Stage }
@@ -55,6 +56,12 @@ pub fn Job.attempts(self) -> Int { @run?.holder.attempt else 0 }
 // The number of this attempt's newest report, or 0 before its first.
 pub fn Job.sequence(self) -> Int { @run?.sequence else 0 }
 
+// The tree that later jobs should learn from, if any. A second attempt may have picked up where the
+// first one stopped, so its times would mislead.
+pub fn Job.lesson(self) -> Stage? {
+  if @status is :succeeded and @attempts() == 1 { @run?.tree } else { none }
+}
+
 // A lease that has run out only lets another worker in. So if it's this server that was down, the
 // holder carries on.
 pub fn Job.is_claimable(self, now: Moment) -> Bool {
@@ -91,13 +98,15 @@ pub fn Job.report(
   holder: Holder,
   sequence: Int,
   take stages: List<Reported>,
+  earlier_runs: [Stage],
   now: Moment,
 ) -> Bool {
   run = @run_held_by(holder)
   if sequence <= run.sequence { return false }
 
   tree = run.tree.after_report(stages, run.heard_at, now)
-  @percent = progress.steady_percent(@percent, progress.fraction_done(tree))
+  @percent =
+    progress.steady_percent(@percent, progress.fraction_done(history.compare(tree, earlier_runs)))
   @run = Run { ..run, heard_at: now, sequence, tree }
   true
 }

@@ -1,5 +1,12 @@
-// Combines a tree of stages into one percentage.
-import ./stage { Stage }
+// Combines a tree of stages into one percentage, weighing each by how long it took in earlier runs.
+import ./history { Compared, median }
+
+// Only a total or the worker's word says that a stage is nearly over. By its history alone, it's
+// never taken to be further along than this.
+pub const max_guessed_fraction = 0.9
+
+// This keeps a tree of stages that took no time from weighing nothing at all.
+const min_weight = 0.001
 
 // The percentage to show for a job that's still running. When more work turns up, it holds where
 // it was until the work done catches up.
@@ -11,13 +18,45 @@ pub fn steady_percent(shown: Int, fraction: F64) -> Int {
   max(shown, (fraction * 100.0 + 1e-9).floor().to_int_clamped(0, 99))
 }
 
-// How much of a stage is done, from 0 to 1.
-pub fn fraction_done(stage: Stage) -> F64 {
-  if stage.tally.state is :done { return 1.0 }
-  if not stage.stages.is_empty() {
-    return stage.stages.sum(each => fraction_done(each)) / F64(stage.stages.size)
+// How much of a job is done, from 0 to 1.
+pub fn fraction_done(job: Compared) -> F64 { weigh(job).fraction }
+
+// A weight is in seconds, and is none for a stage that has no history.
+data Weighed { weight: F64?, fraction: F64 }
+
+fn weigh(stage: Compared) -> Weighed {
+  own_weight = median(stage.earlier.map(then => history.expected_seconds(stage.now, then)))
+    .map(seconds => max(seconds, min_weight))
+  if stage.stages.is_empty() {
+    return Weighed { weight: own_weight, fraction: fraction_of_leaf(stage, own_weight) }
   }
 
-  total = stage.tally.total else 0
-  if total == 0 { 0.0 } else { F64(stage.tally.done) / F64(total) }
+  // A substage with no history is taken to be like its siblings.
+  parts = stage.stages.map(substage => weigh(substage))
+  known = parts.filter_map(part => part.weight)
+  usual = if known.is_empty() { 1.0 } else { known.sum() / F64(known.size) }
+  total = parts.sum(part => part.weight else usual)
+  Weighed {
+    weight: if known.is_empty() { own_weight } else { total },
+    fraction: parts.sum(part => (part.weight else usual) * part.fraction) / total,
+  }
+}
+
+fn fraction_of_leaf(stage: Compared, usual_seconds: F64?) -> F64 {
+  now = stage.now
+  if now.state is :done { return 1.0 }
+  if now.state is :waiting { return 0.0 }
+
+  if now.total is some(total) {
+    items =
+      median(stage.earlier.filter_map(then => history.expected_items(now, then))) else F64(total)
+    return if items == 0.0 { 0.0 } else { F64(now.done) / items }
+  }
+
+  usual_size = median(stage.earlier.map(then => history.size_of(then))) else 0.0
+  if now.done > 0 and usual_size > 0.0 {
+    return min(F64(now.done) / usual_size, max_guessed_fraction)
+  }
+
+  min(now.spent.float_seconds() / (usual_seconds else return 0.0), max_guessed_fraction)
 }

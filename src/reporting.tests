@@ -126,3 +126,22 @@ test "a report that contradicts itself is refused, and doesn't use up its number
     expect send_report(will, id, 1, [counting("rows", 1, 10)]).json_at("applied") == "true"
   })
 }
+
+test "a stage weighs as much as it took in other owners' jobs of the same kind" {
+  with_server(() => {
+    (_, will, first) = claimed_job()
+    _ = send_report(will, first, 1, [running("query"), waiting("render")])
+    wait(85s)
+    _ = send_report(will, first, 2, [done("query"), running("render")])
+    wait(20s)
+    _ = finish_job(will, first)
+
+    bo = sign_up("bo")
+    for (kind, percent) in [("export", 80), ("backup", 50)] {
+      id = start_job(bo, kind)
+      _ = claim_job(will, kind)
+      _ = send_report(will, id, 1, [done("query"), running("render")])
+      expect bo.get("/jobs/{id}").int_at("percent") == percent
+    }
+  })
+}

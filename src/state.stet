@@ -3,8 +3,10 @@ import server/private_rows { Private }
 import server/saved_state { Tx }
 import server/store
 import ./job { Job, Kind }
+import ./stage { Stage }
 
 const max_jobs_per_owner = 1_000
+const runs_to_learn_from = 20
 
 pub data JobIndexes {
   owner: store.Index<Text>,
@@ -28,6 +30,9 @@ pub type State {
 
   // Each job's input, as JSON. It's kept apart so that a report doesn't write it again.
   pub inputs: store.Table<Text, Private<Text>> = store.Table(),
+
+  // The trees of each kind's latest successful runs, by kind and in the order that they ended.
+  history: store.Table<(Text, Text), Stage> = store.Table(),
 }
 
 pub State is store.Tables
@@ -46,6 +51,16 @@ pub fn State.next_job(self, kinds: [Kind], now: Moment) -> Text? {
   candidates.min()
 }
 
+pub fn State.earlier_runs(self, kind: Str) -> List<Stage> { @history.all().under(kind).values() }
+
+// Call this once for each job that a worker finishes.
+pub fn State.learn_from(edit self, edit tx: Tx, job: Job) {
+  tree = job.lesson() else return
+  @history.insert((job.kind, tx.new_id()), tree)
+  surplus = @history.count_under(job.kind) - runs_to_learn_from
+  if surplus > 0 { _ = @history.remove_range(:under(job.kind), limit: surplus) }
+}
+
 pub fn State.remove_job(edit self, id: Str) {
   @jobs.remove(id)
   @inputs.remove(id)
@@ -53,7 +68,8 @@ pub fn State.remove_job(edit self, id: Str) {
 
 // Deletes a removed member's jobs. The library calls it as that member.
 pub fn State.remove_member(edit self, edit tx: Tx, _member_id: Str) {
-  State { jobs: _, inputs: _ } = self  // A new table won't compile until it's listed here.
+  // A new table won't compile until it's listed here.
+  State { jobs: _, inputs: _, history: _ } = self
   for id in @jobs.all_with_key(it => it.owner, tx.user_id).keys() { @remove_job(id) }
 }
 
@@ -94,7 +110,7 @@ pub State is saved_state.Stored {
 
   // This runs after every change, whichever route made it. If a rule is broken, nothing is saved.
   fn rules(before: State, after: State, edit tx: Tx) {
-    State { jobs, inputs } = after  // A new table won't compile until it's listed here.
+    State { jobs, inputs, history: _ } = after  // A new table won't compile until it's listed here.
 
     never_falls = all_edits(before, after, (was, job, _) => job.percent >= was.percent)
     tx.guard_rule("a job's percentage never falls", never_falls)

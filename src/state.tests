@@ -1,7 +1,7 @@
 // These tests break each rule in `State.rules` on purpose. The routes never do, so nothing else
 // would notice if a rule were weakened or removed.
 
-import ./job { Holder }
+import ./job { Holder, Outcome }
 import ./report { Count }
 import ./runs { counting }
 
@@ -67,7 +67,7 @@ test "only its holder works on a job, and only its owner cancels it" {
 fn reported(sequence: Int, rows: Count) -> Job {
   var job = claimed_by("will", queued_job())
   holder = Holder { worker: "will", attempt: 1 }
-  _ = job.report(holder, sequence, [counting("rows", rows, 10)], start) catch _ {
+  _ = job.report(holder, sequence, [counting("rows", rows, 10)], [], start) catch _ {
     panic("Will holds it")
   }
 
@@ -110,4 +110,23 @@ test "a removed member's jobs are deleted, and nobody else's are" {
   for i, owner in ["ann", "bo"] { add_job(edit state, owner, i) }
   state.remove_member(edit tx, "ann")
   expect state.jobs.all().keys() == ["1"]
+}
+
+test "only a kind's latest 20 runs that succeeded at once are learned from" {
+  var state = State {}, tx = saved_state.fake_tx("will", start)
+  for seconds in 1..=30 {
+    var job = claimed_by("will", Job(if seconds == 28 { "export2" } else { "export" }, start))
+    if seconds == 29 { job = claimed_by("will", job, start + 1h) }
+    outcome: Outcome = if seconds == 30 { :failed } else { :succeeded }
+    _ = job.finish(
+      Holder { worker: "will", attempt: job.attempts() },
+      outcome,
+      none,
+      start + 1s * seconds,
+    )
+    state.learn_from(edit tx, job)
+  }
+
+  expect state.earlier_runs("export").map(run => run.tally.spent.seconds())
+    == List.filled_by(20, i => i + 8)
 }

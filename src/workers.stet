@@ -43,7 +43,8 @@ fn add_report(worker: Worker, request: Request, id: Str, sent: Report) -> Respon
   database.write(request, worker.caller, (state, tx) => {
     var work = access.work_on(state, worker, id)
     holder = Holder { worker: tx.user_id, attempt: sent.attempt }
-    applied = work.job.report(holder, sent.sequence, sent.stages, tx.now)
+    earlier_runs = state.earlier_runs(work.job.kind)
+    applied = work.job.report(holder, sent.sequence, sent.stages, earlier_runs, tx.now)
     if applied { work.save(edit state) }
     http.json_of(200, Receipt { applied, sequence: work.job.sequence(), percent: work.job.percent })
   })
@@ -56,7 +57,11 @@ fn finish(worker: Worker, request: Request, id: Str, sent: Finish) -> Response {
   database.write(request, worker.caller, (state, tx) => {
     var work = access.work_on(state, worker, id)
     holder = Holder { worker: tx.user_id, attempt: sent.attempt }
-    if work.job.finish(holder, sent.outcome, sent.message, tx.now) { work.save(edit state) }
+    if work.job.finish(holder, sent.outcome, sent.message, tx.now) {
+      work.save(edit state)
+      state.learn_from(edit tx, work.job)
+    }
+
     http.empty(204)
   })
 }

@@ -1,0 +1,83 @@
+// Sets each stage of a run beside the same stage in earlier runs of that kind of job.
+import sorted
+import ./stage { Stage, Tally }
+
+pub data Compared {
+  now: Tally,
+  earlier: List<Tally>,
+
+  // The reported substages in their order, and then any that are expected to turn up.
+  stages: List<Compared>,
+}
+
+pub fn compare(tree: Stage, earlier_runs: [Stage]) -> Compared {
+  var earlier = List<read Stage>()
+  for run in earlier_runs { earlier.push(run) }
+  compare_stage(tree, earlier)
+}
+
+fn compare_stage(stage: Stage, earlier: [read Stage]) -> Compared {
+  var by_name = Map<Text, List<read Stage>>()
+  for parent in earlier {
+    for substage in parent.stages { by_name.get_or_insert(substage.name, []).push(substage) }
+  }
+
+  var stages = List<Compared>()
+  for substage in stage.stages + expected_substages(stage, earlier) {
+    stages.push(
+      if by_name.get(substage.name) is some(same) {
+        compare_stage(substage, same)
+      } else {
+        compare_stage(substage, [])
+      }
+    )
+  }
+
+  Compared { now: stage.tally, earlier: earlier.map(each => each.tally), stages }
+}
+
+// The substages that haven't been reported, but that most earlier runs discovered later than the
+// point that this one has reached. Without them, a worker that only announces each stage as it gets
+// there would seem nearly finished at the end of its first.
+fn expected_substages(stage: Stage, earlier: [read Stage]) -> List<Stage> {
+  // With no substages yet, the stage's own history covers all that's to come.
+  if stage.tally.state is :done or stage.stages.is_empty() { return [] }
+
+  states = Map.of(stage.stages, each => (copy each.name, each.tally.state))
+  var votes = Map<Text, Int>()
+  for parent in earlier {
+    for substage in reverse parent.stages {
+      match states.get(substage.name) {
+        some(:running | :done) => break
+        some(:waiting) => {}
+        none => if substage.is_discovered { votes.increment(substage.name) }
+      }
+    }
+  }
+
+  votes.filter_map((name, count) => if 2 * count > earlier.size { Stage { name } } else { none })
+}
+
+// How many items a stage that's done had, or 0 if it didn't count them.
+pub fn size_of(finished: Tally) -> F64 { F64(finished.total else finished.done) }
+
+// How many items a stage will have in the end, if its total grows as it did in an earlier run.
+pub fn expected_items(now: Tally, then: Tally) -> F64? {
+  if now.state is :done and now.done > 0 { return size_of(now) }
+  total = F64(try now.total)
+  (first_now, first_then) = (F64(now.first_total else 0), F64(then.first_total else 0))
+  if now.state is :done or first_then == 0.0 {
+    total
+  } else {
+    max(total, first_now * size_of(then) / first_then)
+  }
+}
+
+// How many seconds a stage takes in all, if it goes at the pace of an earlier run.
+pub fn expected_seconds(now: Tally, then: Tally) -> F64 {
+  seconds = then.spent.float_seconds()
+  items = expected_items(now, then) else return seconds
+  if size_of(then) == 0.0 { seconds } else { seconds * items / size_of(then) }
+}
+
+pub fn median(values: [F64]) -> F64? { sorted.quantiles(values, [0.5]).map(found => found[0]) }

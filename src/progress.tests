@@ -1,0 +1,79 @@
+import ./report { Reported }
+import ./runs { counting, done, run_of, running, success_of, waiting }
+import ./stage { Stage }
+
+// The percentage after a run's first report, which came after this many seconds.
+fn percent(earlier: List<Stage>, stages: List<Reported>, seconds: Int = 0) -> Int {
+  tree = run_of([(0, copy stages), (seconds, stages)])
+  steady_percent(0, fraction_done(history.compare(tree, earlier)))
+}
+
+// A run whose query took this long, and whose 100 pages then took 20 seconds.
+fn export(query: Int) -> Stage {
+  success_of([
+    (0, [running("query"), waiting("pages")]),
+    (query, [done("query"), counting("pages", 0, 100)]),
+    (query + 20, [done("query"), done("pages")]),
+  ])
+}
+
+test "with no history, a stage's substages weigh the same" {
+  expect percent([], []) == 0
+  expect percent([], [done("a"), running("b", [done("c"), counting("d", 1, 2)])]) == 87
+  expect percent([], [running("a"), counting("b", 5, none), counting("c", 0, 0)], 60) == 0
+}
+
+test "a stage weighs its median time, so one slow run doesn't count for much" {
+  earlier = [export(70), export(9_000), export(80)]
+  expect percent(earlier, [done("query"), counting("pages", 0, 100)]) == 80
+  expect percent(earlier, [done("query"), counting("pages", 50, 100)]) == 90
+}
+
+test "a stage with more items weighs more" {
+  expect percent([export(80)], [done("query"), counting("pages", 0, 1_200)]) == 25
+}
+
+test "a stage with no total goes by its history, but never all the way" {
+  expect percent([export(80)], [running("query"), waiting("pages")], 40) == 40
+  expect percent([export(80)], [running("query"), waiting("pages")], 4_000) == 72
+  expect percent([export(80)], [done("query"), counting("pages", 50, none)]) == 90
+  expect percent([export(80)], [done("query"), counting("pages", 5_000, none)]) == 98
+}
+
+test "a new stage weighs as much as its siblings do on average" {
+  expect percent([export(80)], [done("query"), done("pages"), running("mail")]) == 66
+}
+
+test "new substages share their parent's weight" {
+  expect percent([export(80)], [running("query", [done("a"), running("b")]), waiting("pages")])
+    == 40
+}
+
+test "a stage that earlier runs discovered is expected, until the run has passed it" {
+  earlier = success_of([
+    (0, [running("a")]),
+    (10, [done("a"), running("b")]),
+    (70, [done("a"), done("b"), running("c")]),
+    (100, [done("a"), done("b"), done("c")]),
+  ])
+  expect percent([earlier], [done("a")]) == 10
+  expect percent([earlier], [done("a"), running("c")]) == 25
+
+  // It isn't expected if only half of the runs had it.
+  short = success_of([(0, [running("a")]), (10, [done("a")])])
+  expect percent([earlier, short], [counting("a", 1, 2)]) == 50
+}
+
+test "a stage that earlier runs planned, and this one doesn't, isn't expected" {
+  expect percent([export(80)], [counting("query", 1, 2)]) == 50
+}
+
+test "a total that grew in earlier runs is expected to grow again" {
+  earlier = success_of([(0, [counting("crawl", 0, 10)]), (50, [counting("crawl", 50, 50)])])
+  expect percent([earlier], [counting("crawl", 20, 20)]) == 20
+}
+
+test "stages that took no time still add up" {
+  instant = success_of([(0, [done("a"), done("b")])])
+  expect percent([instant], [done("a"), waiting("b")]) == 50
+}
