@@ -12,6 +12,7 @@ pub data Tally {
 
   // Stages that run side by side share the time, so that their sum is time on the clock.
   spent: Duration = 0s,
+  idle: Duration = 0s,  // the part of that when it had substages, and none was at work
 
   // When it or a substage last changed, and the longest that it has run without changing.
   changed_at: Moment = Moment.epoch(),
@@ -106,6 +107,7 @@ fn charge(step: Step, time: Duration) -> Stage {
   at_work = step.steps.count(each => each.was_at_work)
   var stage = copy step.stage
   stage.tally.spent += time
+  if at_work == 0 and not step.steps.is_empty() { stage.tally.idle += time }
   stage.stages =
     step.steps.map(each => charge(each, if each.was_at_work { time / at_work } else { 0s }))
   stage

@@ -1,0 +1,134 @@
+// Works out when a job is likely to finish, from earlier runs and from its own pace so far.
+import sorted
+import ./history { Compared, median }
+import ./progress { max_guessed_fraction }
+import ./stage { Tally }
+
+// A wait that's longer than a century is no estimate at all.
+const longest_wait = 3_155_760_000.0
+
+// `runs` is how many earlier runs it was learned from.
+pub data Estimate { made_at: Moment, earliest: Moment, likely: Moment, latest: Moment, runs: Int }
+  where made_at <= earliest <= likely <= latest
+
+// Returns none if there's nothing to go by yet.
+pub fn of_job(job: Compared, now: Moment) -> Estimate? {
+  left = try time_left(job)
+  if left.high > longest_wait { return none }
+  Estimate {
+    made_at: now,
+    earliest: now + try Duration.from_float_seconds(left.low),
+    likely: now + try Duration.from_float_seconds(left.likely),
+    latest: now + try Duration.from_float_seconds(left.high),
+    runs: job.earlier.size,
+  }
+}
+
+// What to tell an owner at `now`, which may be long after the estimate was made. No time in the
+// past is ever promised, so once the whole range has passed there's no estimate.
+pub fn Estimate.as_of(self, now: Moment) -> Estimate? {
+  claim (result is none) == (now > @latest)
+  claim if result is some(shown) { now <= shown.earliest and shown.latest == @latest }
+
+  if now > @latest { return none }
+  Estimate { ..self, earliest: max(@earliest, now), likely: max(@likely, now) }
+}
+
+// A range of seconds, with low <= likely <= high.
+data Span { low: F64, likely: F64, high: F64 }
+
+const no_time = Span { low: 0.0, likely: 0.0, high: 0.0 }
+
+fn Span.plus(self, other: Span) -> Span {
+  Span { low: @low + other.low, likely: @likely + other.likely, high: @high + other.high }
+}
+
+// The middle 80% of some predictions, with a margin that shrinks as there are more of them. From
+// just one, it's half to double.
+fn span_of(predictions: [F64]) -> Span? {
+  found = try sorted.quantiles(predictions, [0.1, 0.5, 0.9])
+  (low, likely, high) = (found[0], found[1], found[2])
+  margin = 1.1 + 0.9 / F64(predictions.size)
+  Span { low: low / margin, likely, high: high * margin }
+}
+
+// What's left of a stage that should take `whole`, when only the clock says how far along it is.
+// The longer that it overruns, the longer it may yet take.
+fn left_of(whole: Span, stage: Tally) -> Span {
+  spent = stage.spent.float_seconds()
+  Span {
+    low: max(whole.low - spent, 0.0),
+    likely: max(whole.likely, spent / max_guessed_fraction) - spent,
+    high: max(whole.high, spent * 1.5) - spent,
+  }
+}
+
+fn time_left(stage: Compared) -> Span? {
+  if stage.now.state is :done { return no_time }
+  if stage.stages.is_empty() { return time_left_of_leaf(stage) }
+
+  parts = stage.stages.map(substage => time_left(substage))
+  guess = guess_from_siblings(stage.stages, parts)
+  var sum = idle_time_left(stage)
+  for i, substage in stage.stages {
+    part = parts[i] else guess.map(whole => left_of(whole, substage.now))
+    sum = sum.plus(part else return time_left_of_leaf(stage))
+  }
+
+  sum
+}
+
+// A rough time for a substage about which nothing is known: a quarter to four times its siblings'.
+fn guess_from_siblings(siblings: [Compared], times_left: [Span?]) -> Span? {
+  var wholes = List<F64>()
+  for i, sibling in siblings {
+    whole = sibling.now.spent.float_seconds() + (times_left[i] else continue).likely
+    if whole > 0.0 { wholes.push(whole) }
+  }
+
+  if wholes.is_empty() { return none }
+  mean = wholes.sum() / F64(wholes.size)
+  Span { low: mean / 4.0, likely: mean, high: mean * 4.0 }
+}
+
+// The time that a stage can still be expected to spend between its substages, or after the last.
+fn idle_time_left(stage: Compared) -> Span {
+  span_of(stage.earlier.map(then => max(then.idle - stage.now.idle, 0s).float_seconds()))
+    else no_time
+}
+
+fn time_left_of_leaf(stage: Compared) -> Span? {
+  now = stage.now
+  total = now.total
+    else return left_of(try span_of(stage.earlier.map(then => whole_time(now, then))), now)
+
+  if not stage.earlier.is_empty() {
+    return span_of(stage.earlier.map(then => {
+      items = history.expected_items(now, then) else panic("a stage with a total has items")
+      time_for_rest(now, then, items)
+    }))
+  }
+
+  if now.done == total { return no_time }
+  if now.done == 0 or now.spent == 0s { return none }
+  span_of([now.spent.float_seconds() / F64(now.done) * F64(total - now.done)])
+}
+
+// How long a stage with no total takes in all, if it has as many items as an earlier run had.
+fn whole_time(now: Tally, then: Tally) -> F64 {
+  items = history.size_of(then)
+  if now.done == 0 or items == 0.0 { return then.spent.float_seconds() }
+  now.spent.float_seconds() + time_for_rest(now, then, items)
+}
+
+// How long it takes to get to `items`, at a blend of this run's pace and an earlier one's. The two
+// count equally once this run has done a quarter of the items, and this one's more from then on.
+fn time_for_rest(now: Tally, then: Tally, items: F64) -> F64 {
+  rest = items - F64(now.done)
+  if rest <= 0.0 { return 0.0 }
+
+  items_then = if history.size_of(then) > 0.0 { history.size_of(then) } else { items }
+  borrowed_items = min(items, items_then) / 4.0
+  borrowed_seconds = then.spent.float_seconds() * borrowed_items / items_then
+  rest * (now.spent.float_seconds() + borrowed_seconds) / (F64(now.done) + borrowed_items)
+}

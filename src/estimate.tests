@@ -1,0 +1,97 @@
+import random
+import ./report { Reported }
+import ./runs { at, counting, done, run_of, running, success_of, waiting }
+import ./stage { Stage }
+
+// The seconds left, earliest to latest, for a run that goes from `first` to `second` in `seconds`.
+fn left(
+  earlier: List<Stage>,
+  first: List<Reported>,
+  seconds: Int,
+  second: List<Reported>,
+) -> List<Int>? {
+  now = at(seconds)
+  found = try of_job(history.compare(run_of([(0, first), (seconds, second)]), earlier), now)
+  [found.earliest, found.likely, found.latest].map(time => ((time - now).ms() + 500) / 1_000)
+}
+
+fn rows(so_far: Int, total: Int = 100) -> List<Reported> { [counting("rows", so_far, total)] }
+
+fn rows_in(seconds: Int) -> Stage { success_of([(0, rows(0)), (seconds, rows(100))]) }
+
+test "a first run has no estimate until it has a pace" {
+  expect left([], rows(0), 10, rows(0)) is none
+  expect left([], [running("a")], 10, [running("a")]) is none
+  expect left([], rows(0), 10, rows(20)) == [20, 40, 80]
+}
+
+test "a stage about which nothing is known is guessed from its siblings, and widely" {
+  expect left([], [running("a"), waiting("b")], 40, [done("a"), running("b")]) == [10, 40, 160]
+}
+
+test "the range narrows as more runs agree, and widens if they don't" {
+  expect left([rows_in(100)], [], 0, []) == [50, 100, 200]
+  expect left(List.filled(18, rows_in(100)), [], 0, []) == [87, 100, 115]
+  expect left(List.filled_by(18, i => rows_in(if i < 5 { 300 } else { 100 })), [], 0, [])
+    == [87, 100, 345]
+}
+
+test "history is scaled to the number of items, and blended with this run's pace" {
+  expect left([rows_in(100)], rows(0, 300), 0, rows(0, 300)) == [150, 300, 600]
+  expect left([rows_in(100)], rows(0), 75, rows(25)) == [75, 150, 300]
+}
+
+test "a stage with no total that overruns is never said to be over" {
+  expect left([rows_in(100)], [running("rows")], 900, [running("rows")]) == [0, 100, 450]
+}
+
+test "time that earlier runs spent after their last stage is allowed for" {
+  earlier = success_of([(0, rows(0)), (10, [done("rows")]), (70, [done("rows")])])
+  expect left([earlier], rows(0), 10, [done("rows")]) == [30, 60, 120]
+}
+
+test "a wait of centuries gives no estimate" {
+  expect left([], rows(0, (1 << 53) - 1), 10, rows(1, (1 << 53) - 1)) is none
+}
+
+// What a worker reports `elapsed` seconds into a job whose stages take these times. It queries,
+// renders `pages` pages, and only announces its upload when it gets there.
+fn export_at(elapsed: Int, times: [Int; 3], pages: Int) -> List<Reported> {
+  if elapsed < times[0] {
+    return [running("query"), Reported { ..waiting("pages"), total: pages }]
+  }
+
+  rendered = pages * (elapsed - times[0]) / times[1]
+  if rendered < pages { return [done("query"), counting("pages", rendered, pages)] }
+  [done("query"), done("pages"), running("upload")]
+}
+
+test "over exports of varied size and speed, the range holds and the percentage tracks the time" {
+  var rng = random.new(each(1..=3)), earlier = List<Stage>()
+  var looks = 0, hits = 0, points_off = 0
+  for run in 0..30 {
+    (pages, slowness) = (200 + rng.below(1_800), 70 + rng.below(60))
+    times = [30 + rng.below(40), pages * slowness / 400, 60 + rng.below(60)]
+    end = times.sum()
+
+    var tree = stage.root(at(0)), since = at(0), percent = 0
+    for elapsed in 0..end by 10 {
+      tree = tree.after_report(export_at(elapsed, times, pages), since, at(elapsed))
+      since = at(elapsed)
+      if run < 5 { continue }
+
+      compared = history.compare(tree, earlier.last_items(20))
+      found = of_job(compared, since) else panic("there's history to go by")
+      percent = progress.steady_percent(percent, progress.fraction_done(compared))
+      looks += 1
+      if found.earliest <= at(end) <= found.latest { hits += 1 }
+      points_off += (percent - 100 * elapsed / end).abs()
+      if end - elapsed > 100 { expect found.latest - found.earliest < at(end) - since + 60s }
+    }
+
+    earlier.push(tree.after_success(since, at(end)))
+  }
+
+  expect 100 * hits >= 85 * looks
+  expect points_off <= 4 * looks
+}
