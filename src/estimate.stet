@@ -7,6 +7,9 @@ import ./stage { Tally }
 // A wait that's longer than a century is no estimate at all.
 const longest_wait = 3_155_760_000.0
 
+// Even with no work left, the worker needs a moment to say so before its job is overdue.
+const shortest_latest = 5.0
+
 // `runs` is how many earlier runs it was learned from.
 pub data Estimate { made_at: Moment, earliest: Moment, likely: Moment, latest: Moment, runs: Int }
   where made_at <= earliest <= likely <= latest
@@ -19,7 +22,7 @@ pub fn of_job(job: Compared, now: Moment) -> Estimate? {
     made_at: now,
     earliest: now + try Duration.from_float_seconds(left.low),
     likely: now + try Duration.from_float_seconds(left.likely),
-    latest: now + try Duration.from_float_seconds(left.high),
+    latest: now + try Duration.from_float_seconds(max(left.high, shortest_latest)),
     runs: job.earlier.size,
   }
 }

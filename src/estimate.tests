@@ -50,6 +50,10 @@ test "time that earlier runs spent after their last stage is allowed for" {
   expect left([earlier], rows(0), 10, [done("rows")]) == [30, 60, 120]
 }
 
+test "a job with no work left is given a moment to finish" {
+  expect left([], rows(0), 10, rows(100)) == [0, 0, 5]
+}
+
 test "a wait of centuries gives no estimate" {
   expect left([], rows(0, (1 << 53) - 1), 10, rows(1, (1 << 53) - 1)) is none
 }

@@ -1,6 +1,7 @@
 // One job's life. Its fields change only through the methods here.
 import error
 import server/store
+import ./estimate { Estimate }
 import ./history
 import ./progress
 import ./report { Reported }
@@ -28,6 +29,7 @@ pub data Run {
   heard_at: Moment,   // when it was claimed, or its newest report came
   sequence: Int = 0,  // the worker's number for that report
   tree: Stage,
+  estimate: Estimate?,
 }
 
 pub fn Run.lease_ends_at(self) -> Moment { @heard_at + @lease }
@@ -69,12 +71,27 @@ pub fn Job.is_claimable(self, now: Moment) -> Bool {
 }
 
 // Gives the job to a worker, and returns the number of this attempt.
-pub fn Job.start(edit self, worker: Str, lease: Duration, now: Moment) -> Int {
+pub fn Job.start(
+  edit self,
+  worker: Str,
+  lease: Duration,
+  earlier_runs: [Stage],
+  now: Moment,
+) -> Int {
   require @is_claimable(now)
 
   attempt = @attempts() + 1
   @status = :running
-  @run = Run { holder: Holder { worker, attempt }, lease, heard_at: now, tree: stage.root(now) }
+  tree = stage.root(now)
+  first_estimate = estimate.of_job(history.compare(tree, earlier_runs), now)
+  @run = Run {
+    holder: Holder { worker, attempt },
+    lease,
+    heard_at: now,
+    tree,
+    estimate: first_estimate,
+  }
+
   attempt
 }
 
@@ -105,9 +122,9 @@ pub fn Job.report(
   if sequence <= run.sequence { return false }
 
   tree = run.tree.after_report(stages, run.heard_at, now)
-  @percent =
-    progress.steady_percent(@percent, progress.fraction_done(history.compare(tree, earlier_runs)))
-  @run = Run { ..run, heard_at: now, sequence, tree }
+  compared = history.compare(tree, earlier_runs)
+  @percent = progress.steady_percent(@percent, progress.fraction_done(compared))
+  @run = Run { ..run, heard_at: now, sequence, tree, estimate: estimate.of_job(compared, now) }
   true
 }
 

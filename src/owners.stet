@@ -28,7 +28,7 @@ fn create(caller: SignedIn<Text>, request: Request, new: NewJob) -> Response {
     (id, job) = (tx.new_id(), Job(new.kind, tx.now))
     state.jobs.insert(id, Private(tx.user_id, job))
     if input is some(text) { state.inputs.insert(id, Private(tx.user_id, text)) }
-    Created(views.of_job(id, job)).respond()
+    Created(views.of_job(id, job, tx.now)).respond()
   })
 }
 
@@ -37,16 +37,19 @@ JobList is Json { writes_null = true }
 
 // Lists the caller's jobs, newest first.
 fn list(caller: SignedIn<Text>, request: Request, wanted: views.WantedPage) -> JobList {
+  now = Clock.now()
   database.read(request, state => {
     owner = access.owner_for(caller)
     rows = state.jobs.all_with_key(it => it.owner, caller.id).reversed()
-    page = rows.page(wanted.from, wanted.limit, (id, _) => views.summary(id, owner.job(state, id)))
+    page =
+      rows.page(wanted.from, wanted.limit, (id, _) => views.summary(id, owner.job(state, id), now))
     JobList { jobs: page.items, next: page.next }
   })
 }
 
 fn show(caller: SignedIn<Text>, request: Request, id: Str) -> JobView {
-  database.read(request, state => views.of_job(id, access.owner_for(caller).job(state, id)))
+  now = Clock.now()
+  database.read(request, state => views.of_job(id, access.owner_for(caller).job(state, id), now))
 }
 
 fn cancel(caller: SignedIn<Text>, request: Request, id: Str) -> Response {
@@ -54,7 +57,7 @@ fn cancel(caller: SignedIn<Text>, request: Request, id: Str) -> Response {
     var job = access.owner_in(tx).job(state, id)
     job.cancel(tx.now)
     state.jobs.put(id, Private(tx.user_id, job))
-    http.json_of(200, views.of_job(id, job))
+    http.json_of(200, views.of_job(id, job, tx.now))
   })
 }
 

@@ -1,6 +1,7 @@
 // Scenes in which a worker reports, and the owner looks at the job.
 import tasks
-import server/scenarios { TestClient, power_loss, start, wait }
+import time
+import server/scenarios { Reply, TestClient, power_loss, start, wait }
 import ./clients { appoint, claim_job, finish_job, send_report, sign_up, start_job, with_server }
 import ./runs { counting, done, running, waiting }
 
@@ -48,6 +49,7 @@ test "the owner sees the nested stages" {
 test "a late or repeated report changes nothing, even after a power failure" {
   with_server(() => {
     (ann, will, id) = claimed_job()
+    wait(1m)  // At this pace, the estimate is still ahead after the restart.
     expect send_report(will, id, 5, [counting("rows", 5, 10)]).json_at("applied") == "true"
     seen = ann.get("/jobs/{id}")
 
@@ -143,5 +145,57 @@ test "a stage weighs as much as it took in other owners' jobs of the same kind" 
       _ = send_report(will, id, 1, [done("query"), running("render")])
       expect bo.get("/jobs/{id}").int_at("percent") == percent
     }
+  })
+}
+
+// Runs a job of 100 rows that does ten of them in each `step`.
+fn run_to_success(owner: TestClient, worker: TestClient, step: Duration) {
+  id = start_job(owner)
+  _ = claim_job(worker)
+  for i in 0..10 {
+    _ = send_report(worker, id, i + 1, [counting("rows", i * 10, 100)])
+    wait(step)
+  }
+
+  _ = finish_job(worker, id)
+}
+
+// How many seconds from now one of the job's estimated times is.
+fn seconds_until(seen: Reply, field: Str) -> Int {
+  moment = time.parse(seen.text_at("estimate.{field}")) else panic("it isn't a time")
+  (moment.ms() - scenarios.checkpoint().at + 500) / 1_000
+}
+
+test "an estimate is learned, outlasts a restart, and is never in the past" {
+  with_server(() => {
+    (ann, will, first) = claimed_job()
+    expect ann.get("/jobs/{first}").json_at("estimate") == "null"
+    _ = finish_job(will, first, "failed")
+    run_to_success(ann, will, 10s)
+    power_loss()
+    start([])
+
+    id = start_job(ann)
+    expect ann.get("/jobs/{id}").json_at("estimate") == "null"
+    _ = claim_job(will)
+    seen = ann.get("/jobs/{id}")
+    expect seen.int_at("estimate.runs") == 1
+    expect ["earliest", "likely", "latest"].map(field => seconds_until(seen, field))
+      == [50, 100, 200]
+
+    wait(120s)
+    late = ann.get("/jobs/{id}")
+    expect ["earliest", "likely", "latest"].map(field => seconds_until(late, field)) == [0, 0, 80]
+    expect late.json_at("overdue") == "false"
+
+    wait(90s)
+    overdue = ann.get("/jobs/{id}")
+    expect overdue.json_at("estimate") == "null" and overdue.json_at("overdue") == "true"
+
+    _ = send_report(will, id, 1, [counting("rows", 50, 100)])
+    expect seconds_until(ann.get("/jobs/{id}"), "likely") == 157
+    _ = finish_job(will, id)
+    ended = ann.get("/jobs/{id}")
+    expect ended.json_at("estimate") == "null" and ended.json_at("overdue") == "false"
   })
 }

@@ -41,7 +41,7 @@ test "a job that has ended never changes" {
 }
 
 fn claimed_by(worker: Str, take job: Job, now: Moment = start) -> Job {
-  _ = job.start(worker, 1m, now)
+  _ = job.start(worker, 1m, [], now)
   job
 }
 

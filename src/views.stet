@@ -1,6 +1,7 @@
 // What an owner is told about a job.
 import json { Json }
 import server/http
+import ./estimate { Estimate }
 import ./job { Job, Status }
 import ./report { Phase }
 import ./stage { Stage }
@@ -13,6 +14,8 @@ pub data JobView {
   kind: Text,
   status: Status,
   percent: Int,
+  estimate: Estimate?,
+  overdue: Bool,  // Its last estimate has passed, with no report since.
   created_at: Moment,
   ended_at: Moment?,
   attempts: Int,
@@ -24,9 +27,9 @@ pub JobView is Json { writes_null = true }
 
 pub data StageView { path: List<Text>, state: Phase, done: Int, total: Int? }
 
-pub fn of_job(id: Str, job: Job) -> JobView {
+pub fn of_job(id: Str, job: Job, now: Moment) -> JobView {
   stages = if job.run is some(run) { stages_under(run.tree, []) } else { [] }
-  JobView { ..summary(id, job), stages: some(some(stages)) }
+  JobView { ..summary(id, job, now), stages: some(some(stages)) }
 }
 
 // Lists each stage, followed by its substages.
@@ -48,12 +51,16 @@ fn stages_under(parent: Stage, parent_path: List<Text>) -> List<StageView> {
   views
 }
 
-pub fn summary(id: Str, job: Job) -> JobView {
+pub fn summary(id: Str, job: Job, now: Moment) -> JobView {
+  last_estimate = if job.has_ended() { none } else { job.run?.estimate }
+  estimate = last_estimate?.as_of(now)
   JobView {
     id,
     kind: job.kind,
     status: job.status,
     percent: job.percent,
+    estimate,
+    overdue: last_estimate is not none and estimate is none,
     created_at: job.created_at,
     ended_at: job.ended_at,
     attempts: job.attempts(),

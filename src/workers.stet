@@ -26,7 +26,8 @@ fn hand_out(worker: Worker, request: Request, wanted: Wanted) -> Response {
   database.write(request, worker.caller, (state, tx) => {
     id = state.next_job(wanted.kinds, tx.now) else return http.empty(204)
     var work = access.work_on(state, worker, id)
-    attempt = work.job.start(tx.user_id, Duration.from_seconds(wanted.lease_seconds), tx.now)
+    lease = Duration.from_seconds(wanted.lease_seconds)
+    attempt = work.job.start(tx.user_id, lease, state.earlier_runs(work.job.kind), tx.now)
     work.save(edit state)
     input = work.input(state).map(text => RawJson.read_json(text) else panic("an input is JSON"))
     http.json_of(200, Claimed { id, kind: work.job.kind, attempt, input })
