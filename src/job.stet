@@ -6,6 +6,7 @@ import ./history
 import ./progress
 import ./report { Reported }
 import ./stage { Stage }
+import ./stall
 
 // The name of a kind of job, such as "orders-export". Jobs of one kind learn from each other.
 pub type Kind = Text where is_kind(it), "must be 1 to 64 letters, digits, dashes or underscores"
@@ -58,6 +59,10 @@ pub fn Job.attempts(self) -> Int { @run?.holder.attempt else 0 }
 // The number of this attempt's newest report, or 0 before its first.
 pub fn Job.sequence(self) -> Int { @run?.sequence else 0 }
 
+pub fn Job.is_stalled(self, now: Moment) -> Bool {
+  @status is :running and @run is some(run) and stall.any_is_stalled(run.tree, now)
+}
+
 // The tree that later jobs should learn from, if any. A second attempt may have picked up where the
 // first one stopped, so its times would mislead.
 pub fn Job.lesson(self) -> Stage? {
@@ -82,16 +87,11 @@ pub fn Job.start(
 
   attempt = @attempts() + 1
   @status = :running
-  tree = stage.root(now)
-  first_estimate = estimate.of_job(history.compare(tree, earlier_runs), now)
-  @run = Run {
-    holder: Holder { worker, attempt },
-    lease,
-    heard_at: now,
-    tree,
-    estimate: first_estimate,
-  }
-
+  var tree = stage.root(now)
+  compared = history.compare(tree, earlier_runs)
+  stall.set_limits(edit tree, compared)
+  holder = Holder { worker, attempt }
+  @run = Run { holder, lease, heard_at: now, tree, estimate: estimate.of_job(compared, now) }
   attempt
 }
 
@@ -121,8 +121,9 @@ pub fn Job.report(
   run = @run_held_by(holder)
   if sequence <= run.sequence { return false }
 
-  tree = run.tree.after_report(stages, run.heard_at, now)
+  var tree = run.tree.after_report(stages, run.heard_at, now)
   compared = history.compare(tree, earlier_runs)
+  stall.set_limits(edit tree, compared)
   @percent = progress.steady_percent(@percent, progress.fraction_done(compared))
   @run = Run { ..run, heard_at: now, sequence, tree, estimate: estimate.of_job(compared, now) }
   true

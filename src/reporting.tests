@@ -199,3 +199,42 @@ test "an estimate is learned, outlasts a restart, and is never in the past" {
     expect ended.json_at("estimate") == "null" and ended.json_at("overdue") == "false"
   })
 }
+
+test "a stall is flagged despite heartbeats, and clears with progress or the job's end" {
+  with_server(() => {
+    (ann, will) = (sign_up("ann"), appoint("will", "worker"))
+    run_to_success(ann, will, 10s)
+    id = start_job(ann)
+    _ = claim_job(will)
+    _ = send_report(will, id, 1, [counting("rows", 1, 100)])
+    wait(15s)
+    _ = send_report(will, id, 2, [counting("rows", 1, 100)])
+    expect stall_flags(ann, id) == ["false", "false"]
+    wait(10s)
+    expect stall_flags(ann, id) == ["true", "true"]
+    expect ann.get("/jobs").json_at("jobs.0.stalled") == "true"
+
+    _ = send_report(will, id, 3, [counting("rows", 2, 100)])
+    expect stall_flags(ann, id) == ["false", "false"]
+    wait(25s)
+    expect stall_flags(ann, id) == ["true", "true"]
+    _ = ann.post("/jobs/{id}/cancel", "")
+    expect stall_flags(ann, id) == ["false", "false"]
+  })
+}
+
+// The job's flag, and its first stage's.
+fn stall_flags(owner: TestClient, id: Str) -> List<Text> {
+  seen = owner.get("/jobs/{id}")
+  [seen.json_at("stalled"), seen.json_at("stages.0.stalled")]
+}
+
+test "a job is flagged if its worker never reports, but not while it's queued" {
+  with_server(() => {
+    (ann, _, claimed) = claimed_job()
+    queued = start_job(ann)
+    wait(6m)
+    expect ann.get("/jobs/{claimed}").json_at("stalled") == "true"
+    expect ann.get("/jobs/{queued}").json_at("stalled") == "false"
+  })
+}

@@ -22,7 +22,8 @@ pub data Tally {
 pub data Stage {
   name: Name,
   tally: Tally = Tally {},
-  is_discovered: Bool = false,  // It was missing from its parent's first list of substages.
+  is_discovered: Bool = false,      // It was missing from its parent's first list of substages.
+  pause_limit: Duration = forever,  // set from its history, after each report
   stages: List<Stage> = [],
 }
 

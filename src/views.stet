@@ -5,6 +5,7 @@ import ./estimate { Estimate }
 import ./job { Job, Status }
 import ./report { Phase }
 import ./stage { Stage }
+import ./stall
 
 pub type PageSize = Int where 1 <= it <= 200
 pub data WantedPage is http.Query { from: Text = "", limit: PageSize = 50 }
@@ -16,6 +17,7 @@ pub data JobView {
   percent: Int,
   estimate: Estimate?,
   overdue: Bool,  // Its last estimate has passed, with no report since.
+  stalled: Bool,
   created_at: Moment,
   ended_at: Moment?,
   attempts: Int,
@@ -25,15 +27,15 @@ pub data JobView {
 
 pub JobView is Json { writes_null = true }
 
-pub data StageView { path: List<Text>, state: Phase, done: Int, total: Int? }
+pub data StageView { path: List<Text>, state: Phase, done: Int, total: Int?, stalled: Bool }
 
 pub fn of_job(id: Str, job: Job, now: Moment) -> JobView {
-  stages = if job.run is some(run) { stages_under(run.tree, []) } else { [] }
+  stages = if job.run is some(run) { stages_under(run.tree, [], job, now) } else { [] }
   JobView { ..summary(id, job, now), stages: some(some(stages)) }
 }
 
 // Lists each stage, followed by its substages.
-fn stages_under(parent: Stage, parent_path: List<Text>) -> List<StageView> {
+fn stages_under(parent: Stage, parent_path: List<Text>, job: Job, now: Moment) -> List<StageView> {
   var views = List<StageView>()
   for stage in parent.stages {
     var path = copy parent_path
@@ -43,9 +45,10 @@ fn stages_under(parent: Stage, parent_path: List<Text>) -> List<StageView> {
       state: stage.tally.state,
       done: stage.tally.done,
       total: stage.tally.total,
+      stalled: not job.has_ended() and stall.is_stalled(stage, now),
     })
 
-    views.append(stages_under(stage, path))
+    views.append(stages_under(stage, path, job, now))
   }
 
   views
@@ -61,6 +64,7 @@ pub fn summary(id: Str, job: Job, now: Moment) -> JobView {
     percent: job.percent,
     estimate,
     overdue: last_estimate is not none and estimate is none,
+    stalled: job.is_stalled(now),
     created_at: job.created_at,
     ended_at: job.ended_at,
     attempts: job.attempts(),

@@ -1,0 +1,33 @@
+// Decides when a stage has gone without progress for too long.
+import ./history { Compared }
+import ./stage { Stage }
+
+const limit_without_history = 5m
+
+// Below this, a pause is more likely to be the network than the stage.
+const shortest_limit = 10s
+
+// How long a stage may pause, given its longest pause in each earlier run. It's twice the longest
+// of those, leaving out the worst tenth so that one bad day doesn't hide the next.
+pub fn limit_for(pauses: [Duration]) -> Duration {
+  if pauses.is_empty() { return limit_without_history }
+  ordered = pauses.sorted()
+  max(ordered[ordered.size - 1 - ordered.size / 10] * 2, shortest_limit)
+}
+
+// Saves each stage's limit in the tree, so that looking at a job doesn't have to read its history.
+pub fn set_limits(edit stage: Stage, compared: Compared) {
+  stage.pause_limit = limit_for(compared.earlier.map(then => then.longest_pause))
+  for i, edit substage in stage.stages { set_limits(edit substage, compared.stages[i]) }
+}
+
+// While a substage is running, it's the substage that is judged.
+pub fn is_stalled(stage: Stage, now: Moment) -> Bool {
+  stage.tally.state is :running
+    and not stage.stages.any(substage => substage.tally.state is :running)
+    and now - stage.tally.changed_at > stage.pause_limit
+}
+
+pub fn any_is_stalled(stage: Stage, now: Moment) -> Bool {
+  is_stalled(stage, now) or stage.stages.any(substage => any_is_stalled(substage, now))
+}

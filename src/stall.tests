@@ -1,0 +1,46 @@
+import ./report { Reported }
+import ./runs { at, counting, done, run_of, running, success_of, waiting }
+
+expect limit_for([]) == 5m
+expect limit_for([0s]) == 10s
+expect limit_for([1h, 20s]) == 2h
+expect limit_for(List.filled_by(10, i => if i == 3 { 9h } else { 1m })) == 2m
+
+// A run whose query takes an hour, and whose rows then come every 20 seconds.
+fn earlier_run() -> Stage {
+  success_of([
+    (0, [running("query"), waiting("rows")]),
+    (3_600, [done("query"), counting("rows", 0, 2)]),
+    (3_620, [done("query"), counting("rows", 1, 2)]),
+    (3_640, [done("query"), done("rows")]),
+  ])
+}
+
+// Whether a job is stalled, and which of its stages are, this long after its only report.
+fn flags(stages: List<Reported>, seconds: Int) -> (Bool, List<Text>) {
+  var tree = run_of([(0, stages)])
+  set_limits(edit tree, history.compare(tree, [earlier_run()]))
+  stalled = tree.stages.filter(stage => is_stalled(stage, at(seconds)))
+  (any_is_stalled(tree, at(seconds)), stalled.map(stage => stage.name))
+}
+
+test "each stage is judged by its own history" {
+  expect flags([running("query"), waiting("rows")], 7_200) == (false, [])
+  expect flags([running("query"), waiting("rows")], 7_201) == (true, ["query"])
+  expect flags([done("query"), counting("rows", 1, 9)], 40) == (false, [])
+  expect flags([running("query"), counting("rows", 1, 9)], 41) == (true, ["rows"])
+}
+
+test "a stage with no history is given five minutes" {
+  expect flags([running("mail")], 300) == (false, [])
+  expect flags([running("mail")], 301) == (true, ["mail"])
+}
+
+test "a stalled substage is flagged in place of its parent" {
+  expect flags([running("rows", [running("new")])], 300) == (false, [])
+  expect flags([running("rows", [running("new")])], 301) == (true, [])
+}
+
+test "a job can stall between its stages" {
+  expect flags([done("query"), waiting("rows")], 7_201) == (true, [])
+}
