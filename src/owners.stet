@@ -8,11 +8,13 @@ import ./access
 import ./job { Job, Kind }
 import ./state { database }
 import ./views { JobView }
+import ./watch
 
 pub fn add_routes(edit router: http.Router<Text>) {
   router.write("POST /jobs", create)
   router.read("GET /jobs", list)
   router.read("GET /jobs/:id", show)
+  router.stream("GET /jobs/:id/events", watch.watch)
   router.write("POST /jobs/:id/cancel", cancel)
   router.write("DELETE /jobs/:id", delete)
 }

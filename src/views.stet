@@ -71,3 +71,9 @@ pub fn summary(id: Str, job: Job, now: Moment) -> JobView {
     message: job.message,
   }
 }
+
+// Between two reports, stalls only ever begin, so their number says whether there's a new one.
+pub fn JobView.count_stalls(self) -> Int {
+  some(some(stages)) = @stages else return 0
+  stages.count(stage => stage.stalled) + if @stalled { 1 } else { 0 }
+}

@@ -1,0 +1,59 @@
+import server/scenarios { wait }
+import ./clients { appoint, claim_job, finish_job, send_report, sign_up, start_job, with_server }
+import ./runs { counting, running }
+
+with scenarios
+
+test "an owner is sent each change, and a stall, until the job ends" {
+  with_server(() => {
+    (ann, will) = (sign_up("ann"), appoint("will", "worker"))
+    id = start_job(ann)
+    live = ann.stream("/jobs/{id}/events")
+    expect live.next(1s).text_at("status") == "queued"
+    _ = claim_job(will)
+    expect live.next(1s).text_at("status") == "running"
+
+    _ = send_report(will, id, 2, [running("query")])
+    expect live.next(1s).json_at("stages.0.path") == `["query"]`
+    _ = send_report(will, id, 1, [counting("query", 1, 2)])
+    expect live.read_for(299s).is_empty()
+    expect live.next(4s).json_at("stages.0.stalled") == "true"
+
+    _ = send_report(will, id, 3, [counting("query", 1, 2)])
+    moving = live.next(1s)
+    expect moving.int_at("percent") == 50 and moving.json_at("stalled") == "false"
+    _ = finish_job(will, id)
+    expect live.next(1s).int_at("percent") == 100
+    _ = live.wait_for_close(1s)
+  })
+}
+
+test "a stream that has been quiet still hears of a change at once" {
+  with_server(() => {
+    (ann, bo) = (sign_up("ann"), sign_up("bo"))
+    id = start_job(ann)
+    live = ann.stream("/jobs/{id}/events")
+    _ = live.next(1s)
+    for _ in 0..20 {
+      _ = start_job(bo)
+      wait(50ms)
+    }
+
+    _ = ann.post("/jobs/{id}/cancel", "")
+    expect live.next(200ms).text_at("status") == "canceled"
+    _ = live.wait_for_close(1s)
+  })
+}
+
+test "a job that has ended is sent once, and only to its owner" {
+  with_server(() => {
+    ann = sign_up("ann")
+    id = start_job(ann)
+    _ = ann.post("/jobs/{id}/cancel", "")
+    expect sign_up("bo").get("/jobs/{id}/events").status() == 404
+
+    whole = ann.get("/jobs/{id}/events")
+    expect whole.body.count("data:") == 1 and whole.body.contains("id: end")
+    expect ann.with_header("last-event-id", "end").get("/jobs/{id}/events").status() == 410
+  })
+}
