@@ -1,8 +1,9 @@
 // The people who call the server in scenes.
 import json
-import server/scenarios { Reply, TestClient, anonymous, as_user }
+import server/scenarios { Reply, TestClient, anonymous, as_user, wait }
 import ./main
 import ./report { Reported }
+import ./runs { counting }
 
 // Olga is the first operator.
 pub fn with_server(scene: fn()) {
@@ -61,4 +62,16 @@ pub fn send_report(
 ) -> Reply {
   body = json.encode_deep(Report { attempt, sequence, stages }) catch _ { panic("it's too deep") }
   worker.post("/work/{id}/reports", body)
+}
+
+// Runs a job of 100 rows that does ten of them in each `step`.
+pub fn run_to_success(owner: TestClient, worker: TestClient, step: Duration) {
+  id = start_job(owner)
+  _ = claim_job(worker)
+  for i in 0..10 {
+    _ = send_report(worker, id, i + 1, [counting("rows", i * 10, 100)])
+    wait(step)
+  }
+
+  _ = finish_job(worker, id)
 }

@@ -1,6 +1,7 @@
 // One job's life. Its fields change only through the methods here.
 import error
 import server/store
+import ./accuracy { Forecast }
 import ./estimate { Estimate }
 import ./history
 import ./progress
@@ -43,6 +44,9 @@ pub type Job {
   pub readonly run: Run? = none,
   pub readonly ended_at: Moment? = none,
   pub readonly message: Text? = none,  // what the worker said as it finished
+
+  // The first estimate that was made in each tenth of its progress, for operators to review.
+  pub readonly forecasts: List<Forecast> = [],
 }
   claim (@percent == 100) == (@status is :succeeded)
 
@@ -92,6 +96,7 @@ pub fn Job.start(
   stall.set_limits(edit tree, compared)
   holder = Holder { worker, attempt }
   @run = Run { holder, lease, heard_at: now, tree, estimate: estimate.of_job(compared, now) }
+  @keep_forecast()
   attempt
 }
 
@@ -126,7 +131,13 @@ pub fn Job.report(
   stall.set_limits(edit tree, compared)
   @percent = progress.steady_percent(@percent, progress.fraction_done(compared))
   @run = Run { ..run, heard_at: now, sequence, tree, estimate: estimate.of_job(compared, now) }
+  @keep_forecast()
   true
+}
+
+fn Job.keep_forecast(edit self) {
+  forecast = Forecast { percent: @percent, estimate: @run?.estimate else return }
+  if @forecasts.last()?.tenth() != forecast.tenth() { @forecasts.push(forecast) }
 }
 
 // Returns false if this repeats the call that ended the job, so that a worker can safely retry.

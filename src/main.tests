@@ -52,7 +52,7 @@ fn set_up_customer(name: Str) -> Customer {
   Customer {
     people: [owner],
     staff: [operator],
-    staff_only: ["/members/*", "/work/*"],
+    staff_only: ["/members/*", "/work/*", "/accuracy/*"],
     leavers: [(spare, spare.new_request("POST", "/logout", ""))],
   }
 }

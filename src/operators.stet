@@ -5,10 +5,16 @@ import server/http { Request, Response, Staff }
 import server/members
 import server/verbs { Verbs }
 import ./access { Role }
+import ./accuracy { Scored, Summary }
+import ./job { Kind }
 import ./state { database }
+import ./views { WantedPage }
 
 pub fn add_routes(edit router: http.Router<Text>) {
   router.write("PUT /members/:name/role", set_role)
+  router.read("GET /accuracy", list_kinds)
+  router.read("GET /accuracy/:kind", summarize)
+  router.read("GET /accuracy/:kind/runs", list_runs)
 }
 
 data NewRole is Json { role: Role }
@@ -19,5 +25,44 @@ fn set_role(caller: Staff<Text>, request: Request, name: Str, new: NewRole) -> R
     member = error.found(tx.members.by_name(name))
     members.set_role(edit tx, member.id, new.role.rank, members.as_staff(caller), database)
     http.empty(204)
+  })
+}
+
+data KindView { kind: Text, runs: Int }
+data KindList { kinds: List<KindView>, next: Text? }
+KindList is Json { writes_null = true }
+
+// Lists the kinds that have succeeded at least once. A page's cursor is its first kind.
+fn list_kinds(_: Staff<Text>, request: Request, wanted: WantedPage) -> KindList {
+  database.read(request, state => {
+    var kinds = List<KindView>()
+    var next = state.reviews.all().from(wanted.from).limit(1).keys().first()?.0
+    while kinds.size < wanted.limit {
+      kind = next else break
+      kinds.push(KindView { kind, runs: state.reviews.count_under(kind) })
+      next = state.reviews.all().after(kind).limit(1).keys().first()?.0
+    }
+
+    KindList { kinds, next }
+  })
+}
+
+fn summarize(_: Staff<Text>, request: Request, kind: Kind) -> Summary {
+  database.read(request, state => accuracy.summarize(state.reviews.all().under(kind).values()))
+}
+
+data RunView { job_id: Text, finished_at: Moment, estimates: List<Scored> }
+data RunList { runs: List<RunView>, next: Text? }
+RunList is Json { writes_null = true }
+
+// Lists a kind's runs, newest first, each with its estimates.
+fn list_runs(_: Staff<Text>, request: Request, kind: Kind, wanted: WantedPage) -> RunList {
+  database.read(request, state => {
+    rows = state.reviews.all().under(kind).reversed()
+    page = rows.page(wanted.from, wanted.limit, (_, review) => {
+      RunView { job_id: review.job_id, finished_at: review.finished_at, estimates: review.scored() }
+    })
+
+    RunList { runs: page.items, next: page.next }
   })
 }

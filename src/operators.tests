@@ -1,5 +1,7 @@
 import server/scenarios
-import ./clients { appoint, log_in, sign_up, with_server }
+import ./clients {
+  appoint, claim_job, finish_job, log_in, run_to_success, sign_up, start_job, with_server,
+}
 
 with scenarios
 
@@ -15,5 +17,53 @@ test "only an operator gives out roles" {
     expect operator.put("/members/ann/role", `{"role":"operator"}`).status() == 204
     expect ann.put("/members/will/role", `{"role":"owner"}`).status() == 204
     expect ann.put("/members/olga/role", `{"role":"owner"}`).status() == 403
+  })
+}
+
+test "an operator reviews how the estimates of successful jobs turned out" {
+  with_server(() => {
+    (operator, ann, will) = (log_in("olga"), sign_up("ann"), appoint("will", "worker"))
+    for step in [10s, 10s, 60s] { run_to_success(ann, will, step) }
+    failed = start_job(ann)
+    _ = claim_job(will)
+    _ = finish_job(will, failed, "failed")
+
+    // The reviews outlast the owner's account.
+    expect ann.call("DELETE", "/me", `{"password":"ann password"}`).status() == 204
+    expect scenarios.becomes_true(1m, () => scenarios.stored_rows("jobs").is_empty())
+
+    // The first run had no estimate until it had a pace, and the third was far slower than the
+    // rest.
+    summary = operator.get("/accuracy/export")
+    expect summary.int_at("runs") == 3 and summary.int_at("overall.estimates") == 29
+    expect summary.int_at("by_progress.0.score.in_range") == 1
+    expect summary.int_at("by_progress.0.score.finished_late") == 1
+    expect summary.int_at("by_progress.9.score.in_range") == 3
+
+    newest = operator.get("/accuracy/export/runs?limit=1")
+    expect newest.text_at("runs.0.estimates.0.finished") == "late"
+    expect newest.json_at("runs.0.estimates.0.error_seconds").to_float()?.round() == 500.0
+    expect operator.get("/accuracy/export/runs?from={newest.text_at("next")}").int_at("runs.size")
+      == 2
+
+    for path in ["/accuracy", "/accuracy/export", "/accuracy/export/runs"] {
+      expect will.get(path).status() == 403
+    }
+  })
+}
+
+test "the kinds that have succeeded are listed a page at a time" {
+  with_server(() => {
+    operator = log_in("olga")
+    for kind in ["b", "a", "ab", "a"] {
+      id = start_job(operator, kind)
+      _ = claim_job(operator, kind)
+      _ = finish_job(operator, id)
+    }
+
+    expect operator.get("/accuracy?limit=2").body
+      == `{"kinds":[{"kind":"a","runs":2},{"kind":"ab","runs":1}],"next":"b"}`
+    expect operator.get("/accuracy?from=b").body == `{"kinds":[{"kind":"b","runs":1}],"next":null}`
+    expect operator.get("/accuracy/c").int_at("runs") == 0
   })
 }

@@ -2,7 +2,9 @@
 import tasks
 import time
 import server/scenarios { Reply, TestClient, power_loss, start, wait }
-import ./clients { appoint, claim_job, finish_job, send_report, sign_up, start_job, with_server }
+import ./clients {
+  appoint, claim_job, finish_job, run_to_success, send_report, sign_up, start_job, with_server,
+}
 import ./runs { counting, done, running, waiting }
 
 with scenarios
@@ -146,18 +148,6 @@ test "a stage weighs as much as it took in other owners' jobs of the same kind" 
       expect bo.get("/jobs/{id}").int_at("percent") == percent
     }
   })
-}
-
-// Runs a job of 100 rows that does ten of them in each `step`.
-fn run_to_success(owner: TestClient, worker: TestClient, step: Duration) {
-  id = start_job(owner)
-  _ = claim_job(worker)
-  for i in 0..10 {
-    _ = send_report(worker, id, i + 1, [counting("rows", i * 10, 100)])
-    wait(step)
-  }
-
-  _ = finish_job(worker, id)
 }
 
 // How many seconds from now one of the job's estimated times is.

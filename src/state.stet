@@ -2,11 +2,13 @@
 import server/private_rows { Private }
 import server/saved_state { Tx }
 import server/store
+import ./accuracy { Review }
 import ./job { Job, Kind }
 import ./stage { Stage }
 
 const max_jobs_per_owner = 1_000
 const runs_to_learn_from = 20
+const runs_to_review = 1_000
 
 pub data JobIndexes {
   owner: store.Index<Text>,
@@ -33,6 +35,9 @@ pub type State {
 
   // The trees of each kind's latest successful runs, by kind and in the order that they ended.
   history: store.Table<(Text, Text), Stage> = store.Table(),
+
+  // How their estimates turned out, in the same order.
+  pub readonly reviews: store.Table<(Text, Text), Review> = store.Table(),
 }
 
 pub State is store.Tables
@@ -54,11 +59,26 @@ pub fn State.next_job(self, kinds: [Kind], now: Moment) -> Text? {
 pub fn State.earlier_runs(self, kind: Str) -> List<Stage> { @history.all().under(kind).values() }
 
 // Call this once for each job that a worker finishes.
-pub fn State.learn_from(edit self, edit tx: Tx, job: Job) {
-  tree = job.lesson() else return
-  @history.insert((job.kind, tx.new_id()), tree)
-  surplus = @history.count_under(job.kind) - runs_to_learn_from
-  if surplus > 0 { _ = @history.remove_range(:under(job.kind), limit: surplus) }
+pub fn State.learn_from(edit self, edit tx: Tx, id: Str, job: Job) {
+  if job.status is not :succeeded { return }
+
+  review = Review { job_id: id, finished_at: tx.now, forecasts: job.forecasts }
+  add_latest(edit @reviews, job.kind, tx.new_id(), review, keep: runs_to_review)
+  if job.lesson() is some(tree) {
+    add_latest(edit @history, job.kind, tx.new_id(), tree, keep: runs_to_learn_from)
+  }
+}
+
+fn add_latest<Row: Copy + Owned>(
+  edit rows: store.Table<(Text, Text), Row>,
+  kind: Str,
+  id: Str,
+  take row: Row,
+  keep: Int,
+) {
+  rows.insert((kind, id), row)
+  surplus = rows.count_under(kind) - keep
+  if surplus > 0 { _ = rows.remove_range(:under(kind), limit: surplus) }
 }
 
 pub fn State.remove_job(edit self, id: Str) {
@@ -69,7 +89,7 @@ pub fn State.remove_job(edit self, id: Str) {
 // Deletes a removed member's jobs. The library calls it as that member.
 pub fn State.remove_member(edit self, edit tx: Tx, _member_id: Str) {
   // A new table won't compile until it's listed here.
-  State { jobs: _, inputs: _, history: _ } = self
+  State { jobs: _, inputs: _, history: _, reviews: _ } = self
   for id in @jobs.all_with_key(it => it.owner, tx.user_id).keys() { @remove_job(id) }
 }
 
@@ -110,7 +130,8 @@ pub State is saved_state.Stored {
 
   // This runs after every change, whichever route made it. If a rule is broken, nothing is saved.
   fn rules(before: State, after: State, edit tx: Tx) {
-    State { jobs, inputs, history: _ } = after  // A new table won't compile until it's listed here.
+    // A new table won't compile until it's listed here.
+    State { jobs, inputs, history: _, reviews: _ } = after
 
     never_falls = all_edits(before, after, (was, job, _) => job.percent >= was.percent)
     tx.guard_rule("a job's percentage never falls", never_falls)

@@ -124,7 +124,7 @@ test "only a kind's latest 20 runs that succeeded at once are learned from" {
       none,
       start + 1s * seconds,
     )
-    state.learn_from(edit tx, job)
+    state.learn_from(edit tx, "{seconds}", job)
   }
 
   expect state.earlier_runs("export").map(run => run.tally.spent.seconds())

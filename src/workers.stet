@@ -60,7 +60,7 @@ fn finish(worker: Worker, request: Request, id: Str, sent: Finish) -> Response {
     holder = Holder { worker: tx.user_id, attempt: sent.attempt }
     if work.job.finish(holder, sent.outcome, sent.message, tx.now) {
       work.save(edit state)
-      state.learn_from(edit tx, work.job)
+      state.learn_from(edit tx, id, work.job)
     }
 
     http.empty(204)
