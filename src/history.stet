@@ -16,6 +16,7 @@ pub fn compare(tree: Stage, earlier_runs: [Stage]) -> Compared {
   compare_stage(tree, earlier)
 }
 
+// allow(may-not-terminate): it goes down a report's tree, and an expected stage has no substages.
 fn compare_stage(stage: Stage, earlier: [read Stage]) -> Compared {
   var by_name = Map<Text, List<read Stage>>()
   for parent in earlier {

@@ -49,6 +49,7 @@ pub type Job {
   pub readonly forecasts: List<Forecast> = [],
 }
   claim (@percent == 100) == (@status is :succeeded)
+  claim if @status is :queued { @run is none }
 
 pub Job is store.Row
 pub Job is Equal
@@ -123,6 +124,10 @@ pub fn Job.report(
   earlier_runs: [Stage],
   now: Moment,
 ) -> Bool {
+  claim fails == not (old @status is :running and old @run?.holder == holder)
+  claim if succeeds { result == (sequence > (old self).sequence()) }
+  claim if succeeds and result { @sequence() == sequence } else { identical(self, old self) }
+
   run = @run_held_by(holder)
   if sequence <= run.sequence { return false }
 
@@ -148,6 +153,11 @@ pub fn Job.finish(
   take message: Text?,
   now: Moment,
 ) -> Bool {
+  // Only the holder's word that it succeeded takes a job to 100.
+  claim (@percent == 100)
+    == (old @percent == 100
+      or (old @status is :running and old @run?.holder == holder and outcome is :succeeded))
+
   ending: Status = match outcome {
     :succeeded => :succeeded
     :failed => :failed

@@ -63,6 +63,7 @@ fn Stage.as_done(self) -> Reported {
 // A stage as a report leaves it, before the time since the last report has been shared out.
 data Step { stage: Stage, has_changed: Bool, was_at_work: Bool, steps: List<Step> }
 
+// allow(may-not-terminate): it goes down this report's tree or the last one's, which have 8 levels at most.
 fn compare(was: Stage, sent: Reported, interval: Duration, now: Moment) -> Step {
   // A worker may say just that a stage is done, and its counts and substages are then kept.
   is_bare = not sent.has_counts() and sent.stages.is_empty()

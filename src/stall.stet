@@ -10,6 +10,14 @@ const shortest_limit = 10s
 // How long a stage may pause, given its longest pause in each earlier run. It's twice the longest
 // of those, leaving out the worst tenth so that one bad day doesn't hide the next.
 pub fn limit_for(pauses: [Duration]) -> Duration {
+  claim if pauses.is_empty() { result == 5m }
+
+  // A stall isn't missed: history alone sets the limit, apart from the ten seconds.
+  claim pauses.is_empty() or result == 10s or pauses.any(pause => result == pause * 2)
+
+  // And a pause that's usual for the stage isn't called one.
+  claim pauses.count(pause => pause > result) <= pauses.size / 10
+
   if pauses.is_empty() { return limit_without_history }
   ordered = pauses.sorted()
   max(ordered[ordered.size - 1 - ordered.size / 10] * 2, shortest_limit)

@@ -134,25 +134,32 @@ pub State is saved_state.Stored {
     State { jobs, inputs, history: _, reviews: _ } = after
 
     never_falls = all_edits(before, after, (was, job, _) => job.percent >= was.percent)
-    tx.guard_rule("a job's percentage never falls", never_falls)
+    kept_never_falls = tx.keeps_rule("a job's percentage never falls", never_falls)
+    proved require kept_never_falls
 
     newest_stays = all_edits(before, after, (was, job, _) => keeps_newest_report(was, job))
-    tx.guard_rule("only a newer report replaces a report", newest_stays)
+    kept_newest_stays = tx.keeps_rule("only a newer report replaces a report", newest_stays)
+    proved require kept_newest_stays
 
-    ended_stays = all_edits(before, after, (was, _, _) => not was.has_ended())
-    tx.guard_rule("a job that has ended never changes", ended_stays)
+    ended_stays = all_edits(before, after, (was, _, _) => was.status is :queued | :running)
+    kept_ended_stays = tx.keeps_rule("a job that has ended never changes", ended_stays)
+    proved require kept_ended_stays
 
     right_hands = all_edits(before, after, (was, job, owner) => {
       is_by_right_hands(was, job, owner, tx.user_id, tx.now)
     })
 
-    tx.guard_rule("only its holder works on a job, and only its owner cancels it", right_hands)
+    kept_right_hands =
+      tx.keeps_rule("only its holder works on a job, and only its owner cancels it", right_hands)
+    proved require kept_right_hands
 
     owner_deletes = jobs.all_changes(before.jobs, (id, old_row, new_row) => {
       new_row is not none or (old_row?.owner == tx.user_id and not inputs.has(id))
     })
 
-    tx.guard_rule("only its owner deletes a job, and its input goes with it", owner_deletes)
+    kept_owner_deletes =
+      tx.keeps_rule("only its owner deletes a job, and its input goes with it", owner_deletes)
+    proved require kept_owner_deletes
 
     true_owner = jobs.all_new_values(before.jobs, row => row.owner, id => id == tx.user_id)
     tx.guard_rule("a job belongs to the member who started it", true_owner)

@@ -30,6 +30,8 @@ pub JobView is Json { writes_null = true }
 pub data StageView { path: List<Text>, state: Phase, done: Int, total: Int?, stalled: Bool }
 
 pub fn of_job(id: Str, job: Job, now: Moment) -> JobView {
+  claim result.percent == job.percent and result.status == job.status
+
   stages = if job.run is some(run) { stages_under(run.tree, [], job, now) } else { [] }
   JobView { ..summary(id, job, now), stages: some(some(stages)) }
 }
@@ -55,6 +57,8 @@ fn stages_under(parent: Stage, parent_path: List<Text>, job: Job, now: Moment) -
 }
 
 pub fn summary(id: Str, job: Job, now: Moment) -> JobView {
+  claim result.percent == job.percent and result.status == job.status
+
   last_estimate = if job.has_ended() { none } else { job.run?.estimate }
   estimate = last_estimate?.as_of(now)
   JobView {
