@@ -1,0 +1,65 @@
+// Drives jobs with generated reports, to try the arithmetic on trees that nobody would think of.
+import ./report { Count, Phase }
+
+// There are few names, so that stages often meet themselves in other reports and runs.
+type Label = a | b | c
+data Leaf { label: Label, state: Phase, done: Count, total: Count? }
+data Group { label: Label, leaves: List<Leaf> }
+
+// The clock may also be set back.
+type Event = report(List<Leaf>, List<Group>) | pass(i32) | succeed
+
+fn leaf_stages(leaves: [Leaf]) -> List<Reported> {
+  leaves.map(leaf => Reported {
+    name: leaf.label.name,
+    state: leaf.state,
+    done: if leaf.state is :waiting { 0 } else { min(leaf.done, leaf.total else leaf.done) },
+    total: leaf.total,
+  })
+}
+
+fn without_repeats(stages: List<Reported>) -> List<Reported> {
+  Map.of(stages, each => (copy each.name, copy each)).values()
+}
+
+fn claimed(earlier: [Stage], now: Moment) -> Job {
+  var job = Job("export", now)
+  _ = job.start("will", 10m, earlier, now)
+  job
+}
+
+test "whatever is reported, the fraction done is from 0 to 1 and history gives an estimate" (
+  events: List<Event>,
+) {
+  holder = Holder { worker: "will", attempt: 1 }
+  var now = Moment.epoch(), earlier = List<Stage>(), job = claimed([], now)
+  for event in events {
+    match event {
+      :pass(ms) => now += Duration.from_ms(ms)
+      :succeed => {
+        expect job.finish(holder, :succeeded, none, now)
+        earlier.push(job.lesson() else panic("it succeeded at its first attempt"))
+        job = claimed(earlier, now)
+        expect job.run?.estimate is not none
+      }
+      :report(leaves, groups) => {
+        parents = groups.map(group => {
+          Reported {
+            name: group.label.name,
+            state: :running,
+            stages: without_repeats(leaf_stages(group.leaves)),
+          }
+        })
+
+        stages = without_repeats(leaf_stages(leaves) + parents)
+        report.validate(stages)
+        expect job.report(holder, job.sequence() + 1, stages, earlier, now)
+
+        tree = job.run?.tree else panic("it's running")
+        expect 0.0 <= progress.fraction_done(history.compare(tree, earlier)) <= 1.0
+        expect tree.stages.sum(each => each.tally.spent.micros()) <= tree.tally.spent.micros()
+        expect job.forecasts.size <= 10
+      }
+    }
+  }
+}
