@@ -1,0 +1,128 @@
+#!/usr/bin/env python3
+"""Runs the built server on real sockets and files, at the largest sizes that its limits allow."""
+import http.client
+import json
+import os
+import subprocess
+import time
+from concurrent.futures import ThreadPoolExecutor
+
+PASSWORD = "a long password"
+slowest = {}
+
+
+def start():
+    settings = {**os.environ, "OPERATOR_NAME": "olga", "OPERATOR_PASSWORD": PASSWORD}
+    with open("server.log", "a") as log:
+        server = subprocess.Popen([os.environ["PROGRAM"]], env=settings, stdout=subprocess.PIPE, stderr=log)
+    assert server.stdout.readline(), "the server didn't start"
+    return server
+
+
+def call(token, method, path, body=None, status=200):
+    connection = http.client.HTTPConnection("127.0.0.1", int(os.environ["PORT"]), timeout=60)
+    headers = {"content-type": "application/json"}
+    if token:
+        headers["authorization"] = f"Bearer {token}"
+    text = json.dumps(body, separators=(",", ":")) if isinstance(body, dict) else body
+    began = time.monotonic()
+    connection.request(method, path, text, headers)
+    response = connection.getresponse()
+    reply = response.read()
+    connection.close()
+    route = method + " " + "/".join(":id" if len(part) == 32 else part for part in path.split("/"))
+    slowest[route] = max(slowest.get(route, 0), time.monotonic() - began)
+    assert response.status == status, (route, response.status, reply[:300])
+    return json.loads(reply) if reply else None
+
+
+def largest_tree(done, prefix=""):
+    """500 stages with the longest names and counts, 493 of them at the eighth level."""
+    total = 2**53 - 1
+    stages = [
+        {"name": f"{prefix}{i}".ljust(100, "x"), "state": "running", "done": total // 4 * done, "total": total}
+        for i in range(493)
+    ]
+    for _ in range(7):
+        stages = [{"name": "p" * 100, "state": "running", "stages": stages}]
+    return stages
+
+
+def claim(worker, kind):
+    return call(worker, "POST", "/work/claim", {"kinds": [kind] + [f"other{i}" for i in range(99)]})
+
+
+def report(worker, job, sequence, stages, status=200):
+    body = {"attempt": 1, "sequence": sequence, "stages": stages}
+    return call(worker, "POST", f"/work/{job}/reports", body, status)
+
+
+def finish(worker, job):
+    body = {"attempt": 1, "outcome": "succeeded", "message": "m" * 4000}
+    call(worker, "POST", f"/work/{job}/finish", body, 204)
+
+
+def check_largest_trees(owner, worker):
+    """Fills a kind's history with them, and returns a job that's half done."""
+    for run in range(22):
+        call(owner, "POST", "/jobs", {"kind": "wide"}, 201)
+        job = claim(worker, "wide")["id"]
+        for sequence in (1, 2):
+            report(worker, job, sequence, largest_tree(sequence, prefix=f"{run}-" if run < 5 else ""))
+        if run < 21:
+            finish(worker, job)
+
+    seen = call(owner, "GET", f"/jobs/{job}")
+    assert len(seen["stages"]) == 500 and seen["estimate"]["runs"] == 20, seen["estimate"]
+    report(worker, job, 3, largest_tree(3) + [{"name": "one more", "state": "waiting"}], 400)
+    deep = '{"name":"a","state":"running","stages":[' * 5000 + "]}" * 5000
+    call(worker, "POST", f"/work/{job}/reports", '{"attempt":1,"sequence":3,"stages":[%s]}' % deep, 400)
+    return job
+
+
+def check_most_jobs(worker):
+    """One owner's 1,000 jobs are done by 16 workers at once, and fill a kind's reviews."""
+    owner = call(None, "POST", "/join", {"name": "bo", "password": PASSWORD})["token"]
+    new_job = {"kind": "many", "input": "i" * 16_382}
+
+    def work(_):
+        claimed = claim(worker, "many")
+        assert claimed["input"] == new_job["input"]
+        for tenth in range(10):
+            report(worker, claimed["id"], tenth + 1, [{"name": "rows", "state": "running", "done": tenth, "total": 10}])
+        finish(worker, claimed["id"])
+        return claimed["id"]
+
+    with ThreadPoolExecutor(16) as pool:
+        created = list(pool.map(lambda _: call(owner, "POST", "/jobs", new_job, 201)["id"], range(1000)))
+        call(owner, "POST", "/jobs", new_job, 409)
+        assert sorted(pool.map(work, range(1000))) == sorted(created)
+
+    assert all(job["percent"] == 100 for job in call(owner, "GET", "/jobs?limit=200")["jobs"])
+    call(owner, "DELETE", f"/jobs/{created[0]}", status=204)
+    call(owner, "POST", "/jobs", new_job, 201)
+    work(0)
+    assert call(worker, "GET", "/accuracy/many")["runs"] == 1000
+    assert len(call(worker, "GET", "/accuracy/many/runs?limit=200")["runs"]) == 200
+    call(owner, "DELETE", "/me", {"password": PASSWORD}, 204)
+
+
+server = start()
+try:
+    olga = call(None, "POST", "/login", {"name": "olga", "password": PASSWORD})["token"]
+    ann = call(None, "POST", "/join", {"name": "ann", "password": PASSWORD})["token"]
+    half_done = check_largest_trees(ann, olga)
+    check_most_jobs(olga)
+
+    server.kill()
+    server.wait()
+    server = start()
+    assert report(olga, half_done, 1, largest_tree(1)) == {"applied": False, "sequence": 2, "percent": 50}
+
+    server.terminate()
+    assert server.wait(30) == 0, "the server didn't stop cleanly"
+finally:
+    server.kill()
+
+for route, seconds in sorted(slowest.items()):
+    print(f"{seconds * 1000:6.0f} ms  {route}")
