@@ -45,6 +45,8 @@ pub data Score {
   median_range_seconds: F64?,
 }
 
+pub Score is Json { writes_null = true }
+
 fn score(all: [Scored]) -> Score {
   claim result.in_range + result.finished_early + result.finished_late == result.estimates
 

@@ -64,6 +64,7 @@ test "the kinds that have succeeded are listed a page at a time" {
     expect operator.get("/accuracy?limit=2").body
       == `{"kinds":[{"kind":"a","runs":2},{"kind":"ab","runs":1}],"next":"b"}`
     expect operator.get("/accuracy?from=b").body == `{"kinds":[{"kind":"b","runs":1}],"next":null}`
-    expect operator.get("/accuracy/c").int_at("runs") == 0
+    unknown = operator.get("/accuracy/c")
+    expect unknown.int_at("runs") == 0 and unknown.json_at("overall.median_error_seconds") == "null"
   })
 }

@@ -42,7 +42,7 @@ test "the owner sees the nested stages" {
       running("render", [counting("pages", 1, 2), waiting("index")]),
     ])
     seen = ann.get("/jobs/{id}")
-    expect seen.int_at("percent") == 62
+    expect seen.int_at("percent") == 62 and seen.json_at("stages.0.total") == "null"
     expect seen.json_at("stages.2.path") == `["render","pages"]`
       and seen.int_at("stages.2.done") == 1
   })

@@ -28,6 +28,7 @@ pub data JobView {
 pub JobView is Json { writes_null = true }
 
 pub data StageView { path: List<Text>, state: Phase, done: Int, total: Int?, stalled: Bool }
+pub StageView is Json { writes_null = true }
 
 pub fn of_job(id: Str, job: Job, now: Moment) -> JobView {
   claim result.percent == job.percent and result.status == job.status
