@@ -21,3 +21,29 @@
 5. Once my job has ended, it stays as it ended. If I canceled it, no worker brings it back.
 6. Only the worker that holds my job can report on it, and nobody takes it while their lease runs.
 7. No other owner can see or cancel my job.
+
+## Other rules that a user would notice
+
+- A kind is 1 to 64 ASCII letters, digits, dashes or underscores, and needn't be registered.
+- An owner may keep 1,000 jobs, and deletes ended ones to make room. Nothing expires by itself.
+- An input may have 16,384 bytes, and a worker's message 4,000. A lease is 1 second to 24 hours.
+- A report may have 500 stages, 8 deep, in 256 KiB. A name has up to 100 bytes, and differs from its
+  siblings'. A count is below 2^53, and `done` can't be over `total`.
+- The substages of a stage that's waiting or done have to be so too. A stage that's reported as done
+  with no counts or substages keeps those that it had. A stage that a report leaves out is dropped.
+- A newer report may take a count or a state back. The stages show that, and the percentage holds.
+- Stages that run side by side, or between two reports, share that time evenly.
+- A running stage with no total is credited by its history, up to 90% of its weight. A stage with no
+  history weighs the average of its siblings that have one.
+- The percentage and the estimate are worked out at each report. Stalls are judged as you look.
+- Any change to a stage's state, counts or substages ends its pause. While a substage is running,
+  it's judged in place of its parent. A job can also stall before or between its stages.
+- No estimate is given for the wait in the queue, or for a wait of over a century.
+- A worker whose lease has run out may carry on until another claims the job. A takeover clears the
+  stages and keeps the percentage. A job that a worker reports as failed isn't tried again.
+- Canceling twice, or repeating a finish, succeeds and changes nothing.
+- Accuracy covers each kind's latest 1,000 successful jobs, and the first estimate in each tenth of
+  their progress. Failed and canceled jobs have no true finishing time, so they aren't scored.
+- Stage names and timings, and reviews with their job's id, outlast a deleted job or account. They
+  have no owner, input or message, and owners never see another job's stage names.
+- An event stream's last event has the id `end`, and reconnecting with that id gets 410.
