@@ -46,4 +46,5 @@
   their progress. Failed and canceled jobs have no true finishing time, so they aren't scored.
 - Stage names and timings, and reviews with their job's id, outlast a deleted job or account. They
   have no owner, input or message, and owners never see another job's stage names.
-- An event stream's last event has the id `end`, and reconnecting with that id gets 410.
+- An event stream's last event has the id `end`, and reconnecting with that id gets 410. An owner
+  may have 100 streams open.

@@ -1,22 +1,20 @@
 // Sends an owner their job each time that it changes, as server-sent events.
 import error
 import json
-import sse
 import server/http { Request, SignedIn }
-import server/rules
-import server/updates
+import server/slots
 import ./access
 import ./job { Status }
-import ./state { database, State }
+import ./state { database }
 import ./views
 
-// A stall comes with no change to the store, so it's only noticed at a heartbeat.
-const options = updates.Options { heartbeat: 2s }
+const streams_per_owner = slots.Limit { name: "watchers", max_per_key: 100 }
+
+// A stall comes with no change to the store, so it's looked for this often.
+const heartbeat = 2s
 
 // The id of the last event. A browser sends it back when it reconnects.
 const last_id = "end"
-
-data Snapshot { state: Frozen<State>, now: Moment }
 
 // All that's worth an event. It leaves out the estimate's times, which move with the clock.
 data Position { status: Status, attempts: Int, sequence: Int, overdue: Bool, stalls: Int }
@@ -26,34 +24,35 @@ pub fn watch(caller: SignedIn<Text>, edit out: http.Stream, request: Request, id
     fail error.new(410, "The job has ended.", code: "ended")
   }
 
-  start: Position? = none
-  updates.stream(
-    request,
-    rules.caller(caller),
-    options,
-    edit out,
-    start,
-    () => (Frozen.of(Snapshot { state: database.state(), now: Clock.now() }), database.members()),
-    (snapshot, sent, events) => {
-      job = access.owner_for(caller).job(snapshot.state, id)
-      view = views.of_job(id, job, snapshot.now)
-      position = Position {
-        status: job.status,
-        attempts: job.attempts(),
-        sequence: job.sequence(),
-        overdue: view.overdue,
-        stalls: view.count_stalls(),
-      }
+  slots.try_run(streams_per_owner, caller.id, () => {
+    out.send_with(http.events(), to => follow(caller, id, edit to))
+  }) else fail error.new(429, "You have too many streams open.", code: "too_many_streams")
+}
 
-      if sent == position { return :wait }
+fn follow(caller: SignedIn<Text>, id: Str, edit to: http.BodyWriter) {
+  to.end_at_shutdown()
+  owner = access.owner_for(caller)
+  var sent: Position? = none
+  loop {
+    job = owner.job(database.state(), id)
+    view = views.of_job(id, job, Clock.now())
+    if job.has_ended() {
+      return to.add_now("id: {last_id}\ndata: {json.encode(view)}\n\n")
+    }
 
-      sent = position
-      events.push(sse.Event {
-        data: json.encode(view),
-        id: if job.has_ended() { last_id } else { "" },
-      })
+    position = Position {
+      status: job.status,
+      attempts: job.attempts(),
+      sequence: job.sequence(),
+      overdue: view.overdue,
+      stalls: view.count_stalls(),
+    }
 
-      if job.has_ended() { :end } else { :wait }
-    },
-  )
+    // A comment keeps a quiet connection open, and finds out if the client has gone.
+    to.add_now(if sent == position { ":\n\n" } else { "data: {json.encode(view)}\n\n" })
+    sent = position
+
+    news = database.watch(state => owner.job(state, id) != job)
+    _ = to.wait_until(news.key, heartbeat, () => news.is_due())
+  }
 }

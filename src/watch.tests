@@ -57,3 +57,17 @@ test "a job that has ended is sent once, and only to its owner" {
     expect ann.with_header("last-event-id", "end").get("/jobs/{id}/events").status() == 410
   })
 }
+
+test "an owner may have 100 streams open, and one that's closed frees its place" {
+  with_server(() => {
+    ann = sign_up("ann")
+    path = "/jobs/{start_job(ann)}/events"
+    streams = List.filled_by(100, _ => ann.stream(path))
+    expect streams.all(live => live.response.status() == 200)
+    expect ann.get(path).status() == 429
+
+    streams[0].close()
+    wait(5s)
+    expect ann.stream(path).response.status() == 200
+  })
+}
