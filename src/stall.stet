@@ -7,10 +7,22 @@ const limit_without_history = 5m
 // Below this, a pause is more likely to be the network than the stage.
 const shortest_limit = 10s
 
+// Whether a stage may pause for just this long, given its longest pause in each earlier run. Only
+// one limit fits.
+spec fn is_limit_for(limit: Duration, pauses: [Duration]) -> Bool {
+  if pauses.is_empty() { return limit == 5m }
+
+  // It's at least twice every pause but the worst tenth, and any shorter limit wouldn't be.
+  worst_tenth = pauses.size / 10
+  limit >= 10s
+    and pauses.count(pause => pause * 2 > limit) <= worst_tenth
+    and (limit == 10s or pauses.count(pause => pause * 2 >= limit) > worst_tenth)
+}
+
 // How long a stage may pause, given its longest pause in each earlier run. It's twice the longest
 // of those, leaving out the worst tenth so that one bad day doesn't hide the next.
 pub fn limit_for(pauses: [Duration]) -> Duration {
-  claim if pauses.is_empty() { result == 5m }
+  claim is_limit_for(result, pauses)
 
   // A stall isn't missed: history alone sets the limit, apart from the ten seconds.
   claim pauses.is_empty() or result == 10s or pauses.any(pause => result == pause * 2)
@@ -21,6 +33,11 @@ pub fn limit_for(pauses: [Duration]) -> Duration {
   if pauses.is_empty() { return limit_without_history }
   ordered = pauses.sorted()
   max(ordered[ordered.size - 1 - ordered.size / 10] * 2, shortest_limit)
+}
+
+pub proof fn only_one_limit_fits(a: Duration, b: Duration, pauses: [Duration]) {
+  require is_limit_for(a, pauses), is_limit_for(b, pauses)
+  claim a == b
 }
 
 // Saves each stage's limit in the tree, so that looking at a job doesn't have to read its history.

@@ -6,6 +6,10 @@ expect limit_for([0s]) == 10s
 expect limit_for([1h, 20s]) == 2h
 expect limit_for(List.filled_by(10, i => if i == 3 { 9h } else { 1m })) == 2m
 
+// Nine runs have no worst tenth, and twenty have two in theirs.
+expect limit_for(List.filled_by(9, i => if i == 3 { 9h } else { 1m })) == 18h
+expect limit_for(List.filled_by(20, i => 1m * (20 - i))) == 36m
+
 // A run whose query takes an hour, and whose rows then come every 20 seconds.
 fn earlier_run() -> Stage {
   success_of([
