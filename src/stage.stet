@@ -79,7 +79,7 @@ fn compare_in_full(was: Stage, sent: Reported, interval: Duration, now: Moment) 
     }
 
     new = Stage { name: substage.name, is_discovered: not was.stages.is_empty() }
-    compare(new, substage, interval, now)
+    Step { ..compare(new, substage, interval, now), has_changed: true }
   })
 
   before = was.tally

@@ -32,6 +32,12 @@ test "a report that changes nothing doesn't end a pause" {
   expect tree.tally.changed_at == at(25)
 }
 
+test "swapping one waiting substage for another ends a pause, and reordering them doesn't" {
+  first: List<Reported> = [waiting("a"), waiting("b")]
+  expect run_of([(1, first), (9, [waiting("a"), waiting("c")])]).tally.changed_at == at(9)
+  expect run_of([(1, first), (9, [waiting("b"), waiting("a")])]).tally.changed_at == at(1)
+}
+
 test "a stage that's just called done keeps its counts and substages" {
   tree = run_of([
     (0, [running("render", [counting("pages", 0, 4)])]),

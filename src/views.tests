@@ -1,0 +1,66 @@
+// Takes jobs through drawn runs, and compares what their owner sees with the plain versions.
+import random
+import ./drawn
+import ./job { Holder }
+import ./plain_run { PlainRun }
+import ./report { Reported }
+
+type Runs = Int where 1 <= it <= 21
+
+// Calls `check` after each claim and report, with the job, its plain version and the plain history.
+fn each_step(seed: u64, runs: Runs, check: fn(Job, PlainRun, [PlainRun])) {
+  holder = Holder { worker: "will", attempt: 1 }
+  var rng = random.new(seed), now = Moment.epoch() + 24h
+  var earlier = List<Stage>(), plain_earlier = List<PlainRun>()
+  for _ in 0..runs {
+    var job = Job("export", now), plain = plain_run.begun(now), stages = List<Reported>()
+    _ = job.start("will", 10m, earlier, now)
+    check(job, plain, plain_earlier)
+
+    for sequence in 1..=rng.below(7) {
+      now += drawn.gap(edit rng)
+      stages = drawn.next_report(edit rng, stages)
+      report.validate(stages)
+      expect job.report(holder, sequence, stages, earlier, now)
+      plain = plain.after_report(stages, now)
+      check(job, plain, plain_earlier)
+    }
+
+    now += drawn.gap(edit rng)
+    expect job.finish(holder, :succeeded, none, now)
+    plain = plain.after_success(now)
+    expect stages_shown(job, now + 24h) == plain_stages(plain, plain_earlier, now + 24h)[1..]
+    earlier.push(job.lesson() else panic("it succeeded at its first attempt"))
+    plain_earlier.push(plain)
+  }
+}
+
+fn stages_shown(job: Job, now: Moment) -> List<StageView> {
+  some(some(stages)) = of_job("0", job, now).stages else panic("a job's own view has its stages")
+  stages
+}
+
+// The first of these is the whole job.
+fn plain_stages(run: PlainRun, earlier: [PlainRun], now: Moment) -> List<StageView> {
+  run.rows.map(row => StageView {
+    path: row.said.path,
+    state: row.said.state,
+    done: row.said.done,
+    total: row.said.total,
+    stalled: run.deadline(row, earlier) is some(deadline) and now > deadline,
+  })
+}
+
+test "the stages and their stalls agree with a plain version" (seed: u64, runs: Runs) {
+  each_step(seed, runs, (job, plain, earlier) => {
+    deadlines = plain.rows.filter_map(row => plain.deadline(row, earlier))
+    expect not deadlines.is_empty()  // So a job that goes quiet is always flagged in the end.
+    for deadline in deadlines {
+      for now in [deadline, deadline + 1us] {
+        wanted = plain_stages(plain, earlier, now)
+        expect stages_shown(job, now) == wanted[1..]
+        expect of_job("0", job, now).stalled == wanted.any(stage => stage.stalled)
+      }
+    }
+  })
+}
