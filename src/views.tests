@@ -2,6 +2,7 @@
 import random
 import ./drawn
 import ./job { Holder }
+import ./plain_numbers
 import ./plain_run { PlainRun }
 import ./report { Reported }
 
@@ -61,6 +62,41 @@ test "the stages and their stalls agree with a plain version" (seed: u64, runs: 
         expect stages_shown(job, now) == wanted[1..]
         expect of_job("0", job, now).stalled == wanted.any(stage => stage.stalled)
       }
+    }
+  })
+}
+
+test "the weights and the percentage agree with a plain version" (seed: u64, runs: Runs) {
+  var highest = 0
+  each_step(seed, runs, (job, plain, earlier) => {
+    if job.sequence() == 0 {
+      highest = 0
+    } else {
+      fraction = plain_numbers.fraction_done(plain, plain.rows[0], earlier)
+      reached = List.filled_by(99, i => F64(i + 1)).count(it => it <= fraction * 100.0 + 1e-9)
+      highest = max(highest, reached)
+    }
+
+    expect of_job("0", job, plain.heard_at).percent == highest
+  })
+}
+
+// The two versions round in different places, and a Moment is in whole microseconds.
+fn is_close(time: Duration, seconds: F64) -> Bool {
+  (time.float_seconds() - seconds).abs() <= 2e-6 + seconds * 1e-12
+}
+
+test "the estimate agrees with a plain version" (seed: u64, runs: Runs) {
+  each_step(seed, runs, (job, plain, earlier) => {
+    (now, century) = (plain.heard_at, 100.0 * 365.25 * 86_400.0)
+    shown = of_job("0", job, now).estimate
+    if plain_numbers.time_left(plain, plain.rows[0], earlier) is some(left) and left[2] <= century {
+      estimate = shown else panic("the plain version has an estimate")
+      expect is_close(estimate.earliest - now, left[0]) and is_close(estimate.likely - now, left[1])
+      expect is_close(estimate.latest - now, max(left[2], 5.0))
+      expect estimate.runs == earlier.size
+    } else {
+      expect shown is none
     }
   })
 }

@@ -1,0 +1,150 @@
+// Slow, plain versions of the percentage and the estimate, on plain_run's flat lists. They're here
+// to check history.stet, progress.stet and estimate.stet, so they mustn't share their code.
+import ./plain_run { PlainRun, Row, Said, namesakes }
+
+// The value that this share of the others is below, found between its two neighbors.
+fn quantile(values: [F64], share: F64) -> F64? {
+  if values.is_empty() { return none }
+  ordered = values.sorted_by(value => value)
+  place = share * F64(values.size - 1)
+  below = place.floor().to_int() else panic("it's a place in the list")
+  above = min(below + 1, values.size - 1)
+  ordered[below] + (ordered[above] - ordered[below]) * (place - F64(below))
+}
+
+fn median(values: [F64]) -> F64? { quantile(values, 0.5) }
+
+fn mean(values: [F64]) -> F64? {
+  if values.is_empty() { none } else { values.sum() / F64(values.size) }
+}
+
+fn seconds(row: Row) -> F64 { row.spent.float_seconds() }
+
+fn size(row: Row) -> F64 { F64(row.said.total else row.said.done) }
+
+// A stage's reported substages, and those that most earlier runs discovered further on.
+fn parts_of(run: PlainRun, row: Row, earlier: [PlainRun]) -> List<Row> {
+  path = row.said.path
+  reported = run.children(path)
+  if reported.is_empty() or row.said.state is :done { return reported }
+
+  begun = reported.filter(part => part.said.state is not :waiting).map(part => part.said.path)
+  found_later = earlier.flat_map(then => {
+    parts = then.children(path)
+    reached = parts.find_last_where(part => begun.has(part.said.path)) else -1
+    parts[reached + 1..].filter(part => part.is_discovered).map(part => part.said.path)
+  })
+
+  expected = Set.of(found_later).keys().filter(each => {
+    run.find(each) is none
+      and 2 * found_later.count(other => other == each) > namesakes(earlier, path).size
+  })
+
+  reported + expected.map(each => Row { said: Said { path: each } })
+}
+
+// How many items a stage will end with, going by one earlier run.
+fn items(row: Row, then: Row) -> F64? {
+  if row.said.state is :done and row.said.done > 0 { return size(row) }
+  total = F64(try row.said.total)
+  if row.said.state is :done or then.first_total == 0 { return total }
+  max(total, F64(row.first_total) * (size(then) / F64(then.first_total)))
+}
+
+fn weight(run: PlainRun, row: Row, earlier: [PlainRun]) -> F64? {
+  known = parts_of(run, row, earlier).map(part => weight(run, part, earlier))
+  if mean(known.filter_map(each => each)) is some(usual) { return usual * F64(known.size) }
+
+  times = namesakes(earlier, row.said.path).map(then => {
+    scale = if items(row, then) is some(n) and size(then) > 0.0 { n / size(then) } else { 1.0 }
+    seconds(then) * scale
+  })
+
+  max(try median(times), 0.001)
+}
+
+pub fn fraction_done(run: PlainRun, row: Row, earlier: [PlainRun]) -> F64 {
+  parts = parts_of(run, row, earlier)
+  if not parts.is_empty() {
+    usual = mean(parts.filter_map(part => weight(run, part, earlier))) else 1.0
+    return parts.sum(part => {
+      share = (weight(run, part, earlier) else usual) / (usual * F64(parts.size))
+      share * fraction_done(run, part, earlier)
+    })
+  }
+
+  (done, same) = (F64(row.said.done), namesakes(earlier, row.said.path))
+  usual_size = median(same.map(size)) else 0.0
+  match (row.said.state, row.said.total) {
+    (:waiting, _) => 0.0
+    (:done, _) => 1.0
+    (:running, some(_)) if done == 0.0 => 0.0
+    (:running, some(_)) => done / (median(same.filter_map(then => items(row, then))) else size(row))
+    (:running, none) if done > 0.0 and usual_size > 0.0 => min(done / usual_size, 0.9)
+    (:running, none) => weight(run, row, earlier).map(it => min(seconds(row) / it, 0.9)) else 0.0
+  }
+}
+
+// Seconds, in the order earliest, likely, latest.
+pub type Range = [F64; 3]
+
+fn range_of(predictions: [F64]) -> Range? {
+  likely = try median(predictions)
+  margin = 1.1 + 0.9 / F64(predictions.size)
+  [(try quantile(predictions, 0.1)) / margin, likely, (try quantile(predictions, 0.9)) * margin]
+}
+
+// By the clock alone, a stage is likely no more than 90% done, and may be only two thirds done.
+fn less_time_spent(whole: Range, row: Row) -> Range {
+  spent = seconds(row)
+  [
+    max(whole[0] - spent, 0.0),
+    max(whole[1] - spent, spent / 9.0),
+    max(whole[2] - spent, spent / 2.0),
+  ]
+}
+
+// The time to get to `goal` items, as if this run had also done a quarter of them at the old pace.
+fn time_to(goal: F64, row: Row, then: Row) -> F64 {
+  done = F64(row.said.done)
+  if done >= goal { return 0.0 }
+  old_size = if size(then) == 0.0 { goal } else { size(then) }
+  (old_pace, quarter) = (seconds(then) / old_size, min(goal, old_size) / 4.0)
+  (goal - done) * ((seconds(row) + quarter * old_pace) / (done + quarter))
+}
+
+// The time left in a stage, without looking at its substages.
+fn own_time_left(row: Row, same: [Row]) -> Range? {
+  done = row.said.done
+  total = row.said.total else {
+    wholes = same.map(then => {
+      is_counted = done > 0 and size(then) > 0.0
+      if is_counted { seconds(row) + time_to(size(then), row, then) } else { seconds(then) }
+    })
+
+    return less_time_spent(try range_of(wholes), row)
+  }
+
+  if not same.is_empty() {
+    return range_of(same.filter_map(then => time_to(try items(row, then), row, then)))
+  }
+
+  if done == total { return [0.0; 3] }
+  if done == 0 or row.spent == 0s { return none }
+  range_of([seconds(row) * F64(total - done) / F64(done)])
+}
+
+pub fn time_left(run: PlainRun, row: Row, earlier: [PlainRun]) -> Range? {
+  if row.said.state is :done { return [0.0; 3] }
+  (parts, same) = (parts_of(run, row, earlier), namesakes(earlier, row.said.path))
+  wholes = parts.filter_map(part => seconds(part) + (try time_left(run, part, earlier))[1])
+  guess: Range? = mean(wholes.filter(whole => whole > 0.0)).map(it => [it / 4.0, it, it * 4.0])
+  var ranges = parts.filter_map(part => {
+    time_left(run, part, earlier) else guess.map(whole => less_time_spent(whole, part))
+  })
+
+  if parts.is_empty() or ranges.size < parts.size { return own_time_left(row, same) }
+  idle_times = same.map(then => max((then.idle - row.idle).float_seconds(), 0.0))
+  ranges.push(range_of(idle_times) else [0.0; 3])
+  [ranges.sum(it => it[0]), ranges.sum(it => it[1]), ranges.sum(it => it[2])]
+}
