@@ -10,7 +10,24 @@ pub data Compared {
   stages: List<Compared>,
 }
 
+// A substage's history, given its parent's: the substages of those that have its name.
+pub spec fn namesakes(parents: [Stage], name: Str) -> [Stage] {
+  parents.flat_map(parent => parent.stages.filter(substage => substage.name == name))
+}
+
+// Whether this stage, and each one under it, has been set beside its own history and no other's.
+pub spec fn Compared.is_for(self, stage: Stage, earlier: [Stage]) -> Bool {
+  @now == stage.tally
+    and @earlier == earlier.map(then => then.tally)
+    and @stages.size >= stage.stages.size
+    and every i, substage in stage.stages {
+      @stages[i].is_for(substage, namesakes(earlier, substage.name))
+    }
+}
+
 pub fn compare(tree: Stage, earlier_runs: [Stage]) -> Compared {
+  claim result.is_for(tree, earlier_runs)
+
   var earlier = List<read Stage>()
   for run in earlier_runs { earlier.push(run) }
   compare_stage(tree, earlier)
@@ -18,13 +35,33 @@ pub fn compare(tree: Stage, earlier_runs: [Stage]) -> Compared {
 
 // allow(may-not-terminate): it goes down a report's tree, and an expected stage has no substages.
 fn compare_stage(stage: Stage, earlier: [read Stage]) -> Compared {
+  claim result.is_for(stage, earlier)
+
   var by_name = Map<Text, List<read Stage>>()
-  for parent in earlier {
-    for substage in parent.stages { by_name.get_or_insert(substage.name, []).push(substage) }
+  for runs_seen, parent in earlier {
+    invariant every name: Text {
+      (by_name.get(name) else []) == namesakes(earlier[..runs_seen], name)
+    }
+
+    for seen, substage in parent.stages {
+      invariant every name: Text {
+        (by_name.get(name) else [])
+          == namesakes(earlier[..runs_seen], name)
+            + parent.stages[..seen].filter(it => it.name == name)
+      }
+
+      by_name.get_or_insert(substage.name, []).push(substage)
+    }
   }
 
   var stages = List<Compared>()
-  for substage in stage.stages + expected_substages(stage, earlier) {
+  substages = stage.stages + expected_substages(stage, earlier)
+  for at, substage in substages {
+    invariant stages.size == at
+    invariant every i in 0..at {
+      stages[i].is_for(substages[i], namesakes(earlier, substages[i].name))
+    }
+
     stages.push(
       if by_name.get(substage.name) is some(same) {
         compare_stage(substage, same)

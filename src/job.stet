@@ -89,12 +89,13 @@ pub fn Job.start(
   now: Moment,
 ) -> Int {
   require @is_claimable(now)
+  claim @run is some(run) and stall.has_own_limits(run.tree, earlier_runs)
 
   attempt = @attempts() + 1
   @status = :running
   var tree = stage.root(now)
   compared = history.compare(tree, earlier_runs)
-  stall.set_limits(edit tree, compared)
+  stall.set_limits(edit tree, compared, proof_only(earlier_runs))
   holder = Holder { worker, attempt }
   @run = Run { holder, lease, heard_at: now, tree, estimate: estimate.of_job(compared, now) }
   @keep_forecast()
@@ -127,13 +128,16 @@ pub fn Job.report(
   claim fails == not (old @status is :running and old @run?.holder == holder)
   claim if succeeds { result == (sequence > (old self).sequence()) }
   claim if succeeds and result { @sequence() == sequence } else { identical(self, old self) }
+  claim if succeeds and result {
+    @run is some(run) and stall.has_own_limits(run.tree, earlier_runs)
+  }
 
   run = @run_held_by(holder)
   if sequence <= run.sequence { return false }
 
   var tree = run.tree.after_report(stages, run.heard_at, now)
   compared = history.compare(tree, earlier_runs)
-  stall.set_limits(edit tree, compared)
+  stall.set_limits(edit tree, compared, proof_only(earlier_runs))
   @percent = progress.steady_percent(@percent, progress.fraction_done(compared))
   @run = Run { ..run, heard_at: now, sequence, tree, estimate: estimate.of_job(compared, now) }
   @keep_forecast()

@@ -40,10 +40,34 @@ pub proof fn only_one_limit_fits(a: Duration, b: Duration, pauses: [Duration]) {
   claim a == b
 }
 
+// Whether this stage, and each one under it, has the limit that its own history gives it. `earlier`
+// is the same stage in the earlier runs.
+pub spec fn has_own_limits(stage: Stage, earlier: [Stage]) -> Bool {
+  is_limit_for(stage.pause_limit, earlier.map(then => then.tally.longest_pause))
+    and every substage in stage.stages {
+      has_own_limits(substage, history.namesakes(earlier, substage.name))
+    }
+}
+
 // Saves each stage's limit in the tree, so that looking at a job doesn't have to read its history.
-pub fn set_limits(edit stage: Stage, compared: Compared) {
-  stage.pause_limit = limit_for(compared.earlier.map(then => then.longest_pause))
-  for i, edit substage in stage.stages { set_limits(edit substage, compared.stages[i]) }
+pub fn set_limits(edit stage: Stage, compared: Compared, earlier: ProofOnly<List<Stage>>) {
+  proved require compared.is_for(stage, earlier)
+  claim has_own_limits(stage, earlier)
+  claim stage.name == old stage.name
+
+  pauses = compared.earlier.map(then => then.longest_pause)
+  prove pauses == earlier.map(then => then.tally.longest_pause)
+  stage.pause_limit = limit_for(pauses)
+  spec was = stage.stages
+  for i, edit substage in stage.stages {
+    invariant every j in i..was.size { stage.stages[j] == was[j] }
+    invariant every j in 0..i {
+      has_own_limits(stage.stages[j], history.namesakes(earlier, stage.stages[j].name))
+    }
+
+    spec same = history.namesakes(earlier, substage.name)
+    set_limits(edit substage, compared.stages[i], proof_only(same))
+  }
 }
 
 // While a substage is running, it's the substage that is judged.

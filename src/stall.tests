@@ -23,7 +23,8 @@ fn earlier_run() -> Stage {
 // Whether a job is stalled, and which of its stages are, this long after its only report.
 fn flags(stages: List<Reported>, seconds: Int) -> (Bool, List<Text>) {
   var tree = run_of([(0, stages)])
-  set_limits(edit tree, history.compare(tree, [earlier_run()]))
+  earlier: List<Stage> = [earlier_run()]
+  set_limits(edit tree, history.compare(tree, earlier), proof_only(earlier))
   stalled = tree.stages.filter(stage => is_stalled(stage, at(seconds)))
   (any_is_stalled(tree, at(seconds)), stalled.map(stage => stage.name))
 }
