@@ -70,13 +70,51 @@ pub fn set_limits(edit stage: Stage, compared: Compared, earlier: ProofOnly<List
   }
 }
 
-// While a substage is running, it's the substage that is judged.
+// A running stage has stalled once it has gone unchanged for longer than its limit. While a
+// substage is running, it's the substage that is judged.
+pub spec fn has_stalled(stage: Stage, now: Moment) -> Bool {
+  stage.tally.state is :running
+    and now - stage.tally.changed_at > stage.pause_limit
+    and every substage in stage.stages { substage.tally.state is :waiting | :done }
+}
+
+pub spec fn any_has_stalled(stage: Stage, now: Moment) -> Bool {
+  has_stalled(stage, now) or any substage in stage.stages { any_has_stalled(substage, now) }
+}
+
 pub fn is_stalled(stage: Stage, now: Moment) -> Bool {
+  claim result == has_stalled(stage, now)
+
   stage.tally.state is :running
     and not stage.stages.any(substage => substage.tally.state is :running)
     and now - stage.tally.changed_at > stage.pause_limit
 }
 
 pub fn any_is_stalled(stage: Stage, now: Moment) -> Bool {
+  claim result == any_has_stalled(stage, now)
+
   is_stalled(stage, now) or stage.stages.any(substage => any_is_stalled(substage, now))
+}
+
+// Whether this stage and all those under it have gone unchanged for longer than their limits.
+spec fn is_silent(stage: Stage, now: Moment) -> Bool {
+  now - stage.tally.changed_at > stage.pause_limit
+    and every substage in stage.stages { is_silent(substage, now) }
+}
+
+// However its stages are arranged, a job can't hang unnoticed.
+pub proof fn silence_is_flagged(stage: Stage, now: Moment) {
+  require stage.tally.state is :running, is_silent(stage, now)
+  claim any_has_stalled(stage, now)
+
+  if stage.stages.first_where(each => each.tally.state is :running) is some(substage) {
+    silence_is_flagged(substage, now)
+  }
+}
+
+// A stage isn't flagged within ten seconds of a change, whatever its history, or if the clock is
+// set back.
+pub proof fn progress_is_not_flagged(stage: Stage, earlier: [Stage], now: Moment) {
+  require has_own_limits(stage, earlier), now - stage.tally.changed_at <= 10s
+  claim not has_stalled(stage, now)
 }

@@ -30,8 +30,41 @@ pub JobView is Json { writes_null = true }
 pub data StageView { path: List<Text>, state: Phase, done: Int, total: Int?, stalled: Bool }
 pub StageView is Json { writes_null = true }
 
+spec data Line { path: List<Text>, state: Phase, done: Int, total: Int?, stalled: Bool }
+
+// What an owner should be told of the stages under `parent`: each one as it's saved, followed by
+// its substages, and flagged just if it has stalled while the job is running.
+spec fn lines_under(parent: Stage, path: [Text], status: Status, now: Moment) -> [Line] {
+  parent.stages.flat_map(stage => {
+    line = Line {
+      path: path + [stage.name],
+      state: stage.tally.state,
+      done: stage.tally.done,
+      total: stage.tally.total,
+      stalled: status is :running and stall.has_stalled(stage, now),
+    }
+
+    [line] + lines_under(stage, line.path, status, now)
+  })
+}
+
+spec fn as_lines(views: [StageView]) -> [Line] {
+  views.map(it => {
+    Line { path: it.path, state: it.state, done: it.done, total: it.total, stalled: it.stalled }
+  })
+}
+
+// The job's own flag is up if any stage has stalled, or the job has between its stages.
+spec fn is_flagged(job: Job, now: Moment) -> Bool {
+  job.status is :running and job.run is some(run) and stall.any_has_stalled(run.tree, now)
+}
+
 pub fn of_job(id: Str, job: Job, now: Moment) -> JobView {
   claim result.percent == job.percent and result.status == job.status
+  claim result.stalled == is_flagged(job, now)
+  claim result.stages is some(some(shown))
+    and as_lines(shown)
+      == if job.run is some(run) { lines_under(run.tree, [], job.status, now) } else { [] }
 
   stages = if job.run is some(run) { stages_under(run.tree, [], job, now) } else { [] }
   JobView { ..summary(id, job, now), stages: some(some(stages)) }
@@ -39,6 +72,9 @@ pub fn of_job(id: Str, job: Job, now: Moment) -> JobView {
 
 // Lists each stage, followed by its substages.
 fn stages_under(parent: Stage, parent_path: List<Text>, job: Job, now: Moment) -> List<StageView> {
+  proved require job.status is not :queued
+  claim as_lines(result) == lines_under(parent, parent_path, job.status, now)
+
   var views = List<StageView>()
   for stage in parent.stages {
     var path = copy parent_path
@@ -59,6 +95,7 @@ fn stages_under(parent: Stage, parent_path: List<Text>, job: Job, now: Moment) -
 
 pub fn summary(id: Str, job: Job, now: Moment) -> JobView {
   claim result.percent == job.percent and result.status == job.status
+  claim result.stalled == is_flagged(job, now)
 
   last_estimate = if job.has_ended() { none } else { job.run?.estimate }
   estimate = last_estimate?.as_of(now)
