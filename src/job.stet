@@ -4,6 +4,7 @@ import server/store
 import ./accuracy { Forecast }
 import ./estimate { Estimate }
 import ./history
+import ./outline
 import ./progress
 import ./report { Reported }
 import ./stage { Stage }
@@ -89,6 +90,7 @@ pub fn Job.start(
   now: Moment,
 ) -> Int {
   require @is_claimable(now)
+  claim @run is some(run) and run.tree.tally.state is :running and run.tree.stages.is_empty()
   claim @run is some(run) and stall.has_own_limits(run.tree, earlier_runs)
 
   attempt = @attempts() + 1
@@ -116,6 +118,18 @@ fn Job.run_held_by(self, holder: Holder) -> Run {
   fail error.conflict("You don't hold this attempt at the job.", code: "not_yours")
 }
 
+// Whether this is `was` after a report with this number and these stages.
+pub spec fn Job.has_applied(self, sequence: Int, sent: [Reported], was: Job) -> Bool {
+  @status is :running
+    and @percent >= was.percent
+    and @run is some(run)
+    and was.run is some(earlier)
+    and run.holder == earlier.holder
+    and run.sequence == sequence
+    and run.tree.tally.state is :running
+    and outline.of(run.tree).shows_substages(sent, outline.of(earlier.tree))
+}
+
 // Returns false, and changes nothing, if the report is no newer than one that has been applied.
 pub fn Job.report(
   edit self,
@@ -128,6 +142,7 @@ pub fn Job.report(
   claim fails == not (old @status is :running and old @run?.holder == holder)
   claim if succeeds { result == (sequence > (old self).sequence()) }
   claim if succeeds and result { @sequence() == sequence } else { identical(self, old self) }
+  claim if succeeds and result { @has_applied(sequence, old stages, old self) }
   claim if succeeds and result {
     @run is some(run) and stall.has_own_limits(run.tree, earlier_runs)
   }

@@ -1,4 +1,5 @@
 // A job's tree of stages, with the times that this server has seen them take.
+import ./outline { Outline }
 import ./report { Count, Name, Phase, Reported }
 
 // What is known about one stage in one run.
@@ -34,54 +35,88 @@ pub fn root(now: Moment) -> Stage {
 
 // Returns the tree after a report at `now`. The one before it came at `since`.
 pub fn Stage.after_report(self, take stages: List<Reported>, since: Moment, now: Moment) -> Stage {
-  @after(Reported { name: @name, state: :running, stages }, since, now)
+  claim result.tally.state is :running
+  claim outline.of(result).shows_substages(old stages, outline.of(self))
+
+  interval = time_between(since, now)
+  charge(compare(self, Reported { name: @name, state: :running, stages }, interval, now), interval)
 }
 
 // Returns the tree of a job that has succeeded, where everything counts as done.
 pub fn Stage.after_success(self, since: Moment, now: Moment) -> Stage {
-  @after(@as_done(), since, now)
-}
+  claim outline.of(result).closes(outline.of(self))
 
-fn Stage.after(self, sent: Reported, since: Moment, now: Moment) -> Stage {
   interval = time_between(since, now)
-  charge(compare(self, sent, interval, now), interval)
+  charge(close(self, interval, now), interval)
 }
 
 // No time has passed if the clock was set back.
 fn time_between(since: Moment, now: Moment) -> Duration { max(now - since, 0s) }
 
-fn Stage.as_done(self) -> Reported {
-  Reported {
-    name: @name,
-    state: :done,
-    done: if @tally.state is :done { @tally.done } else { @tally.total else @tally.done },
-    total: @tally.total,
-    stages: @stages.map(stage => stage.as_done()),
-  }
-}
-
 // A stage as a report leaves it, before the time since the last report has been shared out.
 data Step { stage: Stage, has_changed: Bool, was_at_work: Bool, steps: List<Step> }
 
-// allow(may-not-terminate): it goes down this report's tree or the last one's, which have 8 levels at most.
-fn compare(was: Stage, sent: Reported, interval: Duration, now: Moment) -> Step {
-  // A worker may say just that a stage is done, and its counts and substages are then kept.
-  is_bare = not sent.has_counts() and sent.stages.is_empty()
-  if sent.state is :done and is_bare { return compare_in_full(was, was.as_done(), interval, now) }
-  compare_in_full(was, sent, interval, now)
+spec fn outline_of(step: Step) -> Outline {
+  Outline { ..outline.without_substages(step.stage), stages: step.steps.map(it => outline_of(it)) }
 }
 
-fn compare_in_full(was: Stage, sent: Reported, interval: Duration, now: Moment) -> Step {
-  positions = Map.of_pairs(List.filled_by(was.stages.size, i => (copy was.stages[i].name, i)))
-  steps = sent.stages.map(substage => {
-    if positions.get(substage.name) is some(i) {
-      return compare(was.stages[i], substage, interval, now)
+fn compare(was: Stage, sent: Reported, interval: Duration, now: Moment) -> Step {
+  proved require was.name == sent.name
+  claim outline_of(result).shows(sent, outline.of(was))
+
+  // A worker may say just that a stage is done, and its counts and substages are then kept.
+  is_bare = not sent.has_counts() and sent.stages.is_empty()
+  if sent.state is :done and is_bare { return close(was, interval, now) }
+
+  var positions = Map<Text, Size>()
+  for i, substage in was.stages {
+    invariant every name: Text {
+      positions.get(name) == was.stages[..i].find_last_where(it => it.name == name)
     }
 
-    new = Stage { name: substage.name, is_discovered: not was.stages.is_empty() }
-    Step { ..compare(new, substage, interval, now), has_changed: true }
-  })
+    positions[substage.name] = i
+  }
 
+  var steps = List<Step>()
+  for at, substage in sent.stages {
+    invariant steps.size == at
+    invariant every i in 0..at {
+      outline_of(steps[i]).shows(sent.stages[i], outline.of(was).substage(sent.stages[i].name))
+    }
+
+    if positions.get(substage.name) is some(i) {
+      prove outline.of(was).substage(substage.name) == outline.of(was.stages[i])
+      steps.push(compare(was.stages[i], substage, interval, now))
+    } else {
+      new = Stage { name: substage.name, is_discovered: not was.stages.is_empty() }
+      prove outline.of(was).substage(substage.name) == outline.of(new)
+      steps.push(Step { ..compare(new, substage, interval, now), has_changed: true })
+    }
+  }
+
+  advance(was, Said { state: sent.state, done: sent.done, total: sent.total }, steps, interval, now)
+}
+
+// Marks a stage as done, along with all those under it.
+fn close(was: Stage, interval: Duration, now: Moment) -> Step {
+  claim outline_of(result).closes(outline.of(was))
+
+  Tally { state, done, total, .. } = was.tally
+  said = Said { state: :done, done: if state is :done { done } else { total else done }, total }
+  steps = was.stages.map(substage => close(substage, interval, now))
+  advance(was, said, steps, interval, now)
+}
+
+data Said { state: Phase, done: Count, total: Count? }
+
+// Takes one stage to where it's said to be, given the steps that its substages have taken.
+fn advance(
+  was: Stage,
+  sent: Said,
+  take steps: List<Step>,
+  interval: Duration,
+  now: Moment,
+) -> Step {
   before = was.tally
   has_changed = (before.state, before.done, before.total) != (sent.state, sent.done, sent.total)
     or steps.size != was.stages.size
@@ -106,6 +141,8 @@ fn compare_in_full(was: Stage, sent: Reported, interval: Duration, now: Moment) 
 
 // Adds `time` to a stage, and splits it evenly among the substages that were at work.
 fn charge(step: Step, time: Duration) -> Stage {
+  claim outline.of(result) == outline_of(step)
+
   at_work = step.steps.count(each => each.was_at_work)
   var stage = copy step.stage
   stage.tally.spent += time

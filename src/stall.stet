@@ -1,5 +1,6 @@
 // Decides when a stage has gone without progress for too long.
 import ./history { Compared }
+import ./outline
 import ./stage { Stage }
 
 const limit_without_history = 5m
@@ -53,7 +54,7 @@ pub spec fn has_own_limits(stage: Stage, earlier: [Stage]) -> Bool {
 pub fn set_limits(edit stage: Stage, compared: Compared, earlier: ProofOnly<List<Stage>>) {
   proved require compared.is_for(stage, earlier)
   claim has_own_limits(stage, earlier)
-  claim stage.name == old stage.name
+  claim outline.of(stage) == outline.of(old stage)
 
   pauses = compared.earlier.map(then => then.longest_pause)
   prove pauses == earlier.map(then => then.tally.longest_pause)
@@ -61,6 +62,7 @@ pub fn set_limits(edit stage: Stage, compared: Compared, earlier: ProofOnly<List
   spec was = stage.stages
   for i, edit substage in stage.stages {
     invariant every j in i..was.size { stage.stages[j] == was[j] }
+    invariant every j in 0..i { outline.of(stage.stages[j]) == outline.of(was[j]) }
     invariant every j in 0..i {
       has_own_limits(stage.stages[j], history.namesakes(earlier, stage.stages[j].name))
     }

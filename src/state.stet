@@ -44,6 +44,12 @@ pub State is store.Tables
 
 pub const database = saved_state.Database<State>.new()
 
+// A saved job, whoever owns it. Only claims can look at one this way.
+pub spec fn State.saved_job(self, id: Text) -> Job? {
+  stored = try @jobs.row(id)
+  stored.read(private_rows.read_as(stored.owner))
+}
+
 // Returns the id of the job that a worker of these kinds should get. Ids are in order of age.
 pub fn State.next_job(self, kinds: [Kind], now: Moment) -> Text? {
   var candidates = List<Text>()

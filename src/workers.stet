@@ -1,11 +1,12 @@
 // The routes for the programs that do the jobs.
 import json { Json, RawJson }
 import server/http { Request, Response }
+import server/saved_state { Tx }
 import server/verbs { Verbs }
 import ./access { Worker }
 import ./job { Holder, Kind, Outcome }
 import ./report { Reported }
-import ./state { database }
+import ./state { database, State }
 
 pub fn add_routes(edit router: http.Router<Text>) {
   router.write("POST /work/claim", hand_out)
@@ -42,13 +43,38 @@ data Receipt is Json { applied: Bool, sequence: Int, percent: Int }
 fn add_report(worker: Worker, request: Request, id: Str, sent: Report) -> Response {
   report.validate(sent.stages)
   database.write(request, worker.caller, (state, tx) => {
-    var work = access.work_on(state, worker, id)
-    holder = Holder { worker: tx.user_id, attempt: sent.attempt }
-    earlier_runs = state.earlier_runs(work.job.kind)
-    applied = work.job.report(holder, sent.sequence, sent.stages, earlier_runs, tx.now)
-    if applied { work.save(edit state) }
-    http.json_of(200, Receipt { applied, sequence: work.job.sequence(), percent: work.job.percent })
+    http.json_of(200, save_report(edit state, tx, worker, id, sent))
   })
+}
+
+fn save_report(edit state: State, tx: Tx, worker: Worker, id: Str, sent: Report) -> Receipt {
+  // The holder of a running job is never refused, and anyone else is.
+  claim succeeds
+    == ((old state).saved_job(id) is some(was)
+      and was.status is :running
+      and was.run?.holder == Holder { worker: tx.user_id, attempt: sent.attempt })
+
+  // A newer report is saved as it was sent, and any other changes nothing.
+  claim if succeeds and result.applied {
+    (old state).saved_job(id) is some(was)
+      and state.saved_job(id) is some(job)
+      and job.has_applied(sent.sequence, sent.stages, was)
+      and state.jobs.differs_only_at(old state.jobs, id)
+      and state.jobs.row(id)?.owner == (old state).jobs.row(id)?.owner
+  } else {
+    identical(state, old state)
+  }
+
+  claim if succeeds {
+    (old state).saved_job(id) is some(was) and result.applied == (sent.sequence > was.sequence())
+  }
+
+  var work = access.work_on(state, worker, id)
+  holder = Holder { worker: tx.user_id, attempt: sent.attempt }
+  earlier_runs = state.earlier_runs(work.job.kind)
+  applied = work.job.report(holder, sent.sequence, sent.stages, earlier_runs, tx.now)
+  if applied { work.save(edit state) }
+  Receipt { applied, sequence: work.job.sequence(), percent: work.job.percent }
 }
 
 type Message = Text where it.size <= 4_000
