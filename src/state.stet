@@ -4,6 +4,7 @@ import server/saved_state { Tx }
 import server/store
 import ./accuracy { Review }
 import ./job { Job, Kind }
+import ./outline
 import ./stage { Stage }
 
 const max_jobs_per_owner = 1_000
@@ -109,16 +110,32 @@ fn is_by_right_hands(was: Job, job: Job, owner: Str, user: Str, now: Moment) -> 
     and (run.holder == earlier.holder or earlier.heard_at + earlier.lease <= now)
 }
 
-// Success may also close the stages that were still open.
+// A job ends with its newest report, and success only closes the stages that were still open.
 fn keeps_newest_report(was: Job, job: Job) -> Bool {
   earlier = was.run else return true
   run = job.run else return false
-  run == earlier
-    or run.holder.attempt > earlier.holder.attempt
-    or (run.holder == earlier.holder and run.sequence > earlier.sequence)
-    or (run.holder == earlier.holder
+  match job.status {
+    :queued | :running => run == earlier
+      or run.holder.attempt > earlier.holder.attempt
+      or (run.holder == earlier.holder and run.sequence > earlier.sequence)
+    :failed | :canceled => run == earlier
+    :succeeded => run.holder == earlier.holder
       and run.sequence == earlier.sequence
-      and job.status is :succeeded)
+      and is_only_closed(earlier.tree, run.tree)
+  }
+}
+
+fn is_only_closed(was: Stage, stage: Stage) -> Bool {
+  claim result == outline.of(stage).closes(outline.of(was))
+
+  (before, after) = (was.tally, stage.tally)
+  stage.name == was.name
+    and after.state is :done
+    and after.total == before.total
+    and after.done
+      == (if before.state is :done { before.done } else { before.total else before.done })
+    and stage.stages.size == was.stages.size
+    and every i, substage in stage.stages { is_only_closed(was.stages[i], substage) }
 }
 
 // Tests each job that a change edited, as it was and as it is, along with its owner.

@@ -2,8 +2,8 @@
 // would notice if a rule were weakened or removed.
 
 import ./job { Holder, Outcome }
-import ./report { Count }
-import ./runs { counting }
+import ./report { Count, Reported }
+import ./runs { counting, running, waiting }
 
 const start = Moment.epoch()
 
@@ -63,15 +63,17 @@ test "only its holder works on a job, and only its owner cancels it" {
   }
 }
 
-// A job on which Will has sent one report, of so many rows out of ten.
-fn reported(sequence: Int, rows: Count) -> Job {
+// A job on which Will has sent one report.
+fn after_report(sequence: Int, take stages: List<Reported>) -> Job {
   var job = claimed_by("will", queued_job())
   holder = Holder { worker: "will", attempt: 1 }
-  _ = job.report(holder, sequence, [counting("rows", rows, 10)], [], start) catch _ {
-    panic("Will holds it")
-  }
-
+  _ = job.report(holder, sequence, stages, [], start) catch _ { panic("Will holds it") }
   job
+}
+
+// The same for a report of so many rows out of ten.
+fn reported(sequence: Int, rows: Count) -> Job {
+  after_report(sequence, [counting("rows", rows, 10)])
 }
 
 test "a job's percentage never falls" {
@@ -83,6 +85,45 @@ test "only a newer report replaces a report" {
   expect may_change("will", reported(2, 5), reported(3, 6))
   expect not may_change("will", reported(2, 5), reported(2, 6))
   expect not may_change("will", reported(2, 5), reported(1, 6))
+}
+
+// A job that Will finished after one report.
+fn finished_after(
+  sequence: Int,
+  take stages: List<Reported>,
+  outcome: Outcome = :succeeded,
+) -> Job {
+  var job = after_report(sequence, stages)
+  _ = job.finish(Holder { worker: "will", attempt: 1 }, outcome, none, start + 5s)
+  job
+}
+
+fn rendering(take pages: Reported) -> List<Reported> {
+  [running("render", [pages]), waiting("mail")]
+}
+
+test "success only closes the newest report's stages" {
+  sent = rendering(counting("pages", 5, 10))
+  was = after_report(2, sent)
+  expect may_change("will", was, finished_after(2, sent))
+  expect not may_change("will", was, finished_after(each(1, 3), sent))
+
+  other = each(
+    copy sent[..1],
+    sent.reversed(),
+    sent + [waiting("more")],
+    rendering(counting("rows", 5, 10)),
+    rendering(counting("pages", 5, 11)),
+    rendering(counting("pages", 10, none)),
+    rendering(Reported { ..counting("pages", 5, 10), state: :done }),
+  )
+  expect not may_change("will", was, finished_after(2, other))
+}
+
+test "failure leaves the newest report as it is" {
+  was = reported(2, 5)
+  expect may_change("will", was, finished_after(2, [counting("rows", 5, 10)], :failed))
+  expect not may_change("will", was, finished_after(each(2, 3), [counting("rows", 6, 10)], :failed))
 }
 
 test "only its owner deletes a job, and its input goes with it" {
