@@ -4,7 +4,7 @@ import server/store
 import ./accuracy { Forecast }
 import ./estimate { Estimate }
 import ./history
-import ./outline
+import ./outline { Outline }
 import ./progress
 import ./report { Reported }
 import ./stage { Stage }
@@ -90,7 +90,8 @@ pub fn Job.start(
   now: Moment,
 ) -> Int {
   require @is_claimable(now)
-  claim @run is some(run) and run.tree.tally.state is :running and run.tree.stages.is_empty()
+  claim @run is some(run)
+    and outline.of(run.tree) == Outline { name: run.tree.name, state: :running, changed_at: now }
   claim @run is some(run) and stall.has_own_limits(run.tree, earlier_runs)
 
   attempt = @attempts() + 1
@@ -118,8 +119,8 @@ fn Job.run_held_by(self, holder: Holder) -> Run {
   fail error.conflict("You don't hold this attempt at the job.", code: "not_yours")
 }
 
-// Whether this is `was` after a report with this number and these stages.
-pub spec fn Job.has_applied(self, sequence: Int, sent: [Reported], was: Job) -> Bool {
+// Whether this is `was` after a report with this number and these stages, which came at `now`.
+pub spec fn Job.has_applied(self, sequence: Int, sent: [Reported], was: Job, now: Moment) -> Bool {
   @status is :running
     and @percent >= was.percent
     and @run is some(run)
@@ -128,6 +129,7 @@ pub spec fn Job.has_applied(self, sequence: Int, sent: [Reported], was: Job) -> 
     and run.sequence == sequence
     and run.tree.tally.state is :running
     and outline.of(run.tree).shows_substages(sent, outline.of(earlier.tree))
+    and outline.of(run.tree).times_report(sent, outline.of(earlier.tree), now)
 }
 
 // Returns false, and changes nothing, if the report is no newer than one that has been applied.
@@ -142,7 +144,7 @@ pub fn Job.report(
   claim fails == not (old @status is :running and old @run?.holder == holder)
   claim if succeeds { result == (sequence > (old self).sequence()) }
   claim if succeeds and result { @sequence() == sequence } else { identical(self, old self) }
-  claim if succeeds and result { @has_applied(sequence, old stages, old self) }
+  claim if succeeds and result { @has_applied(sequence, old stages, old self, now) }
   claim if succeeds and result {
     @run is some(run) and stall.has_own_limits(run.tree, earlier_runs)
   }
@@ -176,6 +178,13 @@ pub fn Job.finish(
   claim (@percent == 100)
     == (old @percent == 100
       or (old @status is :running and old @run?.holder == holder and outcome is :succeeded))
+
+  // Success ends the last pauses, so that later jobs learn from those too.
+  claim if succeeds and result and outcome is :succeeded {
+    @run is some(run)
+      and old @run is some(earlier)
+      and outline.of(run.tree).times_closing(outline.of(earlier.tree), now)
+  }
 
   ending: Status = match outcome {
     :succeeded => :succeeded

@@ -37,6 +37,7 @@ pub fn root(now: Moment) -> Stage {
 pub fn Stage.after_report(self, take stages: List<Reported>, since: Moment, now: Moment) -> Stage {
   claim result.tally.state is :running
   claim outline.of(result).shows_substages(old stages, outline.of(self))
+  claim outline.of(result).times_report(old stages, outline.of(self), now)
 
   interval = time_between(since, now)
   charge(compare(self, Reported { name: @name, state: :running, stages }, interval, now), interval)
@@ -45,6 +46,7 @@ pub fn Stage.after_report(self, take stages: List<Reported>, since: Moment, now:
 // Returns the tree of a job that has succeeded, where everything counts as done.
 pub fn Stage.after_success(self, since: Moment, now: Moment) -> Stage {
   claim outline.of(result).closes(outline.of(self))
+  claim outline.of(result).times_closing(outline.of(self), now)
 
   interval = time_between(since, now)
   charge(close(self, interval, now), interval)
@@ -63,6 +65,8 @@ spec fn outline_of(step: Step) -> Outline {
 fn compare(was: Stage, sent: Reported, interval: Duration, now: Moment) -> Step {
   proved require was.name == sent.name
   claim outline_of(result).shows(sent, outline.of(was))
+  claim outline_of(result).times(sent, outline.of(was), now)
+  claim result.has_changed == outline.of(was).is_changed_by(sent)
 
   // A worker may say just that a stage is done, and its counts and substages are then kept.
   is_bare = not sent.has_counts() and sent.stages.is_empty()
@@ -77,19 +81,28 @@ fn compare(was: Stage, sent: Reported, interval: Duration, now: Moment) -> Step 
     positions[substage.name] = i
   }
 
+  spec before = outline.of(was)
   var steps = List<Step>()
   for at, substage in sent.stages {
     invariant steps.size == at
     invariant every i in 0..at {
-      outline_of(steps[i]).shows(sent.stages[i], outline.of(was).substage(sent.stages[i].name))
+      outline_of(steps[i]).shows(sent.stages[i], before.substage(sent.stages[i].name))
     }
 
+    invariant every i in 0..at {
+      outline_of(steps[i]).times(sent.stages[i], before.substage(sent.stages[i].name), now)
+    }
+
+    invariant every i in 0..at { steps[i].has_changed == before.is_news(sent.stages[i]) }
+
     if positions.get(substage.name) is some(i) {
-      prove outline.of(was).substage(substage.name) == outline.of(was.stages[i])
+      prove before.substage(substage.name) == outline.of(was.stages[i])
+      prove before.has_substage(substage.name)
       steps.push(compare(was.stages[i], substage, interval, now))
     } else {
       new = Stage { name: substage.name, is_discovered: not was.stages.is_empty() }
-      prove outline.of(was).substage(substage.name) == outline.of(new)
+      prove before.substage(substage.name) == outline.of(new)
+      prove not before.has_substage(substage.name)
       steps.push(Step { ..compare(new, substage, interval, now), has_changed: true })
     }
   }
@@ -100,6 +113,8 @@ fn compare(was: Stage, sent: Reported, interval: Duration, now: Moment) -> Step 
 // Marks a stage as done, along with all those under it.
 fn close(was: Stage, interval: Duration, now: Moment) -> Step {
   claim outline_of(result).closes(outline.of(was))
+  claim outline_of(result).times_closing(outline.of(was), now)
+  claim result.has_changed == not outline.of(was).is_all_done()
 
   Tally { state, done, total, .. } = was.tally
   said = Said { state: :done, done: if state is :done { done } else { total else done }, total }

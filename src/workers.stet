@@ -58,7 +58,7 @@ fn save_report(edit state: State, tx: Tx, worker: Worker, id: Str, sent: Report)
   claim if succeeds and result.applied {
     (old state).saved_job(id) is some(was)
       and state.saved_job(id) is some(job)
-      and job.has_applied(sent.sequence, sent.stages, was)
+      and job.has_applied(sent.sequence, sent.stages, was, tx.now)
       and state.jobs.differs_only_at(old state.jobs, id)
       and state.jobs.row(id)?.owner == (old state).jobs.row(id)?.owner
   } else {
