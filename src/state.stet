@@ -6,6 +6,7 @@ import ./accuracy { Review }
 import ./job { Job, Kind }
 import ./outline
 import ./stage { Stage }
+import ./stall
 
 const max_jobs_per_owner = 1_000
 const runs_to_learn_from = 20
@@ -63,7 +64,17 @@ pub fn State.next_job(self, kinds: [Kind], now: Moment) -> Text? {
   candidates.min()
 }
 
-pub fn State.earlier_runs(self, kind: Str) -> List<Stage> { @history.all().under(kind).values() }
+pub fn State.earlier_runs(self, kind: Str) -> List<Stage> {
+  // It has all the runs that are saved for this kind of job, and no other kind's.
+  claim every (key, run) in @history.entries() { key.0 != kind or result.has(run) }
+  claim every run in result {
+    any (key, saved) in @history.entries() { key.0 == kind and saved == run }
+  }
+
+  claim result.size == @history.count_in(:under(kind))
+
+  @history.all().under(kind).values()
+}
 
 // Call this once for each job that a worker finishes.
 pub fn State.learn_from(edit self, edit tx: Tx, id: Str, job: Job) {
@@ -138,6 +149,17 @@ fn is_only_closed(was: Stage, stage: Stage) -> Bool {
     and every i, substage in stage.stages { is_only_closed(was.stages[i], substage) }
 }
 
+// Whether each running job whose stages a change edited has the limits that its kind's history
+// gives.
+spec fn sets_own_limits(before: State, after: State) -> Bool {
+  every id: Text {
+    if after.saved_job(id) is some(job) and job.status is :running and job.run is some(run) {
+      before.saved_job(id)?.run?.tree == run.tree
+        or stall.has_own_limits(run.tree, before.earlier_runs(job.kind))
+    }
+  }
+}
+
 // Tests each job that a change edited, as it was and as it is, along with its owner.
 inline fn all_edits(before: State, after: State, rule: fn(Job, Job, Str) -> Bool) -> Bool {
   after.jobs.all_changes(before.jobs, (_, old_row, new_row) => {
@@ -183,6 +205,11 @@ pub State is saved_state.Stored {
     kept_owner_deletes =
       tx.keeps_rule("only its owner deletes a job, and its input goes with it", owner_deletes)
     proved require kept_owner_deletes
+
+    // Checking this one would mean reading the history twice, so it's only proved.
+    if not tx.skips_proof {
+      proved require sets_own_limits(before, after)
+    }
 
     true_owner = jobs.all_new_values(before.jobs, row => row.owner, id => id == tx.user_id)
     tx.guard_rule("a job belongs to the member who started it", true_owner)
