@@ -32,7 +32,8 @@ pub fn owner_in(tx: Tx) -> Owner {
 
 // Someone else's job gets 404, as if it didn't exist.
 pub fn Owner.job(self, state: State, id: Str) -> Job {
-  claim if succeeds { state.jobs.row(id)?.owner == @reader.owner }
+  claim succeeds == (state.jobs.row(id)?.owner == @reader.owner)
+  claim if succeeds { state.saved_job(id) == result }
 
   stored = error.found(state.jobs.get(id))
   error.found(stored.read(@reader))

@@ -14,6 +14,7 @@ import ./access
 import ./accounts
 import ./operators
 import ./owners
+import ./privacy
 import ./state { database }
 import ./workers
 

@@ -78,6 +78,25 @@ test "no other owner can tell that Ann has a job" with scenarios {
   })
 }
 
+// Here her job is of Bo's kind, and a worker has reported on it. Only a success is learned from.
+test "no other owner can tell that Ann has a job that's running or has failed" with scenarios {
+  has_failed = each(false, true)
+  two_worlds.run(with_server, worlds => {
+    (ann, bo, olga) = (sign_up("ann"), sign_up("bo"), log_in("olga"))
+    _ = worlds.secretly(owner: ann, outsiders: [bo, anonymous()], () => {
+      created = ann.post("/jobs", `{"kind":"export","input":"payroll"}`)
+      id = claim_job(olga).text_at("id")
+      _ = send_report(olga, id, 1, [running("query"), counting("salaries", 1, 3)])
+      if has_failed { _ = finish_job(olga, id, "failed") }
+      created
+    })
+
+    id = start_job(bo)
+    _ = claim_job(olga)
+    _ = send_report(olga, id, 1, [running("query")])
+  })
+}
+
 test "an old session needs the password to delete the account" with scenarios {
   with_server(() => {
     ann = sign_up("ann")

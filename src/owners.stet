@@ -3,10 +3,11 @@ import error
 import json { Json, RawJson }
 import server/http { Created, Reply, Request, Response, SignedIn }
 import server/private_rows { Private }
+import server/saved_state { Tx }
 import server/verbs { Verbs }
-import ./access
+import ./access { Owner }
 import ./job { Job, Kind }
-import ./state { database }
+import ./state { database, State }
 import ./views { JobView }
 import ./watch
 
@@ -51,25 +52,37 @@ fn list(caller: SignedIn<Text>, request: Request, wanted: views.WantedPage) -> J
 
 fn show(caller: SignedIn<Text>, request: Request, id: Str) -> JobView {
   now = Clock.now()
-  database.read(request, state => views.of_job(id, access.owner_for(caller).job(state, id), now))
+  database.read(request, state => view_job(state, access.owner_for(caller), id, now))
 }
 
 fn cancel(caller: SignedIn<Text>, request: Request, id: Str) -> Response {
-  database.write(request, caller, (state, tx) => {
-    var job = access.owner_in(tx).job(state, id)
-    job.cancel(tx.now)
-    state.jobs.put(id, Private(tx.user_id, job))
-    http.json_of(200, views.of_job(id, job, tx.now))
-  })
+  database.write(request, caller, (state, tx) => http.json_of(200, cancel_job(edit state, tx, id)))
 }
 
 fn delete(caller: SignedIn<Text>, request: Request, id: Str) -> Response {
   database.write(request, caller, (state, tx) => {
-    if not access.owner_in(tx).job(state, id).has_ended() {
-      fail error.conflict("Cancel the job before you delete it.", code: "not_ended")
-    }
-
-    state.remove_job(id)
+    delete_job(edit state, tx, id)
     http.empty(204)
   })
+}
+
+// privacy.stet proves that these three say nothing of anyone else's job.
+
+pub fn view_job(state: State, owner: Owner, id: Str, now: Moment) -> JobView {
+  views.of_job(id, owner.job(state, id), now)
+}
+
+pub fn cancel_job(edit state: State, tx: Tx, id: Str) -> JobView {
+  var job = access.owner_in(tx).job(state, id)
+  job.cancel(tx.now)
+  state.jobs.put(id, Private(tx.user_id, job))
+  views.of_job(id, job, tx.now)
+}
+
+pub fn delete_job(edit state: State, tx: Tx, id: Str) {
+  if not access.owner_in(tx).job(state, id).has_ended() {
+    fail error.conflict("Cancel the job before you delete it.", code: "not_ended")
+  }
+
+  state.remove_job(id)
 }
