@@ -1,9 +1,15 @@
 // A slow, plain version of a run and its stalls: one flat list of stages, searched by their paths.
 // It's here to check stage.stet, history.stet and stall.stet, so it mustn't share their code.
+import json { Json }
 import ./report { Phase, Reported }
 
 // What a report says of one stage. The whole job has the empty path.
-pub data Said { path: List<Text>, state: Phase = :waiting, done: Int = 0, total: Int? = none }
+pub data Said is Json {
+  path: List<Text>,
+  state: Phase = :waiting,
+  done: Int = 0,
+  total: Int? = none,
+}
 
 pub data Row {
   said: Said,

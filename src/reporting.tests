@@ -1,10 +1,15 @@
 // Scenes in which a worker reports, and the owner looks at the job.
+import json
+import random
 import tasks
 import time
 import server/scenarios { Reply, TestClient, power_loss, start, wait }
 import ./clients {
   appoint, claim_job, finish_job, run_to_success, send_report, sign_up, start_job, with_server,
 }
+import ./drawn
+import ./plain_run { Said }
+import ./report { Reported }
 import ./runs { counting, done, running, waiting }
 
 with scenarios
@@ -226,5 +231,83 @@ test "a job is flagged if its worker never reports, but not while it's queued" {
     wait(6m)
     expect ann.get("/jobs/{claimed}").json_at("stalled") == "true"
     expect ann.get("/jobs/{queued}").json_at("stalled") == "false"
+  })
+}
+
+test "stages that share a name or a parent are each judged by their own history, after a restart" {
+  with_server(() => {
+    (ann, will, first) = claimed_job()
+    begun: List<Reported> = [
+      running("load", [running("rows")]),
+      running("save", [running("rows"), running("index")]),
+    ]
+    _ = send_report(will, first, 1, begun)
+    wait(20s)
+    _ = send_report(will, first, 2, [done("load"), begun[1]])
+    wait(40s)
+    _ = send_report(will, first, 3, [
+      done("load"),
+      running("save", [running("rows"), done("index")]),
+    ])
+    wait(240s)
+    _ = finish_job(will, first)
+
+    id = start_job(ann)
+    _ = claim_job(will)
+    _ = send_report(will, id, 1, begun.reversed())
+    reported_at = Clock.now()
+    power_loss()
+    start([])
+
+    // The stages are now save, its rows and index, and then load and its rows.
+    for (limit, stage) in [(40s, 4), (120s, 2), (600s, 1)] {
+      wait(reported_at + limit - 1s - Clock.now())
+      expect ann.get("/jobs/{id}").json_at("stages.{stage}.stalled") == "false"
+      wait(2s)
+      expect ann.get("/jobs/{id}").json_at("stages.{stage}.stalled") == "true"
+    }
+  })
+}
+
+test "the owner is sent the newest report's stages, in whatever order reports come" (seed: u64) {
+  with_server(() => {
+    (ann, will, id) = claimed_job()
+    var rng = random.new(seed), stages = List<Reported>(), newest = 0
+    var plain = plain_run.begun(Moment.epoch())
+    for _ in 0..8 {
+      sequence = max(newest + rng.between(-2, 4), 1)
+      stages = drawn.next_report(edit rng, stages)
+      expect send_report(will, id, sequence, stages).json_at("applied") == "{sequence > newest}"
+      if sequence > newest {
+        (newest, plain) = (sequence, plain.after_report(stages, plain.heard_at))
+      }
+
+      expect stages_sent(ann, id) == plain.rows[1..].map(row => row.said)
+    }
+
+    _ = finish_job(will, id)
+    expect stages_sent(ann, id)
+      == plain.after_success(plain.heard_at).rows[1..].map(row => row.said)
+  })
+}
+
+fn stages_sent(owner: TestClient, id: Str) -> List<Said> {
+  json.decode<List<Said>>(owner.get("/jobs/{id}").json_at("stages"))
+}
+
+test "whatever fails, a percentage that the owner has seen is never taken back" {
+  with_server(() => {
+    (ann, will, id) = claimed_job()
+    (_, looks) = simulate(() => {
+      tasks.all(
+        () => tasks.map_index(2, i => send_report(will, id, i + 1, [counting("rows", i + 1, 4)])),
+        () => List.filled_by(3, _ => ann.get("/jobs/{id}")),
+      )
+    })
+
+    power_loss()
+    start([])
+    answered = looks.filter(look => look.end is :status(200)) + [ann.get("/jobs/{id}")]
+    expect answered.map(look => look.int_at("percent")).is_sorted()
   })
 }
