@@ -59,14 +59,7 @@ pub fn set_limits(edit stage: Stage, compared: Compared, earlier: ProofOnly<List
   pauses = compared.earlier.map(then => then.longest_pause)
   prove pauses == earlier.map(then => then.tally.longest_pause)
   stage.pause_limit = limit_for(pauses)
-  spec was = stage.stages
   for i, edit substage in stage.stages {
-    invariant every j in i..was.size { stage.stages[j] == was[j] }
-    invariant every j in 0..i { outline.of(stage.stages[j]) == outline.of(was[j]) }
-    invariant every j in 0..i {
-      has_own_limits(stage.stages[j], history.namesakes(earlier, stage.stages[j].name))
-    }
-
     spec same = history.namesakes(earlier, substage.name)
     set_limits(edit substage, compared.stages[i], proof_only(same))
   }
