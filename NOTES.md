@@ -16,7 +16,8 @@
 
 1. My job's percentage never falls, even when more work turns up or another worker takes over.
 2. It says 100 when my job has succeeded, and at no other time.
-3. A late or repeated report never overwrites a newer one.
+3. A late or repeated report never overwrites a newer one. I see the stages that the newest one sent,
+   and success only closes them.
 4. A stage is called stalled by comparison with its own history, when it has one.
 5. Once my job has ended, it stays as it ended. If I canceled it, no worker brings it back.
 6. Only the worker that holds my job can report on it, and nobody takes it while their lease runs.
@@ -30,14 +31,17 @@
 - A report may have 500 stages, 8 deep, in 256 KiB. A name has up to 100 bytes, and differs from its
   siblings'. A count is below 2^53, and `done` can't be over `total`.
 - The substages of a stage that's waiting or done have to be so too. A stage that's reported as done
-  with no counts or substages keeps those that it had. A stage that a report leaves out is dropped.
+  with no counts or substages keeps those that it had, and any that was still open is taken to have
+  reached its total. Success does that to every stage. A stage that a report leaves out is dropped.
 - A newer report may take a count or a state back. The stages show that, and the percentage holds.
 - Stages that run side by side, or between two reports, share that time evenly.
 - A running stage with no total is credited by its history, up to 90% of its weight. A stage with no
   history weighs the average of its siblings that have one.
-- The percentage and the estimate are worked out at each report. Stalls are judged as you look.
-- Any change to a stage's state, counts or substages ends its pause. While a substage is running,
-  it's judged in place of its parent. A job can also stall before or between its stages.
+- The percentage, the estimate and each stage's limit for a stall are worked out at each report, from
+  the runs that had succeeded by then. Stalls are judged as you look.
+- Any change to a stage's state, counts or substages ends its pause, but putting its substages in
+  another order doesn't. While a substage is running, it's judged in place of its parent. A job can
+  also stall before or between its stages.
 - No estimate is given for the wait in the queue, or for a wait of over a century.
 - A worker whose lease has run out may carry on until another claims the job. A takeover clears the
   stages and keeps the percentage. A job that a worker reports as failed isn't tried again.

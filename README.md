@@ -83,29 +83,53 @@ nothing to go by yet, or if it's `overdue`, which means that `latest` has passed
 
 ## What's proved, and what's tested
 
-Proved, for every route:
+Proved of what's saved, for every route:
 
-- A saved job's percentage never falls, and is 100 exactly when the job has succeeded. The view
-  that's built for its owner has that percentage and status.
-- A report is replaced only by one with a higher number, or by a later attempt, though success
-  closes its open stages. A running job doesn't refuse a valid, newer report from its holder, and a
-  late or repeated one changes nothing.
-- A job that has ended never changes. Only its owner cancels or deletes it, and only the worker who
-  holds it reports on it or finishes it.
+- A job's percentage never falls, and is 100 exactly when the job has succeeded.
+- A report is replaced only by one with a higher number, or by a later attempt. Failing or canceling
+  leaves it as it is. Success keeps its stages and marks them done, and takes an open one's count to
+  its total.
+- A job that has ended never changes. Only its owner cancels or deletes it, only the worker who
+  holds it reports on it or finishes it, and nobody takes it over while their lease runs.
+- When a running job's stages are saved, each gets the stall limit of its own history: the stages
+  with the same path of names, in all the saved runs of that kind. The limit is exactly the one
+  that's described above. Which runs are kept, and under which kind, is only tested.
 
-Also proved:
+Proved of the functions that the routes call:
 
-- The lookup behind the owners' routes returns only the caller's own job.
-- Given a stage's earlier pauses, at most a tenth of them are over its limit for a stall, and that
-  limit is ten seconds or twice one of them. Measuring and finding the pauses, and raising the flag,
-  are only tested.
+- A report that has passed validation isn't refused if it's from a running job's holder. A late or
+  repeated one changes nothing. A newer one is saved with just the names, states and counts that it
+  sent, in their order. A stage that it calls done, with no counts or substages, is closed as at
+  success.
+- A report ends the pause of just those stages whose state, counts or substages it changes, so a
+  heartbeat or a sibling's progress can't hide a stall. A running stage's pause is recorded when it
+  ends. The pause that's recorded for a stage that ran between two reports is only tested.
+- The view that's built for an owner has the saved percentage, status and stages. A stage is flagged
+  exactly when it and its job are running, none of its substages is, and its pause is over its
+  limit. The job is flagged exactly when a stage is, or it has stalled in that way itself.
+- So a running job in which every limit has passed is flagged, and no stage is flagged within ten
+  seconds of a change.
+- An owner's lookup finds their own job, and no other. Showing, canceling or deleting a job gives
+  the same reply or refusal whether or not another owner's job exists. That the list of jobs and
+  the event stream give nothing away is only tested, and how long a reply takes isn't checked.
 - An estimate that's adjusted for showing has no time in the past.
 
-Checked on every call: a job is only claimed if it's queued or its lease has run out, an estimate's
-three times are in order, and an owner has at most 1,000 jobs.
+The proofs are about calls that return, so they don't rule out a panic, and they take the store's
+word for what its tables do. They stop at HTTP: reading and validating a request, finding its
+caller, passing those to the proved function, and writing the reply's JSON are only tested.
 
-Only tested: the weights and the estimates themselves, the accuracy figures, roles and sign-in,
-event streams, which job a worker gets, and surviving races, crashes and disk faults. On simulated
-exports with five or more earlier runs, the tests require that 85% of ranges hold the real finish,
-and that the percentage is within 4 points of the time that has passed, on average.
-test/largest.py runs the built server at its largest sizes.
+Checked on every call: an estimate's three times are in order, a new job belongs to whoever started
+it, and an owner has at most 1,000 jobs. A job is only handed to a worker if it's queued or its
+lease has run out, and the proof about takeovers rests on that check.
+
+Only tested:
+
+- The time that each stage is charged, the weights, the percentage and the estimate. On drawn runs
+  (src/drawn.tests) with up to 20 earlier ones, they have to agree with slow, plain versions
+  (src/plain_run.tests and src/plain_numbers.tests). That catches a slip in the code, but not a poor
+  formula. For that there are simulated exports: with five or more earlier runs, 85% of ranges have
+  to hold the real finish, and the percentage has to be within 4 points of the time that has passed,
+  on average.
+- The accuracy figures, roles and sign-in, event streams, which job a worker gets, that a report
+  renews its lease, and surviving races, crashes and disk faults.
+- The largest sizes, at which test/largest.py runs the built server.
