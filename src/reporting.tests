@@ -136,6 +136,34 @@ test "a report that contradicts itself is refused, and doesn't use up its number
   })
 }
 
+// A report from a worker that has finished some tables, and says just that of them.
+fn tables(finished: Int, parts_of_next: Int) -> List<Reported> {
+  parts = List.filled_by(parts_of_next, i => running("part {i}"))
+  List.filled_by(finished, i => done("table {i}")) + [running("table {finished}", parts)]
+}
+
+test "a job may have 2,000 stages, counting those that are kept under one that's done" {
+  with_server(() => {
+    (ann, will, id) = claimed_job()
+    for i in 0..5 {
+      expect send_report(will, id, i + 1, tables(i, 399)).status() == 200
+    }
+
+    seen = ann.get("/jobs/{id}")
+    expect seen.int_at("stages.size") == 2_000
+
+    expect send_report(will, id, 6, tables(5, 0)).status() == 400
+    expect ann.get("/jobs/{id}").json_at("stages") == seen.json_at("stages")
+
+    // A count takes the place of a stage's substages, which makes room.
+    var shorter = tables(5, 0)
+    shorter[0].done = 399
+    expect send_report(will, id, 6, shorter).json_at("applied") == "true"
+    expect ann.get("/jobs/{id}").int_at("stages.size") == 1_602
+    expect finish_job(will, id).status() == 204
+  })
+}
+
 test "a stage weighs as much as it took in other owners' jobs of the same kind" {
   with_server(() => {
     (_, will, first) = claimed_job()
