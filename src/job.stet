@@ -17,6 +17,9 @@ fn is_kind(text: Str) -> Bool {
   1 <= text.size <= 64 and text.bytes.all(c => c.is_letter() or c.is_digit() or c is '-' | '_')
 }
 
+// A job can have more stages than any one report, since a stage that's done keeps its substages.
+pub const max_stages = 2_000
+
 pub type Status = queued | running | succeeded | failed | canceled
 pub type Percent = Int where 0 <= it <= 100
 

@@ -28,6 +28,13 @@ pub data Stage {
   stages: List<Stage> = [],
 }
 
+// How many stages are under this one, at any depth.
+pub fn Stage.count_substages(self) -> Int {
+  claim if @stages.is_empty() { result == 0 }
+
+  @stages.sum(substage => 1 + substage.count_substages())
+}
+
 // The whole job, as a stage that the worker's stages are under.
 pub fn root(now: Moment) -> Stage {
   Stage { name: "job", tally: Tally { state: :running, changed_at: now } }

@@ -3,7 +3,7 @@ import server/private_rows { Private }
 import server/saved_state { Tx }
 import server/store
 import ./accuracy { Review }
-import ./job { Job, Kind }
+import ./job { Job, Kind, max_stages }
 import ./outline
 import ./stage { Stage }
 import ./stall
@@ -197,6 +197,14 @@ pub State is saved_state.Stored {
     kept_right_hands =
       tx.keeps_rule("only its holder works on a job, and only its owner cancels it", right_hands)
     proved require kept_right_hands
+
+    // A job ends with the stages that it had, so this limits those in the history too.
+    stages_fit = all_edits(before, after, (_, job, _) => {
+      job.status is not :running or (job.run?.tree.count_substages() else 0) <= max_stages
+    })
+
+    kept_stages_fit = tx.keeps_rule("a job has at most 2,000 stages", stages_fit)
+    proved require kept_stages_fit
 
     owner_deletes = jobs.all_changes(before.jobs, (id, old_row, new_row) => {
       new_row is not none or (old_row?.owner == tx.user_id and not inputs.has(id))
