@@ -30,6 +30,8 @@
 - An input may have 16,384 bytes, and a worker's message 4,000. A lease is 1 second to 24 hours.
 - A report may have 500 stages, 8 deep, in 256 KiB. A name has up to 100 bytes, and differs from its
   siblings'. A count is below 2^53, and `done` can't be over `total`.
+- A job may have 2,000 stages, counting the substages that are kept under one that's done. A report
+  that would take it past that gets 400, and the job can still be finished or canceled.
 - The substages of a stage that's waiting or done have to be so too. A stage that's reported as done
   with no counts or substages keeps those that it had, and any that was still open is taken to have
   reached its total. Success does that to every stage. A stage that a report leaves out is dropped.

@@ -65,6 +65,8 @@ nothing to go by yet, or if it's `overdue`, which means that `latest` has passed
   higher than an earlier one gets `"applied": false`.
 - A stage is `waiting`, `running` or `done`. It may have counts (`done`, and `total` if you know it)
   or `stages`, but not both. Add stages and raise totals as you find more work.
+- To keep reports short, send a finished stage as just `done`. It keeps its substages, up to 2,000
+  stages in the job. To let those go, give it a count instead.
 - List the stages that you know of from the start, and keep their names the same from run to run.
   A kind's first run can't foresee the others, so it may wait at a high percentage.
 - Report as each stage begins and ends, since stages are timed by when reports arrive. Report within
@@ -91,16 +93,17 @@ Proved of what's saved, for every route:
   its total.
 - A job that has ended never changes. Only its owner cancels or deletes it, only the worker who
   holds it reports on it or finishes it, and nobody takes it over while their lease runs.
+- No running job is saved with more than 2,000 stages.
 - When a running job's stages are saved, each gets the stall limit of its own history: the stages
   with the same path of names, in all the saved runs of that kind. The limit is exactly the one
   that's described above. Which runs are kept, and under which kind, is only tested.
 
 Proved of the functions that the routes call:
 
-- A report that has passed validation isn't refused if it's from a running job's holder. A late or
-  repeated one changes nothing. A newer one is saved with just the names, states and counts that it
-  sent, in their order. A stage that it calls done, with no counts or substages, is closed as at
-  success.
+- A report that has passed validation isn't refused if it's from a running job's holder, unless the
+  job would have over 2,000 stages. A late or repeated one changes nothing. A newer one is saved
+  with just the names, states and counts that it sent, in their order. A stage that it calls done,
+  with no counts or substages, is closed as at success.
 - A report ends the pause of just those stages whose state, counts or substages it changes, so a
   heartbeat or a sibling's progress can't hide a stall. A running stage's pause is recorded when it
   ends. The pause that's recorded for a stage that ran between two reports is only tested.

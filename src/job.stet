@@ -131,6 +131,7 @@ pub spec fn Job.has_applied(self, sequence: Int, sent: [Reported], was: Job, now
     and run.holder == earlier.holder
     and run.sequence == sequence
     and run.tree.tally.state is :running
+    and outline.of(run.tree).size() <= 2_000
     and outline.of(run.tree).shows_substages(sent, outline.of(earlier.tree))
     and outline.of(run.tree).times_report(sent, outline.of(earlier.tree), now)
 }
@@ -144,7 +145,13 @@ pub fn Job.report(
   earlier_runs: [Stage],
   now: Moment,
 ) -> Bool {
-  claim fails == not (old @status is :running and old @run?.holder == holder)
+  claim succeeds
+    == (old @status is :running
+      and old @run is some(earlier)
+      and earlier.holder == holder
+      and (sequence <= earlier.sequence
+        or outline.of(earlier.tree.after_report(old stages, earlier.heard_at, now)).size()
+          <= 2_000))
   claim if succeeds { result == (sequence > (old self).sequence()) }
   claim if succeeds and result { @sequence() == sequence } else { identical(self, old self) }
   claim if succeeds and result { @has_applied(sequence, old stages, old self, now) }
@@ -156,6 +163,11 @@ pub fn Job.report(
   if sequence <= run.sequence { return false }
 
   var tree = run.tree.after_report(stages, run.heard_at, now)
+  error.check(
+    tree.count_substages() <= max_stages,
+    "A job may have {max_stages} stages, counting those that are kept under one that's done.",
+  )
+
   compared = history.compare(tree, earlier_runs)
   stall.set_limits(edit tree, compared, proof_only(earlier_runs))
   @percent = progress.steady_percent(@percent, progress.fraction_done(compared))

@@ -1,5 +1,6 @@
 // Drives jobs with generated reports, to try the arithmetic on trees that nobody would think of.
 import ./report { Count, Phase }
+import ./state
 
 // There are few names, so that stages often meet themselves in other reports and runs.
 type Label = a | b | c
@@ -62,4 +63,15 @@ test "whatever is reported, the fraction done is from 0 to 1 and history gives a
       }
     }
   }
+}
+
+// This rule's test isn't in state.tests, since only this module can build a job that breaks it.
+test "the rules refuse a job with over 2,000 stages" {
+  (count, now) = (each(2_000, 2_001), Moment.epoch())
+  was = claimed([], now)
+  var run = was.run else panic("it has been claimed")
+  run.sequence = 1
+  parts = List.filled_by(count - 1, i => Stage { name: "{i}" })
+  run.tree.stages.push(Stage { name: "table", stages: parts })
+  expect state.may_change("will", was, Job { ..was, run }) == (count == 2_000)
 }

@@ -29,6 +29,9 @@ pub spec fn without_substages(stage: Stage) -> Outline {
   }
 }
 
+// How many stages an owner is shown.
+pub spec fn Outline.size(self) -> Int { @stages.sum(substage => 1 + substage.size()) }
+
 // Whether this has the same stages as `was`, and all are done. One that was still open has reached
 // its total, and no other count has changed.
 pub spec fn Outline.closes(self, was: Outline) -> Bool {

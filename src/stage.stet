@@ -30,7 +30,7 @@ pub data Stage {
 
 // How many stages are under this one, at any depth.
 pub fn Stage.count_substages(self) -> Int {
-  claim if @stages.is_empty() { result == 0 }
+  claim result == outline.of(self).size()
 
   @stages.sum(substage => 1 + substage.count_substages())
 }

@@ -152,7 +152,7 @@ fn is_only_closed(was: Stage, stage: Stage) -> Bool {
 // Whether each running job whose stages a change edited has the limits that its kind's history
 // gives.
 spec fn sets_own_limits(before: State, after: State) -> Bool {
-  every id: Text {
+  every (id, _) in after.jobs.entries() {
     if after.saved_job(id) is some(job) and job.status is :running and job.run is some(run) {
       before.saved_job(id)?.run?.tree == run.tree
         or stall.has_own_limits(run.tree, before.earlier_runs(job.kind))

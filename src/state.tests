@@ -30,7 +30,7 @@ fn canceled_job() -> Job {
 }
 
 // Returns whether the rules let `user_id` turn Ann's job from `was` into `now`.
-fn may_change(user_id: Str, was: Job, now: Job) -> Bool {
+pub fn may_change(user_id: Str, was: Job, now: Job) -> Bool {
   is_allowed(user_id, was, state => state.jobs.put("0", Private("ann", now)))
 }
 

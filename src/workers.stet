@@ -5,6 +5,7 @@ import server/saved_state { Tx }
 import server/verbs { Verbs }
 import ./access { Worker }
 import ./job { Holder, Kind, Outcome }
+import ./outline
 import ./report { Reported }
 import ./state { database, State }
 import ./stall
@@ -49,11 +50,14 @@ fn add_report(worker: Worker, request: Request, id: Str, sent: Report) -> Respon
 }
 
 fn save_report(edit state: State, tx: Tx, worker: Worker, id: Str, sent: Report) -> Receipt {
-  // The holder of a running job is never refused, and anyone else is.
+  // The holder of a running job is only refused if it would have too many stages. Anyone else is.
   claim succeeds
     == ((old state).saved_job(id) is some(was)
       and was.status is :running
-      and was.run?.holder == Holder { worker: tx.user_id, attempt: sent.attempt })
+      and was.run is some(run)
+      and run.holder == Holder { worker: tx.user_id, attempt: sent.attempt }
+      and (sent.sequence <= run.sequence
+        or outline.of(run.tree.after_report(sent.stages, run.heard_at, tx.now)).size() <= 2_000))
 
   // A newer report is saved as it was sent, and any other changes nothing.
   claim if succeeds and result.applied {

@@ -36,16 +36,19 @@ def call(token, method, path, body=None, status=200):
     return json.loads(reply) if reply else None
 
 
-def largest_tree(done, prefix=""):
-    """500 stages with the longest names and counts, 493 of them at the eighth level."""
+def largest_tree(done, prefix="", group=0):
+    """500 stages with the longest names and counts, most of them at the eighth level.
+
+    The earlier groups are just called done, so the job keeps their stages: 1,994 by the fourth.
+    """
     total = 2**53 - 1
     stages = [
         {"name": f"{prefix}{i}".ljust(100, "x"), "state": "running", "done": total // 4 * done, "total": total}
-        for i in range(493)
+        for i in range(493 - group)
     ]
     for _ in range(7):
-        stages = [{"name": "p" * 100, "state": "running", "stages": stages}]
-    return stages
+        stages = [{"name": str(group) * 100, "state": "running", "stages": stages}]
+    return [{"name": str(earlier) * 100, "state": "done"} for earlier in range(group)] + stages
 
 
 def claim(worker, kind):
@@ -63,18 +66,22 @@ def finish(worker, job):
 
 
 def check_largest_trees(owner, worker):
-    """Fills a kind's history with them, and returns a job that's half done."""
+    """Fills a kind's history with them, and returns a job that's on its last group."""
     for run in range(22):
         call(owner, "POST", "/jobs", {"kind": "wide"}, 201)
         job = claim(worker, "wide")["id"]
-        for sequence in (1, 2):
-            report(worker, job, sequence, largest_tree(sequence, prefix=f"{run}-" if run < 5 else ""))
+        for sequence in range(8):
+            group, done = sequence // 2, sequence % 2 + 1
+            receipt = report(worker, job, sequence + 1, largest_tree(done, f"{run}-" if run < 5 else "", group))
+            if (run, sequence) == (0, 1):
+                assert receipt["percent"] == 50, receipt
         if run < 21:
             finish(worker, job)
 
     seen = call(owner, "GET", f"/jobs/{job}")
-    assert len(seen["stages"]) == 500 and seen["estimate"]["runs"] == 20, seen["estimate"]
-    report(worker, job, 3, largest_tree(3) + [{"name": "one more", "state": "waiting"}], 400)
+    assert len(seen["stages"]) == 1994 and seen["estimate"]["runs"] == 20, seen["estimate"]
+    report(worker, job, 9, largest_tree(3) + [{"name": "one more", "state": "waiting"}], 400)
+    report(worker, job, 9, largest_tree(1, group=4), 400)
     deep = '{"name":"a","state":"running","stages":[' * 5000 + "]}" * 5000
     call(worker, "POST", f"/work/{job}/reports", '{"attempt":1,"sequence":3,"stages":[%s]}' % deep, 400)
     return job
@@ -111,13 +118,16 @@ server = start()
 try:
     olga = call(None, "POST", "/login", {"name": "olga", "password": PASSWORD})["token"]
     ann = call(None, "POST", "/join", {"name": "ann", "password": PASSWORD})["token"]
-    half_done = check_largest_trees(ann, olga)
+    running = check_largest_trees(ann, olga)
+    percent = call(ann, "GET", f"/jobs/{running}")["percent"]
     check_most_jobs(olga)
 
     server.kill()
     server.wait()
     server = start()
-    assert report(olga, half_done, 1, largest_tree(1)) == {"applied": False, "sequence": 2, "percent": 50}
+    assert report(olga, running, 1, largest_tree(1)) == {"applied": False, "sequence": 8, "percent": percent}
+    assert len(call(ann, "POST", f"/jobs/{running}/cancel")["stages"]) == 1994
+    call(ann, "DELETE", f"/jobs/{running}", status=204)
 
     server.terminate()
     assert server.wait(30) == 0, "the server didn't stop cleanly"
