@@ -252,6 +252,23 @@ fn stall_flags(owner: TestClient, id: Str) -> List<Text> {
   [seen.json_at("stalled"), seen.json_at("stages.0.stalled")]
 }
 
+test "a stage is judged by history that it gained after its last report" {
+  // The first run's pause, and whether six minutes or half a minute is then a stall.
+  (usual, waited, is_stalled) = each((4m, 6m, "false"), (1s, 30s, "true"))
+  with_server(() => {
+    (ann, will, first) = claimed_job()
+    second = start_job(ann)
+    _ = claim_job(will)
+    for id in [first, second] { _ = send_report(will, id, 1, [running("query")]) }
+    wait(usual)
+    _ = finish_job(will, first)
+
+    wait(waited - usual)
+    expect stall_flags(ann, second) == [is_stalled, is_stalled]
+    expect ann.get("/jobs").json_at("jobs.0.stalled") == is_stalled
+  })
+}
+
 test "a job is flagged if its worker never reports, but not while it's queued" {
   with_server(() => {
     (ann, _, claimed) = claimed_job()

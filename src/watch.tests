@@ -1,6 +1,6 @@
 import server/scenarios { wait }
 import ./clients { appoint, claim_job, finish_job, send_report, sign_up, start_job, with_server }
-import ./runs { counting, running }
+import ./runs { counting, done, running }
 
 with scenarios
 
@@ -25,6 +25,28 @@ test "an owner is sent each change, and a stall, until the job ends" {
     _ = finish_job(will, id)
     expect live.next(1s).int_at("percent") == 100
     _ = live.wait_for_close(1s)
+  })
+}
+
+test "an owner is told when new history ends one stall and starts another" {
+  with_server(() => {
+    (ann, will) = (sign_up("ann"), appoint("will", "worker"))
+    (first, second) = (start_job(ann), start_job(ann))
+    for id in [first, second] {
+      _ = claim_job(will)
+      _ = send_report(will, id, 1, [running("query"), running("index")])
+    }
+
+    _ = send_report(will, first, 2, [running("query"), done("index")])
+    wait(4m)
+    _ = send_report(will, second, 2, [running("query"), counting("index", 1, 2)])
+    wait(2m)
+    live = ann.stream("/jobs/{second}/events")
+    before = live.next(1s)
+    expect [0, 1].map(i => before.json_at("stages.{i}.stalled")) == ["true", "false"]
+    _ = finish_job(will, first)
+    after = live.next(3s)
+    expect [0, 1].map(i => after.json_at("stages.{i}.stalled")) == ["false", "true"]
   })
 }
 
