@@ -31,7 +31,7 @@ fn create(caller: SignedIn<Text>, request: Request, new: NewJob) -> Response {
     (id, job) = (tx.new_id(), Job(new.kind, tx.now))
     state.jobs.insert(id, Private(tx.user_id, job))
     if input is some(text) { state.inputs.insert(id, Private(tx.user_id, text)) }
-    Created(views.of_job(id, job, tx.now)).respond()
+    Created(views.of_job(state, id, job, tx.now)).respond()
   })
 }
 
@@ -44,8 +44,11 @@ fn list(caller: SignedIn<Text>, request: Request, wanted: views.WantedPage) -> J
   database.read(request, state => {
     owner = access.owner_for(caller)
     rows = state.jobs.all_with_key(it => it.owner, caller.id).reversed()
-    page =
-      rows.page(wanted.from, wanted.limit, (id, _) => views.summary(id, owner.job(state, id), now))
+    page = rows.page(
+      wanted.from,
+      wanted.limit,
+      (id, _) => views.summary(state, id, owner.job(state, id), now),
+    )
     JobList { jobs: page.items, next: page.next }
   })
 }
@@ -69,14 +72,14 @@ fn delete(caller: SignedIn<Text>, request: Request, id: Str) -> Response {
 // privacy.stet proves that these three say nothing of anyone else's job.
 
 pub fn view_job(state: State, owner: Owner, id: Str, now: Moment) -> JobView {
-  views.of_job(id, owner.job(state, id), now)
+  views.of_job(state, id, owner.job(state, id), now)
 }
 
 pub fn cancel_job(edit state: State, tx: Tx, id: Str) -> JobView {
   var job = access.owner_in(tx).job(state, id)
   job.cancel(tx.now)
   state.jobs.put(id, Private(tx.user_id, job))
-  views.of_job(id, job, tx.now)
+  views.of_job(state, id, job, tx.now)
 }
 
 pub fn delete_job(edit state: State, tx: Tx, id: Str) {

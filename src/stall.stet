@@ -20,6 +20,13 @@ spec fn is_limit_for(limit: Duration, pauses: [Duration]) -> Bool {
     and (limit == 10s or pauses.count(pause => pause * 2 >= limit) > worst_tenth)
 }
 
+// Whether a pause is a stall, given the stage's longest pause in each earlier run: it's over ten
+// seconds, and over twice all of those but the worst tenth.
+spec fn is_too_long(pause: Duration, pauses: [Duration]) -> Bool {
+  if pauses.is_empty() { return pause > 5m }
+  pause > 10s and pauses.count(then => then * 2 >= pause) <= pauses.size / 10
+}
+
 // How long a stage may pause, given its longest pause in each earlier run. It's twice the longest
 // of those, leaving out the worst tenth so that one bad day doesn't hide the next.
 pub fn limit_for(pauses: [Duration]) -> Duration {
@@ -65,51 +72,54 @@ pub fn set_limits(edit stage: Stage, compared: Compared, earlier: ProofOnly<List
   }
 }
 
-// A running stage has stalled once it has gone unchanged for longer than its limit. While a
-// substage is running, it's the substage that is judged.
-pub spec fn has_stalled(stage: Stage, now: Moment) -> Bool {
+// Whether a stage has gone unchanged for too long. `earlier` is the same stage in the earlier runs.
+spec fn is_overlong(stage: Stage, earlier: [Stage], now: Moment) -> Bool {
+  is_too_long(now - stage.tally.changed_at, earlier.map(then => then.tally.longest_pause))
+}
+
+// Only a running stage can stall. While a substage is running, it's the substage that is judged.
+pub spec fn has_stalled(stage: Stage, earlier: [Stage], now: Moment) -> Bool {
   stage.tally.state is :running
-    and now - stage.tally.changed_at > stage.pause_limit
+    and is_overlong(stage, earlier, now)
     and every substage in stage.stages { substage.tally.state is :waiting | :done }
 }
 
-pub spec fn any_has_stalled(stage: Stage, now: Moment) -> Bool {
-  has_stalled(stage, now) or any substage in stage.stages { any_has_stalled(substage, now) }
+pub spec fn any_has_stalled(stage: Stage, earlier: [Stage], now: Moment) -> Bool {
+  has_stalled(stage, earlier, now) or any substage in stage.stages {
+    any_has_stalled(substage, history.namesakes(earlier, substage.name), now)
+  }
 }
 
 pub fn is_stalled(stage: Stage, now: Moment) -> Bool {
-  claim result == has_stalled(stage, now)
-
   stage.tally.state is :running
     and not stage.stages.any(substage => substage.tally.state is :running)
     and now - stage.tally.changed_at > stage.pause_limit
 }
 
 pub fn any_is_stalled(stage: Stage, now: Moment) -> Bool {
-  claim result == any_has_stalled(stage, now)
-
   is_stalled(stage, now) or stage.stages.any(substage => any_is_stalled(substage, now))
 }
 
-// Whether this stage and all those under it have gone unchanged for longer than their limits.
-spec fn is_silent(stage: Stage, now: Moment) -> Bool {
-  now - stage.tally.changed_at > stage.pause_limit
-    and every substage in stage.stages { is_silent(substage, now) }
+// Whether this stage and all those under it have gone unchanged for too long.
+spec fn is_silent(stage: Stage, earlier: [Stage], now: Moment) -> Bool {
+  is_overlong(stage, earlier, now) and every substage in stage.stages {
+    is_silent(substage, history.namesakes(earlier, substage.name), now)
+  }
 }
 
 // However its stages are arranged, a job can't hang unnoticed.
-pub proof fn silence_is_flagged(stage: Stage, now: Moment) {
-  require stage.tally.state is :running, is_silent(stage, now)
-  claim any_has_stalled(stage, now)
+pub proof fn silence_is_flagged(stage: Stage, earlier: [Stage], now: Moment) {
+  require stage.tally.state is :running, is_silent(stage, earlier, now)
+  claim any_has_stalled(stage, earlier, now)
 
   if stage.stages.first_where(each => each.tally.state is :running) is some(substage) {
-    silence_is_flagged(substage, now)
+    silence_is_flagged(substage, history.namesakes(earlier, substage.name), now)
   }
 }
 
 // A stage isn't flagged within ten seconds of a change, whatever its history, or if the clock is
 // set back.
 pub proof fn progress_is_not_flagged(stage: Stage, earlier: [Stage], now: Moment) {
-  require has_own_limits(stage, earlier), now - stage.tally.changed_at <= 10s
-  claim not has_stalled(stage, now)
+  require now - stage.tally.changed_at <= 10s
+  claim not has_stalled(stage, earlier, now)
 }

@@ -7,6 +7,8 @@ import ./runs { counting, running, waiting }
 
 const start = Moment.epoch()
 
+pub fn empty() -> State { State {} }
+
 fn queued_job() -> Job { Job("export", start) }
 
 // Returns whether the rules let `user_id` make this edit, when Ann's only job, "0", is `job`.

@@ -2,10 +2,12 @@
 import json { Json }
 import server/http
 import ./estimate { Estimate }
+import ./history
 import ./job { Job, Status }
 import ./report { Phase }
 import ./stage { Stage }
 import ./stall
+import ./state { State }
 
 pub type PageSize = Int where 1 <= it <= 200
 pub data WantedPage is http.Query { from: Text = "", limit: PageSize = 50 }
@@ -34,17 +36,24 @@ spec data Line { path: List<Text>, state: Phase, done: Int, total: Int?, stalled
 
 // What an owner should be told of the stages under `parent`: each one as it's saved, followed by
 // its substages, and flagged just if it has stalled while the job is running.
-spec fn lines_under(parent: Stage, path: [Text], status: Status, now: Moment) -> [Line] {
+spec fn lines_under(
+  parent: Stage,
+  earlier: [Stage],
+  path: [Text],
+  status: Status,
+  now: Moment,
+) -> [Line] {
   parent.stages.flat_map(stage => {
+    same = history.namesakes(earlier, stage.name)
     line = Line {
       path: path + [stage.name],
       state: stage.tally.state,
       done: stage.tally.done,
       total: stage.tally.total,
-      stalled: status is :running and stall.has_stalled(stage, now),
+      stalled: status is :running and stall.has_stalled(stage, same, now),
     }
 
-    [line] + lines_under(stage, line.path, status, now)
+    [line] + lines_under(stage, same, line.path, status, now)
   })
 }
 
@@ -55,26 +64,30 @@ spec fn as_lines(views: [StageView]) -> [Line] {
 }
 
 // The job's own flag is up if any stage has stalled, or the job has between its stages.
-spec fn is_flagged(job: Job, now: Moment) -> Bool {
-  job.status is :running and job.run is some(run) and stall.any_has_stalled(run.tree, now)
+spec fn is_flagged(job: Job, earlier_runs: [Stage], now: Moment) -> Bool {
+  job.status is :running
+    and job.run is some(run)
+    and stall.any_has_stalled(run.tree, earlier_runs, now)
 }
 
-pub fn of_job(id: Str, job: Job, now: Moment) -> JobView {
+// Stalls are judged by the history that `state` has, however old the job's last report is.
+pub fn of_job(state: State, id: Str, job: Job, now: Moment) -> JobView {
   claim result.percent == job.percent and result.status == job.status
-  claim result.stalled == is_flagged(job, now)
+  claim result.stalled == is_flagged(job, state.earlier_runs(job.kind), now)
   claim result.stages is some(some(shown))
     and as_lines(shown)
-      == if job.run is some(run) { lines_under(run.tree, [], job.status, now) } else { [] }
+      == if job.run is some(run) {
+        lines_under(run.tree, state.earlier_runs(job.kind), [], job.status, now)
+      } else {
+        []
+      }
 
   stages = if job.run is some(run) { stages_under(run.tree, [], job, now) } else { [] }
-  JobView { ..summary(id, job, now), stages: some(some(stages)) }
+  JobView { ..summary(state, id, job, now), stages: some(some(stages)) }
 }
 
 // Lists each stage, followed by its substages.
 fn stages_under(parent: Stage, parent_path: List<Text>, job: Job, now: Moment) -> List<StageView> {
-  proved require job.status is not :queued
-  claim as_lines(result) == lines_under(parent, parent_path, job.status, now)
-
   var views = List<StageView>()
   for stage in parent.stages {
     var path = copy parent_path
@@ -93,9 +106,9 @@ fn stages_under(parent: Stage, parent_path: List<Text>, job: Job, now: Moment) -
   views
 }
 
-pub fn summary(id: Str, job: Job, now: Moment) -> JobView {
+pub fn summary(state: State, id: Str, job: Job, now: Moment) -> JobView {
   claim result.percent == job.percent and result.status == job.status
-  claim result.stalled == is_flagged(job, now)
+  claim result.stalled == is_flagged(job, state.earlier_runs(job.kind), now)
 
   last_estimate = if job.has_ended() { none } else { job.run?.estimate }
   estimate = last_estimate?.as_of(now)

@@ -1,22 +1,27 @@
 // Takes jobs through drawn runs, and compares what their owner sees with the plain versions.
 import random
+import server/saved_state
 import ./drawn
 import ./job { Holder }
 import ./plain_numbers
 import ./plain_run { PlainRun }
 import ./report { Reported }
+import ./state
 
 type Runs = Int where 1 <= it <= 21
 
-// Calls `check` after each claim and report, with the job, its plain version and the plain history.
-fn each_step(seed: u64, runs: Runs, check: fn(Job, PlainRun, [PlainRun])) {
+// Calls `check` after each claim and report, with the saved history, the job and their plain
+// versions.
+fn each_step(seed: u64, runs: Runs, check: fn(State, Job, PlainRun, [PlainRun])) {
   holder = Holder { worker: "will", attempt: 1 }
   var rng = random.new(seed), now = Moment.epoch() + 24h
-  var earlier = List<Stage>(), plain_earlier = List<PlainRun>()
+  var saved = state.empty(), plain_earlier = List<PlainRun>()
+  var tx = saved_state.fake_tx("will", now)
   for _ in 0..runs {
+    earlier = saved.earlier_runs("export")
     var job = Job("export", now), plain = plain_run.begun(now), stages = List<Reported>()
     _ = job.start("will", 10m, earlier, now)
-    check(job, plain, plain_earlier)
+    check(saved, job, plain, plain_earlier)
 
     for sequence in 1..=rng.below(7) {
       now += drawn.gap(edit rng)
@@ -24,20 +29,21 @@ fn each_step(seed: u64, runs: Runs, check: fn(Job, PlainRun, [PlainRun])) {
       report.validate(stages)
       expect job.report(holder, sequence, stages, earlier, now)
       plain = plain.after_report(stages, now)
-      check(job, plain, plain_earlier)
+      check(saved, job, plain, plain_earlier)
     }
 
     now += drawn.gap(edit rng)
     expect job.finish(holder, :succeeded, none, now)
     plain = plain.after_success(now)
-    expect stages_shown(job, now + 24h) == plain_stages(plain, plain_earlier, now + 24h)[1..]
-    earlier.push(job.lesson() else panic("it succeeded at its first attempt"))
+    expect stages_shown(saved, job, now + 24h) == plain_stages(plain, plain_earlier, now + 24h)[1..]
+    saved.learn_from(edit tx, "0", job)
     plain_earlier.push(plain)
   }
 }
 
-fn stages_shown(job: Job, now: Moment) -> List<StageView> {
-  some(some(stages)) = of_job("0", job, now).stages else panic("a job's own view has its stages")
+fn stages_shown(saved: State, job: Job, now: Moment) -> List<StageView> {
+  some(some(stages)) =
+    of_job(saved, "0", job, now).stages else panic("a job's own view has its stages")
   stages
 }
 
@@ -53,14 +59,14 @@ fn plain_stages(run: PlainRun, earlier: [PlainRun], now: Moment) -> List<StageVi
 }
 
 test "the stages and their stalls agree with a plain version" (seed: u64, runs: Runs) {
-  each_step(seed, runs, (job, plain, earlier) => {
+  each_step(seed, runs, (saved, job, plain, earlier) => {
     deadlines = plain.rows.filter_map(row => plain.deadline(row, earlier))
     expect not deadlines.is_empty()  // So a job that goes quiet is always flagged in the end.
     for deadline in deadlines {
       for now in [deadline, deadline + 1us] {
         wanted = plain_stages(plain, earlier, now)
-        expect stages_shown(job, now) == wanted[1..]
-        expect of_job("0", job, now).stalled == wanted.any(stage => stage.stalled)
+        expect stages_shown(saved, job, now) == wanted[1..]
+        expect of_job(saved, "0", job, now).stalled == wanted.any(stage => stage.stalled)
       }
     }
   })
@@ -68,7 +74,7 @@ test "the stages and their stalls agree with a plain version" (seed: u64, runs: 
 
 test "the weights and the percentage agree with a plain version" (seed: u64, runs: Runs) {
   var highest = 0
-  each_step(seed, runs, (job, plain, earlier) => {
+  each_step(seed, runs, (saved, job, plain, earlier) => {
     if job.sequence() == 0 {
       highest = 0
     } else {
@@ -77,7 +83,7 @@ test "the weights and the percentage agree with a plain version" (seed: u64, run
       highest = max(highest, reached)
     }
 
-    expect of_job("0", job, plain.heard_at).percent == highest
+    expect of_job(saved, "0", job, plain.heard_at).percent == highest
   })
 }
 
@@ -87,9 +93,9 @@ fn is_close(time: Duration, seconds: F64) -> Bool {
 }
 
 test "the estimate agrees with a plain version" (seed: u64, runs: Runs) {
-  each_step(seed, runs, (job, plain, earlier) => {
+  each_step(seed, runs, (saved, job, plain, earlier) => {
     (now, century) = (plain.heard_at, 100.0 * 365.25 * 86_400.0)
-    shown = of_job("0", job, now).estimate
+    shown = of_job(saved, "0", job, now).estimate
     if plain_numbers.time_left(plain, plain.rows[0], earlier) is some(left) and left[2] <= century {
       estimate = shown else panic("the plain version has an estimate")
       expect is_close(estimate.earliest - now, left[0]) and is_close(estimate.likely - now, left[1])

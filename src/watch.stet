@@ -3,10 +3,10 @@ import error
 import json
 import server/http { Request, SignedIn }
 import server/slots
-import ./access
-import ./job { Status }
+import ./access { Owner }
+import ./job { Job, Status }
 import ./state { database }
-import ./views
+import ./views { JobView }
 
 const streams_per_owner = slots.Limit { name: "watchers", max_per_key: 100 }
 
@@ -34,8 +34,7 @@ fn follow(caller: SignedIn<Text>, id: Str, edit to: http.BodyWriter) {
   owner = access.owner_for(caller)
   var sent: Position? = none
   loop {
-    job = owner.job(database.state(), id)
-    view = views.of_job(id, job, Clock.now())
+    (job, view) = look(owner, id)
     if job.has_ended() {
       return to.add_now("id: {last_id}\ndata: {json.encode(view)}\n\n")
     }
@@ -55,4 +54,11 @@ fn follow(caller: SignedIn<Text>, id: Str, edit to: http.BodyWriter) {
     news = database.watch(state => owner.job(state, id) != job)
     _ = to.wait_until(news.key, heartbeat, () => news.is_due())
   }
+}
+
+// This is apart from `follow` so that the state isn't held while the stream waits.
+fn look(owner: Owner, id: Str) -> (Job, JobView) {
+  state = database.state()
+  job = owner.job(state, id)
+  (job, views.of_job(state, id, job, Clock.now()))
 }
