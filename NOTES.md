@@ -39,8 +39,8 @@
 - Stages that run side by side, or between two reports, share that time evenly.
 - A running stage with no total is credited by its history, up to 90% of its weight. A stage with no
   history weighs the average of its siblings that have one.
-- The percentage, the estimate and each stage's limit for a stall are worked out at each report, from
-  the runs that had succeeded by then. Stalls are judged as you look.
+- The percentage and the estimate are worked out at each report, from the runs that had succeeded by
+  then. Stalls are judged as you look, by the runs that have succeeded by now.
 - Any change to a stage's state, counts or substages ends its pause, but putting its substages in
   another order doesn't. While a substage is running, it's judged in place of its parent. A job can
   also stall before or between its stages.

@@ -94,9 +94,6 @@ Proved of what's saved, for every route:
 - A job that has ended never changes. Only its owner cancels or deletes it, only the worker who
   holds it reports on it or finishes it, and nobody takes it over while their lease runs.
 - No running job is saved with more than 2,000 stages.
-- When a running job's stages are saved, each gets the stall limit of its own history: the stages
-  with the same path of names, in all the saved runs of that kind. The limit is exactly the one
-  that's described above. Which runs are kept, and under which kind, is only tested.
 
 Proved of the functions that the routes call:
 
@@ -110,6 +107,9 @@ Proved of the functions that the routes call:
 - The view that's built for an owner has the saved percentage, status and stages. A stage is flagged
   exactly when it and its job are running, none of its substages is, and its pause is over its
   limit. The job is flagged exactly when a stage is, or it has stalled in that way itself.
+- That limit is exactly the one that's described above, from the stage's own history as the owner
+  looks: the stages with the same path of names, in all the saved runs of that kind. Which runs are
+  kept, and under which kind, is only tested.
 - So a running job in which every limit has passed is flagged, and no stage is flagged within ten
   seconds of a change.
 - An owner's lookup finds their own job, and no other. Showing, canceling or deleting a job gives

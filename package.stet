@@ -6,5 +6,5 @@ limits src/main.stet
   may read $BACKUP_SENT
   // `including` lets an operator link a subfolder to another disk, which they name in MORE_DATA.
   may edit ($DATA or data) including $MORE_DATA
-  // One of State.rules is proved and not checked, so a change that skipped the proof could break it.
+  // README.md says that State.rules are proved for every route, so none may skip the proof.
   nobody may use saved_state.Tx.skip_proof

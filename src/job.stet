@@ -8,7 +8,6 @@ import ./outline { Outline }
 import ./progress
 import ./report { Reported }
 import ./stage { Stage }
-import ./stall
 
 // The name of a kind of job, such as "orders-export". Jobs of one kind learn from each other.
 pub type Kind = Text where is_kind(it), "must be 1 to 64 letters, digits, dashes or underscores"
@@ -68,10 +67,6 @@ pub fn Job.attempts(self) -> Int { @run?.holder.attempt else 0 }
 // The number of this attempt's newest report, or 0 before its first.
 pub fn Job.sequence(self) -> Int { @run?.sequence else 0 }
 
-pub fn Job.is_stalled(self, now: Moment) -> Bool {
-  @status is :running and @run is some(run) and stall.any_is_stalled(run.tree, now)
-}
-
 // The tree that later jobs should learn from, if any. A second attempt may have picked up where the
 // first one stopped, so its times would mislead.
 pub fn Job.lesson(self) -> Stage? {
@@ -95,13 +90,11 @@ pub fn Job.start(
   require @is_claimable(now)
   claim @run is some(run)
     and outline.of(run.tree) == Outline { name: run.tree.name, state: :running, changed_at: now }
-  claim @run is some(run) and stall.has_own_limits(run.tree, earlier_runs)
 
   attempt = @attempts() + 1
   @status = :running
-  var tree = stage.root(now)
+  tree = stage.root(now)
   compared = history.compare(tree, earlier_runs)
-  stall.set_limits(edit tree, compared, proof_only(earlier_runs))
   holder = Holder { worker, attempt }
   @run = Run { holder, lease, heard_at: now, tree, estimate: estimate.of_job(compared, now) }
   @keep_forecast()
@@ -155,21 +148,17 @@ pub fn Job.report(
   claim if succeeds { result == (sequence > (old self).sequence()) }
   claim if succeeds and result { @sequence() == sequence } else { identical(self, old self) }
   claim if succeeds and result { @has_applied(sequence, old stages, old self, now) }
-  claim if succeeds and result {
-    @run is some(run) and stall.has_own_limits(run.tree, earlier_runs)
-  }
 
   run = @run_held_by(holder)
   if sequence <= run.sequence { return false }
 
-  var tree = run.tree.after_report(stages, run.heard_at, now)
+  tree = run.tree.after_report(stages, run.heard_at, now)
   error.check(
     tree.count_substages() <= max_stages,
     "A job may have {max_stages} stages, counting those that are kept under one that's done.",
   )
 
   compared = history.compare(tree, earlier_runs)
-  stall.set_limits(edit tree, compared, proof_only(earlier_runs))
   @percent = progress.steady_percent(@percent, progress.fraction_done(compared))
   @run = Run { ..run, heard_at: now, sequence, tree, estimate: estimate.of_job(compared, now) }
   @keep_forecast()

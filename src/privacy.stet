@@ -3,7 +3,6 @@
 import error
 import server/saved_state { Tx }
 import ./access
-import ./job { Job }
 import ./owners
 import ./state { State }
 import ./views { JobView }

@@ -1,4 +1,5 @@
 // A job's tree of stages, with the times that this server has seen them take.
+import server/store
 import ./outline { Outline }
 import ./report { Count, Name, Phase, Reported }
 
@@ -23,10 +24,12 @@ pub data Tally {
 pub data Stage {
   name: Name,
   tally: Tally = Tally {},
-  is_discovered: Bool = false,      // It was missing from its parent's first list of substages.
-  pause_limit: Duration = forever,  // set from its history, after each report
+  is_discovered: Bool = false,  // It was missing from its parent's first list of substages.
   stages: List<Stage> = [],
 }
+
+// Earlier releases saved each stage's limit for a stall.
+pub Stage is store.Row { removed = ["pause_limit"] }
 
 // How many stages are under this one, at any depth.
 pub fn Stage.count_substages(self) -> Int {

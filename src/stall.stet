@@ -1,24 +1,11 @@
 // Decides when a stage has gone without progress for too long.
 import ./history { Compared }
-import ./outline
 import ./stage { Stage }
 
 const limit_without_history = 5m
 
 // Below this, a pause is more likely to be the network than the stage.
 const shortest_limit = 10s
-
-// Whether a stage may pause for just this long, given its longest pause in each earlier run. Only
-// one limit fits.
-spec fn is_limit_for(limit: Duration, pauses: [Duration]) -> Bool {
-  if pauses.is_empty() { return limit == 5m }
-
-  // It's at least twice every pause but the worst tenth, and any shorter limit wouldn't be.
-  worst_tenth = pauses.size / 10
-  limit >= 10s
-    and pauses.count(pause => pause * 2 > limit) <= worst_tenth
-    and (limit == 10s or pauses.count(pause => pause * 2 >= limit) > worst_tenth)
-}
 
 // Whether a pause is a stall, given the stage's longest pause in each earlier run: it's over ten
 // seconds, and over twice all of those but the worst tenth.
@@ -30,7 +17,7 @@ spec fn is_too_long(pause: Duration, pauses: [Duration]) -> Bool {
 // How long a stage may pause, given its longest pause in each earlier run. It's twice the longest
 // of those, leaving out the worst tenth so that one bad day doesn't hide the next.
 pub fn limit_for(pauses: [Duration]) -> Duration {
-  claim is_limit_for(result, pauses)
+  claim every pause: Duration { (pause > result) == is_too_long(pause, pauses) }
 
   // A stall isn't missed: history alone sets the limit, apart from the ten seconds.
   claim pauses.is_empty() or result == 10s or pauses.any(pause => result == pause * 2)
@@ -40,36 +27,12 @@ pub fn limit_for(pauses: [Duration]) -> Duration {
 
   if pauses.is_empty() { return limit_without_history }
   ordered = pauses.sorted()
-  max(ordered[ordered.size - 1 - ordered.size / 10] * 2, shortest_limit)
-}
+  limit = max(ordered[ordered.size - 1 - ordered.size / 10] * 2, shortest_limit)
 
-pub proof fn only_one_limit_fits(a: Duration, b: Duration, pauses: [Duration]) {
-  require is_limit_for(a, pauses), is_limit_for(b, pauses)
-  claim a == b
-}
-
-// Whether this stage, and each one under it, has the limit that its own history gives it. `earlier`
-// is the same stage in the earlier runs.
-pub spec fn has_own_limits(stage: Stage, earlier: [Stage]) -> Bool {
-  is_limit_for(stage.pause_limit, earlier.map(then => then.tally.longest_pause))
-    and every substage in stage.stages {
-      has_own_limits(substage, history.namesakes(earlier, substage.name))
-    }
-}
-
-// Saves each stage's limit in the tree, so that looking at a job doesn't have to read its history.
-pub fn set_limits(edit stage: Stage, compared: Compared, earlier: ProofOnly<List<Stage>>) {
-  proved require compared.is_for(stage, earlier)
-  claim has_own_limits(stage, earlier)
-  claim outline.of(stage) == outline.of(old stage)
-
-  pauses = compared.earlier.map(then => then.longest_pause)
-  prove pauses == earlier.map(then => then.tally.longest_pause)
-  stage.pause_limit = limit_for(pauses)
-  for i, edit substage in stage.stages {
-    spec same = history.namesakes(earlier, substage.name)
-    set_limits(edit substage, compared.stages[i], proof_only(same))
-  }
+  // It's at least twice every pause but the worst tenth, and any shorter limit wouldn't be.
+  prove pauses.count(then => then * 2 > limit) <= pauses.size / 10
+  prove limit == 10s or pauses.count(then => then * 2 >= limit) > pauses.size / 10
+  limit
 }
 
 // Whether a stage has gone unchanged for too long. `earlier` is the same stage in the earlier runs.
@@ -90,14 +53,39 @@ pub spec fn any_has_stalled(stage: Stage, earlier: [Stage], now: Moment) -> Bool
   }
 }
 
-pub fn is_stalled(stage: Stage, now: Moment) -> Bool {
-  stage.tally.state is :running
-    and not stage.stages.any(substage => substage.tally.state is :running)
-    and now - stage.tally.changed_at > stage.pause_limit
+// `compared` is the stage beside its history, which is `earlier`.
+pub fn is_stalled(
+  stage: Stage,
+  compared: Compared,
+  earlier: ProofOnly<List<Stage>>,
+  now: Moment,
+) -> Bool {
+  proved require compared.is_for(stage, earlier)
+  claim result == has_stalled(stage, earlier, now)
+
+  if stage.tally.state is not :running { return false }
+  if stage.stages.any(substage => substage.tally.state is :running) { return false }
+
+  pauses = compared.earlier.map(then => then.longest_pause)
+  prove pauses == earlier.map(then => then.tally.longest_pause)
+  now - stage.tally.changed_at > limit_for(pauses)
 }
 
-pub fn any_is_stalled(stage: Stage, now: Moment) -> Bool {
-  is_stalled(stage, now) or stage.stages.any(substage => any_is_stalled(substage, now))
+pub fn any_is_stalled(
+  stage: Stage,
+  compared: Compared,
+  earlier: ProofOnly<List<Stage>>,
+  now: Moment,
+) -> Bool {
+  proved require compared.is_for(stage, earlier)
+  claim result == any_has_stalled(stage, earlier, now)
+
+  for i, substage in stage.stages {
+    spec same = history.namesakes(earlier, substage.name)
+    if any_is_stalled(substage, compared.stages[i], proof_only(same), now) { return true }
+  }
+
+  is_stalled(stage, compared, earlier, now)
 }
 
 // Whether this stage and all those under it have gone unchanged for too long.

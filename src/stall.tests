@@ -22,11 +22,16 @@ fn earlier_run() -> Stage {
 
 // Whether a job is stalled, and which of its stages are, this long after its only report.
 fn flags(stages: List<Reported>, seconds: Int) -> (Bool, List<Text>) {
-  var tree = run_of([(0, stages)])
+  (tree, now) = (run_of([(0, stages)]), at(seconds))
   earlier: List<Stage> = [earlier_run()]
-  set_limits(edit tree, history.compare(tree, earlier), proof_only(earlier))
-  stalled = tree.stages.filter(stage => is_stalled(stage, at(seconds)))
-  (any_is_stalled(tree, at(seconds)), stalled.map(stage => stage.name))
+  compared = history.compare(tree, earlier)
+  var stalled = List<Text>()
+  for i, stage in tree.stages {
+    spec same = history.namesakes(earlier, stage.name)
+    if is_stalled(stage, compared.stages[i], proof_only(same), now) { stalled.push(stage.name) }
+  }
+
+  (any_is_stalled(tree, compared, proof_only(earlier), now), stalled)
 }
 
 test "each stage is judged by its own history" {

@@ -6,7 +6,6 @@ import ./accuracy { Review }
 import ./job { Job, Kind, max_stages }
 import ./outline
 import ./stage { Stage }
-import ./stall
 
 const max_jobs_per_owner = 1_000
 const runs_to_learn_from = 20
@@ -149,17 +148,6 @@ fn is_only_closed(was: Stage, stage: Stage) -> Bool {
     and every i, substage in stage.stages { is_only_closed(was.stages[i], substage) }
 }
 
-// Whether each running job whose stages a change edited has the limits that its kind's history
-// gives.
-spec fn sets_own_limits(before: State, after: State) -> Bool {
-  every (id, _) in after.jobs.entries() {
-    if after.saved_job(id) is some(job) and job.status is :running and job.run is some(run) {
-      before.saved_job(id)?.run?.tree == run.tree
-        or stall.has_own_limits(run.tree, before.earlier_runs(job.kind))
-    }
-  }
-}
-
 // Tests each job that a change edited, as it was and as it is, along with its owner.
 inline fn all_edits(before: State, after: State, rule: fn(Job, Job, Str) -> Bool) -> Bool {
   after.jobs.all_changes(before.jobs, (_, old_row, new_row) => {
@@ -213,11 +201,6 @@ pub State is saved_state.Stored {
     kept_owner_deletes =
       tx.keeps_rule("only its owner deletes a job, and its input goes with it", owner_deletes)
     proved require kept_owner_deletes
-
-    // Checking this one would mean reading the history twice, so it's only proved.
-    if not tx.skips_proof {
-      proved require sets_own_limits(before, after)
-    }
 
     true_owner = jobs.all_new_values(before.jobs, row => row.owner, id => id == tx.user_id)
     tx.guard_rule("a job belongs to the member who started it", true_owner)

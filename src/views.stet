@@ -2,7 +2,7 @@
 import json { Json }
 import server/http
 import ./estimate { Estimate }
-import ./history
+import ./history { Compared }
 import ./job { Job, Status }
 import ./report { Phase }
 import ./stage { Stage }
@@ -82,14 +82,30 @@ pub fn of_job(state: State, id: Str, job: Job, now: Moment) -> JobView {
         []
       }
 
-  stages = if job.run is some(run) { stages_under(run.tree, [], job, now) } else { [] }
-  JobView { ..summary(state, id, job, now), stages: some(some(stages)) }
+  run = job.run else return JobView { ..unflagged(id, job, now), stages: some(some([])) }
+  earlier_runs = state.earlier_runs(job.kind)
+  compared = history.compare(run.tree, earlier_runs)
+  stalled = job.status is :running
+    and stall.any_is_stalled(run.tree, compared, proof_only(earlier_runs), now)
+  stages = stages_under(run.tree, compared, proof_only(earlier_runs), [], job.status, now)
+  JobView { ..unflagged(id, job, now), stalled, stages: some(some(stages)) }
 }
 
 // Lists each stage, followed by its substages.
-fn stages_under(parent: Stage, parent_path: List<Text>, job: Job, now: Moment) -> List<StageView> {
+fn stages_under(
+  parent: Stage,
+  compared: Compared,
+  earlier: ProofOnly<List<Stage>>,
+  parent_path: List<Text>,
+  status: Status,
+  now: Moment,
+) -> List<StageView> {
+  proved require compared.is_for(parent, earlier)
+  claim as_lines(result) == lines_under(parent, earlier, parent_path, status, now)
+
   var views = List<StageView>()
-  for stage in parent.stages {
+  for i, stage in parent.stages {
+    spec same = history.namesakes(earlier, stage.name)
     var path = copy parent_path
     path.push(stage.name)
     views.push(StageView {
@@ -97,19 +113,30 @@ fn stages_under(parent: Stage, parent_path: List<Text>, job: Job, now: Moment) -
       state: stage.tally.state,
       done: stage.tally.done,
       total: stage.tally.total,
-      stalled: not job.has_ended() and stall.is_stalled(stage, now),
+      stalled: status is :running
+        and stall.is_stalled(stage, compared.stages[i], proof_only(same), now),
     })
 
-    views.append(stages_under(stage, path, job, now))
+    views.append(stages_under(stage, compared.stages[i], proof_only(same), path, status, now))
   }
 
   views
 }
 
+// The same without its stages, for a list.
 pub fn summary(state: State, id: Str, job: Job, now: Moment) -> JobView {
   claim result.percent == job.percent and result.status == job.status
   claim result.stalled == is_flagged(job, state.earlier_runs(job.kind), now)
 
+  view = unflagged(id, job, now)
+  if job.status is not :running { return view }
+  tree = job.run?.tree else return view
+  earlier_runs = state.earlier_runs(job.kind)
+  compared = history.compare(tree, earlier_runs)
+  JobView { ..view, stalled: stall.any_is_stalled(tree, compared, proof_only(earlier_runs), now) }
+}
+
+fn unflagged(id: Str, job: Job, now: Moment) -> JobView {
   last_estimate = if job.has_ended() { none } else { job.run?.estimate }
   estimate = last_estimate?.as_of(now)
   JobView {
@@ -119,7 +146,7 @@ pub fn summary(state: State, id: Str, job: Job, now: Moment) -> JobView {
     percent: job.percent,
     estimate,
     overdue: last_estimate is not none and estimate is none,
-    stalled: job.is_stalled(now),
+    stalled: false,
     created_at: job.created_at,
     ended_at: job.ended_at,
     attempts: job.attempts(),
@@ -127,8 +154,8 @@ pub fn summary(state: State, id: Str, job: Job, now: Moment) -> JobView {
   }
 }
 
-// Between two reports, stalls only ever begin, so their number says whether there's a new one.
-pub fn JobView.count_stalls(self) -> Int {
-  some(some(stages)) = @stages else return 0
-  stages.count(stage => stage.stalled) + if @stalled { 1 } else { 0 }
+// The job's flag for a stall, and then each stage's.
+pub fn JobView.stall_flags(self) -> List<Bool> {
+  some(some(stages)) = @stages else return [@stalled]
+  [@stalled] + stages.map(stage => stage.stalled)
 }

@@ -10,14 +10,14 @@ import ./views { JobView }
 
 const streams_per_owner = slots.Limit { name: "watchers", max_per_key: 100 }
 
-// A stall comes with no change to the store, so it's looked for this often.
+// A stall comes with no change to the job, so it's looked for this often.
 const heartbeat = 2s
 
 // The id of the last event. A browser sends it back when it reconnects.
 const last_id = "end"
 
 // All that's worth an event. It leaves out the estimate's times, which move with the clock.
-data Position { status: Status, attempts: Int, sequence: Int, overdue: Bool, stalls: Int }
+data Position { status: Status, attempts: Int, sequence: Int, overdue: Bool, stalls: List<Bool> }
 
 pub fn watch(caller: SignedIn<Text>, edit out: http.Stream, request: Request, id: Str) {
   if request.header("last-event-id") == last_id {
@@ -44,7 +44,7 @@ fn follow(caller: SignedIn<Text>, id: Str, edit to: http.BodyWriter) {
       attempts: job.attempts(),
       sequence: job.sequence(),
       overdue: view.overdue,
-      stalls: view.count_stalls(),
+      stalls: view.stall_flags(),
     }
 
     // A comment keeps a quiet connection open, and finds out if the client has gone.

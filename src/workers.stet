@@ -8,7 +8,6 @@ import ./job { Holder, Kind, Outcome }
 import ./outline
 import ./report { Reported }
 import ./state { database, State }
-import ./stall
 
 pub fn add_routes(edit router: http.Router<Text>) {
   router.write("POST /work/claim", hand_out)
@@ -64,8 +63,6 @@ fn save_report(edit state: State, tx: Tx, worker: Worker, id: Str, sent: Report)
     (old state).saved_job(id) is some(was)
       and state.saved_job(id) is some(job)
       and job.has_applied(sent.sequence, sent.stages, was, tx.now)
-      and job.run is some(run)
-      and stall.has_own_limits(run.tree, (old state).earlier_runs(job.kind))
       and state.jobs.differs_only_at(old state.jobs, id)
       and state.jobs.row(id)?.owner == (old state).jobs.row(id)?.owner
   } else {

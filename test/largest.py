@@ -84,6 +84,12 @@ def check_largest_trees(owner, worker):
     report(worker, job, 9, largest_tree(1, group=4), 400)
     deep = '{"name":"a","state":"running","stages":[' * 5000 + "]}" * 5000
     call(worker, "POST", f"/work/{job}/reports", '{"attempt":1,"sequence":3,"stages":[%s]}' % deep, 400)
+
+    # Each running job in a list is set beside the whole history.
+    for _ in range(200):
+        call(owner, "POST", "/jobs", {"kind": "wide"}, 201)
+        claim(worker, "wide")
+    assert [each["status"] for each in call(owner, "GET", "/jobs?limit=200")["jobs"]] == ["running"] * 200
     return job
 
 
