@@ -29,6 +29,16 @@ test "a stage about which nothing is known is guessed from its siblings, and wid
   expect left([], [running("a"), waiting("b")], 40, [done("a"), running("b")]) == [10, 40, 160]
 }
 
+test "a substage with a new name is given the time of those that it has replaced" {
+  earlier = success_of([
+    (0, [running("open"), waiting("may")]),
+    (1, [done("open"), running("may")]),
+    (901, [done("open"), done("may")]),
+  ])
+  expect left([earlier], [running("open"), waiting("june")], 1, [done("open"), running("june")])
+    == [225, 900, 3_600]
+}
+
 test "the range narrows as more runs agree, and widens if they don't" {
   expect left([rows_in(100)], [], 0, []) == [50, 100, 200]
   expect left(List.filled(18, rows_in(100)), [], 0, []) == [87, 100, 115]

@@ -49,6 +49,27 @@ test "new substages share their parent's weight" {
     == 40
 }
 
+test "a stage's weight includes its time outside its substages" {
+  earlier = success_of([
+    (0, [running("query"), waiting("save")]),
+    (100, [done("query"), running("save", [running("write")])]),
+    (110, [done("query"), running("save", [done("write")])]),
+    (200, [done("query"), done("save")]),
+  ])
+  expect percent([earlier], [done("query"), running("save", [running("write")])]) == 50
+}
+
+test "a stage keeps its weight when only some of its substages keep their names" {
+  earlier = success_of([
+    (0, [running("query"), waiting("save")]),
+    (100, [done("query"), running("save", [running("open"), waiting("may")])]),
+    (101, [done("query"), running("save", [done("open"), running("may")])]),
+    (1_000, [done("query"), done("save")]),
+  ])
+  expect percent([earlier], [done("query"), running("save", [running("open"), waiting("june")])])
+    == 10
+}
+
 test "a stage that earlier runs discovered is expected, until the run has passed it" {
   earlier = success_of([
     (0, [running("a")]),
