@@ -1,0 +1,81 @@
+// A job that goes just as an earlier one did is the one case with a right answer that needs no
+// formula. These tests draw such jobs.
+import random { Rng }
+import ./estimate
+import ./history
+import ./progress
+import ./report { Phase, Reported }
+import ./runs { at }
+import ./stage { Stage }
+
+// A stage runs from `start` until `end`, in seconds. Its substages run in turn, and may leave gaps.
+data Plan {
+  name: Text,
+  start: Int,
+  end: Int,
+  is_renamed: Bool,  // It has another name in each run, as a file might.
+  is_listed: Bool,   // Its substages are reported before the first of them begins.
+  parts: List<Plan>,
+}
+
+fn gap(edit rng: Rng) -> Int {
+  if rng.chance(0.4) { rng.below(10) } else { 0 }
+}
+
+fn draw(edit rng: Rng, take name: Text, start: Int, level: Int) -> Plan {
+  var parts = List<Plan>(), end = start
+  if level == 0 or (level < 3 and rng.chance(0.6)) {
+    for i in 0..=rng.below(3) {
+      part = draw(edit rng, "{i}", end + gap(edit rng), level + 1)
+      end = part.end
+      parts.push(part)
+    }
+  }
+
+  end += if parts.is_empty() { 1 + rng.below(10) } else { gap(edit rng) }
+  is_renamed = level > 1 and rng.chance(0.3)
+  Plan { name, start, end, is_renamed, is_listed: rng.chance(0.7), parts }
+}
+
+fn report_at(plans: [Plan], second: Int, run: Int) -> List<Reported> {
+  plans.map(plan => {
+    state: Phase = if second < plan.start {
+      :waiting
+    } else if second < plan.end {
+      :running
+    } else {
+      :done
+    }
+
+    shows_parts = plan.is_listed or plan.parts.any(part => part.start <= second)
+    Reported {
+      name: if plan.is_renamed { "{plan.name} of run {run}" } else { copy plan.name },
+      state,
+      stages: if shows_parts { report_at(plan.parts, second, run) } else { [] },
+    }
+  })
+}
+
+test "as each stage of a repeated job ends, the percentage and the likely finish are true" (
+  seed: u64,
+) {
+  var rng = random.new(seed), earlier = List<Stage>()
+  job = draw(edit rng, "job", 0, 0)
+  for run in 0..3 {
+    var tree = stage.root(at(0))
+    for second in 0..=job.end {
+      stages = report_at(job.parts, second, run)
+      report.validate(stages)
+      tree = tree.after_report(stages, at(max(second - 1, 0)), at(second))
+      if run == 0 or not job.parts.any(part => part.end == second) { continue }
+
+      compared = history.compare(tree, earlier)
+      expect progress.steady_percent(0, progress.fraction_done(compared))
+        == min(100 * second / job.end, 99)
+      found = estimate.of_job(compared, at(second)) else panic("there's history to go by")
+      expect (found.likely - at(job.end)).float_seconds().abs() < 0.001
+    }
+
+    earlier.push(tree.after_success(at(job.end), at(job.end)))
+  }
+}
