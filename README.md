@@ -76,8 +76,9 @@ nothing to go by yet, or if it's `overdue`, which means that `latest` has passed
 ## How the numbers are made
 
 - **The percentage** weighs each stage by its median time in earlier runs, scaled by its number of
-  items. It allows for stages that most of those runs discovered later, and totals that grew. If
-  more work turns up anyway, it holds until the work catches up.
+  items. A stage with substages weighs their sum, and the time that it usually spends outside them.
+  It allows for stages that most of those runs discovered later, and totals that grew. If more work
+  turns up anyway, it holds until the work catches up.
 - **The range** comes from how long the rest would take at each earlier run's pace, blended with
   this run's. For each stage it takes the middle 80%, and adds a margin that shrinks with more runs.
 - **A stall** is a pause of over twice the stage's longest in earlier runs, leaving out the worst
@@ -132,7 +133,8 @@ Only tested:
   (src/plain_run.tests and src/plain_numbers.tests). That catches a slip in the code, but not a poor
   formula. For that there are simulated exports: with five or more earlier runs, 85% of ranges have
   to hold the real finish, and the percentage has to be within 4 points of the time that has passed,
-  on average.
+  on average. And a drawn job that repeats an earlier one has to show its true percentage and
+  likely finish as each of its top stages ends (src/repeat.tests).
 - The accuracy figures, roles and sign-in, event streams, which job a worker gets, that a report
   renews its lease, and surviving races, crashes and disk faults.
 - The largest sizes, at which test/largest.py runs the built server.

@@ -71,7 +71,7 @@ fn time_left(stage: Compared) -> Span? {
   if stage.stages.is_empty() { return time_left_of_leaf(stage) }
 
   parts = stage.stages.map(substage => time_left(substage))
-  guess = guess_from_siblings(stage.stages, parts)
+  guess = guess_for_substage(stage, parts)
   var sum = idle_time_left(stage)
   for i, substage in stage.stages {
     part = parts[i] else guess.map(whole => left_of(whole, substage.now))
@@ -82,16 +82,28 @@ fn time_left(stage: Compared) -> Span? {
 }
 
 // A rough time for a substage about which nothing is known: a quarter to four times its siblings'.
-fn guess_from_siblings(siblings: [Compared], times_left: [Span?]) -> Span? {
-  var wholes = List<F64>()
-  for i, sibling in siblings {
+// If it has taken the place of others, it goes by the siblings that have too, or by those others.
+fn guess_for_substage(parent: Compared, times_left: [Span?]) -> Span? {
+  var wholes = List<F64>(), new_wholes = List<F64>()
+  for i, sibling in parent.stages {
     whole = sibling.now.spent.float_seconds() + (times_left[i] else continue).likely
-    if whole > 0.0 { wholes.push(whole) }
+    if whole <= 0.0 { continue }
+    wholes.push(whole)
+    if sibling.earlier.is_empty() { new_wholes.push(whole) }
   }
 
-  if wholes.is_empty() { return none }
-  mean = wholes.sum() / F64(wholes.size)
-  Span { low: mean / 4.0, likely: mean, high: mean * 4.0 }
+  of_siblings = try mean(wholes)
+  likely = if parent.stand_in is some(seconds) {
+    mean(new_wholes) else seconds
+  } else {
+    of_siblings
+  }
+
+  Span { low: likely / 4.0, likely, high: likely * 4.0 }
+}
+
+fn mean(values: [F64]) -> F64? {
+  if values.is_empty() { none } else { values.sum() / F64(values.size) }
 }
 
 // The time that a stage can still be expected to spend between its substages, or after the last.

@@ -8,6 +8,12 @@ pub data Compared {
 
   // The reported substages in their order, and then any that are expected to turn up.
   stages: List<Compared>,
+
+  // The time that it usually takes outside its substages, in seconds.
+  gap: F64 = 0.0,
+
+  // The seconds for each substage that has no history, if those have taken the place of others.
+  stand_in: F64? = none,
 }
 
 // A substage's history, given its parent's: the substages of those that have its name.
@@ -71,7 +77,34 @@ fn compare_stage(stage: Stage, earlier: [read Stage]) -> Compared {
     )
   }
 
-  Compared { now: stage.tally, earlier: earlier.map(each => each.tally), stages }
+  tallies = earlier.map(each => each.tally)
+  if substages.is_empty() {
+    return Compared { now: stage.tally, earlier: tallies, stages }
+  }
+
+  gap = median(earlier.map(then => gap_in(then).float_seconds())) else 0.0
+  newcomers = substages.count(substage => not by_name.has(substage.name))
+  stand_in = stand_in_for(newcomers, substages, earlier)
+  Compared { now: stage.tally, earlier: tallies, stages, gap, stand_in }
+}
+
+// If a run had no substages, its time counts as replaced by this one's.
+fn gap_in(then: Stage) -> Duration {
+  if then.stages.is_empty() { return 0s }
+  then.tally.spent - then.stages.sum(substage => substage.tally.spent)
+}
+
+// Each newcomer's share of the time that earlier runs usually spent on other substages than these.
+fn stand_in_for(newcomers: Int, substages: [Stage], earlier: [read Stage]) -> F64? {
+  if newcomers == 0 { return none }
+  names = Set.of(substages.map(substage => copy substage.name))
+  times = earlier.map(then => {
+    if then.stages.is_empty() { return then.tally.spent }
+    then.stages.sum(substage => if names.has(substage.name) { 0s } else { substage.tally.spent })
+  })
+
+  usual = try median(times.map(time => time.float_seconds()))
+  if usual > 0.0 { usual / F64(newcomers) } else { none }
 }
 
 // The substages that haven't been reported, but that most earlier runs discovered later than the

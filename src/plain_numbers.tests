@@ -51,9 +51,43 @@ fn items(row: Row, then: Row) -> F64? {
   max(total, F64(row.first_total) * (size(then) / F64(then.first_total)))
 }
 
-fn weight(run: PlainRun, row: Row, earlier: [PlainRun]) -> F64? {
+// The time in a run that's charged to a stage and to none of its substages.
+fn seconds_outside(run: PlainRun, row: Row) -> F64 {
+  var rest = row.spent
+  for part in run.children(row.said.path) { rest -= part.spent }
+  rest.float_seconds()
+}
+
+fn usual_gap(row: Row, earlier: [PlainRun]) -> F64 {
+  median(earlier.filter_map(then => {
+    same = try then.find(row.said.path)
+    if then.children(row.said.path).is_empty() { 0.0 } else { seconds_outside(then, same) }
+  })) else 0.0
+}
+
+// Each new part's share of the time that earlier runs gave to parts that this one doesn't have.
+fn inherited(run: PlainRun, row: Row, earlier: [PlainRun]) -> F64? {
+  paths = parts_of(run, row, earlier).map(part => part.said.path)
+  lost = try median(earlier.filter_map(then => {
+    (same, parts) = (try then.find(row.said.path), then.children(row.said.path))
+    if parts.is_empty() { return seconds(same) }
+    parts.filter(part => not paths.has(part.said.path)).sum(seconds)
+  }))
+
+  heirs = paths.count(path => namesakes(earlier, path).is_empty())
+  if lost == 0.0 or heirs == 0 { none } else { lost / F64(heirs) }
+}
+
+fn weights_of_parts(run: PlainRun, row: Row, earlier: [PlainRun]) -> List<F64> {
   known = parts_of(run, row, earlier).map(part => weight(run, part, earlier))
-  if mean(known.filter_map(each => each)) is some(usual) { return usual * F64(known.size) }
+  usual = inherited(run, row, earlier) else mean(known.filter_map(each => each)) else 0.001
+  known.map(each => each else usual)
+}
+
+fn weight(run: PlainRun, row: Row, earlier: [PlainRun]) -> F64? {
+  if namesakes(earlier, row.said.path).is_empty() { return none }
+  weights = weights_of_parts(run, row, earlier)
+  if not weights.is_empty() { return weights.sum() + usual_gap(row, earlier) }
 
   times = namesakes(earlier, row.said.path).map(then => {
     scale = if items(row, then) is some(n) and size(then) > 0.0 { n / size(then) } else { 1.0 }
@@ -66,11 +100,13 @@ fn weight(run: PlainRun, row: Row, earlier: [PlainRun]) -> F64? {
 pub fn fraction_done(run: PlainRun, row: Row, earlier: [PlainRun]) -> F64 {
   parts = parts_of(run, row, earlier)
   if not parts.is_empty() {
-    usual = mean(parts.filter_map(part => weight(run, part, earlier))) else 1.0
-    return parts.sum(part => {
-      share = (weight(run, part, earlier) else usual) / (usual * F64(parts.size))
-      share * fraction_done(run, part, earlier)
-    })
+    (weights, gap) = (weights_of_parts(run, row, earlier), usual_gap(row, earlier))
+    var left = if row.said.state is :done { 0.0 } else { max(gap - seconds_outside(run, row), 0.0) }
+    for i, part in parts {
+      left += weights[i] * (1.0 - fraction_done(run, part, earlier))
+    }
+
+    return 1.0 - left / (weights.sum() + gap)
   }
 
   (done, same) = (F64(row.said.done), namesakes(earlier, row.said.path))
@@ -134,11 +170,22 @@ fn own_time_left(row: Row, same: [Row]) -> Range? {
   range_of([seconds(row) * F64(total - done) / F64(done)])
 }
 
+// How long these take in all, on average, leaving out any that take no time or can't be foreseen.
+fn mean_time(run: PlainRun, parts: [Row], earlier: [PlainRun]) -> F64? {
+  wholes = parts.filter_map(part => seconds(part) + (try time_left(run, part, earlier))[1])
+  mean(wholes.filter(whole => whole > 0.0))
+}
+
 pub fn time_left(run: PlainRun, row: Row, earlier: [PlainRun]) -> Range? {
   if row.said.state is :done { return [0.0; 3] }
   (parts, same) = (parts_of(run, row, earlier), namesakes(earlier, row.said.path))
-  wholes = parts.filter_map(part => seconds(part) + (try time_left(run, part, earlier))[1])
-  guess: Range? = mean(wholes.filter(whole => whole > 0.0)).map(it => [it / 4.0, it, it * 4.0])
+  newcomers = parts.filter(part => namesakes(earlier, part.said.path).is_empty())
+  likely = mean_time(run, parts, earlier).map(of_all => {
+    inherited(run, row, earlier).map(share => mean_time(run, newcomers, earlier) else share)
+      else of_all
+  })
+
+  guess: Range? = likely.map(it => [it / 4.0, it, it * 4.0])
   var ranges = parts.filter_map(part => {
     time_left(run, part, earlier) else guess.map(whole => less_time_spent(whole, part))
   })

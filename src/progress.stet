@@ -25,21 +25,28 @@ pub fn fraction_done(job: Compared) -> F64 { weigh(job).fraction }
 data Weighed { weight: F64?, fraction: F64 }
 
 fn weigh(stage: Compared) -> Weighed {
-  own_weight = median(stage.earlier.map(then => history.expected_seconds(stage.now, then)))
-    .map(seconds => max(seconds, min_weight))
   if stage.stages.is_empty() {
-    return Weighed { weight: own_weight, fraction: fraction_of_leaf(stage, own_weight) }
+    weight = median(stage.earlier.map(then => history.expected_seconds(stage.now, then)))
+      .map(seconds => max(seconds, min_weight))
+    return Weighed { weight, fraction: fraction_of_leaf(stage, weight) }
   }
 
-  // A substage with no history is taken to be like its siblings.
+  // A substage with no history is taken to be like those that it replaced, or else its siblings.
   parts = stage.stages.map(substage => weigh(substage))
   known = parts.filter_map(part => part.weight)
-  usual = if known.is_empty() { 1.0 } else { known.sum() / F64(known.size) }
-  total = parts.sum(part => part.weight else usual)
-  Weighed {
-    weight: if known.is_empty() { own_weight } else { total },
-    fraction: parts.sum(part => (part.weight else usual) * part.fraction) / total,
-  }
+  like_siblings = if known.is_empty() { min_weight } else { known.sum() / F64(known.size) }
+  usual = stage.stand_in else like_siblings
+
+  total = parts.sum(part => part.weight else usual) + stage.gap
+  done = parts.sum(part => (part.weight else usual) * part.fraction) + gap_passed(stage)
+  Weighed { weight: if stage.earlier.is_empty() { none } else { total }, fraction: done / total }
+}
+
+// Only the clock says how much of a stage's time outside its substages is behind it.
+fn gap_passed(stage: Compared) -> F64 {
+  if stage.now.state is :done { return stage.gap }
+  outside = stage.now.spent - stage.stages.sum(substage => substage.now.spent)
+  min(outside.float_seconds(), stage.gap)
 }
 
 fn fraction_of_leaf(stage: Compared, usual_seconds: F64?) -> F64 {
