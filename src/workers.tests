@@ -100,6 +100,19 @@ test "another worker takes a job over once its lease has run out, and not before
   })
 }
 
+test "jobs whose leases have run out are handed out oldest first too" {
+  with_server(() => {
+    (ann, will) = (sign_up("ann"), appoint("will", "worker"))
+    ids = List.filled_by(3, _ => start_job(ann))
+    for seconds in [60, 10] {
+      _ = will.post("/work/claim", "\{\"kinds\":[\"export\"],\"lease_seconds\":{seconds}}")
+    }
+
+    wait(2m)
+    expect List.filled_by(3, _ => claim_job(will).text_at("id")) == ids
+  })
+}
+
 test "a worker whose lease has run out may carry on if nobody took over" {
   with_server(() => {
     (ann, will) = (sign_up("ann"), appoint("will", "worker"))
