@@ -173,3 +173,28 @@ test "only a kind's latest 20 runs that succeeded at once are learned from" {
   expect state.earlier_runs("export").map(run => run.tally.spent.seconds())
     == List.filled_by(20, i => i + 8)
 }
+
+type Sort = backup | export | exports
+type Seconds = Int where 0 <= it <= 5
+data Drawn { sort: Sort, lease: Seconds?, is_canceled: Bool }
+
+test "a worker gets the oldest job of its kinds that's queued or whose lease has run out" (
+  jobs: List<Drawn>,
+  sorts: List<Sort>,
+  waited: Seconds,
+) {
+  var state = State {}, free = List<Text>()
+  for i, drawn in jobs {
+    id = i.zero_pad(9)
+    var job = Job(drawn.sort.name, start)
+    if drawn.lease is some(seconds) { _ = job.start("will", 1s * seconds, [], start) }
+    if drawn.is_canceled { job.cancel(start) }
+    state.jobs.put(id, Private("ann", job))
+    if sorts.has(drawn.sort) and not drawn.is_canceled and (drawn.lease else 0) <= waited {
+      free.push(id)
+    }
+  }
+
+  kinds: List<Kind> = sorts.map(sort => Kind(sort.name))
+  expect state.next_job(kinds, start + 1s * waited) == free.first()
+}
