@@ -56,8 +56,9 @@ pub fn State.next_job(self, kinds: [Kind], now: Moment) -> Text? {
   var candidates = List<Text>()
   for kind in kinds {
     candidates.append(@jobs.all_with_key(it => it.queued, kind).limit(1).keys())
-    lapsed = @jobs.all_by(it => it.leased).under(kind).through((kind, now))
-    candidates.append(lapsed.limit(1).keys())
+
+    // These are in the order that their leases ended, so any of them may be the oldest.
+    candidates.append(@jobs.all_by(it => it.leased).under(kind).through((kind, now)).keys())
   }
 
   candidates.min()
