@@ -1,5 +1,6 @@
 import server/scenarios
-import ./clients { sign_up, start_job, with_server }
+import ./clients { appoint, claim_job, send_report, sign_up, start_job, with_server }
+import ./runs { running }
 
 with scenarios
 
@@ -30,6 +31,24 @@ test "a job can be canceled, twice, and only then deleted" {
 
     expect ann.delete("/jobs/{id}").status() == 204
     expect ann.get("/jobs/{id}").status() == 404
+  })
+}
+
+test "canceling a job again stores nothing, even under a new idempotency key" {
+  with_server(() => {
+    (ann, will) = (sign_up("ann"), appoint("will", "worker"))
+    id = start_job(ann)
+    _ = claim_job(will)
+    _ = send_report(will, id, 1, [running("query")])
+    canceled = ann.post("/jobs/{id}/cancel", "")
+    rows = scenarios.stored_rows().size
+
+    for key in ["a", "b", "a"] {
+      expect ann.with_header("idempotency-key", key).post("/jobs/{id}/cancel", "").body
+        == canceled.body
+    }
+
+    expect scenarios.stored_rows().size == rows
   })
 }
 
