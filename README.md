@@ -52,7 +52,7 @@ api $olga /accuracy/export
 | | `GET /accuracy/:kind/runs` | Each run's estimates, beside when it finished |
 
 A list takes `limit`, and `from`, which is the last page's `next`. A write to a job that repeats an
-`idempotency-key` header gets the first reply.
+`idempotency-key` header within a day gets the first reply. A cancel needs no key, and ignores one.
 
 A job has a `status` (`queued`, `running`, `succeeded`, `failed` or `canceled`), a `percent`, the
 flags `stalled` and `overdue`, and an `estimate` with `earliest`, `likely`, `latest` and the number

@@ -3,6 +3,7 @@ import error
 import json { Json, RawJson }
 import server/http { Created, Reply, Request, Response, SignedIn }
 import server/private_rows { Private }
+import server/rules
 import server/saved_state { Tx }
 import server/verbs { Verbs }
 import ./access { Owner }
@@ -58,8 +59,10 @@ fn show(caller: SignedIn<Text>, request: Request, id: Str) -> JobView {
   database.read(request, state => view_job(state, access.owner_for(caller), id, now))
 }
 
+// It's safe to repeat without a key, and keeping its large reply under each key would fill memory.
 fn cancel(caller: SignedIn<Text>, request: Request, id: Str) -> Response {
-  database.write(request, caller, (state, tx) => http.json_of(200, cancel_job(edit state, tx, id)))
+  author = rules.caller(caller).ignore_idempotency_key()
+  database.write(request, author, (state, tx) => http.json_of(200, cancel_job(edit state, tx, id)))
 }
 
 fn delete(caller: SignedIn<Text>, request: Request, id: Str) -> Response {
