@@ -7,10 +7,26 @@
 - **What if a worker dies?** The spec doesn't say. Here a claim has a lease, which each new report
   renews. Once that has run out, another worker may take the job over and start it again, so a job
   can run more than once. Nothing limits the attempts: the owner sees their number, and can cancel.
+- **Should a lease run while this server is down?** Here it does, so after an outage that's longer
+  than a lease, an idle worker can take a job from one that's still at work, and start it again. The
+  outage also counts as a pause. The alternative is to hand out no lapsed job for a while after a
+  start.
 - **Which stages are "similar"?** Here, those with the same path of names in the same kind of job,
-  whoever owned it, in the latest 20 runs that succeeded at their first attempt.
+  whoever owned it, in the latest 20 runs that succeeded at their first attempt. So one owner's 20
+  tiny jobs shorten everyone's limits for a stall. And stages that are named anew in each run, and
+  announced one at a time, give a poor percentage. The alternatives are a history for each owner,
+  and a label that lets a worker say which stages are alike.
+- **Did a stage that's still waiting at success run?** Here it's taken to have run since the last
+  report. If it was really skipped, it gains a very short history, and is flagged after ten seconds
+  when it does run. The alternative is to learn nothing from it, which loses the time of a last
+  stage that a worker never reports on.
 - **Who is a worker or an operator?** Here anyone may sign up and own jobs. The first operator comes
-  from the settings, and operators appoint workers. A worker may claim any owner's job.
+  from the settings, and operators appoint workers. A worker may claim any owner's job, and nobody
+  can demote an operator.
+- **How much may strangers store?** Each account may hold 16 MB of inputs in memory, and nothing
+  expires. So enough accounts can fill it, and workers then get 507 when they report or finish. One
+  owner's 1,000 jobs also go ahead of any that come later. The alternatives are to close sign-up, or
+  to expire jobs and keep inputs on disk.
 
 ## Rules that must always hold
 
@@ -53,5 +69,7 @@
   their progress. Failed and canceled jobs have no true finishing time, so they aren't scored.
 - Stage names and timings, and reviews with their job's id, outlast a deleted job or account. They
   have no owner, input or message, and owners never see another job's stage names.
+- If a worker claims with an `idempotency-key`, that reply is kept for a day with the job's input,
+  even if the job or its owner is deleted. Only that worker can ask for it again.
 - An event stream's last event has the id `end`, and reconnecting with that id gets 410. An owner
   may have 100 streams open.

@@ -43,7 +43,7 @@ api $olga /accuracy/export
 | | `POST /jobs/:id/cancel` | Cancels it. Its worker is told at its next report |
 | | `DELETE /jobs/:id` | Deletes one that has ended |
 | | `POST /logout`, `DELETE /me` | End the session, or delete the account and its jobs |
-| Workers | `POST /work/claim` | Takes `kinds` and `lease_seconds` (600). Returns the oldest job's `id`, `kind`, `input` and `attempt`, or 204 |
+| Workers | `POST /work/claim` | Takes `kinds` and `lease_seconds` (600). Returns the oldest job's `id`, `kind`, `attempt` and any `input`, or 204 |
 | | `POST /work/:id/reports` | Takes `attempt`, `sequence` and `stages` |
 | | `POST /work/:id/finish` | Takes `attempt`, `outcome` (`succeeded` or `failed`) and a `message` for the owner, if any |
 | Operators | `PUT /members/:name/role` | Sets a `role`: `owner`, `worker` or `operator`. Each includes those before it |
@@ -69,9 +69,10 @@ nothing to go by yet, or if it's `overdue`, which means that `latest` has passed
   stages in the job. To let those go, give it a count instead.
 - List the stages that you know of from the start, and keep their names the same from run to run.
   A kind's first run can't foresee the others, so it may wait at a high percentage.
+- Leave out a stage that you skip, since one that's still waiting at success is taken to have run.
 - Report as each stage begins and ends, since stages are timed by when reports arrive. Report within
   your lease even if nothing has changed. That keeps the job yours, and doesn't hide a stall.
-- Stop at a 404, or a 409 whose `error` is `canceled`, `ended` or `not_yours`.
+- Stop at a 403, a 404, or a 409 whose `error` is `canceled`, `ended` or `not_yours`.
 
 ## How the numbers are made
 
@@ -94,7 +95,7 @@ Proved of what's saved, for every route:
   its total.
 - A job that has ended never changes. Only its owner cancels or deletes it, only the worker who
   holds it reports on it or finishes it, and nobody takes it over while their lease runs.
-- No running job is saved with more than 2,000 stages.
+- No report or takeover leaves a job with more than 2,000 stages.
 
 Proved of the functions that the routes call:
 

@@ -73,8 +73,7 @@ pub fn Job.lesson(self) -> Stage? {
   if @status is :succeeded and @attempts() == 1 { @run?.tree } else { none }
 }
 
-// A lease that has run out only lets another worker in. So if it's this server that was down, the
-// holder carries on.
+// A lease that has run out only lets another worker in. Until one comes, the holder may carry on.
 pub fn Job.is_claimable(self, now: Moment) -> Bool {
   not @has_ended() and (@run is none or (@run is some(run) and run.lease_ends_at() <= now))
 }
