@@ -14,6 +14,13 @@ pub fn with_server(scene: fn()) {
   )
 }
 
+// What the server has written, leaving out the zeros that it keeps in reserve.
+pub fn bytes_on_disk() -> Int {
+  scenarios.main_host().edit_disk(disk => {
+    disk.files.values().sum(file => file.count(byte => byte != 0))
+  })
+}
+
 pub fn sign_up(name: Str) -> TestClient {
   as_user(name).with_login(anonymous().post("/join", "name={name}&password={name}+password", :form))
 }

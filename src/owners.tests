@@ -1,5 +1,5 @@
 import server/scenarios
-import ./clients { appoint, claim_job, send_report, sign_up, start_job, with_server }
+import ./clients { appoint, bytes_on_disk, claim_job, send_report, sign_up, start_job, with_server }
 import ./runs { running }
 
 with scenarios
@@ -41,7 +41,7 @@ test "canceling a job again stores nothing, even under a new idempotency key" {
     _ = claim_job(will)
     _ = send_report(will, id, 1, [running("query")])
     canceled = ann.post("/jobs/{id}/cancel", "")
-    rows = scenarios.stored_rows().size
+    (rows, bytes) = (scenarios.stored_rows().size, bytes_on_disk())
 
     for key in ["a", "b", "a"] {
       expect ann.with_header("idempotency-key", key).post("/jobs/{id}/cancel", "").body
@@ -49,6 +49,7 @@ test "canceling a job again stores nothing, even under a new idempotency key" {
     }
 
     expect scenarios.stored_rows().size == rows
+    expect bytes_on_disk() == bytes
   })
 }
 
