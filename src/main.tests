@@ -3,7 +3,9 @@ import server/access_test { Customer }
 import server/request_search
 import server/scenarios { anonymous, day, kill, start, stored_rows, wait }
 import server/two_worlds
-import ./clients { claim_job, finish_job, log_in, send_report, sign_up, start_job, with_server }
+import ./clients {
+  bytes_on_disk, claim_job, finish_job, log_in, send_report, sign_up, start_job, with_server,
+}
 import ./runs { counting, running }
 
 test "a job is saved once for each idempotency key, and survives a crash" with scenarios {
@@ -103,5 +105,24 @@ test "an old session needs the password to delete the account" with scenarios {
     wait(day)
     expect ann.delete("/me").status() == 403
     expect ann.call("DELETE", "/me", `{"password":"ann password"}`).status() == 204
+  })
+}
+
+// `State.rules` can't see a row that's put back unchanged, so this looks at the disk.
+test "no write on a job touches the disk when it's repeated, however the job ends" with scenarios {
+  ending = each("running", "succeeded", "failed", "canceled")
+  with_server(() => {
+    (ann, olga) = (sign_up("ann"), log_in("olga"))
+    id = start_job(ann)
+    bytes = List.filled_by(2, _ => {
+      _ = claim_job(olga)
+      _ = send_report(olga, id, 1, [running("query")])
+      if ending is "succeeded" | "failed" { _ = finish_job(olga, id, ending) }
+      if ending != "running" { _ = ann.post("/jobs/{id}/cancel", "") }
+      bytes_on_disk()
+    })
+
+    expect ann.get("/jobs/{id}").text_at("status") == ending
+    expect bytes[1] == bytes[0]
   })
 }
