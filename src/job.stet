@@ -208,12 +208,13 @@ pub fn Job.finish(
   true
 }
 
-// Canceling a job again does nothing, so that an owner can safely retry.
-pub fn Job.cancel(edit self, now: Moment) {
-  if @status is :canceled { return }
+// Returns false if it was already canceled, so that an owner can safely retry.
+pub fn Job.cancel(edit self, now: Moment) -> Bool {
+  if @status is :canceled { return false }
   if @has_ended() { fail already_ended() }
   @status = :canceled
   @ended_at = now
+  true
 }
 
 fn already_ended() -> error.Error { error.conflict("The job has already ended.", code: "ended") }

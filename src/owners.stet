@@ -80,8 +80,7 @@ pub fn view_job(state: State, owner: Owner, id: Str, now: Moment) -> JobView {
 
 pub fn cancel_job(edit state: State, tx: Tx, id: Str) -> JobView {
   var job = access.owner_in(tx).job(state, id)
-  job.cancel(tx.now)
-  state.jobs.put(id, Private(tx.user_id, job))
+  if job.cancel(tx.now) { state.jobs.put(id, Private(tx.user_id, job)) }
   views.of_job(state, id, job, tx.now)
 }
 

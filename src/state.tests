@@ -27,7 +27,7 @@ fn add_job(edit state: State, owner: Str, number: Int) {
 
 fn canceled_job() -> Job {
   var job = queued_job()
-  job.cancel(start) catch _ { panic("a queued job can be canceled") }
+  _ = job.cancel(start) catch _ { panic("a queued job can be canceled") }
   job
 }
 
@@ -188,7 +188,7 @@ test "a worker gets the oldest job of its kinds that's queued or whose lease has
     id = i.zero_pad(9)
     var job = Job(drawn.sort.name, start)
     if drawn.lease is some(seconds) { _ = job.start("will", 1s * seconds, [], start) }
-    if drawn.is_canceled { job.cancel(start) }
+    if drawn.is_canceled { _ = job.cancel(start) }
     state.jobs.put(id, Private("ann", job))
     if sorts.has(drawn.sort) and not drawn.is_canceled and (drawn.lease else 0) <= waited {
       free.push(id)
