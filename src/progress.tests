@@ -1,4 +1,4 @@
-import ./report { Reported }
+import ./report { Name, Reported }
 import ./runs { counting, done, run_of, running, success_of, waiting }
 import ./stage { Stage }
 
@@ -68,6 +68,20 @@ test "a stage keeps its weight when only some of its substages keep their names"
   ])
   expect percent([earlier], [done("query"), running("save", [running("open"), waiting("june")])])
     == 10
+}
+
+// A run whose two stages took ten seconds each.
+fn two_tables(first: Name, second: Name) -> Stage {
+  success_of([
+    (0, [running(first), waiting(second)]),
+    (10, [done(first), running(second)]),
+    (20, [done(first), done(second)]),
+  ])
+}
+
+test "a new stage doesn't get the time of those that its siblings have replaced" {
+  earlier = [two_tables("a", "b"), two_tables("c", "d"), two_tables("e", "f")]
+  expect percent(earlier, [done("new"), running("a")]) == 50
 }
 
 test "a stage that earlier runs discovered is expected, until the run has passed it" {
