@@ -4,8 +4,8 @@ import random { Rng }
 import ./estimate
 import ./history
 import ./progress
-import ./report { Phase, Reported }
-import ./runs { at }
+import ./report { Name, Phase, Reported }
+import ./runs { at, done, running, waiting }
 import ./stage { Stage }
 
 // A stage runs from `start` until `end`, in seconds. Its substages run in turn, and may leave gaps.
@@ -77,5 +77,38 @@ test "as each stage of a repeated job ends, the percentage and the likely finish
     }
 
     earlier.push(tree.after_success(at(job.end), at(job.end)))
+  }
+}
+
+// Runs a job whose steps have these names and take ten seconds each, and returns its tree. As each
+// step ends, the percentage and the likely finish have to be true, if there's history to go by.
+fn run_steps(names: [Name], earlier: [Stage]) -> Stage {
+  end = at(10 * names.size)
+  var tree = stage.root(at(0))
+  for step, name in names {
+    now = at(10 * step)
+    stages =
+      names[..step].map(it => done(it)) + [running(name)] + names[step + 1..].map(it => waiting(it))
+    tree = tree.after_report(stages, max(now - 10s, at(0)), now)
+    if earlier.is_empty() or step == 0 { continue }
+
+    compared = history.compare(tree, earlier)
+    expect progress.steady_percent(0, progress.fraction_done(compared)) == 100 * step / names.size
+    found = estimate.of_job(compared, now) else panic("there's history to go by")
+    expect (found.likely - end).float_seconds().abs() < 0.001
+  }
+
+  tree.after_success(end - 10s, end)
+}
+
+test "steps that take equally long count the same, however often their names come back" (
+  seed: u64,
+) {
+  var rng = random.new(seed), earlier = List<Stage>()
+  choices = List.filled_by(2 + rng.below(8), _ => [1, 2, 5, 1_000][rng.below(4)])
+  for _ in 0..6 {
+    var names = List.filled_by(choices.size, i => Name("{i}-{rng.below(choices[i])}"))
+    rng.shuffle(edit names)
+    earlier.push(run_steps(names, earlier))
   }
 }
