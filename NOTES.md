@@ -54,8 +54,9 @@
 - A newer report may take a count or a state back. The stages show that, and the percentage holds.
 - Stages that run side by side, or between two reports, share that time evenly.
 - A running stage with no total is credited by its history, up to 90% of its weight.
-- Stages with no history share the time that earlier runs spent on siblings that are now missing. If
-  that's usually none, each weighs the average of its siblings that have a history.
+- An earlier run's time on stages that are now missing is shared among their siblings that it didn't
+  have, and a stage with no history weighs its usual share. If that's nothing, it weighs the average
+  of its siblings that have a history.
 - The percentage and the estimate are worked out at each report, from the runs that had succeeded by
   then. Stalls are judged as you look, by the runs that have succeeded by now.
 - Any change to a stage's state, counts or substages ends its pause, but putting its substages in

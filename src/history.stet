@@ -83,8 +83,8 @@ fn compare_stage(stage: Stage, earlier: [read Stage]) -> Compared {
   }
 
   gap = median(earlier.map(then => gap_in(then).float_seconds())) else 0.0
-  newcomers = substages.count(substage => not by_name.has(substage.name))
-  stand_in = stand_in_for(newcomers, substages, earlier)
+  has_newcomers = substages.any(substage => not by_name.has(substage.name))
+  stand_in = if has_newcomers { stand_in_for(substages, earlier) } else { none }
   Compared { now: stage.tally, earlier: tallies, stages, gap, stand_in }
 }
 
@@ -94,17 +94,23 @@ fn gap_in(then: Stage) -> Duration {
   then.tally.spent - then.stages.sum(substage => substage.tally.spent)
 }
 
-// Each newcomer's share of the time that earlier runs usually spent on other substages than these.
-fn stand_in_for(newcomers: Int, substages: [Stage], earlier: [read Stage]) -> F64? {
-  if newcomers == 0 { return none }
+// The seconds for a newcomer. Each earlier run's time on other substages than these is shared among
+// all of these that it didn't have, of which a newcomer is always one.
+fn stand_in_for(substages: [Stage], earlier: [read Stage]) -> F64? {
   names = Set.of(substages.map(substage => copy substage.name))
-  times = earlier.map(then => {
-    if then.stages.is_empty() { return then.tally.spent }
-    then.stages.sum(substage => if names.has(substage.name) { 0s } else { substage.tally.spent })
+  shares = earlier.map(then => {
+    replaced = if then.stages.is_empty() {
+      then.tally.spent
+    } else {
+      then.stages.sum(substage => if names.has(substage.name) { 0s } else { substage.tally.spent })
+    }
+
+    in_both = then.stages.count(substage => names.has(substage.name))
+    replaced.float_seconds() / F64(substages.size - in_both)
   })
 
-  usual = try median(times.map(time => time.float_seconds()))
-  if usual > 0.0 { usual / F64(newcomers) } else { none }
+  usual = try median(shares)
+  if usual > 0.0 { usual } else { none }
 }
 
 // The substages that haven't been reported, but that most earlier runs discovered later than the

@@ -68,14 +68,15 @@ fn usual_gap(row: Row, earlier: [PlainRun]) -> F64 {
 // Each new part's share of the time that earlier runs gave to parts that this one doesn't have.
 fn inherited(run: PlainRun, row: Row, earlier: [PlainRun]) -> F64? {
   paths = parts_of(run, row, earlier).map(part => part.said.path)
-  lost = try median(earlier.filter_map(then => {
+  if not paths.any(path => namesakes(earlier, path).is_empty()) { return none }
+  share = try median(earlier.filter_map(then => {
     (same, parts) = (try then.find(row.said.path), then.children(row.said.path))
-    if parts.is_empty() { return seconds(same) }
-    parts.filter(part => not paths.has(part.said.path)).sum(seconds)
+    heirs = F64(paths.count(path => then.find(path) is none))
+    if parts.is_empty() { return seconds(same) / heirs }
+    parts.filter(part => not paths.has(part.said.path)).sum(seconds) / heirs
   }))
 
-  heirs = paths.count(path => namesakes(earlier, path).is_empty())
-  if lost == 0.0 or heirs == 0 { none } else { lost / F64(heirs) }
+  if share == 0.0 { none } else { share }
 }
 
 fn weights_of_parts(run: PlainRun, row: Row, earlier: [PlainRun]) -> List<F64> {
