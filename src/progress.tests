@@ -99,6 +99,21 @@ test "a stage that earlier runs discovered is expected, until the run has passed
   expect percent([earlier, short], [counting("a", 1, 2)]) == 50
 }
 
+// What a worker reports once it has opened its archive and read some of that day's files.
+fn files(day: Int, finished: Int) -> List<Reported> {
+  List.filled_by(finished + 1, i => done(if i == 0 { "open" } else { "day {day}, file {i}" }))
+}
+
+// A run that opened its archive and then found nine files, and spent ten seconds on each step.
+fn nine_files(day: Int) -> Stage {
+  success_of(List.filled_by(10, i => (10 * (i + 1), files(day, i))))
+}
+
+test "stages that are discovered under new names in each run are expected too" {
+  (runs, finished) = (each(1, 2, 5), each(0, 4, 8))
+  expect percent(List.filled_by(runs, nine_files), files(9, finished)) == 10 * (finished + 1)
+}
+
 test "a stage that earlier runs planned, and this one doesn't, isn't expected" {
   expect percent([export(80)], [counting("query", 1, 2)]) == 50
 }
