@@ -80,15 +80,17 @@ test "as each stage of a repeated job ends, the percentage and the likely finish
   }
 }
 
-// Runs a job whose steps have these names and take ten seconds each, and returns its tree. As each
-// step ends, the percentage and the likely finish have to be true, if there's history to go by.
-fn run_steps(names: [Name], earlier: [Stage]) -> Stage {
+// Runs a job whose steps have these names and take ten seconds each, and returns its tree. It lists
+// the first `planned` from the start, and each of the others as it gets there. As each step ends,
+// the percentage and the likely finish have to be true, if there's history to go by.
+fn run_steps(names: [Name], planned: Int, earlier: [Stage]) -> Stage {
   end = at(10 * names.size)
   var tree = stage.root(at(0))
   for step, name in names {
     now = at(10 * step)
-    stages =
-      names[..step].map(it => done(it)) + [running(name)] + names[step + 1..].map(it => waiting(it))
+    stages = names[..step].map(it => done(it))
+      + [running(name)]
+      + names[step + 1..max(planned, step + 1)].map(it => waiting(it))
     tree = tree.after_report(stages, max(now - 10s, at(0)), now)
     if earlier.is_empty() or step == 0 { continue }
 
@@ -109,6 +111,17 @@ test "steps that take equally long count the same, however often their names com
   for _ in 0..6 {
     var names = List.filled_by(choices.size, i => Name("{i}-{rng.below(choices[i])}"))
     rng.shuffle(edit names)
-    earlier.push(run_steps(names, earlier))
+    earlier.push(run_steps(names, names.size, earlier))
+  }
+}
+
+test "steps that are discovered count the same, whether or not they keep their names" (seed: u64) {
+  var rng = random.new(seed), earlier = List<Stage>()
+  is_renamed = List.filled_by(2 + rng.below(8), _ => rng.chance(0.6))
+  planned = 1 + rng.below(is_renamed.size)
+  for run in 0..6 {
+    names =
+      List.filled_by(is_renamed.size, i => Name(if is_renamed[i] { "{i}-{run}" } else { "{i}" }))
+    earlier.push(run_steps(names, planned, earlier))
   }
 }
