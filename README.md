@@ -78,8 +78,8 @@ nothing to go by yet, or if it's `overdue`, which means that `latest` has passed
 
 - **The percentage** weighs each stage by its median time in earlier runs, scaled by its number of
   items. A stage with substages weighs their sum, and the time that it usually spends outside them.
-  It allows for stages that most of those runs discovered later, and totals that grew. If more work
-  turns up anyway, it holds until the work catches up.
+  It allows for stages that most of those runs discovered later, even under other names, and totals
+  that grew. If more work turns up anyway, it holds until the work catches up.
 - **The range** comes from how long the rest would take at each earlier run's pace, blended with
   this run's. For each stage it takes the middle 80%, and adds a margin that shrinks with more runs.
 - **A stall** is a pause of over twice the stage's longest in earlier runs, leaving out the worst

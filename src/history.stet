@@ -61,7 +61,8 @@ fn compare_stage(stage: Stage, earlier: [read Stage]) -> Compared {
   }
 
   var stages = List<Compared>()
-  substages = stage.stages + expected_substages(stage, earlier)
+  expected = expected_substages(stage, earlier, by_name)
+  substages = stage.stages + expected.named
   for at, substage in substages {
     invariant stages.size == at
     invariant every i in 0..at {
@@ -83,8 +84,9 @@ fn compare_stage(stage: Stage, earlier: [read Stage]) -> Compared {
   }
 
   gap = median(earlier.map(then => gap_in(then).float_seconds())) else 0.0
-  has_newcomers = substages.any(substage => not by_name.has(substage.name))
-  stand_in = if has_newcomers { stand_in_for(substages, earlier) } else { none }
+  has_newcomers = expected.unnamed > 0 or substages.any(substage => not by_name.has(substage.name))
+  stand_in = if has_newcomers { stand_in_for(substages, expected.unnamed, earlier) } else { none }
+  stages.grow_by(expected.unnamed, Compared { now: Tally {}, earlier: [], stages: [] })
   Compared { now: stage.tally, earlier: tallies, stages, gap, stand_in }
 }
 
@@ -96,7 +98,7 @@ fn gap_in(then: Stage) -> Duration {
 
 // The seconds for a newcomer. Each earlier run's time on other substages than these is shared among
 // all of these that it didn't have, of which a newcomer is always one.
-fn stand_in_for(substages: [Stage], earlier: [read Stage]) -> F64? {
+fn stand_in_for(substages: [Stage], unnamed: Int, earlier: [read Stage]) -> F64? {
   names = Set.of(substages.map(substage => copy substage.name))
   shares = earlier.map(then => {
     replaced = if then.stages.is_empty() {
@@ -106,33 +108,76 @@ fn stand_in_for(substages: [Stage], earlier: [read Stage]) -> F64? {
     }
 
     in_both = then.stages.count(substage => names.has(substage.name))
-    replaced.float_seconds() / F64(substages.size - in_both)
+    replaced.float_seconds() / F64(substages.size + unnamed - in_both)
   })
 
   usual = try median(shares)
   if usual > 0.0 { usual } else { none }
 }
 
+// Substages that have yet to turn up. The unnamed ones have other names in each run, as files may.
+data Expected { named: List<Stage> = [], unnamed: Int = 0 }
+
 // The substages that haven't been reported, but that most earlier runs discovered later than the
 // point that this one has reached. Without them, a worker that only announces each stage as it gets
 // there would seem nearly finished at the end of its first.
-fn expected_substages(stage: Stage, earlier: [read Stage]) -> List<Stage> {
+fn expected_substages(
+  stage: Stage,
+  earlier: [read Stage],
+  by_name: Map<Text, List<read Stage>>,
+) -> Expected {
   // With no substages yet, the stage's own history covers all that's to come.
-  if stage.tally.state is :done or stage.stages.is_empty() { return [] }
+  if stage.tally.state is :done or stage.stages.is_empty() or earlier.is_empty() {
+    return Expected {}
+  }
 
-  states = Map.of(stage.stages, each => (copy each.name, each.tally.state))
+  var places = Map<Text, Size>()
+  for place, substage in stage.stages { places[substage.name] = place }
+
+  // One run alone doesn't show that a name comes back.
+  most = earlier.size / 2 + 1
+  to_come = earlier.map(then => {
+    discovered_later(stage, places, then, name => (by_name.get(name)?.size else 0) >= max(most, 2))
+  })
+
   var votes = Map<Text, Int>()
-  for parent in earlier {
-    for substage in reverse parent.stages {
-      match states.get(substage.name) {
-        some(:running | :done) => break
-        some(:waiting) => {}
-        none => if substage.is_discovered { votes.increment(substage.name) }
-      }
+  for names in to_come {
+    for name in names { votes.increment(name) }
+  }
+
+  votes.retain((_, count) => count >= most)
+  others = to_come.map(names => names.count(name => not votes.has(name))).sorted()
+  Expected { named: votes.map((name, _) => Stage { name }), unnamed: others[others.size - most] }
+}
+
+// The names of the substages that `then` discovered after the last one that both runs have begun,
+// and that this run hasn't reported. Each that this run has there instead takes the place of the
+// next one whose name isn't a usual one. `places` has the positions of this run's substages.
+fn discovered_later(
+  stage: Stage,
+  places: Map<Text, Size>,
+  then: Stage,
+  is_usual: fn(Str) -> Bool,
+) -> List<Text> {
+  var here = 0, there = 0
+  for i, substage in then.stages {
+    place = places.get(substage.name) else continue
+    if stage.stages[place].tally.state is :waiting { continue }
+    (here, there) = (max(here, place + 1), i + 1)
+  }
+
+  in_both = then.stages.count(substage => places.get(substage.name) is some(at) and at >= here)
+  var instead = stage.stages.size - here - in_both, names = List<Text>()
+  for substage in then.stages[there..] {
+    if places.has(substage.name) { continue }
+    if instead > 0 and not is_usual(substage.name) {
+      instead -= 1
+    } else if substage.is_discovered {
+      names.push(substage.name)
     }
   }
 
-  votes.filter_map((name, count) => if 2 * count > earlier.size { Stage { name } } else { none })
+  names
 }
 
 // How many items a stage that's done had, or 0 if it didn't count them.

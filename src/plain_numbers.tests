@@ -22,25 +22,46 @@ fn seconds(row: Row) -> F64 { row.spent.float_seconds() }
 
 fn size(row: Row) -> F64 { F64(row.said.total else row.said.done) }
 
+// The parts that `run` has after the last of `met`, and that `other` doesn't have at all.
+fn only_in(run: PlainRun, other: PlainRun, path: [Text], met: [List<Text>]) -> List<Row> {
+  parts = run.children(path)
+  reached = parts.find_last_where(part => met.has(part.said.path)) else -1
+  parts[reached + 1..].filter(part => other.find(part.said.path) is none)
+}
+
+// The paths that one earlier run discovered further on, less those that this run has renamed.
+fn found_later(run: PlainRun, path: [Text], then: PlainRun, runs: [PlainRun]) -> List<List<Text>> {
+  begun = run.children(path).filter(part => part.said.state is not :waiting)
+  met = begun.map(part => part.said.path).filter(each => then.find(each) is not none)
+  missing = only_in(then, run, path, met)
+  unusual = missing.filter(part => {
+    times = namesakes(runs, part.said.path).size
+    times == 1 or 2 * times <= runs.size
+  })
+
+  renamed = unusual.first_items(only_in(run, then, path, met).size)
+  missing.filter(part => part.is_discovered and not renamed.has(part)).map(part => part.said.path)
+}
+
 // A stage's reported substages, and those that most earlier runs discovered further on.
 fn parts_of(run: PlainRun, row: Row, earlier: [PlainRun]) -> List<Row> {
   path = row.said.path
   reported = run.children(path)
   if reported.is_empty() or row.said.state is :done { return reported }
 
-  begun = reported.filter(part => part.said.state is not :waiting).map(part => part.said.path)
-  found_later = earlier.flat_map(then => {
-    parts = then.children(path)
-    reached = parts.find_last_where(part => begun.has(part.said.path)) else -1
-    parts[reached + 1..].filter(part => part.is_discovered).map(part => part.said.path)
-  })
+  runs = earlier.filter(then => then.find(path) is not none)
+  found = runs.map(then => found_later(run, path, then, runs))
+  named = Set.of(found.flat_map(paths => copy paths))
+    .keys()
+    .filter(each => 2 * found.count(paths => paths.has(each)) > runs.size)
 
-  expected = Set.of(found_later).keys().filter(each => {
-    run.find(each) is none
-      and 2 * found_later.count(other => other == each) > namesakes(earlier, path).size
-  })
+  // No real stage has an empty name.
+  var unnamed = List<List<Text>>()
+  while 2 * found.count(paths => paths.count(it => not named.has(it)) > unnamed.size) > runs.size {
+    unnamed.push(path + [""])
+  }
 
-  reported + expected.map(each => Row { said: Said { path: each } })
+  reported + (named + unnamed).map(each => Row { said: Said { path: each } })
 }
 
 // How many items a stage will end with, going by one earlier run.

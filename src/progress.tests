@@ -94,6 +94,9 @@ test "a stage that earlier runs discovered is expected, until the run has passed
   expect percent([earlier], [done("a")]) == 10
   expect percent([earlier], [done("a"), running("c")]) == 25
 
+  // A new stage isn't taken for it under another name, once two runs have had it.
+  expect percent([earlier, earlier], [done("a"), done("new")]) == 32
+
   // It isn't expected if only half of the runs had it.
   short = success_of([(0, [running("a")]), (10, [done("a")])])
   expect percent([earlier, short], [counting("a", 1, 2)]) == 50
