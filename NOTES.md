@@ -12,12 +12,12 @@
   outage also counts as a pause. The alternative is to hand out no lapsed job for a while after a
   start.
 - **Which stages are "similar"?** Here, those with the same path of names in the same kind of job,
-  whoever owned it, in the latest 20 runs that succeeded at their first attempt. So one owner's
-  tiny jobs shorten everyone's limits for a stall. A stage that's named anew in each run has no
-  history, so it gets five minutes. And if stages that are announced one at a time have long kept
-  their names and then change them, the old ones are awaited until half of the runs lack them, so the
-  percentage is far too low. The alternatives are a history for each owner, and a label that lets a
-  worker say which stages are alike.
+  whoever owned it, in the latest 20 runs that succeeded at their first attempt. So one owner's tiny
+  jobs shorten everyone's limits for a stall. A stage that's named anew in each run has no history,
+  so it gets five minutes. And if stages that are announced one at a time have long kept their names
+  and then change them, the old ones are awaited until half of the runs lack them, so the percentage
+  is far too low. The alternatives are a history for each owner, and a label that lets a worker say
+  which stages are alike.
 - **Did a stage that's still waiting at success run?** Here it's taken to have run since the last
   report. If it was really skipped, it gains a very short history, and is flagged after ten seconds
   when it does run. The alternative is to learn nothing from it, which loses the time of a last
@@ -25,6 +25,9 @@
 - **Who is a worker or an operator?** Here anyone may sign up and own jobs. The first operator comes
   from the settings, and operators appoint workers. A worker may claim any owner's job, and nobody
   can demote an operator.
+- **Should demoting a worker free its jobs?** Here they wait until their leases run out, which may
+  be a day, though that worker can no longer report. So do a deleted worker's. The alternative is to
+  end those leases at once, which needs an exception to rule 6.
 - **How much may strangers store?** Each account may hold 16 MB of inputs in memory, and nothing
   expires. So enough accounts can fill it, and workers then get 507 when they report or finish. One
   owner's 1,000 jobs also go ahead of any that come later. The alternatives are to close sign-up, or
@@ -59,9 +62,9 @@
 - An earlier run's time on stages that are now missing is shared among their siblings that it didn't
   have, and a stage with no history weighs its usual share. If that's nothing, it weighs the average
   of its siblings that have a history.
-- A run is expected to discover as many more stages as most earlier ones did. One that it has, and an
-  earlier run didn't, is taken for that run's next missing one under a new name, unless that name was
-  in most runs, and in at least two.
+- A run is expected to discover as many more stages as most earlier ones did. One that it has, and
+  an earlier run didn't, is taken for that run's next missing one under a new name, unless that name
+  was in most runs, and in at least two.
 - The percentage and the estimate are worked out at each report, from the runs that had succeeded by
   then. Stalls are judged as you look, by the runs that have succeeded by now.
 - Any change to a stage's state, counts or substages ends its pause, but putting its substages in

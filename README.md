@@ -115,13 +115,16 @@ Proved of the functions that the routes call:
 - So a running job in which every limit has passed is flagged, and no stage is flagged within ten
   seconds of a change.
 - An owner's lookup finds their own job, and no other. Showing, canceling or deleting a job gives
-  the same reply or refusal whether or not another owner's job exists. That the list of jobs and
-  the event stream give nothing away is only tested, and how long a reply takes isn't checked.
+  the same reply or refusal whether or not another owner's job exists. That leaves out the history:
+  a job that succeeds shows in the estimates and stalls of everyone's jobs of its kind. That the
+  list of jobs and the event stream give nothing away is only tested, and how long a reply takes
+  isn't checked.
 - An estimate that's adjusted for showing has no time in the past.
 
-The proofs are about calls that return, so they don't rule out a panic, and they take the store's
-word for what its tables do. They stop at HTTP: reading and validating a request, finding its
-caller, passing those to the proved function, and writing the reply's JSON are only tested.
+The proofs are about calls that return, so they don't rule out a panic, or a 507 when memory or the
+disk is full, and they take the store's word for what its tables do. They stop at HTTP: reading and
+validating a request, finding its caller, passing those to the proved function, and writing the
+reply's JSON are only tested.
 
 Checked on every call: an estimate's three times are in order, a new job belongs to whoever started
 it, and an owner has at most 1,000 jobs. A job is only handed to a worker if it's queued or its
@@ -135,7 +138,8 @@ Only tested:
   formula. For that there are simulated exports: with five or more earlier runs, 85% of ranges have
   to hold the real finish, and the percentage has to be within 4 points of the time that has passed,
   on average. And a drawn job that repeats an earlier one has to show its true percentage and
-  likely finish as each of its top stages ends (src/repeat.tests).
+  likely finish as each of its top stages ends, as does one of equal steps that are renamed or
+  announced one at a time (src/repeat.tests).
 - The accuracy figures, roles and sign-in, event streams, which job a worker gets, that a report
   renews its lease, and surviving races, crashes and disk faults.
 - The largest sizes, at which test/largest.py runs the built server.
