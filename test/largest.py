@@ -3,6 +3,7 @@
 import http.client
 import json
 import os
+import shutil
 import subprocess
 import time
 from concurrent.futures import ThreadPoolExecutor
@@ -11,8 +12,8 @@ PASSWORD = "a long password"
 slowest = {}
 
 
-def start():
-    settings = {**os.environ, "OPERATOR_NAME": "olga", "OPERATOR_PASSWORD": PASSWORD}
+def start(**more):
+    settings = {**os.environ, "OPERATOR_NAME": "olga", "OPERATOR_PASSWORD": PASSWORD, **more}
     with open("server.log", "a") as log:
         server = subprocess.Popen([os.environ["PROGRAM"]], env=settings, stdout=subprocess.PIPE, stderr=log)
     assert server.stdout.readline(), "the server didn't start"
@@ -120,6 +121,27 @@ def check_most_jobs(worker):
     call(owner, "DELETE", "/me", {"password": PASSWORD}, 204)
 
 
+def check_full_room(worker):
+    """Five accounts try to queue 80 MB on a server of 128 MB, and 20 running jobs still finish."""
+    for _ in range(20):
+        call(worker, "POST", "/jobs", {"kind": "real"}, 201)
+    running = [claim(worker, "real")["id"] for _ in range(20)]
+
+    junk = {"kind": "junk", "input": "i" * 15_998}
+    fitting = ((128 << 20) // 4 - 20 * 2000) // 18_000
+    for account in range(5):
+        owner = call(None, "POST", "/join", {"name": f"junk{account}", "password": PASSWORD})["token"]
+        for sent in range(account * 1000, account * 1000 + 1000):
+            if sent < fitting:
+                call(owner, "POST", "/jobs", junk, 201)
+            else:
+                assert call(owner, "POST", "/jobs", junk, 507)["error"] == "full"
+
+    for job in running:
+        report(worker, job, 1, [{"name": f"stage {i}", "state": "running"} for i in range(50)])
+        finish(worker, job)
+
+
 server = start()
 try:
     olga = call(None, "POST", "/login", {"name": "olga", "password": PASSWORD})["token"]
@@ -137,6 +159,17 @@ try:
 
     server.terminate()
     assert server.wait(30) == 0, "the server didn't stop cleanly"
+finally:
+    server.kill()
+
+shutil.rmtree(os.environ.get("DATA", "data"))
+server = start(STET_MEMORY="128M")
+try:
+    # The store lets an operator's changes through when memory is short, so this takes a worker.
+    olga = call(None, "POST", "/login", {"name": "olga", "password": PASSWORD})["token"]
+    wes = call(None, "POST", "/join", {"name": "wes", "password": PASSWORD})["token"]
+    call(olga, "PUT", "/members/wes/role", {"role": "worker"}, 204)
+    check_full_room(wes)
 finally:
     server.kill()
 
