@@ -1,5 +1,7 @@
 // Drives jobs with generated reports, to try the arithmetic on trees that nobody would think of.
+import settings
 import ./report { Count, Phase }
+import ./room
 import ./state
 
 // There are few names, so that stages often meet themselves in other reports and runs.
@@ -66,7 +68,8 @@ test "whatever is reported, the fraction done is from 0 to 1 and history gives a
 }
 
 // This rule's test isn't in state.tests, since only this module can build a job that breaks it.
-test "the rules refuse a job with over 2,000 stages" {
+test "the rules refuse a job with over 2,000 stages"
+    with settings.Given = settings.give(room.Room { bytes: 2_000 }) {
   (count, now) = (each(2_000, 2_001), Moment.epoch())
   was = claimed([], now)
   var run = was.run else panic("it has been claimed")

@@ -15,6 +15,7 @@ import ./accounts
 import ./operators
 import ./owners
 import ./privacy
+import ./room
 import ./state { database }
 import ./workers
 
@@ -52,7 +53,8 @@ fn main() {
 
   // Check the settings first, since opening the data may upgrade it, and that can't be undone.
   http_config.validate(host)
-  with saved_state.Store = database.open() {
+  job_room = room.from_settings()
+  with settings.Given = settings.give(job_room), saved_state.Store = database.open() {
     members.add_admin_from_env(
       "OPERATOR_NAME",
       "OPERATOR_PASSWORD",

@@ -1,4 +1,6 @@
 // Scenes in which the kept jobs fill the room.
+import random
+import tasks
 import server/scenarios { Reply, TestClient, kill, start }
 import ./clients { appoint, claim_job, finish_job, send_report, sign_up, with_server }
 import ./runs { counting }
@@ -32,5 +34,79 @@ test "a full room refuses only new jobs, until one is deleted" {
 
     expect ann.delete("/jobs/{id}").status() == 204
     expect List.filled_by(4, _ => queue(bob).status()) == [201, 201, 201, 507]
+  })
+}
+
+test "jobs that arrive at once never overfill the room, and outlast its shrinking" {
+  with_server(() => {
+    start(["JOB_ROOM=10000"])
+    (owners, will) = ([sign_up("ann"), sign_up("bob")], appoint("will", "worker"))
+    senders = List.filled_by(20, i => owners[i % 2].with_header("idempotency-key", "key-{i}"))
+    replies = simulate(only: [], () => tasks.map_index(20, i => queue(senders[i])))
+    expect replies.count(reply => reply.status() == 201) == 5 and replies.count(is_full) == 15
+
+    for i, reply in replies {
+      again = queue(senders[i])
+      expect again.status() == reply.status() and again.body == reply.body
+    }
+
+    start(["JOB_ROOM=4000"])
+    expect owners.sum(owner => owner.get("/jobs").int_at("jobs.size")) == 5
+    for _ in 0..5 {
+      expect finish_job(will, claim_job(will).text_at("id")).status() == 204
+    }
+
+    expect is_full(queue(owners[0]))
+  })
+}
+
+data Kept { id: Text, owner: Int, bytes: Int }
+
+test "a job is refused exactly when it doesn't fit, and nothing else is" (seed: u64) {
+  with_server(() => {
+    var rng = random.new(seed), room_bytes = 7_000, kept = List<Kept>()
+    start(["JOB_ROOM={room_bytes}"])
+    var owners = [sign_up("ann"), sign_up("bob")]
+    will = appoint("will", "worker")
+    for step in 0..25 {
+      (owner, free) = (rng.below(2), room_bytes - kept.sum(job => job.bytes))
+      match rng.below(12) {
+        0 => {
+          expect owners[owner].delete("/me").status() == 204
+          kept.retain(job => job.owner != owner)
+          owners[owner] = sign_up("heir{step}")
+        }
+        1 => {
+          room_bytes = rng.between(1, 15_000)
+          kill()
+          start(["JOB_ROOM={room_bytes}"])
+        }
+        2 | 3 => {
+          job = kept.remove(kept.find_where(it => it.owner == owner) else continue)
+          _ = owners[owner].post("/jobs/{job.id}/cancel", "")
+          expect owners[owner].delete("/jobs/{job.id}").status() == 204
+        }
+        4 | 5 => {
+          claimed = claim_job(will)
+          if claimed.status() == 204 { continue }
+          id = claimed.text_at("id")
+          expect send_report(will, id, 1, [counting("rows", 1, 2)]).status() == 200
+          if rng.chance(0.5) { expect finish_job(will, id).status() == 204 }
+        }
+        else => {
+          // Half of the inputs just fit, or are a byte too long.
+          input_bytes =
+            [0, rng.between(2, 3_000), max(free - 2_000, 2), max(free - 1_999, 2)][rng.below(4)]
+          (reply, bytes) = (queue(owners[owner], input_bytes), 2_000 + input_bytes)
+          if bytes <= free {
+            kept.push(Kept { id: reply.text_at("id"), owner, bytes })
+          } else {
+            expect is_full(reply)
+          }
+        }
+      }
+    }
+
+    expect scenarios.stored_rows("jobs").size == kept.size
   })
 }

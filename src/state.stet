@@ -5,6 +5,7 @@ import server/store
 import ./accuracy { Review }
 import ./job { Job, Kind, max_stages }
 import ./outline
+import ./room
 import ./stage { Stage }
 
 const max_jobs_per_owner = 1_000
@@ -28,11 +29,22 @@ pub JobIndexes is store.Indexes<Text, Private<Job>> {
   }
 }
 
+// Every input is under this one key, so the store keeps their total.
+const all_inputs = 0
+
+pub data InputIndexes { bytes: store.Index<Int> }
+
+pub InputIndexes is store.Indexes<Text, Private<Text>> {
+  fn add_keys(edit self, _id: Text, stored: Private<Text>) {
+    @bytes.add_amount(all_inputs, stored.read_for_index(@bytes).size)
+  }
+}
+
 pub type State {
   pub jobs: store.Table<Text, Private<Job>, store.InMemory, JobIndexes> = store.Table(),
 
   // Each job's input, as JSON. It's kept apart so that a report doesn't write it again.
-  pub inputs: store.Table<Text, Private<Text>> = store.Table(),
+  pub inputs: store.Table<Text, Private<Text>, store.InMemory, InputIndexes> = store.Table(),
 
   // The trees of each kind's latest successful runs, by kind and in the order that they ended.
   history: store.Table<(Text, Text), Stage> = store.Table(),
@@ -49,6 +61,11 @@ pub const database = saved_state.Database<State>.new()
 pub spec fn State.saved_job(self, id: Text) -> Job? {
   stored = try @jobs.row(id)
   stored.read(private_rows.read_as(stored.owner))
+}
+
+// How many bytes the kept jobs count as, whatever their owner or status.
+fn State.room_taken(self) -> Int {
+  @jobs.size() * room.bytes_per_job + @inputs.sum_by(it => it.bytes, all_inputs)
 }
 
 // Returns the id of the job that a worker of these kinds should get. Ids are in order of age.
@@ -202,6 +219,15 @@ pub State is saved_state.Stored {
     kept_owner_deletes =
       tx.keeps_rule("only its owner deletes a job, and its input goes with it", owner_deletes)
     proved require kept_owner_deletes
+
+    // Only a new job is held to this, since the room may be smaller than when the others came.
+    has_room = after.room_taken() <= room.bytes()
+    new_jobs_fit = jobs.all_changes(before.jobs, (_, old_row, new_row) => {
+      has_room or old_row is not none or new_row is none
+    })
+
+    kept_new_jobs_fit = tx.keeps_rule("no new job takes the kept jobs past the room", new_jobs_fit)
+    proved require kept_new_jobs_fit
 
     true_owner = jobs.all_new_values(before.jobs, row => row.owner, id => id == tx.user_id)
     tx.guard_rule("a job belongs to the member who started it", true_owner)

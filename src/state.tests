@@ -1,11 +1,14 @@
 // These tests break each rule in `State.rules` on purpose. The routes never do, so nothing else
 // would notice if a rule were weakened or removed.
 
+import settings
 import ./job { Holder, Outcome }
 import ./report { Count, Reported }
 import ./runs { counting, running, waiting }
 
 const start = Moment.epoch()
+
+with settings.Given = settings.give(room.Room { bytes: 3_000_000 })
 
 pub fn empty() -> State { State {} }
 
@@ -146,6 +149,16 @@ test "a member has at most 1,000 jobs" {
   job = queued_job()
   expect is_allowed("ann", job, state => for i in 1..1_000 { add_job(edit state, "ann", i) })
   expect not is_allowed("ann", job, state => for i in 1..1_001 { add_job(edit state, "ann", i) })
+}
+
+test "no new job takes the kept jobs past the room" {
+  // Two jobs count as 4,000 bytes, and the room here is 3,000,000.
+  for (input_bytes, fits) in [(2_996_000, true), (2_996_001, false)] {
+    expect fits == is_allowed("bo", queued_job(), state => {
+      add_job(edit state, "bo", 1)
+      state.inputs.put("1", Private("bo", "1".repeat(input_bytes)))
+    })
+  }
 }
 
 test "a removed member's jobs are deleted, and nobody else's are" {
