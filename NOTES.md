@@ -28,10 +28,6 @@
 - **Should demoting a worker free its jobs?** Here they wait until their leases run out, which may
   be a day, though that worker can no longer report. So do a deleted worker's. The alternative is to
   end those leases at once, which needs an exception to rule 6.
-- **How much may strangers store?** Each account may hold 16 MB of inputs in memory, and nothing
-  expires. So enough accounts can fill it, and workers then get 507 when they report or finish. One
-  owner's 1,000 jobs also go ahead of any that come later. The alternatives are to close sign-up, or
-  to expire jobs and keep inputs on disk.
 
 ## Rules that must always hold
 
@@ -43,11 +39,13 @@
 5. Once my job has ended, it stays as it ended. If I canceled it, no worker brings it back.
 6. Only the worker that holds my job can report on it, and nobody takes it while their lease runs.
 7. No other owner can see or cancel my job.
+8. No new job takes the kept jobs past the room, even when many arrive at once.
 
 ## Other rules that a user would notice
 
 - A kind is 1 to 64 ASCII letters, digits, dashes or underscores, and needn't be registered.
 - An owner may keep 1,000 jobs, and deletes ended ones to make room. Nothing expires by itself.
+- The oldest job goes first, so one owner's 1,000 jobs go ahead of any that come later.
 - An input may have 16,384 bytes, and a worker's message 4,000. A lease is 1 second to 24 hours.
 - A report may have 500 stages, 8 deep, in 256 KiB. A name has up to 100 bytes, and differs from its
   siblings'. A count is below 2^53, and `done` can't be over `total`.

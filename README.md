@@ -31,6 +31,25 @@ api $olga /work/$job/finish '{"attempt": 1, "outcome": "succeeded"}'
 api $olga /accuracy/export
 ```
 
+### Keeping it from filling up
+
+| Setting | What it is | Default |
+|-|-|-|
+| `JOB_ROOM` | The room for all the kept jobs, as a positive whole number of bytes | A quarter of the memory limit, which is `STET_MEMORY`, or else the container's or the machine's |
+
+A bad value stops the start, with a message that names the setting. An empty one counts as unset.
+
+Each kept job, whatever its owner or status, counts as 2,000 bytes plus its input's JSON. A new job
+that would take the sum past the room gets 507 with the `error` `full`, and isn't saved. Any other
+refusal comes first, and a repeat under an idempotency key still gets its first reply. The room
+refuses nothing else, and data that's already over it still opens. Deleting a job or an account
+frees its share.
+
+The room doesn't count a job's stages or its worker's message, the history and reviews of earlier
+runs, accounts and sessions, or the replies that are kept for idempotency keys. Those can still fill
+the memory, and once three quarters of it is in use, a report or a finish can get 507 too. So keep
+the room well under the memory limit.
+
 ## Routes
 
 | Who | Route | What it does |

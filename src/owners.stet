@@ -32,6 +32,7 @@ fn create(caller: SignedIn<Text>, request: Request, new: NewJob) -> Response {
     (id, job) = (tx.new_id(), Job(new.kind, tx.now))
     state.jobs.insert(id, Private(tx.user_id, job))
     if input is some(text) { state.inputs.insert(id, Private(tx.user_id, text)) }
+    state.check_room(tx.user_id)
     Created(views.of_job(state, id, job, tx.now)).respond()
   })
 }

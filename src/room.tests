@@ -3,6 +3,7 @@ import random
 import tasks
 import server/scenarios { Reply, TestClient, kill, start }
 import ./clients { appoint, claim_job, finish_job, send_report, sign_up, with_server }
+import ./main
 import ./runs { counting }
 
 with scenarios
@@ -57,6 +58,24 @@ test "jobs that arrive at once never overfill the room, and outlast its shrinkin
     }
 
     expect is_full(queue(owners[0]))
+  })
+}
+
+test "the other refusals come before the room's" {
+  with_server(() => {
+    start(["JOB_ROOM=2000"])
+    ann = sign_up("ann")
+    expect queue(ann.with_header("idempotency-key", "k")).status() == 201
+    expect queue(scenarios.anonymous()).status() == 401
+    expect queue(ann, 16_385).status() == 400
+    expect queue(ann.with_header("idempotency-key", "k"), 2).text_at("error") == "key_reused"
+  })
+}
+
+test "a bad JOB_ROOM stops the start" {
+  scenarios.run(main.main, autostart: false, () => {
+    ended = scenarios.run_command("JOB_ROOM={each("0", "lots", "-1", "1.5", "10MB")}")
+    expect ended.exit_code == 2 and ended.stderr.contains("JOB_ROOM")
   })
 }
 

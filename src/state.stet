@@ -1,4 +1,5 @@
 // The stored data, and the rules that every change to it follows.
+import error
 import server/private_rows { Private }
 import server/saved_state { Tx }
 import server/store
@@ -66,6 +67,16 @@ pub spec fn State.saved_job(self, id: Text) -> Job? {
 // How many bytes the kept jobs count as, whatever their owner or status.
 fn State.room_taken(self) -> Int {
   @jobs.size() * room.bytes_per_job + @inputs.sum_by(it => it.bytes, all_inputs)
+}
+
+// Call this after adding a job of `owner`'s. It fails if the job didn't fit, so it isn't saved.
+pub fn State.check_room(self, owner: Str) {
+  // The rules refuse an owner who has too many jobs, and that refusal comes first.
+  if @jobs.count_by(it => it.owner, owner) > max_jobs_per_owner { return }
+  if @room_taken() > room.bytes() {
+    full = error.new(507, "The kept jobs would be over JOB_ROOM.", code: "full")
+    fail error.with_client_message(full, "The server has no room for this job.")
+  }
 }
 
 // Returns the id of the job that a worker of these kinds should get. Ids are in order of age.

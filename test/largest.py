@@ -129,13 +129,16 @@ def check_full_room(worker):
 
     junk = {"kind": "junk", "input": "i" * 15_998}
     fitting = ((128 << 20) // 4 - 20 * 2000) // 18_000
-    for account in range(5):
-        owner = call(None, "POST", "/join", {"name": f"junk{account}", "password": PASSWORD})["token"]
+    owners = [call(None, "POST", "/join", {"name": f"junk{i}", "password": PASSWORD})["token"] for i in range(5)]
+    for account, owner in enumerate(owners):
         for sent in range(account * 1000, account * 1000 + 1000):
             if sent < fitting:
                 call(owner, "POST", "/jobs", junk, 201)
             else:
                 assert call(owner, "POST", "/jobs", junk, 507)["error"] == "full"
+
+    # An owner who has 1,000 jobs is told that, and not that the room is full.
+    call(owners[0], "POST", "/jobs", junk, 409)
 
     for job in running:
         report(worker, job, 1, [{"name": f"stage {i}", "state": "running"} for i in range(50)])
