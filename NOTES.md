@@ -43,6 +43,8 @@
 
 ## Other rules that a user would notice
 
+- A missing or wrong join code gets 403 before the name or the password is looked at. Guesses at it
+  aren't limited, and setting or changing it leaves the existing accounts as they are.
 - A kind is 1 to 64 ASCII letters, digits, dashes or underscores, and needn't be registered.
 - An owner may keep 1,000 jobs, and deletes ended ones to make room. Nothing expires by itself.
 - The oldest job goes first, so one owner's 1,000 jobs go ahead of any that come later.

@@ -36,6 +36,7 @@ api $olga /accuracy/export
 | Setting | What it is | Default |
 |-|-|-|
 | `JOB_ROOM` | The room for all the kept jobs, as a positive whole number of bytes | A quarter of the memory limit, which is `STET_MEMORY`, or else the container's or the machine's |
+| `JOIN_CODE` | A secret of at least 16 characters that can be sent in a header. Joining then needs a `join-code` header that matches, or gets 403. Logging in doesn't | Anyone may join |
 
 A bad value stops the start, with a message that names the setting. An empty one counts as unset.
 
@@ -54,7 +55,7 @@ the room well under the memory limit.
 
 | Who | Route | What it does |
 |-|-|-|
-| Anyone | `POST /join`, `POST /login` | Take `name` and `password`, and return a `token` |
+| Anyone | `POST /join`, `POST /login` | Take `name` and `password`, and return a `token`. Joining needs the `JOIN_CODE`, if there is one |
 | | `GET /healthz` | Says that the server is up |
 | Owners | `POST /jobs` | Queues a job of a `kind`, with any JSON as its `input` |
 | | `GET /jobs`, `GET /jobs/:id` | Their jobs, newest first, or one with its stages |

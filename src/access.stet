@@ -1,5 +1,8 @@
 // Who may see what. Handlers look inside rows only through these functions.
 import error
+import settings
+import sha256
+import server/config
 import server/http
 import server/private_rows { Private, Reader }
 import server/saved_state { Tx }
@@ -12,6 +15,26 @@ pub table Role | rank: Int {
   owner        | 0
   worker       | 1
   operator     | 2
+}
+
+// Who may join: anyone, or those who send the code that has this hash.
+pub type Door { code_hash: [u8; 32]? }
+
+const min_code_characters = 16
+
+pub fn door_from_settings() -> Door {
+  code = settings.secret("JOIN_CODE") else return Door { code_hash: none }
+  if code.expose().char_count() < min_code_characters {
+    fail settings.invalid("JOIN_CODE", "must have at least {min_code_characters} characters")
+  }
+
+  Door { code_hash: config.secret_hash("JOIN_CODE") }
+}
+
+pub fn may_join(request: http.Request) -> Bool {
+  code_hash = settings.Given<Door>.get().code_hash else return true
+  sent = request.header_bytes("join-code") else return false
+  sha256.constant_time_eq(sha256.sha256(sent), code_hash)
 }
 
 // A member who is asking about their own jobs.

@@ -54,7 +54,10 @@ fn main() {
   // Check the settings first, since opening the data may upgrade it, and that can't be undone.
   http_config.validate(host)
   job_room = room.from_settings()
-  with settings.Given = settings.give(job_room), saved_state.Store = database.open() {
+  door = access.door_from_settings()
+  with settings.Given = settings.give(job_room),
+      settings.Given = settings.give(door),
+      saved_state.Store = database.open() {
     members.add_admin_from_env(
       "OPERATOR_NAME",
       "OPERATOR_PASSWORD",
