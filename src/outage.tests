@@ -1,5 +1,6 @@
 // Scenes in which the server is down while workers hold jobs.
-import server/scenarios { Reply, TestClient, kill, start, wait }
+import random
+import server/scenarios { Reply, TestClient, kill, move_clock, start, wait }
 import ./clients { appoint, claim_job, send_report, sign_up, start_job, with_server }
 import ./runs { counting }
 
@@ -34,5 +35,64 @@ test "after an outage, a job's worker has a lease's length in which to report" {
     seen = ann.get("/jobs/{held}")
     expect (seen.int_at("percent"), seen.int_at("attempts"))
       == if is_alive { (95, 1) } else { (90, 2) }
+  })
+}
+
+data Held { id: Text, attempt: Int = 0, lease: Duration = 0s, silent_for: Duration = 0s }
+
+// Time passes in whole minutes and leases end between them, so the requests' own time can't matter.
+test "a claim gets the oldest job whose worker has had its chance, whatever the outages" (
+  seed: u64,
+) {
+  with_server(() => {
+    (ann, wes) = (sign_up("ann"), appoint("wes", "worker"))
+    var rng = random.new(seed), uptime = 0s
+    var jobs = List.filled_by(4, _ => Held { id: start_job(ann) })
+    for step in 1..=40 {
+      var passed = 0s
+      match rng.below(10) {
+        0 | 1 => {
+          passed = 1m * rng.below(30)
+          kill()
+          wait(passed)
+          start([])
+          uptime = 0s
+        }
+        2 | 3 => {
+          passed = 1m * rng.below(11)
+          wait(passed)
+          uptime += passed
+        }
+        4 => {
+          // Setting the clock moves the leases' ends, but the server hasn't been up any longer.
+          passed = if rng.chance(0.5) { 15m } else { -15m }
+          move_clock(passed)
+        }
+        5 => {
+          edit job = jobs[rng.below(4)]
+          if job.attempt == 0 { continue }
+          expect send_report(wes, job.id, step, [], job.attempt).json_at("applied") == "true"
+          job.silent_for = 0s
+        }
+        else => {
+          lease = 30s + 1m * rng.below(20)
+          claimed = claim_for(wes, lease)
+          oldest = jobs.find_where(job => {
+            job.attempt == 0
+              or (job.silent_for > job.lease and (uptime > job.lease or uptime >= 10m))
+          })
+
+          if oldest is some(i) {
+            jobs[i] = Held { id: jobs[i].id, attempt: jobs[i].attempt + 1, lease }
+            expect claimed.text_at("id") == jobs[i].id
+              and claimed.int_at("attempt") == jobs[i].attempt
+          } else {
+            expect claimed.status() == 204
+          }
+        }
+      }
+
+      for edit job in jobs { job.silent_for += passed }
+    }
   })
 }
