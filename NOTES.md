@@ -7,10 +7,6 @@
 - **What if a worker dies?** The spec doesn't say. Here a claim has a lease, which each new report
   renews. Once that has run out, another worker may take the job over and start it again, so a job
   can run more than once. Nothing limits the attempts: the owner sees their number, and can cancel.
-- **Should a lease run while this server is down?** Here it does, so after an outage that's longer
-  than a lease, an idle worker can take a job from one that's still at work, and start it again. The
-  outage also counts as a pause. The alternative is to hand out no lapsed job for a while after a
-  start.
 - **Which stages are "similar"?** Here, those with the same path of names in the same kind of job,
   whoever owned it, in the latest 20 runs that succeeded at their first attempt. So one owner's tiny
   jobs shorten everyone's limits for a stall. A stage that's named anew in each run has no history,
@@ -37,7 +33,8 @@
    and success only closes them.
 4. A stage is called stalled by comparison with its own history, when it has one.
 5. Once my job has ended, it stays as it ended. If I canceled it, no worker brings it back.
-6. Only the worker that holds my job can report on it, and nobody takes it while their lease runs.
+6. Only the worker that holds my job can report on it, and nobody takes it while their lease runs,
+   or before the server has been up for that lease's length or ten minutes, whichever is shorter.
 7. No other owner can see or cancel my job.
 8. No new job takes the kept jobs past the room, even when many arrive at once.
 

@@ -92,6 +92,9 @@ nothing to go by yet, or if it's `overdue`, which means that `latest` has passed
 - Leave out a stage that you skip, since one that's still waiting at success is taken to have run.
 - Report as each stage begins and ends, since stages are timed by when reports arrive. Report within
   your lease even if nothing has changed. That keeps the job yours, and doesn't hide a stall.
+- If the server is down, keep trying. Once it's back, nobody can take your job for your lease's
+  length or ten minutes, whichever is shorter, even if the lease ran out before the outage.
+  Meanwhile other workers' claims pass over it.
 - Stop at a 403, a 404, or a 409 whose `error` is `canceled`, `ended` or `not_yours`.
 
 ## How the numbers are made

@@ -39,6 +39,9 @@ pub data Run {
 
 pub fn Run.lease_ends_at(self) -> Moment { @heard_at + @lease }
 
+// How long the server has to be up before a takeover, since nobody can report while it's down.
+pub fn Run.grace(self) -> Duration { min(@lease, 10m) }
+
 pub type Job {
   pub readonly kind: Kind,
   pub readonly created_at: Moment,
@@ -74,8 +77,15 @@ pub fn Job.lesson(self) -> Stage? {
 }
 
 // A lease that has run out only lets another worker in. Until one comes, the holder may carry on.
-pub fn Job.is_claimable(self, now: Moment) -> Bool {
-  not @has_ended() and (@run is none or (@run is some(run) and run.lease_ends_at() <= now))
+pub fn Job.is_claimable(self, now: Moment, uptime: Duration) -> Bool {
+  // Nobody takes a job from its worker while the lease runs, or too soon after the server's start.
+  claim if result and @run is some(run) {
+    now - run.heard_at >= run.lease and (uptime >= run.lease or uptime >= 10m)
+  }
+
+  if @has_ended() { return false }
+  run = @run else return true
+  run.lease_ends_at() <= now and run.grace() <= uptime
 }
 
 // Gives the job to a worker, and returns the number of this attempt.
@@ -85,8 +95,9 @@ pub fn Job.start(
   lease: Duration,
   earlier_runs: [Stage],
   now: Moment,
+  uptime: Duration,
 ) -> Int {
-  require @is_claimable(now)
+  require @is_claimable(now, uptime)
   claim @run is some(run)
     and outline.of(run.tree) == Outline { name: run.tree.name, state: :running, changed_at: now }
 

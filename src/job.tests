@@ -27,7 +27,7 @@ fn without_repeats(stages: List<Reported>) -> List<Reported> {
 
 fn claimed(earlier: [Stage], now: Moment) -> Job {
   var job = Job("export", now)
-  _ = job.start("will", 10m, earlier, now)
+  _ = job.start("will", 10m, earlier, now, uptime: 1h)
   job
 }
 

@@ -15,8 +15,8 @@ const runs_to_review = 1_000
 
 pub data JobIndexes {
   owner: store.Index<Text>,
-  queued: store.Index<Text>,            // by kind
-  leased: store.Index<(Text, Moment)>,  // by kind, and when the lease ends
+  queued: store.Index<Text>,                      // by kind
+  leased: store.Index<(Text, Moment, Duration)>,  // by kind, when the lease ends, and its grace
 }
 
 pub JobIndexes is store.Indexes<Text, Private<Job>> {
@@ -25,7 +25,7 @@ pub JobIndexes is store.Indexes<Text, Private<Job>> {
     job = stored.read_for_index(@queued)
     if job.status is :queued { @queued.add(job.kind) }
     if job.status is :running and job.run is some(run) {
-      @leased.add((job.kind, run.lease_ends_at()))
+      @leased.add((job.kind, run.lease_ends_at(), run.grace()))
     }
   }
 }
@@ -80,13 +80,16 @@ pub fn State.check_room(self, owner: Str) {
 }
 
 // Returns the id of the job that a worker of these kinds should get. Ids are in order of age.
-pub fn State.next_job(self, kinds: [Kind], now: Moment) -> Text? {
+pub fn State.next_job(self, kinds: [Kind], now: Moment, uptime: Duration) -> Text? {
   var candidates = List<Text>()
   for kind in kinds {
     candidates.append(@jobs.all_with_key(it => it.queued, kind).limit(1).keys())
 
     // These are in the order that their leases ended, so any of them may be the oldest.
-    candidates.append(@jobs.all_by(it => it.leased).under(kind).through((kind, now)).keys())
+    for lapsed in @jobs.all_by(it => it.leased).under(kind).through((kind, now)) {
+      (_, _, grace) = lapsed.walk_key()
+      if grace <= uptime { candidates.push(lapsed.key()) }
+    }
   }
 
   candidates.min()

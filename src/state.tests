@@ -46,7 +46,7 @@ test "a job that has ended never changes" {
 }
 
 fn claimed_by(worker: Str, take job: Job, now: Moment = start) -> Job {
-  _ = job.start(worker, 1m, [], now)
+  _ = job.start(worker, 1m, [], now, uptime: 1h)
   job
 }
 
@@ -191,23 +191,36 @@ type Sort = backup | export | exports
 type Seconds = Int where 0 <= it <= 5
 data Drawn { sort: Sort, lease: Seconds?, is_canceled: Bool }
 
-test "a worker gets the oldest job of its kinds that's queued or whose lease has run out" (
+test "a worker gets the oldest job of its kinds that's queued, or whose lease and grace are over" (
   jobs: List<Drawn>,
   sorts: List<Sort>,
   waited: Seconds,
+  up_for: Seconds,
 ) {
   var state = State {}, free = List<Text>()
   for i, drawn in jobs {
     id = i.zero_pad(9)
     var job = Job(drawn.sort.name, start)
-    if drawn.lease is some(seconds) { _ = job.start("will", 1s * seconds, [], start) }
+    if drawn.lease is some(seconds) { _ = job.start("will", 1s * seconds, [], start, uptime: 0s) }
     if drawn.is_canceled { _ = job.cancel(start) }
     state.jobs.put(id, Private("ann", job))
-    if sorts.has(drawn.sort) and not drawn.is_canceled and (drawn.lease else 0) <= waited {
+    if sorts.has(drawn.sort)
+        and not drawn.is_canceled
+        and (drawn.lease else 0) <= min(waited, up_for) {
       free.push(id)
     }
   }
 
   kinds: List<Kind> = sorts.map(sort => Kind(sort.name))
-  expect state.next_job(kinds, start + 1s * waited) == free.first()
+  expect state.next_job(kinds, start + 1s * waited, 1s * up_for) == free.first()
+}
+
+test "a long lease that ran out before the start is kept for just ten minutes" {
+  var state = State {}, job = queued_job()
+  _ = job.start("will", 24h, [], start, uptime: 0s)
+  state.jobs.put("0", Private("ann", job))
+  for (uptime, is_free) in [(10m - 1us, false), (10m, true)] {
+    expect (state.next_job([job.kind], start + 48h, uptime) is not none) == is_free
+    expect job.is_claimable(start + 48h, uptime) == is_free
+  }
 }

@@ -20,7 +20,7 @@ fn each_step(seed: u64, runs: Runs, check: fn(State, Job, PlainRun, [PlainRun]))
   for _ in 0..runs {
     earlier = saved.earlier_runs("export")
     var job = Job("export", now), plain = plain_run.begun(now), stages = List<Reported>()
-    _ = job.start("will", 10m, earlier, now)
+    _ = job.start("will", 10m, earlier, now, uptime: 1h)
     check(saved, job, plain, plain_earlier)
 
     for sequence in 1..=rng.below(7) {

@@ -1,5 +1,6 @@
 // The routes for the programs that do the jobs.
 import json { Json, RawJson }
+import settings
 import server/http { Request, Response }
 import server/saved_state { Tx }
 import server/verbs { Verbs }
@@ -18,6 +19,9 @@ pub fn add_routes(edit router: http.Router<Text>) {
   router.write("POST /work/:id/finish", finish)
 }
 
+// When the server had opened its data and begun to serve. Setting the date doesn't move it.
+pub data Started { at: MonotonicTime }
+
 type Kinds = List<Kind> where 1 <= it.size <= 100
 type LeaseSeconds = Int where 1 <= it <= 86_400
 
@@ -26,10 +30,12 @@ data Claimed is Json { id: Text, kind: Text, attempt: Int, input: RawJson? }
 
 fn hand_out(worker: Worker, request: Request, wanted: Wanted) -> Response {
   database.write(request, worker.caller, (state, tx) => {
-    id = state.next_job(wanted.kinds, tx.now) else return http.empty(204)
+    uptime = Clock.monotonic() - settings.Given<Started>.get().at
+    id = state.next_job(wanted.kinds, tx.now, uptime) else return http.empty(204)
     var work = access.work_on(state, worker, id)
     lease = Duration.from_seconds(wanted.lease_seconds)
-    attempt = work.job.start(tx.user_id, lease, state.earlier_runs(work.job.kind), tx.now)
+    earlier_runs = state.earlier_runs(work.job.kind)
+    attempt = work.job.start(tx.user_id, lease, earlier_runs, tx.now, uptime)
     work.save(edit state)
     input = work.input(state).map(text => RawJson.read_json(text) else panic("an input is JSON"))
     http.json_of(200, Claimed { id, kind: work.job.kind, attempt, input })
