@@ -269,6 +269,60 @@ test "a stage is judged by history that it gained after its last report" {
   })
 }
 
+// Returns the id of a new job that the worker has claimed, and sent one report on.
+fn begin_run(owner: TestClient, worker: TestClient, take stages: List<Reported>) -> Text {
+  id = start_job(owner)
+  _ = claim_job(worker)
+  _ = send_report(worker, id, 1, stages)
+  id
+}
+
+fn succeed_without_upload(owner: TestClient, worker: TestClient) -> Text {
+  id = begin_run(owner, worker, [running("query"), waiting("upload")])
+  wait(1s)
+  _ = send_report(worker, id, 2, [done("query"), waiting("upload")])
+  _ = finish_job(worker, id)
+  id
+}
+
+// Starts a run in `upload`, and returns whether that's flagged after each of these pauses.
+fn upload_stalls(owner: TestClient, worker: TestClient, pauses: [Duration]) -> List<Text> {
+  id = begin_run(owner, worker, [done("query"), running("upload")])
+  reported_at = Clock.now()
+  pauses.map(pause => {
+    wait(reported_at + pause - Clock.now())
+    seen = owner.get("/jobs/{id}")
+    expect seen.json_at("stalled") == seen.json_at("stages.1.stalled")
+    seen.json_at("stalled")
+  })
+}
+
+test "a stage that was only ever left waiting is given five minutes" {
+  with_server(() => {
+    (ann, will) = (sign_up("ann"), appoint("will", "worker"))
+    first = ann.get("/jobs/{succeed_without_upload(ann, will)}")
+    expect first.text_at("stages.0.state") == "done" and first.text_at("stages.1.state") == "done"
+    power_loss()
+    start([])
+    expect upload_stalls(ann, will, [11s, 299s, 301s]) == ["false", "false", "true"]
+
+    third = begin_run(ann, will, [running("query"), waiting("upload")])
+    wait(11s)
+    expect stall_flags(ann, third) == ["true", "true"]
+  })
+}
+
+test "runs that left a stage waiting don't count toward its worst tenth" {
+  with_server(() => {
+    (ann, will) = (sign_up("ann"), appoint("will", "worker"))
+    for _ in 0..9 { _ = succeed_without_upload(ann, will) }
+    id = begin_run(ann, will, [done("query"), running("upload")])
+    wait(20s)
+    _ = finish_job(will, id)
+    expect upload_stalls(ann, will, [39s, 41s]) == ["false", "true"]
+  })
+}
+
 test "a job is flagged if its worker never reports, but not while it's queued" {
   with_server(() => {
     (ann, _, claimed) = claimed_job()
