@@ -22,7 +22,11 @@ pub data Row {
 }
 
 // Each stage is followed by its substages.
-pub data PlainRun { rows: List<Row>, heard_at: Moment }
+pub data PlainRun {
+  rows: List<Row>,
+  heard_at: Moment,
+  skipped: List<List<Text>> = [],  // the paths that were still waiting when it succeeded
+}
 
 pub fn begun(now: Moment) -> PlainRun {
   PlainRun {
@@ -74,7 +78,8 @@ pub fn PlainRun.after_report(self, stages: [Reported], now: Moment) -> PlainRun 
 }
 
 pub fn PlainRun.after_success(self, now: Moment) -> PlainRun {
-  @after(@within([]).map(said => closed(said)), now)
+  skipped = @within([]).filter(said => said.state is :waiting).map(said => said.path)
+  PlainRun { ..@after(@within([]).map(said => closed(said)), now), skipped }
 }
 
 fn PlainRun.after(self, report: List<Said>, now: Moment) -> PlainRun {
@@ -125,7 +130,8 @@ pub fn PlainRun.deadline(self, row: Row, earlier: [PlainRun]) -> Moment? {
   if row.said.state is not :running { return none }
   if @children(row.said.path).any(child => child.said.state is :running) { return none }
 
-  var pauses = namesakes(earlier, row.said.path).map(then => then.longest_pause).sorted()
+  counted = earlier.filter(run => not run.skipped.has(row.said.path))
+  var pauses = namesakes(counted, row.said.path).map(then => then.longest_pause).sorted()
   for _ in 0..pauses.size / 10 { _ = pauses.pop() }
   row.changed_at + (pauses.last().map(longest => max(longest + longest, 10s)) else 5m)
 }
