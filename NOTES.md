@@ -14,10 +14,9 @@
   and then change them, the old ones are awaited until half of the runs lack them, so the percentage
   is far too low. The alternatives are a history for each owner, and a label that lets a worker say
   which stages are alike.
-- **Did a stage that's still waiting at success run?** Here it's taken to have run since the last
-  report. If it was really skipped, it gains a very short history, and is flagged after ten seconds
-  when it does run. The alternative is to learn nothing from it, which loses the time of a last
-  stage that a worker never reports on.
+- **Did a waiting substage run, if a later report calls its parent just `done`?** Here it did, as
+  that's short for calling them all done, so its pause is learned. If it was really skipped, it may
+  be flagged after ten seconds when it does run. Rule 9 could cover it too.
 - **Who is a worker or an operator?** Here anyone may sign up and own jobs. The first operator comes
   from the settings, and operators appoint workers. A worker may claim any owner's job, and nobody
   can demote an operator.
@@ -37,6 +36,7 @@
    or before the server has been up for that lease's length or ten minutes, whichever is shorter.
 7. No other owner can see or cancel my job.
 8. No new job takes the kept jobs past the room, even when many arrive at once.
+9. A run that succeeds with a stage waiting in its newest report adds no pause to its history.
 
 ## Other rules that a user would notice
 
@@ -62,6 +62,9 @@
 - A run is expected to discover as many more stages as most earlier ones did. One that it has, and
   an earlier run didn't, is taken for that run's next missing one under a new name, unless that name
   was in most runs, and in at least two.
+- A stage that's left waiting at success shows as done, and its time counts toward weights and
+  estimates. Its pauses are left out even if it had run and been set back to waiting. Runs that an
+  earlier release saved count as they were learned.
 - The percentage and the estimate are worked out at each report, from the runs that had succeeded by
   then. Stalls are judged as you look, by the runs that have succeeded by now.
 - Any change to a stage's state, counts or substages ends its pause, but putting its substages in

@@ -89,7 +89,8 @@ nothing to go by yet, or if it's `overdue`, which means that `latest` has passed
   stages in the job. To let those go, give it a count instead.
 - List the stages that you know of from the start, and keep their names the same from run to run.
   A kind's first run can't foresee the others, so it may wait at a high percentage.
-- Leave out a stage that you skip, since one that's still waiting at success is taken to have run.
+- Leave out a stage that you skip, since one that's still waiting at success is shown as done, and
+  its time counts toward weights and estimates. It adds nothing to its history of pauses.
 - Report as each stage begins and ends, since stages are timed by when reports arrive. Report within
   your lease even if nothing has changed. That keeps the job yours, and doesn't hide a stall.
 - If the server is down, keep trying. Once it's back, nobody can take your job for your lease's
@@ -106,7 +107,8 @@ nothing to go by yet, or if it's `overdue`, which means that `latest` has passed
 - **The range** comes from how long the rest would take at each earlier run's pace, blended with
   this run's. For each stage it takes the middle 80%, and adds a margin that shrinks with more runs.
 - **A stall** is a pause of over twice the stage's longest in earlier runs, leaving out the worst
-  tenth of them, and of over ten seconds. With no history, it's five minutes.
+  tenth of them, and of over ten seconds. A run that succeeded with the stage still waiting doesn't
+  count, even toward that tenth. With no run left, it's five minutes.
 
 ## What's proved, and what's tested
 

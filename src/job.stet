@@ -193,11 +193,13 @@ pub fn Job.finish(
     == (old @percent == 100
       or (old @status is :running and old @run?.holder == holder and outcome is :succeeded))
 
-  // Success ends the last pauses, so that later jobs learn from those too.
+  // Success ends the last pauses, so that later jobs learn from those too. It marks the stages that
+  // were still waiting, whose pauses they mustn't learn from.
   claim if succeeds and result and outcome is :succeeded {
     @run is some(run)
       and old @run is some(earlier)
       and outline.of(run.tree).times_closing(outline.of(earlier.tree), now)
+      and outline.of(run.tree).marks_waiting(outline.of(earlier.tree))
   }
 
   ending: Status = match outcome {

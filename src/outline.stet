@@ -10,6 +10,7 @@ pub spec data Outline {
   total: Int? = none,
   changed_at: Moment = Moment.epoch(),
   longest_pause: Duration = 0s,
+  was_left_waiting: Bool = false,
   stages: List<Outline> = [],
 }
 
@@ -26,6 +27,7 @@ pub spec fn without_substages(stage: Stage) -> Outline {
     total: tally.total,
     changed_at: tally.changed_at,
     longest_pause: tally.longest_pause,
+    was_left_waiting: tally.was_left_waiting,
   }
 }
 
@@ -42,6 +44,13 @@ pub spec fn Outline.closes(self, was: Outline) -> Bool {
       == (if was.state is not :done and was.total is some(total) { total } else { was.done })
     and @stages.size == was.stages.size
     and every i, substage in @stages { substage.closes(was.stages[i]) }
+}
+
+// Whether the stages that are marked as left waiting are just those that were waiting in `was`.
+pub spec fn Outline.marks_waiting(self, was: Outline) -> Bool {
+  @was_left_waiting == (was.state is :waiting)
+    and @stages.size == was.stages.size
+    and every i, substage in @stages { substage.marks_waiting(was.stages[i]) }
 }
 
 // Whether this has just the names, states and counts that were sent, in the same order. All that it

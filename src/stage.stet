@@ -19,6 +19,9 @@ pub data Tally {
   // When it or a substage last changed, and the longest that it has run without changing.
   changed_at: Moment = Moment.epoch(),
   longest_pause: Duration = 0s,
+
+  // It was waiting when its job succeeded, so this run doesn't show how long it may pause.
+  was_left_waiting: Bool = false,
 }
 
 pub data Stage {
@@ -57,9 +60,10 @@ pub fn Stage.after_report(self, take stages: List<Reported>, since: Moment, now:
 pub fn Stage.after_success(self, since: Moment, now: Moment) -> Stage {
   claim outline.of(result).closes(outline.of(self))
   claim outline.of(result).times_closing(outline.of(self), now)
+  claim outline.of(result).marks_waiting(outline.of(self))
 
   interval = time_between(since, now)
-  charge(close(self, interval, now), interval)
+  charge(close(self, interval, now, is_success: true), interval)
 }
 
 // No time has passed if the clock was set back.
@@ -80,7 +84,7 @@ fn compare(was: Stage, sent: Reported, interval: Duration, now: Moment) -> Step 
 
   // A worker may say just that a stage is done, and its counts and substages are then kept.
   is_bare = not sent.has_counts() and sent.stages.is_empty()
-  if sent.state is :done and is_bare { return close(was, interval, now) }
+  if sent.state is :done and is_bare { return close(was, interval, now, is_success: false) }
 
   var positions = Map<Text, Size>()
   for i, substage in was.stages {
@@ -121,15 +125,18 @@ fn compare(was: Stage, sent: Reported, interval: Duration, now: Moment) -> Step 
 }
 
 // Marks a stage as done, along with all those under it.
-fn close(was: Stage, interval: Duration, now: Moment) -> Step {
+fn close(was: Stage, interval: Duration, now: Moment, is_success: Bool) -> Step {
   claim outline_of(result).closes(outline.of(was))
   claim outline_of(result).times_closing(outline.of(was), now)
   claim result.has_changed == not outline.of(was).is_all_done()
+  claim if is_success { outline_of(result).marks_waiting(outline.of(was)) }
 
   Tally { state, done, total, .. } = was.tally
   said = Said { state: :done, done: if state is :done { done } else { total else done }, total }
-  steps = was.stages.map(substage => close(substage, interval, now))
-  advance(was, said, steps, interval, now)
+  steps = was.stages.map(substage => close(substage, interval, now, is_success))
+  var step = advance(was, said, steps, interval, now)
+  step.stage.tally.was_left_waiting = is_success and state is :waiting
+  step
 }
 
 data Said { state: Phase, done: Count, total: Count? }

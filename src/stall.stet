@@ -35,9 +35,15 @@ pub fn limit_for(pauses: [Duration]) -> Duration {
   limit
 }
 
+// A stage's history of pauses, given the same stage in the earlier runs.
+spec fn pauses_in(earlier: [Stage]) -> [Duration] {
+  tallies = earlier.map(then => then.tally)
+  tallies.filter(then => not then.was_left_waiting).map(then => then.longest_pause)
+}
+
 // Whether a stage has gone unchanged for too long. `earlier` is the same stage in the earlier runs.
 spec fn is_overlong(stage: Stage, earlier: [Stage], now: Moment) -> Bool {
-  is_too_long(now - stage.tally.changed_at, earlier.map(then => then.tally.longest_pause))
+  is_too_long(now - stage.tally.changed_at, pauses_in(earlier))
 }
 
 // Only a running stage can stall. While a substage is running, it's the substage that is judged.
@@ -66,8 +72,9 @@ pub fn is_stalled(
   if stage.tally.state is not :running { return false }
   if stage.stages.any(substage => substage.tally.state is :running) { return false }
 
-  pauses = compared.earlier.map(then => then.longest_pause)
-  prove pauses == earlier.map(then => then.tally.longest_pause)
+  pauses =
+    compared.earlier.filter(then => not then.was_left_waiting).map(then => then.longest_pause)
+  prove pauses == pauses_in(earlier)
   now - stage.tally.changed_at > limit_for(pauses)
 }
 
@@ -110,4 +117,16 @@ pub proof fn silence_is_flagged(stage: Stage, earlier: [Stage], now: Moment) {
 pub proof fn progress_is_not_flagged(stage: Stage, earlier: [Stage], now: Moment) {
   require now - stage.tally.changed_at <= 10s
   claim not has_stalled(stage, earlier, now)
+}
+
+// A run that left a stage waiting can neither raise its flag nor hide it, wherever that run came.
+pub proof fn skipping_changes_no_flag(
+  stage: Stage,
+  older: [Stage],
+  skipped: Stage,
+  newer: [Stage],
+  now: Moment,
+) {
+  require skipped.tally.was_left_waiting
+  claim has_stalled(stage, older + [skipped] + newer, now) == has_stalled(stage, older + newer, now)
 }
