@@ -80,7 +80,7 @@ pub fn Job.lesson(self) -> Stage? {
 pub fn Job.is_claimable(self, now: Moment, uptime: Duration) -> Bool {
   // Nobody takes a job from its worker while the lease runs, or too soon after the server's start.
   claim if result and @run is some(run) {
-    now - run.heard_at >= run.lease and (uptime >= run.lease or uptime >= 10m)
+    run.heard_at + run.lease <= now and (uptime >= run.lease or uptime >= 10m)
   }
 
   if @has_ended() { return false }

@@ -71,8 +71,11 @@ fn State.room_taken(self) -> Int {
 
 // Call this after adding a job of `owner`'s. It fails if the job didn't fit, so it isn't saved.
 pub fn State.check_room(self, owner: Str) {
-  // The rules refuse an owner who has too many jobs, and that refusal comes first.
-  if @jobs.count_by(it => it.owner, owner) > max_jobs_per_owner { return }
+  // The rules would refuse this too, but it has to come before the room's refusal.
+  if @jobs.count_by(it => it.owner, owner) > max_jobs_per_owner {
+    fail error.conflict("You have 1,000 jobs. Delete some that have ended.")
+  }
+
   if @room_taken() > room.bytes() {
     full = error.new(507, "The kept jobs would be over JOB_ROOM.", code: "full")
     fail error.with_client_message(full, "The server has no room for this job.")
@@ -234,15 +237,6 @@ pub State is saved_state.Stored {
       tx.keeps_rule("only its owner deletes a job, and its input goes with it", owner_deletes)
     proved require kept_owner_deletes
 
-    // Only a new job is held to this, since the room may be smaller than when the others came.
-    has_room = after.room_taken() <= room.bytes()
-    new_jobs_fit = jobs.all_changes(before.jobs, (_, old_row, new_row) => {
-      has_room or old_row is not none or new_row is none
-    })
-
-    kept_new_jobs_fit = tx.keeps_rule("no new job takes the kept jobs past the room", new_jobs_fit)
-    proved require kept_new_jobs_fit
-
     true_owner = jobs.all_new_values(before.jobs, row => row.owner, id => id == tx.user_id)
     tx.guard_rule("a job belongs to the member who started it", true_owner)
 
@@ -256,5 +250,11 @@ pub State is saved_state.Stored {
       within_limit,
       message: "You have 1,000 jobs. Delete some that have ended.",
     )
+
+    // Only a new job is held to this, since the room may be smaller than when the others came.
+    none_is_new = jobs.all_changes(before.jobs, (_, old_row, _) => old_row is not none)
+    new_jobs_fit = none_is_new or after.room_taken() <= room.bytes()
+    kept_new_jobs_fit = tx.keeps_rule("no new job takes the kept jobs past the room", new_jobs_fit)
+    proved require kept_new_jobs_fit
   }
 }

@@ -138,7 +138,8 @@ def check_full_room(worker):
                 assert call(owner, "POST", "/jobs", junk, 507)["error"] == "full"
 
     # An owner who has 1,000 jobs is told that, and not that the room is full.
-    call(owners[0], "POST", "/jobs", junk, 409)
+    too_many = {"error": "conflict", "message": "You have 1,000 jobs. Delete some that have ended."}
+    assert call(owners[0], "POST", "/jobs", junk, 409) == too_many
 
     for job in running:
         report(worker, job, 1, [{"name": f"stage {i}", "state": "running"} for i in range(50)])
