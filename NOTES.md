@@ -2,27 +2,9 @@
 
 ## Open questions about the spec
 
-- **What is a stall for a stage that has no history?** The spec only says what happens when it has
-  one. Here it's five minutes without a change, so that a first run that hangs is flagged too.
-- **What if a worker dies?** The spec doesn't say. Here a claim has a lease, which each new report
-  renews. Once that has run out, another worker may take the job over and start it again, so a job
-  can run more than once. Nothing limits the attempts: the owner sees their number, and can cancel.
-- **Which stages are "similar"?** Here, those with the same path of names in the same kind of job,
-  whoever owned it, in the latest 20 runs that succeeded at their first attempt. So one owner's tiny
-  jobs shorten everyone's limits for a stall. A stage that's named anew in each run has no history,
-  so it gets five minutes. And if stages that are announced one at a time have long kept their names
-  and then change them, the old ones are awaited until half of the runs lack them, so the percentage
-  is far too low. The alternatives are a history for each owner, and a label that lets a worker say
-  which stages are alike.
 - **Did a waiting substage run, if a later report calls its parent just `done`?** Here it did, as
   that's short for calling them all done, so its pause is learned. If it was really skipped, it may
   be flagged after ten seconds when it does run. Rule 9 could cover it too.
-- **Who is a worker or an operator?** Here anyone may sign up and own jobs. The first operator comes
-  from the settings, and operators appoint workers. A worker may claim any owner's job, and nobody
-  can demote an operator.
-- **Should demoting a worker free its jobs?** Here they wait until their leases run out, which may
-  be a day, though that worker can no longer report. So do a deleted worker's. The alternative is to
-  end those leases at once, which needs an exception to rule 6.
 
 ## Rules that must always hold
 
@@ -40,6 +22,8 @@
 
 ## Other rules that a user would notice
 
+- Whoever joins may own jobs. The first operator comes from the settings, and operators appoint
+  workers. A worker may claim any owner's job. Nobody can demote an operator.
 - A missing or wrong join code gets 403 before the name or the password is looked at. Guesses at it
   aren't limited, and setting or changing it leaves the existing accounts as they are.
 - A kind is 1 to 64 ASCII letters, digits, dashes or underscores, and needn't be registered.
@@ -54,6 +38,13 @@
   with no counts or substages keeps those that it had, and any that was still open is taken to have
   reached its total. Success does that to every stage. A stage that a report leaves out is dropped.
 - A newer report may take a count or a state back. The stages show that, and the percentage holds.
+- All owners share one history: the stages with the same path of names in the same kind of job, in
+  the latest 20 runs that succeeded at their first attempt. So one owner's tiny jobs shorten
+  everyone's limits for a stall.
+- A stage with no history, such as one that's named anew in each run, stalls after five minutes.
+- The percentage is poor in two cases. A kind's first run can wait at 99 if its stages are listed
+  late. And if stages that are announced one at a time have long kept their names, and those all
+  change, it's far too low until half of the runs have the new ones.
 - Stages that run side by side, or between two reports, share that time evenly.
 - A running stage with no total is credited by its history, up to 90% of its weight.
 - An earlier run's time on stages that are now missing is shared among their siblings that it didn't
@@ -73,7 +64,12 @@
 - No estimate is given for the wait in the queue, or for a wait of over a century.
 - A worker whose lease has run out may carry on until another claims the job. A takeover clears the
   stages and keeps the percentage. A job that a worker reports as failed isn't tried again.
-- Canceling twice, or repeating a finish, succeeds and changes nothing.
+- Each new report renews the lease. A takeover starts the job again, and nothing limits the
+  attempts: the owner sees their number, and can cancel.
+- An outage counts as a pause, and leases run during it. Each start begins rule 6's wait afresh.
+- A demoted or deleted worker's jobs wait out their leases, which may take a day.
+- Canceling twice, or repeating a finish, succeeds and changes nothing. A cancel ignores idempotency
+  keys, so one that's repeated after a delete gets 404.
 - Accuracy covers each kind's latest 1,000 successful jobs, and the first estimate in each tenth of
   their progress. Failed and canceled jobs have no true finishing time, so they aren't scored.
 - Stage names and timings, and reviews with their job's id, outlast a deleted job or account. They

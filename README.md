@@ -121,6 +121,8 @@ Proved of what's saved, for every route:
 - A job that has ended never changes. Only its owner cancels or deletes it, only the worker who
   holds it reports on it or finishes it, and nobody takes it over while their lease runs.
 - No report or takeover leaves a job with more than 2,000 stages.
+- No new job takes the kept jobs past the room. That uses the store's total of their inputs' sizes,
+  and that each input adds its true size to it is only tested.
 
 Proved of the functions that the routes call:
 
@@ -135,15 +137,18 @@ Proved of the functions that the routes call:
   exactly when it and its job are running, none of its substages is, and its pause is over its
   limit. The job is flagged exactly when a stage is, or it has stalled in that way itself.
 - That limit is exactly the one that's described above, from the stage's own history as the owner
-  looks: the stages with the same path of names, in all the saved runs of that kind. Which runs are
-  kept, and under which kind, is only tested.
+  looks: the stages with the same path of names, in all the saved runs of that kind, apart from
+  those that are marked as left waiting. Which runs are kept, and under which kind, is only tested.
+- Success marks just the stages that were waiting, and a marked run neither raises nor hides that
+  stage's flag, as long as the other saved runs are the same.
 - So a running job in which every limit has passed is flagged, and no stage is flagged within ten
   seconds of a change.
 - An owner's lookup finds their own job, and no other. Showing, canceling or deleting a job gives
   the same reply or refusal whether or not another owner's job exists. That leaves out the history:
-  a job that succeeds shows in the estimates and stalls of everyone's jobs of its kind. That the
-  list of jobs and the event stream give nothing away is only tested, and how long a reply takes
-  isn't checked.
+  a job that succeeds shows in the estimates and stalls of everyone's jobs of its kind. It also
+  leaves out the room, whose refusals show how much everyone has stored in all. That the list of
+  jobs and the event stream give nothing away is only tested, and how long a reply takes isn't
+  checked.
 - An estimate that's adjusted for showing has no time in the past.
 
 The proofs are about calls that return, so they don't rule out a panic, or a 507 when memory or the
@@ -152,8 +157,9 @@ validating a request, finding its caller, passing those to the proved function, 
 reply's JSON are only tested.
 
 Checked on every call: an estimate's three times are in order, a new job belongs to whoever started
-it, and an owner has at most 1,000 jobs. A job is only handed to a worker if it's queued or its
-lease has run out, and the proof about takeovers rests on that check.
+it, and an owner has at most 1,000 jobs. A job is only handed to a worker if it's queued, or if its
+lease has run out and the wait after the server's start is over. The proof about takeovers rests on
+that check.
 
 Only tested:
 
@@ -167,4 +173,6 @@ Only tested:
   announced one at a time (src/repeat.tests).
 - The accuracy figures, roles and sign-in, event streams, which job a worker gets, that a report
   renews its lease, and surviving races, crashes and disk faults.
-- The largest sizes, at which test/largest.py runs the built server.
+- The settings, the join code, that the room refuses only a new job that doesn't fit, and measuring
+  how long the server has been up.
+- The largest sizes, and a full room in 128 MB, at which test/largest.py runs the built server.
