@@ -142,7 +142,13 @@ pub fn State.remove_job(edit self, id: Str) {
 pub fn State.remove_member(edit self, edit tx: Tx, _member_id: Str) {
   // A new table won't compile until it's listed here.
   State { jobs: _, inputs: _, history: _, reviews: _ } = self
-  for id in @jobs.all_with_key(it => it.owner, tx.user_id).keys() { @remove_job(id) }
+  for id in @jobs.all_with_key(it => it.owner, tx.user_id).keys() {
+    invariant every other: Text {
+      @jobs.row(other) is none or (old self).jobs.row(other) is not none
+    }
+
+    @remove_job(id)
+  }
 }
 
 // Whether a change to a job is one that `user` may make: a worker's to a job that it holds or has
