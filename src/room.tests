@@ -61,6 +61,16 @@ test "jobs that arrive at once never overfill the room, and outlast its shrinkin
   })
 }
 
+// This is short, so that many more orders are tried.
+test "when two jobs race for the last of the room, just one gets it" {
+  with_server(() => {
+    start(["JOB_ROOM=3999"])
+    owners = [sign_up("ann"), sign_up("bob")]
+    statuses = simulate(only: [], () => tasks.map_index(2, i => queue(owners[i]).status()))
+    expect statuses.sorted() == [201, 507]
+  })
+}
+
 test "the other refusals come before the room's" {
   with_server(() => {
     start(["JOB_ROOM=2000"])
