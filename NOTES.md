@@ -2,13 +2,12 @@
 
 ## Open questions about the spec
 
-- **Did a waiting substage run, if a later report calls its parent just `done`?** Here it did, as
-  that's short for calling them all done, so its pause is learned. If it was really skipped, it may
-  be flagged after ten seconds when it does run. Rule 9 could cover it too.
+None.
 
 ## Rules that must always hold
 
-1. My job's percentage never falls, even when more work turns up or another worker takes over.
+1. My job's percentage never falls, whatever the sizes, even when more work turns up or another
+   worker takes over.
 2. It says 100 when my job has succeeded, and at no other time.
 3. A late or repeated report never overwrites a newer one. I see the stages that the newest one sent,
    and success only closes them.
@@ -19,6 +18,10 @@
 7. No other owner can see or cancel my job.
 8. No new job takes the kept jobs past the room, even when many arrive at once.
 9. A run that succeeds with a stage waiting in its newest report adds no pause to its history.
+10. Once a stage has a pause on record in my job's band, no job outside that band can raise or hide
+    its stall flag, however many there are.
+11. A kind whose jobs never have a size gets the same percentages, estimates and stalls as it did
+    before there were sizes.
 
 ## Other rules that a user would notice
 
@@ -39,8 +42,12 @@
   reached its total. Success does that to every stage. A stage that a report leaves out is dropped.
 - A newer report may take a count or a state back. The stages show that, and the percentage holds.
 - All owners share one history: the stages with the same path of names in the same kind of job, in
-  the latest 20 runs that succeeded at their first attempt. So one owner's tiny jobs shorten
-  everyone's limits for a stall.
+  up to 20 runs that succeeded at their first attempt. A kind keeps 20 in each band of sizes, and 20
+  with no size. Nothing checks that a size is true, so one owner's tiny jobs shorten the limits for
+  a stall in the band that they name, and for jobs with no size.
+- A size is a whole number from 1 to 999,999,999,999, and can't be changed once the job is queued.
+- A sized job goes by the nearest bands' runs, scaled to its size, and its stages by the pauses of
+  one band each. Any other job, or one whose kind has no sized run, goes by the latest runs unscaled.
 - A stage with no history, such as one that's named anew in each run, stalls after five minutes.
 - The percentage is poor in two cases. A kind's first run can wait at 99 if its stages are listed
   late. And if stages that are announced one at a time have long kept their names, and those all
@@ -56,8 +63,10 @@
 - A stage that's left waiting at success shows as done, and its time counts toward weights and
   estimates. Its pauses are left out even if it had run and been set back to waiting. Runs that an
   earlier release saved count as they were learned.
+- A waiting substage whose parent is later called just `done` did run, so its pause is learned. The
+  owner has settled that.
 - The percentage and the estimate are worked out at each report, from the runs that had succeeded by
-  then. Stalls are judged as you look, by the runs that have succeeded by now.
+  then. Stalls and `expected_seconds` are worked out as you look, from those that have by now.
 - Any change to a stage's state, counts or substages ends its pause, but putting its substages in
   another order doesn't. While a substage is running, it's judged in place of its parent. A job can
   also stall before or between its stages.
@@ -72,8 +81,9 @@
   keys, so one that's repeated after a delete gets 404.
 - Accuracy covers each kind's latest 1,000 successful jobs, and the first estimate in each tenth of
   their progress. Failed and canceled jobs have no true finishing time, so they aren't scored.
-- Stage names and timings, and reviews with their job's id, outlast a deleted job or account. They
-  have no owner, input or message, and owners never see another job's stage names.
+  Asking for a `size` picks that band's reviews from those 1,000, so a rare band may have none left.
+- Stage names, timings and sizes, and reviews with their job's id, outlast a deleted job or account.
+  They have no owner, input or message, and owners never see another job's stage names.
 - If a worker claims with an `idempotency-key`, that reply is kept for a day with the job's input,
   even if the job or its owner is deleted. Only that worker can ask for it again.
 - An event stream's last event has the id `end`, and reconnecting with that id gets 410. An owner
