@@ -2,14 +2,20 @@
 import json { Json }
 import ./estimate { Estimate }
 import ./history { median }
+import ./sizes { JobSize }
 
 // An estimate as it was made, and the percentage that the job showed then.
 pub data Forecast { percent: Int, estimate: Estimate }
 
 pub fn Forecast.tenth(self) -> Int { @percent / 10 }
 
-// The record of one job that succeeded. It has nothing of the owner's, so it outlasts the job.
-pub data Review { job_id: Text, finished_at: Moment, forecasts: List<Forecast> }
+// The record of one job that succeeded. It has no owner or input, so it outlasts the job.
+pub data Review {
+  job_id: Text,
+  finished_at: Moment,
+  forecasts: List<Forecast>,
+  size: JobSize? = none,
+}
 
 pub type Verdict = early | in_range | late
 

@@ -7,6 +7,7 @@ import ./history
 import ./outline { Outline }
 import ./progress
 import ./report { Reported }
+import ./sizes { JobSize }
 import ./stage { Stage }
 
 // The name of a kind of job, such as "orders-export". Jobs of one kind learn from each other.
@@ -44,6 +45,7 @@ pub fn Run.grace(self) -> Duration { min(@lease, 10m) }
 
 pub type Job {
   pub readonly kind: Kind,
+  pub readonly size: JobSize? = none,
   pub readonly created_at: Moment,
   pub readonly status: Status = :queued,
   pub readonly percent: Percent = 0,
@@ -60,7 +62,9 @@ pub type Job {
 pub Job is store.Row
 pub Job is Equal
 
-pub fn Job.new(take kind: Kind, now: Moment) -> Job { Job { kind, created_at: now } }
+pub fn Job.new(take kind: Kind, now: Moment, size: JobSize? = none) -> Job {
+  Job { kind, size, created_at: now }
+}
 
 pub fn Job.has_ended(self) -> Bool { @status is :succeeded | :failed | :canceled }
 

@@ -7,6 +7,7 @@ import server/verbs { Verbs }
 import ./access { Role }
 import ./accuracy { Scored, Summary }
 import ./job { Kind }
+import ./sizes { JobSize }
 import ./state { database }
 import ./views { WantedPage }
 
@@ -51,7 +52,7 @@ fn summarize(_: Staff<Text>, request: Request, kind: Kind) -> Summary {
   database.read(request, state => accuracy.summarize(state.reviews.all().under(kind).values()))
 }
 
-data RunView { job_id: Text, finished_at: Moment, estimates: List<Scored> }
+data RunView { job_id: Text, size: JobSize?, finished_at: Moment, estimates: List<Scored> }
 data RunList { runs: List<RunView>, next: Text? }
 RunList is Json { writes_null = true }
 
@@ -60,7 +61,12 @@ fn list_runs(_: Staff<Text>, request: Request, kind: Kind, wanted: WantedPage) -
   database.read(request, state => {
     rows = state.reviews.all().under(kind).reversed()
     page = rows.page(wanted.from, wanted.limit, (_, review) => {
-      RunView { job_id: review.job_id, finished_at: review.finished_at, estimates: review.scored() }
+      RunView {
+        job_id: review.job_id,
+        size: review.size,
+        finished_at: review.finished_at,
+        estimates: review.scored(),
+      }
     })
 
     RunList { runs: page.items, next: page.next }

@@ -8,6 +8,7 @@ import server/saved_state { Tx }
 import server/verbs { Verbs }
 import ./access { Owner }
 import ./job { Job, Kind }
+import ./sizes { JobSize }
 import ./state { database, State }
 import ./views { JobView }
 import ./watch
@@ -23,13 +24,13 @@ pub fn add_routes(edit router: http.Router<Text>) {
 
 const max_input_bytes = 16_384
 
-data NewJob is Json { kind: Kind, input: RawJson? }
+data NewJob is Json { kind: Kind, size: JobSize?, input: RawJson? }
 
 fn create(caller: SignedIn<Text>, request: Request, new: NewJob) -> Response {
   input = new.input?.json()
   error.check((input?.size else 0) <= max_input_bytes, "An input may have {max_input_bytes} bytes.")
   database.write(request, caller, (state, tx) => {
-    (id, job) = (tx.new_id(), Job(new.kind, tx.now))
+    (id, job) = (tx.new_id(), Job(new.kind, tx.now, new.size))
     state.jobs.insert(id, Private(tx.user_id, job))
     if input is some(text) { state.inputs.insert(id, Private(tx.user_id, text)) }
     state.check_room(tx.user_id)

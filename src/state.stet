@@ -114,7 +114,7 @@ pub fn State.earlier_runs(self, kind: Str) -> List<Stage> {
 pub fn State.learn_from(edit self, edit tx: Tx, id: Str, job: Job) {
   if job.status is not :succeeded { return }
 
-  review = Review { job_id: id, finished_at: tx.now, forecasts: job.forecasts }
+  review = Review { job_id: id, finished_at: tx.now, forecasts: job.forecasts, size: job.size }
   add_latest(edit @reviews, job.kind, tx.new_id(), review, keep: runs_to_review)
   if job.lesson() is some(tree) {
     add_latest(edit @history, job.kind, tx.new_id(), tree, keep: runs_to_learn_from)

@@ -5,6 +5,7 @@ import ./estimate { Estimate }
 import ./history { Compared }
 import ./job { Job, Status }
 import ./report { Phase }
+import ./sizes { JobSize }
 import ./stage { Stage }
 import ./stall
 import ./state { State }
@@ -15,6 +16,7 @@ pub data WantedPage is http.Query { from: Text = "", limit: PageSize = 50 }
 pub data JobView {
   id: Text,
   kind: Text,
+  size: JobSize?,
   status: Status,
   percent: Int,
   estimate: Estimate?,
@@ -142,6 +144,7 @@ fn unflagged(id: Str, job: Job, now: Moment) -> JobView {
   JobView {
     id,
     kind: job.kind,
+    size: job.size,
     status: job.status,
     percent: job.percent,
     estimate,

@@ -8,6 +8,7 @@ import ./access { Worker }
 import ./job { Holder, Kind, Outcome }
 import ./outline
 import ./report { Reported }
+import ./sizes { JobSize }
 import ./state { database, State }
 
 pub fn add_routes(edit router: http.Router<Text>) {
@@ -26,7 +27,7 @@ type Kinds = List<Kind> where 1 <= it.size <= 100
 type LeaseSeconds = Int where 1 <= it <= 86_400
 
 data Wanted is Json { kinds: Kinds, lease_seconds: LeaseSeconds = 600 }
-data Claimed is Json { id: Text, kind: Text, attempt: Int, input: RawJson? }
+data Claimed is Json { id: Text, kind: Text, size: JobSize?, attempt: Int, input: RawJson? }
 
 fn hand_out(worker: Worker, request: Request, wanted: Wanted) -> Response {
   database.write(request, worker.caller, (state, tx) => {
@@ -38,7 +39,7 @@ fn hand_out(worker: Worker, request: Request, wanted: Wanted) -> Response {
     attempt = work.job.start(tx.user_id, lease, earlier_runs, tx.now, uptime)
     work.save(edit state)
     input = work.input(state).map(text => RawJson.read_json(text) else panic("an input is JSON"))
-    http.json_of(200, Claimed { id, kind: work.job.kind, attempt, input })
+    http.json_of(200, Claimed { id, kind: work.job.kind, size: work.job.size, attempt, input })
   })
 }
 
