@@ -37,9 +37,11 @@ pub fn appoint(name: Str, role: Str) -> TestClient {
   member
 }
 
+data NewJob is json.Json { kind: Text, size: Int? }
+
 // Returns the new job's id.
-pub fn start_job(owner: TestClient, kind: Str = "export") -> Text {
-  owner.post("/jobs", "\{\"kind\":\"{kind}\"}").text_at("id")
+pub fn start_job(owner: TestClient, kind: Str = "export", size: Int? = none) -> Text {
+  owner.post("/jobs", json.encode(NewJob { kind, size })).text_at("id")
 }
 
 pub fn claim_job(worker: TestClient, kind: Str = "export") -> Reply {

@@ -5,7 +5,7 @@ import server/http { Request, Response, Staff }
 import server/members
 import server/verbs { Verbs }
 import ./access { Role }
-import ./accuracy { Scored, Summary }
+import ./accuracy { Review, Scored, Summary }
 import ./job { Kind }
 import ./sizes { JobSize }
 import ./state { database }
@@ -48,26 +48,50 @@ fn list_kinds(_: Staff<Text>, request: Request, wanted: WantedPage) -> KindList 
   })
 }
 
-fn summarize(_: Staff<Text>, request: Request, kind: Kind) -> Summary {
-  database.read(request, state => accuracy.summarize(state.reviews.all().under(kind).values()))
+// With a size, only the reviews in its band are covered.
+data WantedBand is http.Query { size: JobSize? }
+
+fn summarize(_: Staff<Text>, request: Request, kind: Kind, like: WantedBand) -> Summary {
+  database.read(request, state => {
+    reviews = if like.size is some(size) {
+      state.reviews.all_with_key(it => it.band, (kind, sizes.band(size))).values()
+    } else {
+      state.reviews.all().under(kind).values()
+    }
+
+    accuracy.summarize(reviews)
+  })
 }
 
 data RunView { job_id: Text, size: JobSize?, finished_at: Moment, estimates: List<Scored> }
 data RunList { runs: List<RunView>, next: Text? }
 RunList is Json { writes_null = true }
 
+fn view_of(review: Review) -> RunView {
+  RunView {
+    job_id: review.job_id,
+    size: review.size,
+    finished_at: review.finished_at,
+    estimates: review.scored(),
+  }
+}
+
 // Lists a kind's runs, newest first, each with its estimates.
-fn list_runs(_: Staff<Text>, request: Request, kind: Kind, wanted: WantedPage) -> RunList {
+fn list_runs(
+  _: Staff<Text>,
+  request: Request,
+  kind: Kind,
+  like: WantedBand,
+  wanted: WantedPage,
+) -> RunList {
   database.read(request, state => {
-    rows = state.reviews.all().under(kind).reversed()
-    page = rows.page(wanted.from, wanted.limit, (_, review) => {
-      RunView {
-        job_id: review.job_id,
-        size: review.size,
-        finished_at: review.finished_at,
-        estimates: review.scored(),
-      }
-    })
+    page = if like.size is some(size) {
+      rows = state.reviews.all_with_key(it => it.band, (kind, sizes.band(size))).reversed()
+      rows.page(wanted.from, wanted.limit, (_, review) => view_of(review))
+    } else {
+      rows = state.reviews.all().under(kind).reversed()
+      rows.page(wanted.from, wanted.limit, (_, review) => view_of(review))
+    }
 
     RunList { runs: page.items, next: page.next }
   })

@@ -68,3 +68,43 @@ test "the kinds that have succeeded are listed a page at a time" {
     expect unknown.int_at("runs") == 0 and unknown.json_at("overall.median_error_seconds") == "null"
   })
 }
+
+test "with a size, the accuracy routes cover only that band of that kind" {
+  with_server(() => {
+    olga = log_in("olga")
+    jobs: List<(Text, Int?)> = [
+      ("a", 999),
+      ("a", 1_000),
+      ("a", none),
+      ("b", 5_000),
+      ("a", 9_999),
+      ("a", 10_000),
+    ]
+    for (kind, size) in jobs {
+      id = start_job(olga, kind, size)
+      _ = claim_job(olga, kind)
+      _ = finish_job(olga, id)
+    }
+
+    for (query, runs) in [
+      ("", 5),
+      ("?size=", 5),
+      ("?size=7000", 2),
+      ("?size=100", 1),
+      ("?size=10", 0),
+    ] {
+      expect olga.get("/accuracy/a{query}").int_at("runs") == runs
+      expect olga.get("/accuracy/a/runs{query}").int_at("runs.size") == runs
+    }
+
+    first = olga.get("/accuracy/a/runs?size=7000&limit=1")
+    second = olga.get("/accuracy/a/runs?size=7000&limit=1&from={first.text_at("next")}")
+    expect first.int_at("runs.0.size") == 9_999 and second.int_at("runs.0.size") == 1_000
+    expect second.json_at("next") == "null"
+
+    for size in ["0", "-1", "1.5", "big", "1000000000000"] {
+      expect olga.get("/accuracy/a?size={size}").status() == 400
+      expect olga.get("/accuracy/a/runs?size={size}").status() == 400
+    }
+  })
+}

@@ -1,3 +1,24 @@
 // How big a job is, by its owner's word, in whatever unit suits its kind.
 
 pub type JobSize = Int where 1 <= it <= 999_999_999_999
+
+// Sizes with the same number of digits form a band.
+pub table band(size: JobSize) -> Int {
+  1..=9                             => 1
+  10..=99                           => 2
+  100..=999                         => 3
+  1_000..=9_999                     => 4
+  10_000..=99_999                   => 5
+  100_000..=999_999                 => 6
+  1_000_000..=9_999_999             => 7
+  10_000_000..=99_999_999           => 8
+  100_000_000..=999_999_999         => 9
+  1_000_000_000..=9_999_999_999     => 10
+  10_000_000_000..=99_999_999_999   => 11
+  100_000_000_000..=999_999_999_999 => 12
+}
+
+test "a size's band is its number of digits" {
+  digits = each(1..=12)
+  expect band(10.pow(digits - 1)) == digits and band(10.pow(digits) - 1) == digits
+}

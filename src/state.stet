@@ -7,6 +7,7 @@ import ./accuracy { Review }
 import ./job { Job, Kind, max_stages }
 import ./outline
 import ./room
+import ./sizes { JobSize }
 import ./stage { Stage }
 
 const max_jobs_per_owner = 1_000
@@ -41,6 +42,14 @@ pub InputIndexes is store.Indexes<Text, Private<Text>> {
   }
 }
 
+pub data ReviewIndexes { band: store.Index<(Text, Int)> }  // by kind, and its size's band
+
+pub ReviewIndexes is store.Indexes<(Text, Text), Review> {
+  fn add_keys(edit self, key: (Text, Text), review: Review) {
+    if review.size is some(size) { @band.add((key.0, sizes.band(size))) }
+  }
+}
+
 pub type State {
   pub jobs: store.Table<Text, Private<Job>, store.InMemory, JobIndexes> = store.Table(),
 
@@ -51,7 +60,8 @@ pub type State {
   history: store.Table<(Text, Text), Stage> = store.Table(),
 
   // How their estimates turned out, in the same order.
-  pub readonly reviews: store.Table<(Text, Text), Review> = store.Table(),
+  pub readonly reviews: store.Table<(Text, Text), Review, store.InMemory, ReviewIndexes> =
+    store.Table(),
 }
 
 pub State is store.Tables
@@ -115,7 +125,10 @@ pub fn State.learn_from(edit self, edit tx: Tx, id: Str, job: Job) {
   if job.status is not :succeeded { return }
 
   review = Review { job_id: id, finished_at: tx.now, forecasts: job.forecasts, size: job.size }
-  add_latest(edit @reviews, job.kind, tx.new_id(), review, keep: runs_to_review)
+  @reviews.insert((job.kind, tx.new_id()), review)
+  surplus = @reviews.count_under(job.kind) - runs_to_review
+  if surplus > 0 { _ = @reviews.remove_range(:under(job.kind), limit: surplus) }
+
   if job.lesson() is some(tree) {
     add_latest(edit @history, job.kind, tx.new_id(), tree, keep: runs_to_learn_from)
   }
