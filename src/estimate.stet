@@ -108,17 +108,17 @@ fn mean(values: [F64]) -> F64? {
 
 // The time that a stage can still be expected to spend between its substages, or after the last.
 fn idle_time_left(stage: Compared) -> Span {
-  span_of(stage.earlier.map(then => max(then.idle - stage.now.idle, 0s).float_seconds()))
+  span_of(stage.tallies().map(then => max(then.idle - stage.now.idle, 0s).float_seconds()))
     else no_time
 }
 
 fn time_left_of_leaf(stage: Compared) -> Span? {
   now = stage.now
   total = now.total
-    else return left_of(try span_of(stage.earlier.map(then => whole_time(now, then))), now)
+    else return left_of(try span_of(stage.tallies().map(then => whole_time(now, then))), now)
 
   if not stage.earlier.is_empty() {
-    return span_of(stage.earlier.map(then => {
+    return span_of(stage.tallies().map(then => {
       items = history.expected_items(now, then) else panic("a stage with a total has items")
       time_for_rest(now, then, items)
     }))

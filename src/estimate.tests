@@ -1,23 +1,23 @@
 import random
+import ./lessons { Lesson }
 import ./report { Reported }
 import ./runs { at, counting, done, run_of, running, success_of, waiting }
-import ./stage { Stage }
 
 // The seconds left, earliest to latest, for a run that goes from `first` to `second` in `seconds`.
 fn left(
-  earlier: List<Stage>,
+  earlier: List<Lesson>,
   first: List<Reported>,
   seconds: Int,
   second: List<Reported>,
 ) -> List<Int>? {
   now = at(seconds)
-  found = try of_job(history.compare(run_of([(0, first), (seconds, second)]), earlier), now)
+  found = try of_job(history.compare(run_of([(0, first), (seconds, second)]), none, earlier), now)
   [found.earliest, found.likely, found.latest].map(time => ((time - now).ms() + 500) / 1_000)
 }
 
 fn rows(so_far: Int, total: Int = 100) -> List<Reported> { [counting("rows", so_far, total)] }
 
-fn rows_in(seconds: Int) -> Stage { success_of([(0, rows(0)), (seconds, rows(100))]) }
+fn rows_in(seconds: Int) -> Lesson { success_of([(0, rows(0)), (seconds, rows(100))]) }
 
 test "a first run has no estimate until it has a pace" {
   expect left([], rows(0), 10, rows(0)) is none
@@ -81,7 +81,7 @@ fn export_at(elapsed: Int, times: [Int; 3], pages: Int) -> List<Reported> {
 }
 
 test "over exports of varied size and speed, the range holds and the percentage tracks the time" {
-  var rng = random.new(each(1..=3)), earlier = List<Stage>()
+  var rng = random.new(each(1..=3)), earlier = List<Lesson>()
   var looks = 0, hits = 0, points_off = 0
   for run in 0..30 {
     (pages, slowness) = (200 + rng.below(1_800), 70 + rng.below(60))
@@ -94,7 +94,7 @@ test "over exports of varied size and speed, the range holds and the percentage 
       since = at(elapsed)
       if run < 5 { continue }
 
-      compared = history.compare(tree, earlier.last_items(20))
+      compared = history.compare(tree, none, earlier.last_items(20))
       found = of_job(compared, since) else panic("there's history to go by")
       percent = progress.steady_percent(percent, progress.fraction_done(compared))
       looks += 1
@@ -103,7 +103,7 @@ test "over exports of varied size and speed, the range holds and the percentage 
       if end - elapsed > 100 { expect found.latest - found.earliest < at(end) - since + 60s }
     }
 
-    earlier.push(tree.after_success(since, at(end)))
+    earlier.push(Lesson(tree.after_success(since, at(end)), none))
   }
 
   expect 100 * hits >= 85 * looks

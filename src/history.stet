@@ -1,10 +1,16 @@
 // Sets each stage of a run beside the same stage in earlier runs of that kind of job.
 import sorted
+import ./lessons { Lesson }
+import ./sizes { JobSize }
 import ./stage { Stage, Tally }
+
+// A stage in an earlier run, and the size of that run's job.
+pub data Past { size: JobSize?, stage: read Stage }
 
 pub data Compared {
   now: Tally,
-  earlier: List<Tally>,
+  size: JobSize?,  // of this run's job
+  earlier: List<Past>,
 
   // The reported substages in their order, and then any that are expected to turn up.
   stages: List<Compared>,
@@ -16,47 +22,63 @@ pub data Compared {
   stand_in: F64? = none,
 }
 
+pub fn Compared.tallies(self) -> List<Tally> { @earlier.map(then => then.stage.tally) }
+
 // A substage's history, given its parent's: the substages of those that have its name.
-pub spec fn namesakes(parents: [Stage], name: Str) -> [Stage] {
-  parents.flat_map(parent => parent.stages.filter(substage => substage.name == name))
+pub spec fn namesakes(parents: [Past], name: Str) -> [Past] {
+  parents.flat_map(parent => {
+    parent.stage.stages
+      .filter(it => it.name == name)
+      .map(stage => Past { size: parent.size, stage })
+  })
 }
 
 // Whether this stage, and each one under it, has been set beside its own history and no other's.
-pub spec fn Compared.is_for(self, stage: Stage, earlier: [Stage]) -> Bool {
+pub spec fn Compared.is_for(self, stage: Stage, size: JobSize?, earlier: [Past]) -> Bool {
   @now == stage.tally
-    and @earlier == earlier.map(then => then.tally)
+    and @size == size
+    and @earlier == earlier
     and @stages.size >= stage.stages.size
     and every i, substage in stage.stages {
-      @stages[i].is_for(substage, namesakes(earlier, substage.name))
+      @stages[i].is_for(substage, size, namesakes(earlier, substage.name))
     }
 }
 
-pub fn compare(tree: Stage, earlier_runs: [Stage]) -> Compared {
-  claim result.is_for(tree, earlier_runs)
+// The history of the whole job, as a stage.
+pub fn roots(earlier_runs: [Lesson]) -> List<Past> {
+  var earlier = List<Past>()
+  for run in earlier_runs { earlier.push(Past { size: run.size, stage: run.tree.value }) }
+  earlier
+}
 
-  var earlier = List<read Stage>()
-  for run in earlier_runs { earlier.push(run) }
-  compare_stage(tree, earlier)
+pub fn compare(tree: Stage, size: JobSize?, earlier_runs: [Lesson]) -> Compared {
+  from earlier_runs
+  claim result.is_for(tree, size, roots(earlier_runs))
+
+  compare_stage(tree, size, roots(earlier_runs))
 }
 
 // allow(may-not-terminate): it goes down a report's tree, and an expected stage has no substages.
-fn compare_stage(stage: Stage, earlier: [read Stage]) -> Compared {
-  claim result.is_for(stage, earlier)
+fn compare_stage(stage: Stage, size: JobSize?, take earlier: List<Past>) -> Compared {
+  from earlier
+  claim result.is_for(stage, size, old earlier)
 
-  var by_name = Map<Text, List<read Stage>>()
+  var by_name = Map<Text, List<Past>>()
   for runs_seen, parent in earlier {
     invariant every name: Text {
       (by_name.get(name) else []) == namesakes(earlier[..runs_seen], name)
     }
 
-    for seen, substage in parent.stages {
+    for seen, substage in parent.stage.stages {
       invariant every name: Text {
         (by_name.get(name) else [])
           == namesakes(earlier[..runs_seen], name)
-            + parent.stages[..seen].filter(it => it.name == name)
+            + parent.stage.stages[..seen]
+              .filter(it => it.name == name)
+              .map(it => Past { size: parent.size, stage: it })
       }
 
-      by_name.get_or_insert(substage.name, []).push(substage)
+      by_name.get_or_insert(substage.name, []).push(Past { size: parent.size, stage: substage })
     }
   }
 
@@ -66,28 +88,25 @@ fn compare_stage(stage: Stage, earlier: [read Stage]) -> Compared {
   for at, substage in substages {
     invariant stages.size == at
     invariant every i in 0..at {
-      stages[i].is_for(substages[i], namesakes(earlier, substages[i].name))
+      stages[i].is_for(substages[i], size, namesakes(earlier, substages[i].name))
     }
 
     stages.push(
       if by_name.get(substage.name) is some(same) {
-        compare_stage(substage, same)
+        compare_stage(substage, size, same)
       } else {
-        compare_stage(substage, [])
+        compare_stage(substage, size, [])
       }
     )
   }
 
-  tallies = earlier.map(each => each.tally)
-  if substages.is_empty() {
-    return Compared { now: stage.tally, earlier: tallies, stages }
-  }
+  if substages.is_empty() { return Compared { now: stage.tally, size, earlier, stages } }
 
-  gap = median(earlier.map(then => gap_in(then).float_seconds())) else 0.0
+  gap = median(earlier.map(then => gap_in(then.stage).float_seconds())) else 0.0
   has_newcomers = expected.unnamed > 0 or substages.any(substage => not by_name.has(substage.name))
   stand_in = if has_newcomers { stand_in_for(substages, expected.unnamed, earlier) } else { none }
-  stages.grow_by(expected.unnamed, Compared { now: Tally {}, earlier: [], stages: [] })
-  Compared { now: stage.tally, earlier: tallies, stages, gap, stand_in }
+  stages.grow_by(expected.unnamed, Compared { now: Tally {}, size, earlier: [], stages: [] })
+  Compared { now: stage.tally, size, earlier, stages, gap, stand_in }
 }
 
 // If a run had no substages, its time counts as replaced by this one's.
@@ -98,9 +117,10 @@ fn gap_in(then: Stage) -> Duration {
 
 // The seconds for a newcomer. Each earlier run's time on other substages than these is shared among
 // all of these that it didn't have, of which a newcomer is always one.
-fn stand_in_for(substages: [Stage], unnamed: Int, earlier: [read Stage]) -> F64? {
+fn stand_in_for(substages: [Stage], unnamed: Int, earlier: [Past]) -> F64? {
   names = Set.of(substages.map(substage => copy substage.name))
-  shares = earlier.map(then => {
+  shares = earlier.map(past => {
+    then = past.stage
     replaced = if then.stages.is_empty() {
       then.tally.spent
     } else {
@@ -121,11 +141,7 @@ data Expected { named: List<Stage> = [], unnamed: Int = 0 }
 // The substages that haven't been reported, but that most earlier runs discovered later than the
 // point that this one has reached. Without them, a worker that only announces each stage as it gets
 // there would seem nearly finished at the end of its first.
-fn expected_substages(
-  stage: Stage,
-  earlier: [read Stage],
-  by_name: Map<Text, List<read Stage>>,
-) -> Expected {
+fn expected_substages(stage: Stage, earlier: [Past], by_name: Map<Text, List<Past>>) -> Expected {
   // With no substages yet, the stage's own history covers all that's to come.
   if stage.tally.state is :done or stage.stages.is_empty() or earlier.is_empty() {
     return Expected {}
@@ -137,7 +153,12 @@ fn expected_substages(
   // One run alone doesn't show that a name comes back.
   most = earlier.size / 2 + 1
   to_come = earlier.map(then => {
-    discovered_later(stage, places, then, name => (by_name.get(name)?.size else 0) >= max(most, 2))
+    discovered_later(
+      stage,
+      places,
+      then.stage,
+      name => (by_name.get(name)?.size else 0) >= max(most, 2),
+    )
   })
 
   var votes = Map<Text, Int>()

@@ -4,6 +4,7 @@ import server/store
 import ./accuracy { Forecast }
 import ./estimate { Estimate }
 import ./history
+import ./lessons { Lesson }
 import ./outline { Outline }
 import ./progress
 import ./report { Reported }
@@ -74,10 +75,10 @@ pub fn Job.attempts(self) -> Int { @run?.holder.attempt else 0 }
 // The number of this attempt's newest report, or 0 before its first.
 pub fn Job.sequence(self) -> Int { @run?.sequence else 0 }
 
-// The tree that later jobs should learn from, if any. A second attempt may have picked up where the
+// The run that later jobs should learn from, if any. A second attempt may have picked up where the
 // first one stopped, so its times would mislead.
-pub fn Job.lesson(self) -> Stage? {
-  if @status is :succeeded and @attempts() == 1 { @run?.tree } else { none }
+pub fn Job.lesson(self) -> Lesson? {
+  if @status is :succeeded and @attempts() == 1 { Lesson(try @run?.tree, @size) } else { none }
 }
 
 // A lease that has run out only lets another worker in. Until one comes, the holder may carry on.
@@ -97,7 +98,7 @@ pub fn Job.start(
   edit self,
   worker: Str,
   lease: Duration,
-  earlier_runs: [Stage],
+  earlier_runs: [Lesson],
   now: Moment,
   uptime: Duration,
 ) -> Int {
@@ -108,7 +109,7 @@ pub fn Job.start(
   attempt = @attempts() + 1
   @status = :running
   tree = stage.root(now)
-  compared = history.compare(tree, earlier_runs)
+  compared = history.compare(tree, @size, earlier_runs)
   holder = Holder { worker, attempt }
   @run = Run { holder, lease, heard_at: now, tree, estimate: estimate.of_job(compared, now) }
   @keep_forecast()
@@ -149,7 +150,7 @@ pub fn Job.report(
   holder: Holder,
   sequence: Int,
   take stages: List<Reported>,
-  earlier_runs: [Stage],
+  earlier_runs: [Lesson],
   now: Moment,
 ) -> Bool {
   claim succeeds
@@ -172,7 +173,7 @@ pub fn Job.report(
     "A job may have {max_stages} stages, counting those that are kept under one that's done.",
   )
 
-  compared = history.compare(tree, earlier_runs)
+  compared = history.compare(tree, @size, earlier_runs)
   @percent = progress.steady_percent(@percent, progress.fraction_done(compared))
   @run = Run { ..run, heard_at: now, sequence, tree, estimate: estimate.of_job(compared, now) }
   @keep_forecast()

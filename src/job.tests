@@ -25,7 +25,7 @@ fn without_repeats(stages: List<Reported>) -> List<Reported> {
   Map.of(stages, each => (copy each.name, copy each)).values()
 }
 
-fn claimed(earlier: [Stage], now: Moment) -> Job {
+fn claimed(earlier: [Lesson], now: Moment) -> Job {
   var job = Job("export", now)
   _ = job.start("will", 10m, earlier, now, uptime: 1h)
   job
@@ -35,7 +35,7 @@ test "whatever is reported, the fraction done is from 0 to 1 and history gives a
   events: List<Event>,
 ) {
   holder = Holder { worker: "will", attempt: 1 }
-  var now = Moment.epoch(), earlier = List<Stage>(), job = claimed([], now)
+  var now = Moment.epoch(), earlier = List<Lesson>(), job = claimed([], now)
   for event in events {
     match event {
       :pass(ms) => now += Duration.from_ms(ms)
@@ -59,7 +59,7 @@ test "whatever is reported, the fraction done is from 0 to 1 and history gives a
         expect job.report(holder, job.sequence() + 1, stages, earlier, now)
 
         tree = job.run?.tree else panic("it's running")
-        expect 0.0 <= progress.fraction_done(history.compare(tree, earlier)) <= 1.0
+        expect 0.0 <= progress.fraction_done(history.compare(tree, none, earlier)) <= 1.0
         expect tree.stages.sum(each => each.tally.spent.micros()) <= tree.tally.spent.micros()
         expect job.forecasts.size <= 10
       }

@@ -26,7 +26,7 @@ data Weighed { weight: F64?, fraction: F64 }
 
 fn weigh(stage: Compared) -> Weighed {
   if stage.stages.is_empty() {
-    weight = median(stage.earlier.map(then => history.expected_seconds(stage.now, then)))
+    weight = median(stage.tallies().map(then => history.expected_seconds(stage.now, then)))
       .map(seconds => max(seconds, min_weight))
     return Weighed { weight, fraction: fraction_of_leaf(stage, weight) }
   }
@@ -56,11 +56,11 @@ fn fraction_of_leaf(stage: Compared, usual_seconds: F64?) -> F64 {
 
   if now.total is some(total) {
     items =
-      median(stage.earlier.filter_map(then => history.expected_items(now, then))) else F64(total)
+      median(stage.tallies().filter_map(then => history.expected_items(now, then))) else F64(total)
     return if items == 0.0 { 0.0 } else { F64(now.done) / items }
   }
 
-  usual_size = median(stage.earlier.map(then => history.size_of(then))) else 0.0
+  usual_size = median(stage.tallies().map(then => history.size_of(then))) else 0.0
   if now.done > 0 and usual_size > 0.0 {
     return min(F64(now.done) / usual_size, max_guessed_fraction)
   }

@@ -1,15 +1,15 @@
+import ./lessons { Lesson }
 import ./report { Name, Reported }
 import ./runs { counting, done, run_of, running, success_of, waiting }
-import ./stage { Stage }
 
 // The percentage after a run's first report, which came after this many seconds.
-fn percent(earlier: List<Stage>, stages: List<Reported>, seconds: Int = 0) -> Int {
+fn percent(earlier: List<Lesson>, stages: List<Reported>, seconds: Int = 0) -> Int {
   tree = run_of([(0, copy stages), (seconds, stages)])
-  steady_percent(0, fraction_done(history.compare(tree, earlier)))
+  steady_percent(0, fraction_done(history.compare(tree, none, earlier)))
 }
 
 // A run whose query took this long, and whose 100 pages then took 20 seconds.
-fn export(query: Int) -> Stage {
+fn export(query: Int) -> Lesson {
   success_of([
     (0, [running("query"), waiting("pages")]),
     (query, [done("query"), counting("pages", 0, 100)]),
@@ -71,7 +71,7 @@ test "a stage keeps its weight when only some of its substages keep their names"
 }
 
 // A run whose two stages took ten seconds each.
-fn two_tables(first: Name, second: Name) -> Stage {
+fn two_tables(first: Name, second: Name) -> Lesson {
   success_of([
     (0, [running(first), waiting(second)]),
     (10, [done(first), running(second)]),
@@ -108,7 +108,7 @@ fn files(day: Int, finished: Int) -> List<Reported> {
 }
 
 // A run that opened its archive and then found nine files, and spent ten seconds on each step.
-fn nine_files(day: Int) -> Stage {
+fn nine_files(day: Int) -> Lesson {
   success_of(List.filled_by(10, i => (10 * (i + 1), files(day, i))))
 }
 

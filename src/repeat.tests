@@ -3,10 +3,11 @@
 import random { Rng }
 import ./estimate
 import ./history
+import ./lessons { Lesson }
 import ./progress
 import ./report { Name, Phase, Reported }
 import ./runs { at, done, running, waiting }
-import ./stage { Stage }
+import ./stage
 
 // A stage runs from `start` until `end`, in seconds. Its substages run in turn, and may leave gaps.
 data Plan {
@@ -59,7 +60,7 @@ fn report_at(plans: [Plan], second: Int, run: Int) -> List<Reported> {
 test "as each stage of a repeated job ends, the percentage and the likely finish are true" (
   seed: u64,
 ) {
-  var rng = random.new(seed), earlier = List<Stage>()
+  var rng = random.new(seed), earlier = List<Lesson>()
   job = draw(edit rng, "job", 0, 0)
   for run in 0..3 {
     var tree = stage.root(at(0))
@@ -69,21 +70,21 @@ test "as each stage of a repeated job ends, the percentage and the likely finish
       tree = tree.after_report(stages, at(max(second - 1, 0)), at(second))
       if run == 0 or not job.parts.any(part => part.end == second) { continue }
 
-      compared = history.compare(tree, earlier)
+      compared = history.compare(tree, none, earlier)
       expect progress.steady_percent(0, progress.fraction_done(compared))
         == min(100 * second / job.end, 99)
       found = estimate.of_job(compared, at(second)) else panic("there's history to go by")
       expect (found.likely - at(job.end)).float_seconds().abs() < 0.001
     }
 
-    earlier.push(tree.after_success(at(job.end), at(job.end)))
+    earlier.push(Lesson(tree.after_success(at(job.end), at(job.end)), none))
   }
 }
 
 // Runs a job whose steps have these names and take ten seconds each, and returns its tree. It lists
 // the first `planned` from the start, and each of the others as it gets there. As each step ends,
 // the percentage and the likely finish have to be true, if there's history to go by.
-fn run_steps(names: [Name], planned: Int, earlier: [Stage]) -> Stage {
+fn run_steps(names: [Name], planned: Int, earlier: [Lesson]) -> Lesson {
   end = at(10 * names.size)
   var tree = stage.root(at(0))
   for step, name in names {
@@ -94,19 +95,19 @@ fn run_steps(names: [Name], planned: Int, earlier: [Stage]) -> Stage {
     tree = tree.after_report(stages, max(now - 10s, at(0)), now)
     if earlier.is_empty() or step == 0 { continue }
 
-    compared = history.compare(tree, earlier)
+    compared = history.compare(tree, none, earlier)
     expect progress.steady_percent(0, progress.fraction_done(compared)) == 100 * step / names.size
     found = estimate.of_job(compared, now) else panic("there's history to go by")
     expect (found.likely - end).float_seconds().abs() < 0.001
   }
 
-  tree.after_success(end - 10s, end)
+  Lesson(tree.after_success(end - 10s, end), none)
 }
 
 test "steps that take equally long count the same, however often their names come back" (
   seed: u64,
 ) {
-  var rng = random.new(seed), earlier = List<Stage>()
+  var rng = random.new(seed), earlier = List<Lesson>()
   choices = List.filled_by(2 + rng.below(8), _ => [1, 2, 5, 1_000][rng.below(4)])
   for _ in 0..6 {
     var names = List.filled_by(choices.size, i => Name("{i}-{rng.below(choices[i])}"))
@@ -116,7 +117,7 @@ test "steps that take equally long count the same, however often their names com
 }
 
 test "steps that are discovered count the same, whether or not they keep their names" (seed: u64) {
-  var rng = random.new(seed), earlier = List<Stage>()
+  var rng = random.new(seed), earlier = List<Lesson>()
   is_renamed = List.filled_by(2 + rng.below(8), _ => rng.chance(0.6))
   planned = 1 + rng.below(is_renamed.size)
   for run in 0..6 {

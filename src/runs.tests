@@ -1,5 +1,7 @@
 // Short ways for tests to write reports, and the runs that they add up to.
+import ./lessons { Lesson }
 import ./report { Count, Name, Reported }
+import ./sizes { JobSize }
 import ./stage { Stage }
 
 pub fn waiting(take name: Name) -> Reported { Reported { name, state: :waiting } }
@@ -28,7 +30,7 @@ pub fn run_of(reports: List<(Int, List<Reported>)>) -> Stage {
 }
 
 // The same for a run that succeeded at its last report.
-pub fn success_of(reports: List<(Int, List<Reported>)>) -> Stage {
+pub fn success_of(reports: List<(Int, List<Reported>)>, size: JobSize? = none) -> Lesson {
   end = at(reports.last()?.0 else 0)
-  run_of(reports).after_success(end, end)
+  Lesson(run_of(reports).after_success(end, end), size)
 }

@@ -18,6 +18,14 @@ pub table band(size: JobSize) -> Int {
   100_000_000_000..=999_999_999_999 => 12
 }
 
+// Where the band of `other` comes in the order that a job of `size` goes by: its own is 0, and then
+// come the nearest, the larger first. To a job with no size, all runs are alike.
+pub fn distance(size: JobSize?, other: JobSize?) -> Int {
+  own = band(size else return 0)
+  theirs = band(other else return Int.max_value())
+  if theirs > own { 2 * (theirs - own) - 1 } else { 2 * (own - theirs) }
+}
+
 test "a size's band is its number of digits" {
   digits = each(1..=12)
   expect band(10.pow(digits - 1)) == digits and band(10.pow(digits) - 1) == digits

@@ -1,5 +1,5 @@
 // Decides when a stage has gone without progress for too long.
-import ./history { Compared }
+import ./history { Compared, Past }
 import ./stage { Stage }
 
 const limit_without_history = 5m
@@ -36,24 +36,24 @@ pub fn limit_for(pauses: [Duration]) -> Duration {
 }
 
 // A stage's history of pauses, given the same stage in the earlier runs.
-spec fn pauses_in(earlier: [Stage]) -> [Duration] {
-  tallies = earlier.map(then => then.tally)
+spec fn pauses_in(earlier: [Past]) -> [Duration] {
+  tallies = earlier.map(then => then.stage.tally)
   tallies.filter(then => not then.was_left_waiting).map(then => then.longest_pause)
 }
 
 // Whether a stage has gone unchanged for too long. `earlier` is the same stage in the earlier runs.
-spec fn is_overlong(stage: Stage, earlier: [Stage], now: Moment) -> Bool {
+spec fn is_overlong(stage: Stage, earlier: [Past], now: Moment) -> Bool {
   is_too_long(now - stage.tally.changed_at, pauses_in(earlier))
 }
 
 // Only a running stage can stall. While a substage is running, it's the substage that is judged.
-pub spec fn has_stalled(stage: Stage, earlier: [Stage], now: Moment) -> Bool {
+pub spec fn has_stalled(stage: Stage, earlier: [Past], now: Moment) -> Bool {
   stage.tally.state is :running
     and is_overlong(stage, earlier, now)
     and every substage in stage.stages { substage.tally.state is :waiting | :done }
 }
 
-pub spec fn any_has_stalled(stage: Stage, earlier: [Stage], now: Moment) -> Bool {
+pub spec fn any_has_stalled(stage: Stage, earlier: [Past], now: Moment) -> Bool {
   has_stalled(stage, earlier, now) or any substage in stage.stages {
     any_has_stalled(substage, history.namesakes(earlier, substage.name), now)
   }
@@ -63,17 +63,17 @@ pub spec fn any_has_stalled(stage: Stage, earlier: [Stage], now: Moment) -> Bool
 pub fn is_stalled(
   stage: Stage,
   compared: Compared,
-  earlier: ProofOnly<List<Stage>>,
+  earlier: ProofOnly<List<Past>>,
   now: Moment,
 ) -> Bool {
-  proved require compared.is_for(stage, earlier)
+  proved require compared.is_for(stage, compared.size, earlier)
   claim result == has_stalled(stage, earlier, now)
 
   if stage.tally.state is not :running { return false }
   if stage.stages.any(substage => substage.tally.state is :running) { return false }
 
   pauses =
-    compared.earlier.filter(then => not then.was_left_waiting).map(then => then.longest_pause)
+    compared.tallies().filter(then => not then.was_left_waiting).map(then => then.longest_pause)
   prove pauses == pauses_in(earlier)
   now - stage.tally.changed_at > limit_for(pauses)
 }
@@ -81,10 +81,10 @@ pub fn is_stalled(
 pub fn any_is_stalled(
   stage: Stage,
   compared: Compared,
-  earlier: ProofOnly<List<Stage>>,
+  earlier: ProofOnly<List<Past>>,
   now: Moment,
 ) -> Bool {
-  proved require compared.is_for(stage, earlier)
+  proved require compared.is_for(stage, compared.size, earlier)
   claim result == any_has_stalled(stage, earlier, now)
 
   for i, substage in stage.stages {
@@ -96,14 +96,14 @@ pub fn any_is_stalled(
 }
 
 // Whether this stage and all those under it have gone unchanged for too long.
-spec fn is_silent(stage: Stage, earlier: [Stage], now: Moment) -> Bool {
+spec fn is_silent(stage: Stage, earlier: [Past], now: Moment) -> Bool {
   is_overlong(stage, earlier, now) and every substage in stage.stages {
     is_silent(substage, history.namesakes(earlier, substage.name), now)
   }
 }
 
 // However its stages are arranged, a job can't hang unnoticed.
-pub proof fn silence_is_flagged(stage: Stage, earlier: [Stage], now: Moment) {
+pub proof fn silence_is_flagged(stage: Stage, earlier: [Past], now: Moment) {
   require stage.tally.state is :running, is_silent(stage, earlier, now)
   claim any_has_stalled(stage, earlier, now)
 
@@ -114,7 +114,7 @@ pub proof fn silence_is_flagged(stage: Stage, earlier: [Stage], now: Moment) {
 
 // A stage isn't flagged within ten seconds of a change, whatever its history, or if the clock is
 // set back.
-pub proof fn progress_is_not_flagged(stage: Stage, earlier: [Stage], now: Moment) {
+pub proof fn progress_is_not_flagged(stage: Stage, earlier: [Past], now: Moment) {
   require now - stage.tally.changed_at <= 10s
   claim not has_stalled(stage, earlier, now)
 }
@@ -122,11 +122,11 @@ pub proof fn progress_is_not_flagged(stage: Stage, earlier: [Stage], now: Moment
 // A run that left a stage waiting can neither raise its flag nor hide it, wherever that run came.
 pub proof fn skipping_changes_no_flag(
   stage: Stage,
-  older: [Stage],
-  skipped: Stage,
-  newer: [Stage],
+  older: [Past],
+  skipped: Past,
+  newer: [Past],
   now: Moment,
 ) {
-  require skipped.tally.was_left_waiting
+  require skipped.stage.tally.was_left_waiting
   claim has_stalled(stage, older + [skipped] + newer, now) == has_stalled(stage, older + newer, now)
 }

@@ -1,3 +1,4 @@
+import ./lessons { Lesson }
 import ./report { Reported }
 import ./runs { at, counting, done, run_of, running, success_of, waiting }
 
@@ -11,7 +12,7 @@ expect limit_for(List.filled_by(9, i => if i == 3 { 9h } else { 1m })) == 18h
 expect limit_for(List.filled_by(20, i => 1m * (20 - i))) == 36m
 
 // A run whose query takes an hour, and whose rows then come every 20 seconds.
-fn earlier_run() -> Stage {
+fn earlier_run() -> Lesson {
   success_of([
     (0, [running("query"), waiting("rows")]),
     (3_600, [done("query"), counting("rows", 0, 2)]),
@@ -23,15 +24,15 @@ fn earlier_run() -> Stage {
 // Whether a job is stalled, and which of its stages are, this long after its only report.
 fn flags(stages: List<Reported>, seconds: Int) -> (Bool, List<Text>) {
   (tree, now) = (run_of([(0, stages)]), at(seconds))
-  earlier: List<Stage> = [earlier_run()]
-  compared = history.compare(tree, earlier)
+  earlier: List<Lesson> = [earlier_run()]
+  compared = history.compare(tree, none, earlier)
   var stalled = List<Text>()
   for i, stage in tree.stages {
-    spec same = history.namesakes(earlier, stage.name)
+    spec same = history.namesakes(compared.earlier, stage.name)
     if is_stalled(stage, compared.stages[i], proof_only(same), now) { stalled.push(stage.name) }
   }
 
-  (any_is_stalled(tree, compared, proof_only(earlier), now), stalled)
+  (any_is_stalled(tree, compared, proof_only(compared.earlier), now), stalled)
 }
 
 test "each stage is judged by its own history" {

@@ -5,13 +5,13 @@ import server/saved_state { Tx }
 import server/store
 import ./accuracy { Review }
 import ./job { Job, Kind, max_stages }
+import ./lessons { Lesson }
 import ./outline
 import ./room
 import ./sizes { JobSize }
 import ./stage { Stage }
 
 const max_jobs_per_owner = 1_000
-const runs_to_learn_from = 20
 const runs_to_review = 1_000
 
 pub data JobIndexes {
@@ -42,6 +42,17 @@ pub InputIndexes is store.Indexes<Text, Private<Text>> {
   }
 }
 
+// Runs with no size are kept as a band of their own.
+fn band_key(kind: Str, size: JobSize?) -> (Text, Int) { (kind, size.map(sizes.band) else 0) }
+
+pub data LessonIndexes { band: store.Index<(Text, Int)> }
+
+pub LessonIndexes is store.Indexes<(Text, Text), Lesson> {
+  fn add_keys(edit self, key: (Text, Text), lesson: Lesson) {
+    @band.add(band_key(key.0, lesson.size))
+  }
+}
+
 pub data ReviewIndexes { band: store.Index<(Text, Int)> }  // by kind, and its size's band
 
 pub ReviewIndexes is store.Indexes<(Text, Text), Review> {
@@ -56,8 +67,8 @@ pub type State {
   // Each job's input, as JSON. It's kept apart so that a report doesn't write it again.
   pub inputs: store.Table<Text, Private<Text>, store.InMemory, InputIndexes> = store.Table(),
 
-  // The trees of each kind's latest successful runs, by kind and in the order that they ended.
-  history: store.Table<(Text, Text), Stage> = store.Table(),
+  // The latest successful runs in each band, by kind and in the order that they ended.
+  history: store.Table<(Text, Text), Lesson, store.InMemory, LessonIndexes> = store.Table(),
 
   // How their estimates turned out, in the same order.
   pub readonly reviews: store.Table<(Text, Text), Review, store.InMemory, ReviewIndexes> =
@@ -108,7 +119,12 @@ pub fn State.next_job(self, kinds: [Kind], now: Moment, uptime: Duration) -> Tex
   candidates.min()
 }
 
-pub fn State.earlier_runs(self, kind: Str) -> List<Stage> {
+// The runs that this job goes by.
+pub fn State.earlier_runs(self, job: Job) -> List<Lesson> {
+  lessons.choose(@kept_runs(job.kind), job.size)
+}
+
+fn State.kept_runs(self, kind: Str) -> List<Lesson> {
   // It has all the runs that are saved for this kind of job, and no other kind's.
   claim every (key, run) in @history.entries() { key.0 != kind or result.has(run) }
   claim every run in result {
@@ -129,21 +145,10 @@ pub fn State.learn_from(edit self, edit tx: Tx, id: Str, job: Job) {
   surplus = @reviews.count_under(job.kind) - runs_to_review
   if surplus > 0 { _ = @reviews.remove_range(:under(job.kind), limit: surplus) }
 
-  if job.lesson() is some(tree) {
-    add_latest(edit @history, job.kind, tx.new_id(), tree, keep: runs_to_learn_from)
-  }
-}
-
-fn add_latest<Row: Copy + Owned>(
-  edit rows: store.Table<(Text, Text), Row>,
-  kind: Str,
-  id: Str,
-  take row: Row,
-  keep: Int,
-) {
-  rows.insert((kind, id), row)
-  surplus = rows.count_under(kind) - keep
-  if surplus > 0 { _ = rows.remove_range(:under(kind), limit: surplus) }
+  lesson = job.lesson() else return
+  @history.insert((job.kind, tx.new_id()), lesson)
+  in_band = @history.all_with_key(it => it.band, band_key(job.kind, job.size)).keys()
+  if in_band.size > lessons.max_runs { @history.remove(in_band[0]) }
 }
 
 pub fn State.remove_job(edit self, id: Str) {

@@ -183,8 +183,24 @@ test "only a kind's latest 20 runs that succeeded at once are learned from" {
     state.learn_from(edit tx, "{seconds}", job)
   }
 
-  expect state.earlier_runs("export").map(run => run.tally.spent.seconds())
+  expect state.earlier_runs(queued_job()).map(run => run.tree.tally.spent.seconds())
     == List.filled_by(20, i => i + 8)
+}
+
+test "a kind keeps its latest 20 runs in each band, and 20 with no size" {
+  var state = State {}, tx = saved_state.fake_tx("will", start), all = List<(JobSize?, Int)>()
+  for seconds in 1..=25 {
+    for size in [0, 1_000 - seconds, 999 + seconds].map(it => JobSize.of(it)) {
+      var job = claimed_by("will", Job("export", start, size))
+      _ = job.finish(Holder { worker: "will", attempt: 1 }, :succeeded, none, start + 1s * seconds)
+      state.learn_from(edit tx, "0", job)
+      all.push((size, seconds))
+    }
+  }
+
+  kept = state.kept_runs("export")
+  expect kept.map(run => (run.size, run.tree.tally.spent.seconds())) == all.last_items(60)
+  expect state.earlier_runs(queued_job()) == kept.last_items(20)
 }
 
 type Sort = backup | export | exports

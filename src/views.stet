@@ -2,7 +2,7 @@
 import json { Json }
 import server/http
 import ./estimate { Estimate }
-import ./history { Compared }
+import ./history { Compared, Past }
 import ./job { Job, Status }
 import ./report { Phase }
 import ./sizes { JobSize }
@@ -40,7 +40,7 @@ spec data Line { path: List<Text>, state: Phase, done: Int, total: Int?, stalled
 // its substages, and flagged just if it has stalled while the job is running.
 spec fn lines_under(
   parent: Stage,
-  earlier: [Stage],
+  earlier: [Past],
   path: [Text],
   status: Status,
   now: Moment,
@@ -66,7 +66,7 @@ spec fn as_lines(views: [StageView]) -> [Line] {
 }
 
 // The job's own flag is up if any stage has stalled, or the job has between its stages.
-spec fn is_flagged(job: Job, earlier_runs: [Stage], now: Moment) -> Bool {
+spec fn is_flagged(job: Job, earlier_runs: [Past], now: Moment) -> Bool {
   job.status is :running
     and job.run is some(run)
     and stall.any_has_stalled(run.tree, earlier_runs, now)
@@ -75,21 +75,21 @@ spec fn is_flagged(job: Job, earlier_runs: [Stage], now: Moment) -> Bool {
 // Stalls are judged by the history that `state` has, however old the job's last report is.
 pub fn of_job(state: State, id: Str, job: Job, now: Moment) -> JobView {
   claim result.percent == job.percent and result.status == job.status
-  claim result.stalled == is_flagged(job, state.earlier_runs(job.kind), now)
+  claim result.stalled == is_flagged(job, history.roots(state.earlier_runs(job)), now)
   claim result.stages is some(some(shown))
     and as_lines(shown)
       == if job.run is some(run) {
-        lines_under(run.tree, state.earlier_runs(job.kind), [], job.status, now)
+        lines_under(run.tree, history.roots(state.earlier_runs(job)), [], job.status, now)
       } else {
         []
       }
 
   run = job.run else return JobView { ..unflagged(id, job, now), stages: some(some([])) }
-  earlier_runs = state.earlier_runs(job.kind)
-  compared = history.compare(run.tree, earlier_runs)
+  earlier_runs = state.earlier_runs(job)
+  compared = history.compare(run.tree, job.size, earlier_runs)
   stalled = job.status is :running
-    and stall.any_is_stalled(run.tree, compared, proof_only(earlier_runs), now)
-  stages = stages_under(run.tree, compared, proof_only(earlier_runs), [], job.status, now)
+    and stall.any_is_stalled(run.tree, compared, proof_only(compared.earlier), now)
+  stages = stages_under(run.tree, compared, proof_only(compared.earlier), [], job.status, now)
   JobView { ..unflagged(id, job, now), stalled, stages: some(some(stages)) }
 }
 
@@ -97,12 +97,12 @@ pub fn of_job(state: State, id: Str, job: Job, now: Moment) -> JobView {
 fn stages_under(
   parent: Stage,
   compared: Compared,
-  earlier: ProofOnly<List<Stage>>,
+  earlier: ProofOnly<List<Past>>,
   parent_path: List<Text>,
   status: Status,
   now: Moment,
 ) -> List<StageView> {
-  proved require compared.is_for(parent, earlier)
+  proved require compared.is_for(parent, compared.size, earlier)
   claim as_lines(result) == lines_under(parent, earlier, parent_path, status, now)
 
   var views = List<StageView>()
@@ -128,14 +128,17 @@ fn stages_under(
 // The same without its stages, for a list.
 pub fn summary(state: State, id: Str, job: Job, now: Moment) -> JobView {
   claim result.percent == job.percent and result.status == job.status
-  claim result.stalled == is_flagged(job, state.earlier_runs(job.kind), now)
+  claim result.stalled == is_flagged(job, history.roots(state.earlier_runs(job)), now)
 
   view = unflagged(id, job, now)
   if job.status is not :running { return view }
   tree = job.run?.tree else return view
-  earlier_runs = state.earlier_runs(job.kind)
-  compared = history.compare(tree, earlier_runs)
-  JobView { ..view, stalled: stall.any_is_stalled(tree, compared, proof_only(earlier_runs), now) }
+  earlier_runs = state.earlier_runs(job)
+  compared = history.compare(tree, job.size, earlier_runs)
+  JobView {
+    ..view,
+    stalled: stall.any_is_stalled(tree, compared, proof_only(compared.earlier), now),
+  }
 }
 
 fn unflagged(id: Str, job: Job, now: Moment) -> JobView {

@@ -18,8 +18,8 @@ fn each_step(seed: u64, runs: Runs, check: fn(State, Job, PlainRun, [PlainRun]))
   var saved = state.empty(), plain_earlier = List<PlainRun>()
   var tx = saved_state.fake_tx("will", now)
   for _ in 0..runs {
-    earlier = saved.earlier_runs("export")
     var job = Job("export", now), plain = plain_run.begun(now), stages = List<Reported>()
+    earlier = saved.earlier_runs(job)
     _ = job.start("will", 10m, earlier, now, uptime: 1h)
     check(saved, job, plain, plain_earlier)
 

@@ -35,7 +35,7 @@ fn hand_out(worker: Worker, request: Request, wanted: Wanted) -> Response {
     id = state.next_job(wanted.kinds, tx.now, uptime) else return http.empty(204)
     var work = access.work_on(state, worker, id)
     lease = Duration.from_seconds(wanted.lease_seconds)
-    earlier_runs = state.earlier_runs(work.job.kind)
+    earlier_runs = state.earlier_runs(work.job)
     attempt = work.job.start(tx.user_id, lease, earlier_runs, tx.now, uptime)
     work.save(edit state)
     input = work.input(state).map(text => RawJson.read_json(text) else panic("an input is JSON"))
@@ -82,7 +82,7 @@ fn save_report(edit state: State, tx: Tx, worker: Worker, id: Str, sent: Report)
 
   var work = access.work_on(state, worker, id)
   holder = Holder { worker: tx.user_id, attempt: sent.attempt }
-  earlier_runs = state.earlier_runs(work.job.kind)
+  earlier_runs = state.earlier_runs(work.job)
   applied = work.job.report(holder, sent.sequence, sent.stages, earlier_runs, tx.now)
   if applied { work.save(edit state) }
   Receipt { applied, sequence: work.job.sequence(), percent: work.job.percent }
