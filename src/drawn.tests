@@ -3,6 +3,7 @@
 // have namesakes under other parents.
 import random { Rng }
 import ./report { Count, Name, Phase, Reported }
+import ./sizes { JobSize }
 
 const names: List<Name> = ["a", "b", "c", "d"]
 const max_levels = 3
@@ -14,6 +15,16 @@ pub fn gap(edit rng: Rng) -> Duration {
     1 => -1ms * rng.below(5_000)
     2 => 1s * rng.below(4_000)
     else => 1ms * rng.below(40_000)
+  }
+}
+
+// Most sizes are in a few bands that are close together, and some come back.
+pub fn size(edit rng: Rng) -> JobSize? {
+  match rng.below(8) {
+    0 => none
+    1 => JobSize.of([1, 999_999_999_999][rng.below(2)])
+    2 | 3 => JobSize.of([999, 1_000, 2_000][rng.below(3)])
+    else => JobSize.of(1 + rng.below(10.pow(2 + rng.below(4))))
   }
 }
 

@@ -1,5 +1,6 @@
 // A slow, plain version of a run and its stalls: one flat list of stages, searched by their paths.
-// It's here to check stage.stet, history.stet and stall.stet, so it mustn't share their code.
+// It's here to check stage.stet, lessons.stet, history.stet and stall.stet, so it mustn't share
+// their code.
 import json { Json }
 import ./report { Phase, Reported }
 
@@ -23,13 +24,15 @@ pub data Row {
 
 // Each stage is followed by its substages.
 pub data PlainRun {
+  size: Int?,
   rows: List<Row>,
   heard_at: Moment,
   skipped: List<List<Text>> = [],  // the paths that were still waiting when it succeeded
 }
 
-pub fn begun(now: Moment) -> PlainRun {
+pub fn begun(now: Moment, size: Int? = none) -> PlainRun {
   PlainRun {
+    size,
     rows: [Row { said: Said { path: [], state: :running }, changed_at: now }],
     heard_at: now,
   }
@@ -122,7 +125,35 @@ fn PlainRun.after(self, report: List<Said>, now: Moment) -> PlainRun {
     Row { ..row, said }
   })
 
-  PlainRun { rows, heard_at: now }
+  PlainRun { size: @size, rows, heard_at: now }
+}
+
+fn PlainRun.digits(self) -> Int? { "{try @size}".size }
+
+// The bands in the order that this run goes by them, or none of them if it has no size.
+fn PlainRun.bands(self) -> List<Int> {
+  own = @digits() else return []
+  var bands: List<Int> = [own]
+  for step in 1..12 { bands.extend([own + step, own - step]) }
+  bands
+}
+
+// The runs that this one goes by, of all that have ever succeeded, oldest first.
+pub fn PlainRun.history(self, all: [PlainRun]) -> List<PlainRun> {
+  sized = @bands().flat_map(band => all.filter(run => run.digits() == band).reversed())
+  if sized.is_empty() { copy all.last_items(20) } else { copy sized.first_items(20) }
+}
+
+fn PlainRun.pauses(self, path: [Text], earlier: [PlainRun]) -> List<Duration> {
+  counted = earlier.filter(run => run.find(path) is not none and not run.skipped.has(path))
+  band = @bands().first_where(it => counted.any(run => run.digits() == it))
+    else return namesakes(counted, path).map(then => then.longest_pause)
+
+  counted.filter(run => run.digits() == band).filter_map(run => {
+    pause = (try run.find(path)).longest_pause
+    longer = pause.micros().mul_div(try @size, try run.size, :floor).map(micros => 1us * micros)
+    max(pause, min(longer else 24h, 24h))
+  })
 }
 
 // The last moment at which a stage isn't stalled, or none if it isn't being judged.
@@ -130,8 +161,7 @@ pub fn PlainRun.deadline(self, row: Row, earlier: [PlainRun]) -> Moment? {
   if row.said.state is not :running { return none }
   if @children(row.said.path).any(child => child.said.state is :running) { return none }
 
-  counted = earlier.filter(run => not run.skipped.has(row.said.path))
-  var pauses = namesakes(counted, row.said.path).map(then => then.longest_pause).sorted()
+  var pauses = @pauses(row.said.path, earlier).sorted()
   for _ in 0..pauses.size / 10 { _ = pauses.pop() }
   row.changed_at + (pauses.last().map(longest => max(longest + longest, 10s)) else 5m)
 }

@@ -1,11 +1,14 @@
 // Decides when a stage has gone without progress for too long.
 import ./history { Compared, Past }
+import ./sizes { JobSize }
 import ./stage { Stage }
 
 const limit_without_history = 5m
 
 // Below this, a pause is more likely to be the network than the stage.
 const shortest_limit = 10s
+
+const longest_stretch = 24h
 
 // Whether a pause is a stall, given the stage's longest pause in each earlier run: it's over ten
 // seconds, and over twice all of those but the worst tenth.
@@ -35,98 +38,121 @@ pub fn limit_for(pauses: [Duration]) -> Duration {
   limit
 }
 
-// A stage's history of pauses, given the same stage in the earlier runs.
-spec fn pauses_in(earlier: [Past]) -> [Duration] {
-  tallies = earlier.map(then => then.stage.tally)
-  tallies.filter(then => not then.was_left_waiting).map(then => then.longest_pause)
+// An earlier run's longest pause, as a job of this size counts it.
+spec fn stretched(then: Past, size: JobSize?) -> Duration {
+  pause = then.stage.tally.longest_pause
+  (some(ours), some(theirs)) = (size, then.size) else return pause
+  if theirs >= ours or pause >= 24h { return pause }
+  1us * min(pause.micros() * ours / theirs, 86_400_000_000)
+}
+
+fn stretch(then: Past, size: JobSize?) -> Duration {
+  claim result == stretched(then, size)
+
+  // No size shortens a pause, or lets a stage hang for years.
+  claim if then.stage.tally.longest_pause >= 0s {
+    then.stage.tally.longest_pause <= result <= max(then.stage.tally.longest_pause, 24h)
+  }
+
+  pause = then.stage.tally.longest_pause
+  (ours, theirs) = (size else return pause, then.size else return pause)
+  if ours <= theirs { return pause }
+  in_proportion = i128(pause.micros()) * ours / theirs
+  max(pause, 1us * Int(min(in_proportion, longest_stretch.micros())))
+}
+
+// A stage's history of pauses, given the same stage in the earlier runs. They come from the first
+// band in this job's order that has any.
+spec fn pauses_in(earlier: [Past], size: JobSize?) -> [Duration] {
+  ran = earlier.filter(then => not then.stage.tally.was_left_waiting)
+  ran
+    .filter(
+      then => ran.all(other => sizes.distance(size, then.size) <= sizes.distance(size, other.size))
+    )
+    .map(then => stretched(then, size))
+}
+
+fn pauses_of(stage: Compared) -> List<Duration> {
+  claim result == pauses_in(stage.earlier, stage.size)
+
+  size = stage.size
+  ran = stage.earlier.filter(then => not then.stage.tally.was_left_waiting)
+  nearest = ran.map(then => sizes.distance(size, then.size)).min()
+  ran.filter(then => sizes.distance(size, then.size) == nearest).map(then => stretch(then, size))
 }
 
 // Whether a stage has gone unchanged for too long. `earlier` is the same stage in the earlier runs.
-spec fn is_overlong(stage: Stage, earlier: [Past], now: Moment) -> Bool {
-  is_too_long(now - stage.tally.changed_at, pauses_in(earlier))
+spec fn is_overlong(stage: Stage, size: JobSize?, earlier: [Past], now: Moment) -> Bool {
+  is_too_long(now - stage.tally.changed_at, pauses_in(earlier, size))
 }
 
 // Only a running stage can stall. While a substage is running, it's the substage that is judged.
-pub spec fn has_stalled(stage: Stage, earlier: [Past], now: Moment) -> Bool {
+pub spec fn has_stalled(stage: Stage, size: JobSize?, earlier: [Past], now: Moment) -> Bool {
   stage.tally.state is :running
-    and is_overlong(stage, earlier, now)
+    and is_overlong(stage, size, earlier, now)
     and every substage in stage.stages { substage.tally.state is :waiting | :done }
 }
 
-pub spec fn any_has_stalled(stage: Stage, earlier: [Past], now: Moment) -> Bool {
-  has_stalled(stage, earlier, now) or any substage in stage.stages {
-    any_has_stalled(substage, history.namesakes(earlier, substage.name), now)
+pub spec fn any_has_stalled(stage: Stage, size: JobSize?, earlier: [Past], now: Moment) -> Bool {
+  has_stalled(stage, size, earlier, now) or any substage in stage.stages {
+    any_has_stalled(substage, size, history.namesakes(earlier, substage.name), now)
   }
 }
 
-// `compared` is the stage beside its history, which is `earlier`.
-pub fn is_stalled(
-  stage: Stage,
-  compared: Compared,
-  earlier: ProofOnly<List<Past>>,
-  now: Moment,
-) -> Bool {
-  proved require compared.is_for(stage, compared.size, earlier)
-  claim result == has_stalled(stage, earlier, now)
+// `compared` is the stage beside its history.
+pub fn is_stalled(stage: Stage, compared: Compared, now: Moment) -> Bool {
+  claim result == has_stalled(stage, compared.size, compared.earlier, now)
 
   if stage.tally.state is not :running { return false }
   if stage.stages.any(substage => substage.tally.state is :running) { return false }
-
-  pauses =
-    compared.tallies().filter(then => not then.was_left_waiting).map(then => then.longest_pause)
-  prove pauses == pauses_in(earlier)
-  now - stage.tally.changed_at > limit_for(pauses)
+  now - stage.tally.changed_at > limit_for(pauses_of(compared))
 }
 
-pub fn any_is_stalled(
-  stage: Stage,
-  compared: Compared,
-  earlier: ProofOnly<List<Past>>,
-  now: Moment,
-) -> Bool {
-  proved require compared.is_for(stage, compared.size, earlier)
-  claim result == any_has_stalled(stage, earlier, now)
+pub fn any_is_stalled(stage: Stage, compared: Compared, now: Moment) -> Bool {
+  proved require compared.is_for(stage, compared.size, compared.earlier)
+  claim result == any_has_stalled(stage, compared.size, compared.earlier, now)
 
   for i, substage in stage.stages {
-    spec same = history.namesakes(earlier, substage.name)
-    if any_is_stalled(substage, compared.stages[i], proof_only(same), now) { return true }
+    if any_is_stalled(substage, compared.stages[i], now) { return true }
   }
 
-  is_stalled(stage, compared, earlier, now)
+  is_stalled(stage, compared, now)
 }
 
 // Whether this stage and all those under it have gone unchanged for too long.
-spec fn is_silent(stage: Stage, earlier: [Past], now: Moment) -> Bool {
-  is_overlong(stage, earlier, now) and every substage in stage.stages {
-    is_silent(substage, history.namesakes(earlier, substage.name), now)
+spec fn is_silent(stage: Stage, size: JobSize?, earlier: [Past], now: Moment) -> Bool {
+  is_overlong(stage, size, earlier, now) and every substage in stage.stages {
+    is_silent(substage, size, history.namesakes(earlier, substage.name), now)
   }
 }
 
 // However its stages are arranged, a job can't hang unnoticed.
-pub proof fn silence_is_flagged(stage: Stage, earlier: [Past], now: Moment) {
-  require stage.tally.state is :running, is_silent(stage, earlier, now)
-  claim any_has_stalled(stage, earlier, now)
+pub proof fn silence_is_flagged(stage: Stage, size: JobSize?, earlier: [Past], now: Moment) {
+  require stage.tally.state is :running, is_silent(stage, size, earlier, now)
+  claim any_has_stalled(stage, size, earlier, now)
 
   if stage.stages.first_where(each => each.tally.state is :running) is some(substage) {
-    silence_is_flagged(substage, history.namesakes(earlier, substage.name), now)
+    silence_is_flagged(substage, size, history.namesakes(earlier, substage.name), now)
   }
 }
 
 // A stage isn't flagged within ten seconds of a change, whatever its history, or if the clock is
 // set back.
-pub proof fn progress_is_not_flagged(stage: Stage, earlier: [Past], now: Moment) {
+pub proof fn progress_is_not_flagged(stage: Stage, size: JobSize?, earlier: [Past], now: Moment) {
   require now - stage.tally.changed_at <= 10s
-  claim not has_stalled(stage, earlier, now)
+  claim not has_stalled(stage, size, earlier, now)
 }
 
 // A run that left a stage waiting can neither raise its flag nor hide it, wherever that run came.
 pub proof fn skipping_changes_no_flag(
   stage: Stage,
+  size: JobSize?,
   older: [Past],
   skipped: Past,
   newer: [Past],
   now: Moment,
 ) {
   require skipped.stage.tally.was_left_waiting
-  claim has_stalled(stage, older + [skipped] + newer, now) == has_stalled(stage, older + newer, now)
+  claim has_stalled(stage, size, older + [skipped] + newer, now)
+    == has_stalled(stage, size, older + newer, now)
 }

@@ -28,11 +28,10 @@ fn flags(stages: List<Reported>, seconds: Int) -> (Bool, List<Text>) {
   compared = history.compare(tree, none, earlier)
   var stalled = List<Text>()
   for i, stage in tree.stages {
-    spec same = history.namesakes(compared.earlier, stage.name)
-    if is_stalled(stage, compared.stages[i], proof_only(same), now) { stalled.push(stage.name) }
+    if is_stalled(stage, compared.stages[i], now) { stalled.push(stage.name) }
   }
 
-  (any_is_stalled(tree, compared, proof_only(compared.earlier), now), stalled)
+  (any_is_stalled(tree, compared, now), stalled)
 }
 
 test "each stage is judged by its own history" {
@@ -54,4 +53,18 @@ test "a stalled substage is flagged in place of its parent" {
 
 test "a job can stall between its stages" {
   expect flags([done("query"), waiting("rows")], 7_201) == (true, [])
+}
+
+// The pauses that a job of this size goes by, after one run of another that paused for this long.
+fn pauses_after(pause: Duration, then: JobSize, size: JobSize) -> List<Duration> {
+  earlier = [success_of([(pause.seconds(), [])], then)]
+  pauses_of(history.compare(run_of([]), size, earlier))
+}
+
+test "a pause is stretched as far as a day, and never shortened" {
+  expect pauses_after(10s, 4_000, 9_000) == [22.5s]
+  expect pauses_after(10s, 9_000, 4_000) == [10s]
+  expect pauses_after(13h, 1, 2) == [24h]
+  expect pauses_after(30h, 1, 999_999_999_999) == [30h]
+  expect pauses_after(1h, 333_333_333_333, 999_999_999_999) == [3h]
 }

@@ -40,6 +40,7 @@ spec data Line { path: List<Text>, state: Phase, done: Int, total: Int?, stalled
 // its substages, and flagged just if it has stalled while the job is running.
 spec fn lines_under(
   parent: Stage,
+  size: JobSize?,
   earlier: [Past],
   path: [Text],
   status: Status,
@@ -52,10 +53,10 @@ spec fn lines_under(
       state: stage.tally.state,
       done: stage.tally.done,
       total: stage.tally.total,
-      stalled: status is :running and stall.has_stalled(stage, same, now),
+      stalled: status is :running and stall.has_stalled(stage, size, same, now),
     }
 
-    [line] + lines_under(stage, same, line.path, status, now)
+    [line] + lines_under(stage, size, same, line.path, status, now)
   })
 }
 
@@ -69,7 +70,7 @@ spec fn as_lines(views: [StageView]) -> [Line] {
 spec fn is_flagged(job: Job, earlier_runs: [Past], now: Moment) -> Bool {
   job.status is :running
     and job.run is some(run)
-    and stall.any_has_stalled(run.tree, earlier_runs, now)
+    and stall.any_has_stalled(run.tree, job.size, earlier_runs, now)
 }
 
 // Stalls are judged by the history that `state` has, however old the job's last report is.
@@ -79,7 +80,7 @@ pub fn of_job(state: State, id: Str, job: Job, now: Moment) -> JobView {
   claim result.stages is some(some(shown))
     and as_lines(shown)
       == if job.run is some(run) {
-        lines_under(run.tree, history.roots(state.earlier_runs(job)), [], job.status, now)
+        lines_under(run.tree, job.size, history.roots(state.earlier_runs(job)), [], job.status, now)
       } else {
         []
       }
@@ -87,9 +88,8 @@ pub fn of_job(state: State, id: Str, job: Job, now: Moment) -> JobView {
   run = job.run else return JobView { ..unflagged(id, job, now), stages: some(some([])) }
   earlier_runs = state.earlier_runs(job)
   compared = history.compare(run.tree, job.size, earlier_runs)
-  stalled = job.status is :running
-    and stall.any_is_stalled(run.tree, compared, proof_only(compared.earlier), now)
-  stages = stages_under(run.tree, compared, proof_only(compared.earlier), [], job.status, now)
+  stalled = job.status is :running and stall.any_is_stalled(run.tree, compared, now)
+  stages = stages_under(run.tree, compared, [], job.status, now)
   JobView { ..unflagged(id, job, now), stalled, stages: some(some(stages)) }
 }
 
@@ -97,17 +97,16 @@ pub fn of_job(state: State, id: Str, job: Job, now: Moment) -> JobView {
 fn stages_under(
   parent: Stage,
   compared: Compared,
-  earlier: ProofOnly<List<Past>>,
   parent_path: List<Text>,
   status: Status,
   now: Moment,
 ) -> List<StageView> {
-  proved require compared.is_for(parent, compared.size, earlier)
-  claim as_lines(result) == lines_under(parent, earlier, parent_path, status, now)
+  proved require compared.is_for(parent, compared.size, compared.earlier)
+  claim as_lines(result)
+    == lines_under(parent, compared.size, compared.earlier, parent_path, status, now)
 
   var views = List<StageView>()
   for i, stage in parent.stages {
-    spec same = history.namesakes(earlier, stage.name)
     var path = copy parent_path
     path.push(stage.name)
     views.push(StageView {
@@ -115,11 +114,10 @@ fn stages_under(
       state: stage.tally.state,
       done: stage.tally.done,
       total: stage.tally.total,
-      stalled: status is :running
-        and stall.is_stalled(stage, compared.stages[i], proof_only(same), now),
+      stalled: status is :running and stall.is_stalled(stage, compared.stages[i], now),
     })
 
-    views.append(stages_under(stage, compared.stages[i], proof_only(same), path, status, now))
+    views.append(stages_under(stage, compared.stages[i], path, status, now))
   }
 
   views
@@ -135,10 +133,7 @@ pub fn summary(state: State, id: Str, job: Job, now: Moment) -> JobView {
   tree = job.run?.tree else return view
   earlier_runs = state.earlier_runs(job)
   compared = history.compare(tree, job.size, earlier_runs)
-  JobView {
-    ..view,
-    stalled: stall.any_is_stalled(tree, compared, proof_only(compared.earlier), now),
-  }
+  JobView { ..view, stalled: stall.any_is_stalled(tree, compared, now) }
 }
 
 fn unflagged(id: Str, job: Job, now: Moment) -> JobView {

@@ -12,14 +12,17 @@ type Runs = Int where 1 <= it <= 21
 
 // Calls `check` after each claim and report, with the saved history, the job and their plain
 // versions.
-fn each_step(seed: u64, runs: Runs, check: fn(State, Job, PlainRun, [PlainRun])) {
+fn each_step(seed: u64, runs: Runs, has_sizes: Bool, check: fn(State, Job, PlainRun, [PlainRun])) {
   holder = Holder { worker: "will", attempt: 1 }
   var rng = random.new(seed), now = Moment.epoch() + 24h
-  var saved = state.empty(), plain_earlier = List<PlainRun>()
+  var saved = state.empty(), succeeded = List<PlainRun>()
   var tx = saved_state.fake_tx("will", now)
   for _ in 0..runs {
-    var job = Job("export", now), plain = plain_run.begun(now), stages = List<Reported>()
-    earlier = saved.earlier_runs(job)
+    size = if has_sizes { drawn.size(edit rng) } else { none }
+    var job = Job("export", now, size)
+    var plain = plain_run.begun(now, size)
+    var stages = List<Reported>()
+    (earlier, plain_earlier) = (saved.earlier_runs(job), plain.history(succeeded))
     _ = job.start("will", 10m, earlier, now, uptime: 1h)
     check(saved, job, plain, plain_earlier)
 
@@ -37,7 +40,7 @@ fn each_step(seed: u64, runs: Runs, check: fn(State, Job, PlainRun, [PlainRun]))
     plain = plain.after_success(now)
     expect stages_shown(saved, job, now + 24h) == plain_stages(plain, plain_earlier, now + 24h)[1..]
     saved.learn_from(edit tx, "0", job)
-    plain_earlier.push(plain)
+    succeeded.push(plain)
   }
 }
 
@@ -59,7 +62,7 @@ fn plain_stages(run: PlainRun, earlier: [PlainRun], now: Moment) -> List<StageVi
 }
 
 test "the stages and their stalls agree with a plain version" (seed: u64, runs: Runs) {
-  each_step(seed, runs, (saved, job, plain, earlier) => {
+  each_step(seed, runs, each(false, true), (saved, job, plain, earlier) => {
     deadlines = plain.rows.filter_map(row => plain.deadline(row, earlier))
     expect not deadlines.is_empty()  // So a job that goes quiet is always flagged in the end.
     for deadline in deadlines {
@@ -74,7 +77,7 @@ test "the stages and their stalls agree with a plain version" (seed: u64, runs: 
 
 test "the weights and the percentage agree with a plain version" (seed: u64, runs: Runs) {
   var highest = 0
-  each_step(seed, runs, (saved, job, plain, earlier) => {
+  each_step(seed, runs, false, (saved, job, plain, earlier) => {
     if job.sequence() == 0 {
       highest = 0
     } else {
@@ -93,7 +96,7 @@ fn is_close(time: Duration, seconds: F64) -> Bool {
 }
 
 test "the estimate agrees with a plain version" (seed: u64, runs: Runs) {
-  each_step(seed, runs, (saved, job, plain, earlier) => {
+  each_step(seed, runs, false, (saved, job, plain, earlier) => {
     (now, century) = (plain.heard_at, 100.0 * 365.25 * 86_400.0)
     shown = of_job(saved, "0", job, now).estimate
     if plain_numbers.time_left(plain, plain.rows[0], earlier) is some(left) and left[2] <= century {
@@ -105,4 +108,34 @@ test "the estimate agrees with a plain version" (seed: u64, runs: Runs) {
       expect shown is none
     }
   })
+}
+
+// Returns a job of this size whose only stage is running, as of the epoch.
+fn querying(size: JobSize?) -> Job {
+  (now, holder) = (Moment.epoch(), Holder { worker: "will", attempt: 1 })
+  var job = Job("export", now, size)
+  _ = job.start("will", 10m, [], now, uptime: 1h)
+  expect job.report(holder, 1, [Reported { name: "query", state: :running }], [], now)
+  job
+}
+
+fn learn(edit saved: State, edit tx: saved_state.Tx, size: JobSize?, pause: Duration) {
+  var job = querying(size)
+  expect job.finish(Holder { worker: "will", attempt: 1 }, :succeeded, none, Moment.epoch() + pause)
+  saved.learn_from(edit tx, "0", job)
+}
+
+test "no number of jobs outside my band moves a limit that it has set" (seed: u64) {
+  var rng = random.new(seed)
+  var saved = state.empty()
+  var tx = saved_state.fake_tx("will", Moment.epoch())
+  learn(edit saved, edit tx, 1_000, 30s)
+  (mine, deadline) = (querying(2_000), Moment.epoch() + 120s)
+  for _ in 0..150 {
+    size = drawn.size(edit rng)
+    if size is some(1_000..=9_999) { continue }
+    learn(edit saved, edit tx, size, drawn.gap(edit rng))
+    expect not stages_shown(saved, mine, deadline)[0].stalled
+    expect stages_shown(saved, mine, deadline + 1us)[0].stalled
+  }
 }
