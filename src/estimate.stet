@@ -1,6 +1,7 @@
 // Works out when a job is likely to finish, from earlier runs and from its own pace so far.
 import sorted
-import ./history { Compared, median }
+import ./growth { Guess }
+import ./history { Compared, Precedent, median }
 import ./progress { max_guessed_fraction }
 import ./stage { Tally }
 
@@ -16,7 +17,7 @@ pub data Estimate { made_at: Moment, earliest: Moment, likely: Moment, latest: M
 
 // Returns none if there's nothing to go by yet.
 pub fn of_job(job: Compared, now: Moment) -> Estimate? {
-  left = try time_left(job)
+  left = try time_left_in_job(job)
   if left.high > longest_wait { return none }
   Estimate {
     made_at: now,
@@ -66,16 +67,26 @@ fn left_of(whole: Span, stage: Tally) -> Span {
   }
 }
 
-fn time_left(stage: Compared) -> Span? {
-  if stage.now.state is :done { return no_time }
-  if stage.stages.is_empty() { return time_left_of_leaf(stage) }
+// Where it's only a guess that time is in proportion to size, the range also allows for size making
+// no difference.
+fn time_left_in_job(job: Compared) -> Span? {
+  span = try time_left(job, :in_proportion)
+  if job.size is none { return span }
+  low = time_left(job, :lesser)?.low else span.low
+  high = time_left(job, :greater)?.high else span.high
+  Span { ..span, low: min(low, span.low), high: max(high, span.high) }
+}
 
-  parts = stage.stages.map(substage => time_left(substage))
-  guess = guess_for_substage(stage, parts)
-  var sum = idle_time_left(stage)
+fn time_left(stage: Compared, guess: Guess) -> Span? {
+  if stage.now.state is :done { return no_time }
+  if stage.stages.is_empty() { return time_left_of_leaf(stage, guess) }
+
+  parts = stage.stages.map(substage => time_left(substage, guess))
+  rough = guess_for_substage(stage, parts, guess)
+  var sum = idle_time_left(stage, guess)
   for i, substage in stage.stages {
-    part = parts[i] else guess.map(whole => left_of(whole, substage.now))
-    sum = sum.plus(part else return time_left_of_leaf(stage))
+    part = parts[i] else rough.map(whole => left_of(whole, substage.now))
+    sum = sum.plus(part else return time_left_of_leaf(stage, guess))
   }
 
   sum
@@ -83,7 +94,7 @@ fn time_left(stage: Compared) -> Span? {
 
 // A rough time for a substage about which nothing is known: a quarter to four times its siblings'.
 // If it has taken the place of others, it goes by the siblings that have too, or by those others.
-fn guess_for_substage(parent: Compared, times_left: [Span?]) -> Span? {
+fn guess_for_substage(parent: Compared, times_left: [Span?], guess: Guess) -> Span? {
   var wholes = List<F64>(), new_wholes = List<F64>()
   for i, sibling in parent.stages {
     whole = sibling.now.spent.float_seconds() + (times_left[i] else continue).likely
@@ -93,7 +104,7 @@ fn guess_for_substage(parent: Compared, times_left: [Span?]) -> Span? {
   }
 
   of_siblings = try mean(wholes)
-  likely = if parent.stand_in is some(seconds) {
+  likely = if parent.stand_in(guess) is some(seconds) {
     mean(new_wholes) else seconds
   } else {
     of_siblings
@@ -107,19 +118,19 @@ fn mean(values: [F64]) -> F64? {
 }
 
 // The time that a stage can still be expected to spend between its substages, or after the last.
-fn idle_time_left(stage: Compared) -> Span {
-  span_of(stage.tallies().map(then => max(then.idle - stage.now.idle, 0s).float_seconds()))
-    else no_time
+fn idle_time_left(stage: Compared, guess: Guess) -> Span {
+  micros = stage.resized(guess, then => F64(then.tally.idle.micros()))
+  span_of(micros.map(whole => max(whole - F64(stage.now.idle.micros()), 0.0) / 1e6)) else no_time
 }
 
-fn time_left_of_leaf(stage: Compared) -> Span? {
-  now = stage.now
-  total = now.total
-    else return left_of(try span_of(stage.tallies().map(then => whole_time(now, then))), now)
+fn time_left_of_leaf(stage: Compared, guess: Guess) -> Span? {
+  (now, earlier) = (stage.now, stage.precedents(guess))
+  total =
+    now.total else return left_of(try span_of(earlier.map(then => whole_time(now, then))), now)
 
-  if not stage.earlier.is_empty() {
-    return span_of(stage.tallies().map(then => {
-      items = history.expected_items(now, then) else panic("a stage with a total has items")
+  if not earlier.is_empty() {
+    return span_of(earlier.map(then => {
+      items = then.items_now else panic("a stage with a total has items")
       time_for_rest(now, then, items)
     }))
   }
@@ -130,20 +141,20 @@ fn time_left_of_leaf(stage: Compared) -> Span? {
 }
 
 // How long a stage with no total takes in all, if it has as many items as an earlier run had.
-fn whole_time(now: Tally, then: Tally) -> F64 {
-  items = history.size_of(then)
-  if now.done == 0 or items == 0.0 { return then.spent.float_seconds() }
+fn whole_time(now: Tally, then: Precedent) -> F64 {
+  items = then.items
+  if now.done == 0 or items == 0.0 { return then.seconds }
   now.spent.float_seconds() + time_for_rest(now, then, items)
 }
 
 // How long it takes to get to `items`, at a blend of this run's pace and an earlier one's. The two
 // count equally once this run has done a quarter of the items, and this one's more from then on.
-fn time_for_rest(now: Tally, then: Tally, items: F64) -> F64 {
+fn time_for_rest(now: Tally, then: Precedent, items: F64) -> F64 {
   rest = items - F64(now.done)
   if rest <= 0.0 { return 0.0 }
 
-  items_then = if history.size_of(then) > 0.0 { history.size_of(then) } else { items }
+  items_then = if then.items > 0.0 { then.items } else { items }
   borrowed_items = min(items, items_then) / 4.0
-  borrowed_seconds = then.spent.float_seconds() * borrowed_items / items_then
+  borrowed_seconds = then.seconds * borrowed_items / items_then
   rest * (now.spent.float_seconds() + borrowed_seconds) / (F64(now.done) + borrowed_items)
 }

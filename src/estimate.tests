@@ -1,7 +1,8 @@
 import random
 import ./lessons { Lesson }
-import ./report { Reported }
-import ./runs { at, counting, done, run_of, running, success_of, waiting }
+import ./report { Name, Reported }
+import ./runs { at, counting, done, in_turn, run_of, running, success_of, waiting }
+import ./sizes { JobSize }
 
 // The seconds left, earliest to latest, for a run that goes from `first` to `second` in `seconds`.
 fn left(
@@ -108,4 +109,76 @@ test "over exports of varied size and speed, the range holds and the percentage 
 
   expect 100 * hits >= 85 * looks
   expect points_off <= 4 * looks
+}
+
+// The seconds left, earliest to latest, after a sized job's first report.
+fn left_at_size(earlier: List<Lesson>, size: JobSize, stages: List<Reported>) -> List<Int>? {
+  found = try of_job(history.compare(run_of([(0, stages)]), size, earlier), at(0))
+  [found.earliest, found.likely, found.latest].map(time => (time.ms() + 500) / 1_000)
+}
+
+fn one_stage(name: Name, seconds: Int, size: JobSize) -> Lesson {
+  success_of([(0, [running(name)]), (seconds, [done(name)])], size)
+}
+
+test "each guess's range allows for size making no difference, even under a new name" {
+  small = one_stage("a", 40, 100)
+  expect left_at_size([small], 1_000, [running("a")]) == [20, 400, 800]
+  expect left_at_size([small], 10, [running("a")]) == [2, 4, 80]
+  expect left_at_size([small], 1_000, [running("new")]) == [20, 400, 800]
+  expect left_at_size([small], 1_000, [running("a"), waiting("new")]) == [30, 800, 2_400]
+
+  names: List<Name> = ["a", "old"]
+  both =
+    success_of([(0, in_turn(names, 0)), (40, in_turn(names, 1)), (120, in_turn(names, 2))], 100)
+  expect left_at_size([both], 1_000, [running("a"), waiting("new")]) == [40, 1_200, 4_000]
+
+  // One stage was seen in a smaller job, and the other in a larger.
+  expect left_at_size([small, one_stage("b", 400, 10_000)], 1_000, [running("a"), waiting("b")])
+    == [40, 440, 1_600]
+}
+
+test "a total doesn't stop size from scaling a run that counted nothing" {
+  expect left_at_size([one_stage("rows", 40, 100)], 1_000, rows(0)) == [20, 400, 800]
+}
+
+test "a stage that counts with no total expects as many items as its job's size suggests" {
+  earlier = [JobSize(1_000), JobSize(2_000)].map(size => {
+    success_of(
+      [(0, [running("rows")]), (size / 10 + 50, [counting("rows", size + 500, none)])],
+      size,
+    )
+  })
+
+  tree = run_of([(0, [running("rows")]), (250, [counting("rows", 2_500, none)])])
+  compared = history.compare(tree, 9_500, earlier)
+  expect progress.steady_percent(0, progress.fraction_done(compared)) == 25
+  expect of_job(compared, at(250))?.likely == at(1_000)
+}
+
+test "over exports of sizes from 100 to 99,999, the first estimates are close and mostly hold" {
+  var rng = random.new(each(1..=5)), kept = List<Lesson>()
+  var hits = 0, errors = List<F64>(), widths = List<F64>()
+  names: List<Name> = ["connect", "query", "upload"]
+  for run in 0..240 {
+    size = JobSize(try F64(10.0).pow(2.0 + 3.0 * rng.float()).floor().to_int())
+    var tree = run_of([(0, in_turn(names, 0))]), now = at(0)
+    earlier = lessons.choose(kept, size)
+    first = of_job(history.compare(tree, size, earlier), now)
+    for i, usual in [5.0, 2.0 + 0.01 * F64(size), 0.005 * F64(size)] {
+      end = now + try Duration.from_float_seconds(usual * (0.85 + 0.3 * rng.float()))
+      tree = tree.after_report(in_turn(names, i + 1), now, end)
+      now = end
+    }
+
+    kept.push(Lesson(tree.after_success(now, now), size))
+    if run < 40 { continue }
+
+    (found, length) = (try first, (now - at(0)).float_seconds())
+    if found.earliest <= now <= found.latest { hits += 1 }
+    errors.push((found.likely - now).float_seconds().abs() / length)
+    widths.push((found.latest - found.earliest).float_seconds() / length)
+  }
+
+  expect hits >= 170 and (try median(errors)) < 0.1 and (try median(widths)) < 1.0
 }

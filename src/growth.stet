@@ -65,6 +65,11 @@ pub fn Growth.resize(self, sample: Sample) -> F64 {
   }
 }
 
+pub fn resize_all(samples: [Sample], size: JobSize?, guess: Guess) -> List<F64> {
+  growth = learn(samples, size, guess)
+  samples.map(sample => growth.resize(sample))
+}
+
 // Returns none if the sizes are too alike to tell, or would be without one freak run.
 fn line_through(points: [Point]) -> Line? {
   if not are_spread(points) { return none }

@@ -2,9 +2,7 @@ import random { Rng }
 
 // What each run, given as its size and amount, would have been at this size.
 fn resized(runs: List<(JobSize, F64)>, size: JobSize?, guess: Guess = :in_proportion) -> List<F64> {
-  samples = runs.map(run => Sample { size: run.0, amount: run.1 })
-  found = learn(samples, size, guess)
-  samples.map(sample => found.resize(sample))
+  resize_all(runs.map(run => Sample { size: run.0, amount: run.1 }), size, guess)
 }
 
 fn is_about(amounts: [F64], wanted: F64) -> Bool {

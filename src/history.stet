@@ -1,5 +1,6 @@
 // Sets each stage of a run beside the same stage in earlier runs of that kind of job.
 import sorted
+import ./growth { Guess, Sample }
 import ./lessons { Lesson }
 import ./sizes { JobSize }
 import ./stage { Stage, Tally }
@@ -15,14 +16,9 @@ pub data Compared {
   // The reported substages in their order, and then any that are expected to turn up.
   stages: List<Compared>,
 
-  // The time that it usually takes outside its substages, in seconds.
-  gap: F64 = 0.0,
-
-  // The seconds for each substage that has no history, if those have taken the place of others.
-  stand_in: F64? = none,
+  // The seconds that each earlier run leaves for each substage that has no history, if there's one.
+  shares: List<Sample> = [],
 }
-
-pub fn Compared.tallies(self) -> List<Tally> { @earlier.map(then => then.stage.tally) }
 
 // A substage's history, given its parent's: the substages of those that have its name.
 pub spec fn namesakes(parents: [Past], name: Str) -> [Past] {
@@ -102,11 +98,15 @@ fn compare_stage(stage: Stage, size: JobSize?, take earlier: List<Past>) -> Comp
 
   if substages.is_empty() { return Compared { now: stage.tally, size, earlier, stages } }
 
-  gap = median(earlier.map(then => gap_in(then.stage).float_seconds())) else 0.0
   has_newcomers = expected.unnamed > 0 or substages.any(substage => not by_name.has(substage.name))
-  stand_in = if has_newcomers { stand_in_for(substages, expected.unnamed, earlier) } else { none }
+  shares = if has_newcomers { shares_for(substages, expected.unnamed, earlier) } else { [] }
   stages.grow_by(expected.unnamed, Compared { now: Tally {}, size, earlier: [], stages: [] })
-  Compared { now: stage.tally, size, earlier, stages, gap, stand_in }
+  Compared { now: stage.tally, size, earlier, stages, shares }
+}
+
+// The time that it usually takes outside its substages, in seconds.
+pub fn Compared.gap(self) -> F64 {
+  median(@resized(:in_proportion, then => gap_in(then).float_seconds())) else 0.0
 }
 
 // If a run had no substages, its time counts as replaced by this one's.
@@ -117,9 +117,9 @@ fn gap_in(then: Stage) -> Duration {
 
 // The seconds for a newcomer. Each earlier run's time on other substages than these is shared among
 // all of these that it didn't have, of which a newcomer is always one.
-fn stand_in_for(substages: [Stage], unnamed: Int, earlier: [Past]) -> F64? {
+fn shares_for(substages: [Stage], unnamed: Int, earlier: [Past]) -> List<Sample> {
   names = Set.of(substages.map(substage => copy substage.name))
-  shares = earlier.map(past => {
+  earlier.map(past => {
     then = past.stage
     replaced = if then.stages.is_empty() {
       then.tally.spent
@@ -128,10 +128,14 @@ fn stand_in_for(substages: [Stage], unnamed: Int, earlier: [Past]) -> F64? {
     }
 
     in_both = then.stages.count(substage => names.has(substage.name))
-    replaced.float_seconds() / F64(substages.size + unnamed - in_both)
+    heirs = F64(substages.size + unnamed - in_both)
+    Sample { size: past.size, amount: replaced.float_seconds() / heirs }
   })
+}
 
-  usual = try median(shares)
+// The seconds for each substage that has no history, if those have taken the place of others.
+pub fn Compared.stand_in(self, guess: Guess) -> F64? {
+  usual = try median(growth.resize_all(@shares, @size, guess))
   if usual > 0.0 { usual } else { none }
 }
 
@@ -202,25 +206,65 @@ fn discovered_later(
 }
 
 // How many items a stage that's done had, or 0 if it didn't count them.
-pub fn size_of(finished: Tally) -> F64 { F64(finished.total else finished.done) }
+pub fn items_in(finished: Tally) -> F64 { F64(finished.total else finished.done) }
 
 // How many items a stage will have in the end, if its total grows as it did in an earlier run.
 pub fn expected_items(now: Tally, then: Tally) -> F64? {
-  if now.state is :done and now.done > 0 { return size_of(now) }
+  if now.state is :done and now.done > 0 { return items_in(now) }
   total = F64(try now.total)
   (first_now, first_then) = (F64(now.first_total else 0), F64(then.first_total else 0))
   if now.state is :done or first_then == 0.0 {
     total
   } else {
-    max(total, first_now * size_of(then) / first_then)
+    max(total, first_now * items_in(then) / first_then)
   }
 }
 
-// How many seconds a stage takes in all, if it goes at the pace of an earlier run.
-pub fn expected_seconds(now: Tally, then: Tally) -> F64 {
-  seconds = then.spent.float_seconds()
-  items = expected_items(now, then) else return seconds
-  if size_of(then) == 0.0 { seconds } else { seconds * items / size_of(then) }
+fn Compared.samples(self, amount: fn(Stage) -> F64) -> List<Sample> {
+  @earlier.map(then => Sample { size: then.size, amount: amount(then.stage) })
+}
+
+// What an amount would have been in each earlier run, had that been of this job's size.
+pub fn Compared.resized(self, guess: Guess, amount: fn(Stage) -> F64) -> List<F64> {
+  growth.resize_all(@samples(amount), @size, guess)
+}
+
+// An earlier run's time and items, and how many items this run will have, if its reports say.
+pub data Precedent { seconds: F64, items: F64, items_now: F64? }
+
+fn Precedent.goes_by_items(self) -> Bool { @items_now is not none and @items > 0.0 }
+
+// How many seconds the stage takes in all, if it goes at that earlier run's pace.
+pub fn Precedent.expected_seconds(self) -> F64 {
+  items_now = @items_now else return @seconds
+  if @items == 0.0 { @seconds } else { @seconds * items_now / @items }
+}
+
+// The stage's earlier runs. Each is scaled to this job's size, unless its items will scale it.
+pub fn Compared.precedents(self, guess: Guess) -> List<Precedent> {
+  var precedents = @earlier.map(past => {
+    then = past.stage.tally
+    Precedent {
+      seconds: then.spent.float_seconds(),
+      items: items_in(then),
+      items_now: expected_items(@now, then),
+    }
+  })
+
+  if @size is none or precedents.all(then => then.goes_by_items()) { return precedents }
+
+  seconds = @resized(guess, then => then.tally.spent.float_seconds())
+  items = @samples(then => items_in(then.tally))
+
+  // A run that didn't count its items doesn't show how they grow.
+  item_growth = growth.learn(items.filter(then => then.amount > 0.0), @size, guess)
+  for i, edit then in precedents {
+    if then.goes_by_items() { continue }
+    then.seconds = seconds[i]
+    then.items = item_growth.resize(items[i])
+  }
+
+  precedents
 }
 
 pub fn median(values: [F64]) -> F64? { sorted.quantiles(values, [0.5]).map(found => found[0]) }

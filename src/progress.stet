@@ -1,5 +1,5 @@
 // Combines a tree of stages into one percentage, weighing each by how long it took in earlier runs.
-import ./history { Compared, median }
+import ./history { Compared, Precedent, median }
 
 // Only a total or the worker's word says that a stage is nearly over. By its history alone, it's
 // never taken to be further along than this.
@@ -26,43 +26,44 @@ data Weighed { weight: F64?, fraction: F64 }
 
 fn weigh(stage: Compared) -> Weighed {
   if stage.stages.is_empty() {
-    weight = median(stage.tallies().map(then => history.expected_seconds(stage.now, then)))
-      .map(seconds => max(seconds, min_weight))
-    return Weighed { weight, fraction: fraction_of_leaf(stage, weight) }
+    earlier = stage.precedents(:in_proportion)
+    weight =
+      median(earlier.map(then => then.expected_seconds())).map(seconds => max(seconds, min_weight))
+    return Weighed { weight, fraction: fraction_of_leaf(stage, earlier, weight) }
   }
 
   // A substage with no history is taken to be like those that it replaced, or else its siblings.
   parts = stage.stages.map(substage => weigh(substage))
   known = parts.filter_map(part => part.weight)
   like_siblings = if known.is_empty() { min_weight } else { known.sum() / F64(known.size) }
-  usual = stage.stand_in else like_siblings
+  usual = stage.stand_in(:in_proportion) else like_siblings
 
-  total = parts.sum(part => part.weight else usual) + stage.gap
-  done = parts.sum(part => (part.weight else usual) * part.fraction) + gap_passed(stage)
+  gap = stage.gap()
+  total = parts.sum(part => part.weight else usual) + gap
+  done = parts.sum(part => (part.weight else usual) * part.fraction) + gap_passed(stage, gap)
   Weighed { weight: if stage.earlier.is_empty() { none } else { total }, fraction: done / total }
 }
 
 // Only the clock says how much of a stage's time outside its substages is behind it.
-fn gap_passed(stage: Compared) -> F64 {
-  if stage.now.state is :done { return stage.gap }
+fn gap_passed(stage: Compared, gap: F64) -> F64 {
+  if stage.now.state is :done { return gap }
   outside = stage.now.spent - stage.stages.sum(substage => substage.now.spent)
-  min(outside.float_seconds(), stage.gap)
+  min(outside.float_seconds(), gap)
 }
 
-fn fraction_of_leaf(stage: Compared, usual_seconds: F64?) -> F64 {
+fn fraction_of_leaf(stage: Compared, earlier: [Precedent], usual_seconds: F64?) -> F64 {
   now = stage.now
   if now.state is :done { return 1.0 }
   if now.state is :waiting { return 0.0 }
 
   if now.total is some(total) {
-    items =
-      median(stage.tallies().filter_map(then => history.expected_items(now, then))) else F64(total)
+    items = median(earlier.filter_map(then => then.items_now)) else F64(total)
     return if items == 0.0 { 0.0 } else { F64(now.done) / items }
   }
 
-  usual_size = median(stage.tallies().map(then => history.size_of(then))) else 0.0
-  if now.done > 0 and usual_size > 0.0 {
-    return min(F64(now.done) / usual_size, max_guessed_fraction)
+  usual_items = median(earlier.map(then => then.items)) else 0.0
+  if now.done > 0 and usual_items > 0.0 {
+    return min(F64(now.done) / usual_items, max_guessed_fraction)
   }
 
   min(now.spent.float_seconds() / (usual_seconds else return 0.0), max_guessed_fraction)

@@ -8,6 +8,7 @@ import ./progress
 import ./report { Name, Phase, Reported }
 import ./runs { at, done, running, waiting }
 import ./stage
+import ./sizes
 
 // A stage runs from `start` until `end`, in seconds. Its substages run in turn, and may leave gaps.
 data Plan {
@@ -125,4 +126,50 @@ test "steps that are discovered count the same, whether or not they keep their n
       List.filled_by(is_renamed.size, i => Name(if is_renamed[i] { "{i}-{run}" } else { "{i}" }))
     earlier.push(run_steps(names, planned, earlier))
   }
+}
+
+// How long each second of a plan lasts in a job of some size: a fixed time, and a time per unit.
+data Pace { fixed: Duration, per_unit: Duration }
+
+test "a job that repeats others at a new size shows its true percentage and likely finish" (
+  seed: u64,
+) {
+  var rng = random.new(seed), earlier = List<Lesson>()
+  job = draw(edit rng, "job", 0, 0)
+
+  // With no fixed times, the guess after one run is right too.
+  has_fixed = rng.chance(0.7)
+  paces = List.filled_by(job.end, _ => {
+    is_fixed = has_fixed and rng.chance(0.5)
+    if is_fixed { Pace { fixed: 1s, per_unit: 0s } } else { Pace { fixed: 0s, per_unit: 1ms } }
+  })
+
+  for run in 0..4 {
+    size = sizes.JobSize(if run < 2 { 1_000 << run } else { 1 + rng.below(100_000) })
+    times =
+      List.filled_by(job.end + 1, i => at(0) + paces[..i].sum(it => it.fixed + it.per_unit * size))
+    end = times[job.end]
+    var tree = stage.root(at(0))
+    is_known = run >= if has_fixed { 2 } else { 1 }
+    if is_known {
+      expect_finish(history.compare(tree, size, earlier), at(0), end)
+    }
+
+    for second, now in times {
+      tree = tree.after_report(report_at(job.parts, second, run), times[max(second - 1, 0)], now)
+      if not is_known or not job.parts.any(part => part.end == second) { continue }
+
+      compared = history.compare(tree, size, earlier)
+      expect progress.steady_percent(0, progress.fraction_done(compared))
+        == min(100 * now.ms() / end.ms(), 99)
+      expect_finish(compared, now, end)
+    }
+
+    earlier.push(Lesson(tree.after_success(end, end), size))
+  }
+}
+
+fn expect_finish(job: history.Compared, now: Moment, end: Moment) {
+  found = estimate.of_job(job, now) else panic("there's history to go by")
+  expect (found.likely - end).float_seconds().abs() < 0.001
 }

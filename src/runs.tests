@@ -16,6 +16,19 @@ pub fn counting(take name: Name, so_far: Count, total: Count?) -> Reported {
   Reported { name, state: :running, done: so_far, total }
 }
 
+// Stages that run one after another, of which this many have finished.
+pub fn in_turn(names: [Name], finished: Int) -> List<Reported> {
+  List.filled_by(names.size, i => {
+    if i < finished {
+      done(names[i])
+    } else if i == finished {
+      running(names[i])
+    } else {
+      waiting(names[i])
+    }
+  })
+}
+
 pub fn at(seconds: Int) -> Moment { Moment.epoch() + Duration.from_seconds(seconds) }
 
 // Returns the tree after these reports, each of which has the second at which it came.
