@@ -182,3 +182,13 @@ test "over exports of sizes from 100 to 99,999, the first estimates are close an
 
   expect hits >= 170 and (try median(errors)) < 0.1 and (try median(widths)) < 1.0
 }
+
+test "a run that counted nothing isn't given the items of those that did" {
+  counted = [(100, 90), (1_000, 10)].map(((size, items)) => {
+    success_of([(0, [running("rows")]), (10, rows(items, items))], JobSize(size))
+  })
+
+  earlier = [one_stage("rows", 10, 100)] + counted
+  compared = history.compare(run_of([(0, rows(0))]), 100, earlier)
+  expect compared.stages[0].precedents(:in_proportion)[0].items == 0.0
+}

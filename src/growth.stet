@@ -74,9 +74,12 @@ pub fn resize_all(samples: [Sample], size: JobSize?, guess: Guess) -> List<F64> 
 fn line_through(points: [Point]) -> Line? {
   if not are_spread(points) { return none }
   line = best_line(points)
-  worst = points.find_max_by(point => miss(line, point)) else panic("there are points")
-  is_freak = points.size > 2 and miss(line, points[worst]) > 0.5 + rounding
-  if is_freak and not are_spread(points[..worst] + points[worst + 1..]) { none } else { line }
+  for i, point in points {
+    is_freak = points.size > 2 and miss(line, point) > 0.5 + rounding
+    if is_freak and not are_spread(points[..i] + points[i + 1..]) { return none }
+  }
+
+  line
 }
 
 fn are_spread(points: [Point]) -> Bool {

@@ -261,7 +261,7 @@ pub fn Compared.precedents(self, guess: Guess) -> List<Precedent> {
   for i, edit then in precedents {
     if then.goes_by_items() { continue }
     then.seconds = seconds[i]
-    then.items = item_growth.resize(items[i])
+    if then.items > 0.0 { then.items = item_growth.resize(items[i]) }
   }
 
   precedents

@@ -10,7 +10,7 @@ data Leaf { label: Label, state: Phase, done: Count, total: Count? }
 data Group { label: Label, leaves: List<Leaf> }
 
 // The clock may also be set back.
-type Event = report(List<Leaf>, List<Group>) | pass(i32) | succeed
+type Event = report(List<Leaf>, List<Group>) | pass(i32) | succeed(next: JobSize?)
 
 fn leaf_stages(leaves: [Leaf]) -> List<Reported> {
   leaves.map(leaf => Reported {
@@ -25,8 +25,8 @@ fn without_repeats(stages: List<Reported>) -> List<Reported> {
   Map.of(stages, each => (copy each.name, copy each)).values()
 }
 
-fn claimed(earlier: [Lesson], now: Moment) -> Job {
-  var job = Job("export", now)
+fn claimed(earlier: [Lesson], now: Moment, size: JobSize? = none) -> Job {
+  var job = Job("export", now, size)
   _ = job.start("will", 10m, earlier, now, uptime: 1h)
   job
 }
@@ -35,15 +35,16 @@ test "whatever is reported, the fraction done is from 0 to 1 and history gives a
   events: List<Event>,
 ) {
   holder = Holder { worker: "will", attempt: 1 }
-  var now = Moment.epoch(), earlier = List<Lesson>(), job = claimed([], now)
+  var now = Moment.epoch(), kept = List<Lesson>(), earlier = List<Lesson>(), job = claimed([], now)
   for event in events {
     match event {
       :pass(ms) => now += Duration.from_ms(ms)
-      :succeed => {
+      :succeed(next) => {
         expect job.finish(holder, :succeeded, none, now)
-        earlier.push(job.lesson() else panic("it succeeded at its first attempt"))
-        job = claimed(earlier, now)
-        expect job.run?.estimate is not none
+        kept.push(job.lesson() else panic("it succeeded at its first attempt"))
+        expect claimed(kept, now).run?.estimate is not none
+        earlier = lessons.choose(kept, next)
+        job = claimed(earlier, now, next)
       }
       :report(leaves, groups) => {
         parents = groups.map(group => {
@@ -59,7 +60,7 @@ test "whatever is reported, the fraction done is from 0 to 1 and history gives a
         expect job.report(holder, job.sequence() + 1, stages, earlier, now)
 
         tree = job.run?.tree else panic("it's running")
-        expect 0.0 <= progress.fraction_done(history.compare(tree, none, earlier)) <= 1.0
+        expect 0.0 <= progress.fraction_done(history.compare(tree, job.size, earlier)) <= 1.0
         expect tree.stages.sum(each => each.tally.spent.micros()) <= tree.tally.spent.micros()
         expect job.forecasts.size <= 10
       }

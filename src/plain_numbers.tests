@@ -1,5 +1,6 @@
 // Slow, plain versions of the percentage and the estimate, on plain_run's flat lists. They're here
 // to check history.stet, progress.stet and estimate.stet, so they mustn't share their code.
+import ./plain_growth { Lean, Seen }
 import ./plain_run { PlainRun, Row, Said, namesakes }
 
 // The value that this share of the others is below, found between its two neighbors.
@@ -12,7 +13,7 @@ fn quantile(values: [F64], share: F64) -> F64? {
   ordered[below] + (ordered[above] - ordered[below]) * (place - F64(below))
 }
 
-fn median(values: [F64]) -> F64? { quantile(values, 0.5) }
+pub fn median(values: [F64]) -> F64? { quantile(values, 0.5) }
 
 fn mean(values: [F64]) -> F64? {
   if values.is_empty() { none } else { values.sum() / F64(values.size) }
@@ -20,7 +21,43 @@ fn mean(values: [F64]) -> F64? {
 
 fn seconds(row: Row) -> F64 { row.spent.float_seconds() }
 
-fn size(row: Row) -> F64 { F64(row.said.total else row.said.done) }
+fn count(row: Row) -> F64 { F64(row.said.total else row.said.done) }
+
+// An amount from each earlier run that has one, at the size of `run`.
+fn at_size(
+  run: PlainRun,
+  earlier: [PlainRun],
+  lean: Lean,
+  amount: fn(PlainRun) -> F64?,
+) -> List<F64> {
+  sized = earlier.filter_map(then => Seen { size: F64(try then.size), amount: try amount(then) })
+  if run.size is some(size) and not sized.is_empty() {
+    plain_growth.scaled(sized, F64(size), lean)
+  } else {
+    earlier.filter_map(then => amount(then))
+  }
+}
+
+// A stage in an earlier run, and the time and the count that this run takes it to have had.
+data Then { row: Row, seconds: F64, count: F64 }
+
+fn same_stage(run: PlainRun, row: Row, earlier: [PlainRun], lean: Lean) -> List<Then> {
+  path = row.said.path
+  var times = at_size(run, earlier, lean, then => seconds(try then.find(path)))
+  var counts = at_size(run, earlier, lean, then => {
+    counted = count(try then.find(path))
+    if counted > 0.0 { counted } else { none }
+  })
+
+  namesakes(earlier, path).map(then => {
+    (time, counted) = (times.remove(0), if count(then) > 0.0 { counts.remove(0) } else { 0.0 })
+    if items(row, then) is not none and count(then) > 0.0 {
+      Then { row: then, seconds: seconds(then), count: count(then) }
+    } else {
+      Then { row: then, seconds: time, count: counted }
+    }
+  })
+}
 
 // The parts that `run` has after the last of `met`, and that `other` doesn't have at all.
 fn only_in(run: PlainRun, other: PlainRun, path: [Text], met: [List<Text>]) -> List<Row> {
@@ -66,10 +103,10 @@ fn parts_of(run: PlainRun, row: Row, earlier: [PlainRun]) -> List<Row> {
 
 // How many items a stage will end with, going by one earlier run.
 fn items(row: Row, then: Row) -> F64? {
-  if row.said.state is :done and row.said.done > 0 { return size(row) }
+  if row.said.state is :done and row.said.done > 0 { return count(row) }
   total = F64(try row.said.total)
   if row.said.state is :done or then.first_total == 0 { return total }
-  max(total, F64(row.first_total) * (size(then) / F64(then.first_total)))
+  max(total, F64(row.first_total) * (count(then) / F64(then.first_total)))
 }
 
 // The time in a run that's charged to a stage and to none of its substages.
@@ -79,18 +116,18 @@ fn seconds_outside(run: PlainRun, row: Row) -> F64 {
   rest.float_seconds()
 }
 
-fn usual_gap(row: Row, earlier: [PlainRun]) -> F64 {
-  median(earlier.filter_map(then => {
+fn usual_gap(run: PlainRun, row: Row, earlier: [PlainRun]) -> F64 {
+  median(at_size(run, earlier, :likely, then => {
     same = try then.find(row.said.path)
     if then.children(row.said.path).is_empty() { 0.0 } else { seconds_outside(then, same) }
   })) else 0.0
 }
 
 // Each new part's share of the time that earlier runs gave to parts that this one doesn't have.
-fn inherited(run: PlainRun, row: Row, earlier: [PlainRun]) -> F64? {
+fn inherited(run: PlainRun, row: Row, earlier: [PlainRun], lean: Lean) -> F64? {
   paths = parts_of(run, row, earlier).map(part => part.said.path)
   if not paths.any(path => namesakes(earlier, path).is_empty()) { return none }
-  share = try median(earlier.filter_map(then => {
+  share = try median(at_size(run, earlier, lean, then => {
     (same, parts) = (try then.find(row.said.path), then.children(row.said.path))
     heirs = F64(paths.count(path => then.find(path) is none))
     if parts.is_empty() { return seconds(same) / heirs }
@@ -102,18 +139,18 @@ fn inherited(run: PlainRun, row: Row, earlier: [PlainRun]) -> F64? {
 
 fn weights_of_parts(run: PlainRun, row: Row, earlier: [PlainRun]) -> List<F64> {
   known = parts_of(run, row, earlier).map(part => weight(run, part, earlier))
-  usual = inherited(run, row, earlier) else mean(known.filter_map(each => each)) else 0.001
+  usual = inherited(run, row, earlier, :likely) else mean(known.filter_map(each => each)) else 0.001
   known.map(each => each else usual)
 }
 
 fn weight(run: PlainRun, row: Row, earlier: [PlainRun]) -> F64? {
   if namesakes(earlier, row.said.path).is_empty() { return none }
   weights = weights_of_parts(run, row, earlier)
-  if not weights.is_empty() { return weights.sum() + usual_gap(row, earlier) }
+  if not weights.is_empty() { return weights.sum() + usual_gap(run, row, earlier) }
 
-  times = namesakes(earlier, row.said.path).map(then => {
-    scale = if items(row, then) is some(n) and size(then) > 0.0 { n / size(then) } else { 1.0 }
-    seconds(then) * scale
+  times = same_stage(run, row, earlier, :likely).map(then => {
+    scale = if items(row, then.row) is some(n) and then.count > 0.0 { n / then.count } else { 1.0 }
+    then.seconds * scale
   })
 
   max(try median(times), 0.001)
@@ -122,7 +159,7 @@ fn weight(run: PlainRun, row: Row, earlier: [PlainRun]) -> F64? {
 pub fn fraction_done(run: PlainRun, row: Row, earlier: [PlainRun]) -> F64 {
   parts = parts_of(run, row, earlier)
   if not parts.is_empty() {
-    (weights, gap) = (weights_of_parts(run, row, earlier), usual_gap(row, earlier))
+    (weights, gap) = (weights_of_parts(run, row, earlier), usual_gap(run, row, earlier))
     var left = if row.said.state is :done { 0.0 } else { max(gap - seconds_outside(run, row), 0.0) }
     for i, part in parts {
       left += weights[i] * (1.0 - fraction_done(run, part, earlier))
@@ -132,13 +169,14 @@ pub fn fraction_done(run: PlainRun, row: Row, earlier: [PlainRun]) -> F64 {
   }
 
   (done, same) = (F64(row.said.done), namesakes(earlier, row.said.path))
-  usual_size = median(same.map(size)) else 0.0
+  usual_count = median(same_stage(run, row, earlier, :likely).map(then => then.count)) else 0.0
   match (row.said.state, row.said.total) {
     (:waiting, _) => 0.0
     (:done, _) => 1.0
     (:running, some(_)) if done == 0.0 => 0.0
-    (:running, some(_)) => done / (median(same.filter_map(then => items(row, then))) else size(row))
-    (:running, none) if done > 0.0 and usual_size > 0.0 => min(done / usual_size, 0.9)
+    (:running, some(_)) =>
+      done / (median(same.filter_map(then => items(row, then))) else count(row))
+    (:running, none) if done > 0.0 and usual_count > 0.0 => min(done / usual_count, 0.9)
     (:running, none) => weight(run, row, earlier).map(it => min(seconds(row) / it, 0.9)) else 0.0
   }
 }
@@ -163,28 +201,28 @@ fn less_time_spent(whole: Range, row: Row) -> Range {
 }
 
 // The time to get to `goal` items, as if this run had also done a quarter of them at the old pace.
-fn time_to(goal: F64, row: Row, then: Row) -> F64 {
+fn time_to(goal: F64, row: Row, then: Then) -> F64 {
   done = F64(row.said.done)
   if done >= goal { return 0.0 }
-  old_size = if size(then) == 0.0 { goal } else { size(then) }
-  (old_pace, quarter) = (seconds(then) / old_size, min(goal, old_size) / 4.0)
+  old_count = if then.count == 0.0 { goal } else { then.count }
+  (old_pace, quarter) = (then.seconds / old_count, min(goal, old_count) / 4.0)
   (goal - done) * ((seconds(row) + quarter * old_pace) / (done + quarter))
 }
 
 // The time left in a stage, without looking at its substages.
-fn own_time_left(row: Row, same: [Row]) -> Range? {
+fn own_time_left(row: Row, same: [Then]) -> Range? {
   done = row.said.done
   total = row.said.total else {
     wholes = same.map(then => {
-      is_counted = done > 0 and size(then) > 0.0
-      if is_counted { seconds(row) + time_to(size(then), row, then) } else { seconds(then) }
+      is_counted = done > 0 and then.count > 0.0
+      if is_counted { seconds(row) + time_to(then.count, row, then) } else { then.seconds }
     })
 
     return less_time_spent(try range_of(wholes), row)
   }
 
   if not same.is_empty() {
-    return range_of(same.filter_map(then => time_to(try items(row, then), row, then)))
+    return range_of(same.filter_map(then => time_to(try items(row, then.row), row, then)))
   }
 
   if done == total { return [0.0; 3] }
@@ -193,27 +231,36 @@ fn own_time_left(row: Row, same: [Row]) -> Range? {
 }
 
 // How long these take in all, on average, leaving out any that take no time or can't be foreseen.
-fn mean_time(run: PlainRun, parts: [Row], earlier: [PlainRun]) -> F64? {
-  wholes = parts.filter_map(part => seconds(part) + (try time_left(run, part, earlier))[1])
+fn mean_time(run: PlainRun, parts: [Row], earlier: [PlainRun], lean: Lean) -> F64? {
+  wholes = parts.filter_map(part => seconds(part) + (try time_left(run, part, earlier, lean))[1])
   mean(wholes.filter(whole => whole > 0.0))
 }
 
-pub fn time_left(run: PlainRun, row: Row, earlier: [PlainRun]) -> Range? {
+pub fn job_time_left(run: PlainRun, earlier: [PlainRun]) -> Range? {
+  likely = try time_left(run, run.rows[0], earlier, :likely)
+  early = try time_left(run, run.rows[0], earlier, :early)
+  late = try time_left(run, run.rows[0], earlier, :late)
+  [min(early[0], likely[0]), likely[1], max(late[2], likely[2])]
+}
+
+fn time_left(run: PlainRun, row: Row, earlier: [PlainRun], lean: Lean) -> Range? {
   if row.said.state is :done { return [0.0; 3] }
-  (parts, same) = (parts_of(run, row, earlier), namesakes(earlier, row.said.path))
+  (parts, same) = (parts_of(run, row, earlier), same_stage(run, row, earlier, lean))
   newcomers = parts.filter(part => namesakes(earlier, part.said.path).is_empty())
-  likely = mean_time(run, parts, earlier).map(of_all => {
-    inherited(run, row, earlier).map(share => mean_time(run, newcomers, earlier) else share)
+  likely = mean_time(run, parts, earlier, lean).map(of_all => {
+    inherited(run, row, earlier, lean)
+        .map(share => mean_time(run, newcomers, earlier, lean) else share)
       else of_all
   })
 
   guess: Range? = likely.map(it => [it / 4.0, it, it * 4.0])
   var ranges = parts.filter_map(part => {
-    time_left(run, part, earlier) else guess.map(whole => less_time_spent(whole, part))
+    time_left(run, part, earlier, lean) else guess.map(whole => less_time_spent(whole, part))
   })
 
   if parts.is_empty() or ranges.size < parts.size { return own_time_left(row, same) }
-  idle_times = same.map(then => max((then.idle - row.idle).float_seconds(), 0.0))
+  idle_times = at_size(run, earlier, lean, then => then.find(row.said.path)?.idle.float_seconds())
+    .map(whole => max(whole - row.idle.float_seconds(), 0.0))
   ranges.push(range_of(idle_times) else [0.0; 3])
   [ranges.sum(it => it[0]), ranges.sum(it => it[1]), ranges.sum(it => it[2])]
 }

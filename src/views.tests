@@ -12,8 +12,8 @@ type Runs = Int where 1 <= it <= 21
 
 // Calls `check` after each claim and report, with the saved history, the job and their plain
 // versions.
-fn each_step(seed: u64, runs: Runs, has_sizes: Bool, check: fn(State, Job, PlainRun, [PlainRun])) {
-  holder = Holder { worker: "will", attempt: 1 }
+fn each_step(seed: u64, runs: Runs, check: fn(State, Job, PlainRun, [PlainRun])) {
+  (holder, has_sizes) = (Holder { worker: "will", attempt: 1 }, each(false, true))
   var rng = random.new(seed), now = Moment.epoch() + 24h
   var saved = state.empty(), succeeded = List<PlainRun>()
   var tx = saved_state.fake_tx("will", now)
@@ -62,7 +62,7 @@ fn plain_stages(run: PlainRun, earlier: [PlainRun], now: Moment) -> List<StageVi
 }
 
 test "the stages and their stalls agree with a plain version" (seed: u64, runs: Runs) {
-  each_step(seed, runs, each(false, true), (saved, job, plain, earlier) => {
+  each_step(seed, runs, (saved, job, plain, earlier) => {
     deadlines = plain.rows.filter_map(row => plain.deadline(row, earlier))
     expect not deadlines.is_empty()  // So a job that goes quiet is always flagged in the end.
     for deadline in deadlines {
@@ -77,7 +77,7 @@ test "the stages and their stalls agree with a plain version" (seed: u64, runs: 
 
 test "the weights and the percentage agree with a plain version" (seed: u64, runs: Runs) {
   var highest = 0
-  each_step(seed, runs, false, (saved, job, plain, earlier) => {
+  each_step(seed, runs, (saved, job, plain, earlier) => {
     if job.sequence() == 0 {
       highest = 0
     } else {
@@ -96,10 +96,10 @@ fn is_close(time: Duration, seconds: F64) -> Bool {
 }
 
 test "the estimate agrees with a plain version" (seed: u64, runs: Runs) {
-  each_step(seed, runs, false, (saved, job, plain, earlier) => {
+  each_step(seed, runs, (saved, job, plain, earlier) => {
     (now, century) = (plain.heard_at, 100.0 * 365.25 * 86_400.0)
     shown = of_job(saved, "0", job, now).estimate
-    if plain_numbers.time_left(plain, plain.rows[0], earlier) is some(left) and left[2] <= century {
+    if plain_numbers.job_time_left(plain, earlier) is some(left) and left[2] <= century {
       estimate = shown else panic("the plain version has an estimate")
       expect is_close(estimate.earliest - now, left[0]) and is_close(estimate.likely - now, left[1])
       expect is_close(estimate.latest - now, max(left[2], 5.0))
