@@ -1,5 +1,6 @@
 // The people who call the server in scenes.
 import json
+import time
 import server/scenarios { Reply, TestClient, anonymous, as_user, wait }
 import ./main
 import ./report { Reported }
@@ -71,6 +72,12 @@ pub fn send_report(
 ) -> Reply {
   body = json.encode_deep(Report { attempt, sequence, stages }) catch _ { panic("it's too deep") }
   worker.post("/work/{id}/reports", body)
+}
+
+// How many seconds from now one of the job's estimated times is.
+pub fn seconds_until(seen: Reply, field: Str) -> Int {
+  moment = time.parse(seen.text_at("estimate.{field}")) else panic("it isn't a time")
+  (moment.ms() - scenarios.checkpoint().at + 500) / 1_000
 }
 
 // Runs a job of 100 rows that does ten of them in each `step`.

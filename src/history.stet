@@ -59,6 +59,11 @@ fn compare_stage(stage: Stage, size: JobSize?, take earlier: List<Past>) -> Comp
   from earlier
   claim result.is_for(stage, size, old earlier)
 
+  // With no substages yet, the stage's own history covers all that's to come.
+  if stage.stages.is_empty() {
+    return Compared { now: stage.tally, size, earlier, stages: [] }
+  }
+
   var by_name = Map<Text, List<Past>>()
   for runs_seen, parent in earlier {
     invariant every name: Text {
@@ -95,8 +100,6 @@ fn compare_stage(stage: Stage, size: JobSize?, take earlier: List<Past>) -> Comp
       }
     )
   }
-
-  if substages.is_empty() { return Compared { now: stage.tally, size, earlier, stages } }
 
   has_newcomers = expected.unnamed > 0 or substages.any(substage => not by_name.has(substage.name))
   shares = if has_newcomers { shares_for(substages, expected.unnamed, earlier) } else { [] }
@@ -146,10 +149,7 @@ data Expected { named: List<Stage> = [], unnamed: Int = 0 }
 // point that this one has reached. Without them, a worker that only announces each stage as it gets
 // there would seem nearly finished at the end of its first.
 fn expected_substages(stage: Stage, earlier: [Past], by_name: Map<Text, List<Past>>) -> Expected {
-  // With no substages yet, the stage's own history covers all that's to come.
-  if stage.tally.state is :done or stage.stages.is_empty() or earlier.is_empty() {
-    return Expected {}
-  }
+  if stage.tally.state is :done or earlier.is_empty() { return Expected {} }
 
   var places = Map<Text, Size>()
   for place, substage in stage.stages { places[substage.name] = place }

@@ -93,6 +93,11 @@ pub fn Job.is_claimable(self, now: Moment, uptime: Duration) -> Bool {
   run.lease_ends_at() <= now and run.grace() <= uptime
 }
 
+// The estimate that the job gets if it's claimed at `now`.
+pub fn Job.estimate_at_claim(self, earlier_runs: [Lesson], now: Moment) -> Estimate? {
+  estimate.of_job(history.compare(stage.root(now), @size, earlier_runs), now)
+}
+
 // Gives the job to a worker, and returns the number of this attempt.
 pub fn Job.start(
   edit self,
@@ -108,10 +113,9 @@ pub fn Job.start(
 
   attempt = @attempts() + 1
   @status = :running
-  tree = stage.root(now)
-  compared = history.compare(tree, @size, earlier_runs)
   holder = Holder { worker, attempt }
-  @run = Run { holder, lease, heard_at: now, tree, estimate: estimate.of_job(compared, now) }
+  first = @estimate_at_claim(earlier_runs, now)
+  @run = Run { holder, lease, heard_at: now, tree: stage.root(now), estimate: first }
   @keep_forecast()
   attempt
 }

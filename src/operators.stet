@@ -64,6 +64,8 @@ fn summarize(_: Staff<Text>, request: Request, kind: Kind, like: WantedBand) -> 
 }
 
 data RunView { job_id: Text, size: JobSize?, finished_at: Moment, estimates: List<Scored> }
+RunView is Json { writes_null = true }
+
 data RunList { runs: List<RunView>, next: Text? }
 RunList is Json { writes_null = true }
 

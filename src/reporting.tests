@@ -2,10 +2,10 @@
 import json
 import random
 import tasks
-import time
-import server/scenarios { Reply, TestClient, power_loss, start, wait }
+import server/scenarios { TestClient, power_loss, start, wait }
 import ./clients {
-  appoint, claim_job, finish_job, run_to_success, send_report, sign_up, start_job, with_server,
+  appoint, claim_job, finish_job, run_to_success, seconds_until, send_report, sign_up, start_job,
+  with_server,
 }
 import ./drawn
 import ./plain_run { Said }
@@ -181,12 +181,6 @@ test "a stage weighs as much as it took in other owners' jobs of the same kind" 
       expect bo.get("/jobs/{id}").int_at("percent") == percent
     }
   })
-}
-
-// How many seconds from now one of the job's estimated times is.
-fn seconds_until(seen: Reply, field: Str) -> Int {
-  moment = time.parse(seen.text_at("estimate.{field}")) else panic("it isn't a time")
-  (moment.ms() - scenarios.checkpoint().at + 500) / 1_000
 }
 
 test "an estimate is learned, outlasts a restart, and is never in the past" {

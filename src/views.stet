@@ -19,6 +19,7 @@ pub data JobView {
   size: JobSize?,
   status: Status,
   percent: Int,
+  expected_seconds: F64? = none,  // how long a queued job would likely run
   estimate: Estimate?,
   overdue: Bool,  // Its last estimate has passed, with no report since.
   stalled: Bool,
@@ -85,7 +86,7 @@ pub fn of_job(state: State, id: Str, job: Job, now: Moment) -> JobView {
         []
       }
 
-  run = job.run else return JobView { ..unflagged(id, job, now), stages: some(some([])) }
+  run = job.run else return JobView { ..summary(state, id, job, now), stages: some(some([])) }
   earlier_runs = state.earlier_runs(job)
   compared = history.compare(run.tree, job.size, earlier_runs)
   stalled = job.status is :running and stall.any_is_stalled(run.tree, compared, now)
@@ -129,6 +130,11 @@ pub fn summary(state: State, id: Str, job: Job, now: Moment) -> JobView {
   claim result.stalled == is_flagged(job, history.roots(state.earlier_runs(job)), now)
 
   view = unflagged(id, job, now)
+  if job.status is :queued {
+    first = job.estimate_at_claim(state.earlier_runs(job), now) else return view
+    return JobView { ..view, expected_seconds: (first.likely - now).float_seconds().round_to(3) }
+  }
+
   if job.status is not :running { return view }
   tree = job.run?.tree else return view
   earlier_runs = state.earlier_runs(job)
