@@ -94,6 +94,41 @@ def check_largest_trees(owner, worker):
     return job
 
 
+def check_sizes(owner, worker):
+    """Fills every band of a kind, and the largest band with the largest trees, all of other sizes."""
+    largest = 999_999_999_999
+
+    def begin(size):
+        call(owner, "POST", "/jobs", {"kind": "sized", "size": size}, 201)
+        return claim(worker, "sized")["id"]
+
+    def without_totals(stages):
+        """Then both the time and the items of each stage are fitted to the sizes."""
+        return [{**stage, "total": None, "stages": without_totals(stage.get("stages", []))} for stage in stages]
+
+    for size in [None] + [10**digits for digits in range(12)]:
+        for _ in range(20):
+            finish(worker, begin(size))
+
+    for run in reversed(range(21)):
+        job = begin(largest - run * 40_000_000_000)
+        for group in range(4):
+            report(worker, job, group + 1, without_totals(largest_tree(4 - run // 7, group=group)))
+        if run > 0:
+            finish(worker, job)
+
+    seen = call(owner, "GET", f"/jobs/{job}")
+    assert len(seen["stages"]) == 1994 and seen["estimate"]["runs"] == 20, seen["estimate"]
+    assert call(worker, "GET", f"/accuracy/sized?size={largest}")["runs"] == 40
+
+    for i in range(200):
+        call(owner, "POST", "/jobs", {"kind": "sized", "size": largest - i}, 201)
+    assert all(each["expected_seconds"] > 0 for each in call(owner, "GET", "/jobs?limit=200")["jobs"])
+    for _ in range(200):
+        report(worker, claim(worker, "sized")["id"], 1, [{"name": "0" * 100, "state": "running"}])
+    assert [each["status"] for each in call(owner, "GET", "/jobs?limit=200")["jobs"]] == ["running"] * 200
+
+
 def check_most_jobs(worker):
     """One owner's 1,000 jobs are done by 16 workers at once, and fill a kind's reviews."""
     owner = call(None, "POST", "/join", {"name": "bo", "password": PASSWORD})["token"]
@@ -152,6 +187,7 @@ try:
     ann = call(None, "POST", "/join", {"name": "ann", "password": PASSWORD})["token"]
     running = check_largest_trees(ann, olga)
     percent = call(ann, "GET", f"/jobs/{running}")["percent"]
+    check_sizes(ann, olga)
     check_most_jobs(olga)
 
     server.kill()
