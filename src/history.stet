@@ -42,6 +42,8 @@ pub spec fn Compared.is_for(self, stage: Stage, size: JobSize?, earlier: [Past])
 
 // The history of the whole job, as a stage.
 pub fn roots(earlier_runs: [Lesson]) -> List<Past> {
+  claim result == earlier_runs.map(run => Past { size: run.size, stage: run.tree.value })
+
   var earlier = List<Past>()
   for run in earlier_runs { earlier.push(Past { size: run.size, stage: run.tree.value }) }
   earlier

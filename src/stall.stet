@@ -42,7 +42,7 @@ pub fn limit_for(pauses: [Duration]) -> Duration {
 spec fn stretched(then: Past, size: JobSize?) -> Duration {
   pause = then.stage.tally.longest_pause
   (some(ours), some(theirs)) = (size, then.size) else return pause
-  if theirs >= ours or pause >= 24h { return pause }
+  if theirs >= ours or not (0s < pause < 24h) { return pause }
   1us * min(pause.micros() * ours / theirs, 86_400_000_000)
 }
 
@@ -50,9 +50,7 @@ fn stretch(then: Past, size: JobSize?) -> Duration {
   claim result == stretched(then, size)
 
   // No size shortens a pause, or lets a stage hang for years.
-  claim if then.stage.tally.longest_pause >= 0s {
-    then.stage.tally.longest_pause <= result <= max(then.stage.tally.longest_pause, 24h)
-  }
+  claim then.stage.tally.longest_pause <= result <= max(then.stage.tally.longest_pause, 24h)
 
   pause = then.stage.tally.longest_pause
   (ours, theirs) = (size else return pause, then.size else return pause)
@@ -155,4 +153,60 @@ pub proof fn skipping_changes_no_flag(
   require skipped.stage.tally.was_left_waiting
   claim has_stalled(stage, size, older + [skipped] + newer, now)
     == has_stalled(stage, size, older + newer, now)
+}
+
+// Once a stage has a pause on record in its job's band, no run outside that band can raise its flag
+// or hide it, however many there are.
+pub proof fn other_bands_change_no_flag(stage: Stage, size: JobSize, earlier: [Past], now: Moment) {
+  require any then in earlier {
+    sizes.is_in_band(then.size, size) and not then.stage.tally.was_left_waiting
+  }
+
+  claim has_stalled(stage, size, earlier, now)
+    == has_stalled(stage, size, earlier.filter(then => sizes.is_in_band(then.size, size)), now)
+
+  own = earlier.filter(then => sizes.is_in_band(then.size, size))
+  goes_by_own_band(earlier, size)
+  goes_by_own_band(own, size)
+  filter_all(own, then => sizes.is_in_band(then.size, size))
+  prove pauses_in(earlier, size) == pauses_in(own, size)
+}
+
+proof fn goes_by_own_band(earlier: [Past], size: JobSize) {
+  require any then in earlier {
+    sizes.is_in_band(then.size, size) and not then.stage.tally.was_left_waiting
+  }
+
+  claim pauses_in(earlier, size)
+    == earlier
+      .filter(then => sizes.is_in_band(then.size, size))
+      .filter(then => not then.stage.tally.was_left_waiting)
+      .map(then => stretched(then, size))
+
+  ran = earlier.filter(then => not then.stage.tally.was_left_waiting)
+  prove any then in ran { sizes.distance(size, then.size) == 0 }
+  filter_same(
+    ran,
+    then => ran.all(other => sizes.distance(size, then.size) <= sizes.distance(size, other.size)),
+    then => sizes.is_in_band(then.size, size),
+  )
+  filters_commute(
+    earlier,
+    then => sizes.is_in_band(then.size, size),
+    then => not then.stage.tally.was_left_waiting,
+  )
+}
+
+proof fn filters_commute(all: [Past], first: fn(Past) -> Bool, second: fn(Past) -> Bool) {
+  claim identical(all.filter(first).filter(second), all.filter(second).filter(first))
+
+  if not all.is_empty() { filters_commute(all[..all.size - 1], first, second) }
+}
+
+// A job with no size goes by the pauses of all its earlier runs, just as they were.
+pub proof fn no_size_changes_no_pause(earlier: [Past]) {
+  claim pauses_in(earlier, none)
+    == earlier
+      .filter(then => not then.stage.tally.was_left_waiting)
+      .map(then => then.stage.tally.longest_pause)
 }
