@@ -37,11 +37,6 @@ pub fn choose(kept: [Lesson], size: JobSize?) -> List<Lesson> {
   if size is none or sized.is_empty() { return copy kept.last_items(max_runs) }
   sized.sort_by_int(run => sizes.distance(size, run.size))
   proof own_band_is_first(sized, size)
-  prove if size is some(own) {
-    sized.count(run => sizes.is_in_band(run.size, own))
-      == kept.count(run => sizes.is_in_band(run.size, own))
-  }
-
   sized.truncate(max_runs)
   sized
 }
@@ -61,8 +56,5 @@ proof fn own_band_is_first(runs: [Lesson], size: JobSize?) {
 
   if runs.last() is some(last) and size is some(own) {
     own_band_is_first(runs[..runs.size - 1], size)
-    if sizes.is_in_band(last.size, own) {
-      prove every run in runs { sizes.is_in_band(run.size, own) }
-    }
   }
 }

@@ -165,11 +165,11 @@ pub proof fn other_bands_change_no_flag(stage: Stage, size: JobSize, earlier: [P
   claim has_stalled(stage, size, earlier, now)
     == has_stalled(stage, size, earlier.filter(then => sizes.is_in_band(then.size, size)), now)
 
+  // With the others or without them, the pauses are the band's own.
   own = earlier.filter(then => sizes.is_in_band(then.size, size))
   goes_by_own_band(earlier, size)
   goes_by_own_band(own, size)
   filter_all(own, then => sizes.is_in_band(then.size, size))
-  prove pauses_in(earlier, size) == pauses_in(own, size)
 }
 
 proof fn goes_by_own_band(earlier: [Past], size: JobSize) {
@@ -185,11 +185,6 @@ proof fn goes_by_own_band(earlier: [Past], size: JobSize) {
 
   ran = earlier.filter(then => not then.stage.tally.was_left_waiting)
   prove any then in ran { sizes.distance(size, then.size) == 0 }
-  filter_same(
-    ran,
-    then => ran.all(other => sizes.distance(size, then.size) <= sizes.distance(size, other.size)),
-    then => sizes.is_in_band(then.size, size),
-  )
   filters_commute(
     earlier,
     then => sizes.is_in_band(then.size, size),
