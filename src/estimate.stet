@@ -72,9 +72,8 @@ fn left_of(whole: Span, stage: Tally) -> Span {
 fn time_left_in_job(job: Compared) -> Span? {
   span = try time_left(job, :in_proportion)
   if job.size is none { return span }
-  low = time_left(job, :lesser)?.low else span.low
-  high = time_left(job, :greater)?.high else span.high
-  Span { ..span, low: min(low, span.low), high: max(high, span.high) }
+  (shorter, longer) = (try time_left(job, :lesser), try time_left(job, :greater))
+  Span { ..span, low: min(shorter.low, span.low), high: max(longer.high, span.high) }
 }
 
 fn time_left(stage: Compared, guess: Guess) -> Span? {
