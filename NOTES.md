@@ -45,9 +45,8 @@ None.
   up to 20 runs that succeeded at their first attempt. A kind keeps 20 in each band of sizes, and 20
   with no size. Nothing checks that a size is true, so one owner's tiny jobs shorten the limits for
   a stall in the band that they name, and for jobs with no size.
-- A size is a whole number from 1 to 999,999,999,999, and can't be changed once the job is queued.
-- A sized job goes by the nearest bands' runs, scaled to its size, and its stages by the pauses of
-  one band each. Any other job, or one whose kind has no sized run, goes by the latest runs unscaled.
+- A size can't be changed once the job is queued. An empty `size=` on an accuracy route means none.
+- An earlier run that didn't count a stage's items is scaled by size, even if this one has a total.
 - A stage with no history, such as one that's named anew in each run, stalls after five minutes.
 - The percentage is poor in two cases. A kind's first run can wait at 99 if its stages are listed
   late. And if stages that are announced one at a time have long kept their names, and those all

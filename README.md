@@ -49,7 +49,8 @@ frees its share.
 The room doesn't count a job's stages or its worker's message, the history and reviews of earlier
 runs, accounts and sessions, or the replies that are kept for idempotency keys. Those can still fill
 the memory, and once three quarters of it is in use, a report or a finish can get 507 too. So keep
-the room well under the memory limit.
+the room well under the memory limit. A kind whose jobs have sizes can keep 260 runs and not 20: a
+server with that many of the largest trees took 176 MB.
 
 ## Routes
 
@@ -57,27 +58,32 @@ the room well under the memory limit.
 |-|-|-|
 | Anyone | `POST /join`, `POST /login` | Take `name` and `password`, and return a `token`. Joining needs the `JOIN_CODE`, if there is one |
 | | `GET /healthz` | Says that the server is up |
-| Owners | `POST /jobs` | Queues a job of a `kind`, with any JSON as its `input` |
+| Owners | `POST /jobs` | Queues a job of a `kind`, with any JSON as its `input`, and a `size` if they know it |
 | | `GET /jobs`, `GET /jobs/:id` | Their jobs, newest first, or one with its stages |
 | | `GET /jobs/:id/events` | Sends the job as a server-sent event at each change, until it ends |
 | | `POST /jobs/:id/cancel` | Cancels it. Its worker is told at its next report |
 | | `DELETE /jobs/:id` | Deletes one that has ended |
 | | `POST /logout`, `DELETE /me` | End the session, or delete the account and its jobs |
-| Workers | `POST /work/claim` | Takes `kinds` and `lease_seconds` (600). Returns the oldest job's `id`, `kind`, `attempt` and any `input`, or 204 |
+| Workers | `POST /work/claim` | Takes `kinds` and `lease_seconds` (600). Returns the oldest job's `id`, `kind`, `attempt` and any `size` and `input`, or 204 |
 | | `POST /work/:id/reports` | Takes `attempt`, `sequence` and `stages` |
 | | `POST /work/:id/finish` | Takes `attempt`, `outcome` (`succeeded` or `failed`) and a `message` for the owner, if any |
 | Operators | `PUT /members/:name/role` | Sets a `role`: `owner`, `worker` or `operator`. Each includes those before it |
 | | `GET /accuracy` | The kinds that have succeeded |
 | | `GET /accuracy/:kind` | How often jobs finished in range, and the median error and width of range, in all and for each tenth of progress |
-| | `GET /accuracy/:kind/runs` | Each run's estimates, beside when it finished |
+| | `GET /accuracy/:kind/runs` | Each run's `size` and estimates, beside when it finished |
 
 A list takes `limit`, and `from`, which is the last page's `next`. A write to a job that repeats an
 `idempotency-key` header within a day gets the first reply. A cancel needs no key, and ignores one.
+
+Both of a kind's accuracy routes take a `size`, and then cover only the kept reviews in its band.
 
 A job has a `status` (`queued`, `running`, `succeeded`, `failed` or `canceled`), a `percent`, the
 flags `stalled` and `overdue`, and an `estimate` with `earliest`, `likely`, `latest` and the number
 of `runs` that it was learned from. The estimate is null if the job isn't running, if there's
 nothing to go by yet, or if it's `overdue`, which means that `latest` has passed with no new report.
+It also has its `size`, or null, and `expected_seconds`: how long it would likely run if it were
+claimed now. That's null unless it's queued and would get an estimate, and a change in it alone
+sends no event.
 
 ## Writing a worker
 
@@ -110,6 +116,49 @@ nothing to go by yet, or if it's `overdue`, which means that `latest` has passed
   tenth of them, and of over ten seconds. A run that succeeded with the stage still waiting doesn't
   count, even toward that tenth. With no run left, it's five minutes.
 
+## Sizes
+
+    api $ann /jobs '{"kind": "export", "size": 40000}'
+
+A `size` is a whole number from 1 to 999,999,999,999, in any unit that all of a kind's owners agree
+on, such as rows. Sizes with the same number of digits form a *band*.
+
+**Which runs count.** A kind keeps its latest 20 runs in each band, and 20 with no size. A sized job
+goes by up to 20 sized runs: its own band's, then the nearest bands', the larger first on a tie, and
+the newest first. A job with no size goes by the kind's latest 20 runs, with nothing scaled by size.
+So does a sized job whose kind has no sized run.
+
+**What's scaled.** Each earlier run's amounts are scaled to the job's size, and then used as above:
+each stage's time, its time outside its substages, the items of one that counts with no total, and
+the whole job's time before its first report. A stage that's scaled by its reported items isn't
+scaled again.
+
+- If the stage's history has one size at least twice another, the amount is taken to be a fixed part
+  plus a part per unit, neither negative. The lines that are tried are the level and the
+  proportional one through each run, and the one through each two. The one that misses least wins.
+  A miss is a share of the larger amount, and counts for less as that run's size is further from the
+  job's, by the square root of their ratio. With five runs or more, the misses' sum is multiplied by
+  their sum without the worst, so one freak hardly counts. The runs' spread around the line gives
+  the range.
+- Otherwise it's guessed to be in proportion to size, and the range also allows for size making no
+  difference. That's also done if, of three runs or more, only one gives that spread of sizes, and
+  it's off the line by over a factor of two.
+
+**Stalls.** A stage goes by the pauses of one band: the first in that history, in the order above,
+that has any for it. A smaller run's pause is stretched by this job's size over that run's, as far
+as a day. No pause is shortened.
+
+**Limits.**
+
+- Time that grows faster than size, or in steps, isn't a line. A job that's larger than all earlier
+  ones is then promised too soon, and a first large run may be taken for a freak.
+- A learned range doesn't widen with the distance from the known sizes, so trust it less far outside
+  them. There, a little noise in a stage that takes a fixed time can look like growth.
+- The number of stages that are still to be discovered doesn't follow size.
+- Pauses are stretched even in a stage that doesn't grow, so a band's first job may be flagged late.
+- Sizes are taken on trust. A false one affects the weights and estimates of any job that goes by
+  that run, and the stalls of its own band, of bands that have no pause yet and of jobs with no size.
+
 ## What's proved, and what's tested
 
 Proved of what's saved, for every route:
@@ -137,10 +186,17 @@ Proved of the functions that the routes call:
   exactly when it and its job are running, none of its substages is, and its pause is over its
   limit. The job is flagged exactly when a stage is, or it has stalled in that way itself.
 - That limit is exactly the one that's described above, from the stage's own history as the owner
-  looks: the stages with the same path of names, in all the saved runs of that kind, apart from
-  those that are marked as left waiting. Which runs are kept, and under which kind, is only tested.
+  looks: the stages with the same path of names, in the runs that the job goes by, apart from those
+  that are marked as left waiting. For a sized job, that's the nearest band's pauses, stretched. A
+  job with no size has them all, as they were.
+- A job goes by at most 20 runs, all saved under its kind. With no size, or no sized run to go by,
+  they're the last 20. Otherwise they're all sized, and include all of its own band's, so long as
+  that keeps no more than 20. Which other bands' runs fill the rest is only tested, and so is which
+  runs are kept, under which kind and size, and that a size's band is its number of digits.
+- Once a stage's history has a pause from its job's band, its flag is the same with or without all
+  the runs from outside that band.
 - Success marks just the stages that were waiting, and a marked run neither raises nor hides that
-  stage's flag, as long as the other saved runs are the same.
+  stage's flag, as long as the job's other earlier runs are the same.
 - So a running job in which every limit has passed is flagged, and no stage is flagged within ten
   seconds of a change.
 - An owner's lookup finds their own job, and no other. Showing, canceling or deleting a job gives
@@ -164,13 +220,17 @@ that check.
 Only tested:
 
 - The time that each stage is charged, the weights, the percentage and the estimate. On drawn runs
-  (src/drawn.tests) with up to 20 earlier ones, they have to agree with slow, plain versions
-  (src/plain_run.tests and src/plain_numbers.tests). That catches a slip in the code, but not a poor
+  (src/drawn.tests) with up to 20 earlier ones, with sizes and without, they have to agree with
+  slow, plain versions (src/plain_*.tests). That catches a slip in the code, but not a poor
   formula. For that there are simulated exports: with five or more earlier runs, 85% of ranges have
   to hold the real finish, and the percentage has to be within 4 points of the time that has passed,
   on average. And a drawn job that repeats an earlier one has to show its true percentage and
   likely finish as each of its top stages ends, as does one of equal steps that are renamed or
   announced one at a time (src/repeat.tests).
+- Scaling by size, and `expected_seconds`. Drawn lines have to be learned exactly, even with one
+  freak among ten runs, and a drawn job that's repeated at a new size has to show its true
+  percentage and finish. Over simulated exports of sizes from 100 to 99,999, 85% of the first ranges
+  have to hold, with a median error under 10% of the job's length, and a median width under 100%.
 - The accuracy figures, roles and sign-in, event streams, which job a worker gets, that a report
   renews its lease, and surviving races, crashes and disk faults.
 - The settings, the join code, that the room refuses only a new job that doesn't fit, and measuring
