@@ -121,6 +121,9 @@ pub fn State.next_job(self, kinds: [Kind], now: Moment, uptime: Duration) -> Tex
 
 // The runs that this job goes by.
 pub fn State.earlier_runs(self, job: Job) -> List<Lesson> {
+  // The claims about stalls rest on this using the job's own kind and size.
+  claim result == lessons.choose(@kept_runs(job.kind), job.size)
+
   lessons.choose(@kept_runs(job.kind), job.size)
 }
 
