@@ -6,15 +6,16 @@ None.
 
 ## Rules that must always hold
 
-1. My job's percentage never falls, whatever the sizes, even when more work turns up or another
-   worker takes over.
+1. My job's percentage never falls, whatever the sizes, even when more work turns up, it's handed
+   back or another worker takes over.
 2. It says 100 when my job has succeeded, and at no other time.
 3. A late or repeated report never overwrites a newer one. I see the stages that the newest one sent,
-   and success only closes them.
+   until the job is handed back or taken over, and success only closes them.
 4. A stage is called stalled by comparison with its own history, when it has one.
 5. Once my job has ended, it stays as it ended. If I canceled it, no worker brings it back.
 6. Only the worker that holds my job can report on it, and nobody takes it while their lease runs,
    or before the server has been up for that lease's length or ten minutes, whichever is shorter.
+   Once they hand it back, nobody holds it.
 7. No other owner can see or cancel my job.
 8. No new job takes the kept jobs past the room, even when many arrive at once.
 9. A run that succeeds with a stage waiting in its newest report adds no pause to its history.
@@ -22,6 +23,9 @@ None.
     its stall flag, however many there are.
 11. A kind whose jobs never have a size gets the same percentages, estimates and stalls as it did
     before there were sizes.
+12. Only the worker that holds my job can hand it back.
+13. A job that's handed back is never lost. It stays queued, through restarts, until it's claimed,
+    or I cancel it or delete my account.
 
 ## Other rules that a user would notice
 
@@ -74,6 +78,12 @@ None.
   stages and keeps the percentage. A job that a worker reports as failed isn't tried again.
 - Each new report renews the lease. A takeover starts the job again, and nothing limits the
   attempts: the owner sees their number, and can cancel.
+- A job that's handed back keeps its percentage and its number of attempts, so a queued job can show
+  more than 0 of each. Its next claim is a new attempt, even by the same worker. Its stages are gone
+  for good, even if it's then canceled.
+- A report or a finish for an attempt that was released gets 409 `not_yours`, or `canceled` if the
+  job has been. So does a repeated release once the job has left the queue, unless it repeats an
+  idempotency key. A worker whose lease has run out may release the job until another claims it.
 - An outage counts as a pause, and leases run during it. Each start begins rule 6's wait afresh.
 - A demoted or deleted worker's jobs wait out their leases, which may take a day.
 - Canceling twice, or repeating a finish, succeeds and changes nothing. A cancel ignores idempotency
@@ -81,6 +91,8 @@ None.
 - Accuracy covers each kind's latest 1,000 successful jobs, and the first estimate in each tenth of
   their progress. Failed and canceled jobs have no true finishing time, so they aren't scored.
   Asking for a `size` picks that band's reviews from those 1,000, so a rare band may have none left.
+  An estimate from before a release or a takeover is scored against the job's real finish, so the
+  wait for the next worker counts against it.
 - Stage names, timings and sizes, and reviews with their job's id, outlast a deleted job or account.
   They have no owner, input or message, and owners never see another job's stage names.
 - If a worker claims with an `idempotency-key`, that reply is kept for a day with the job's input,
