@@ -61,6 +61,10 @@ pub fn finish_job(
   )
 }
 
+pub fn release_job(worker: TestClient, id: Str, attempt: Int = 1) -> Reply {
+  worker.post("/work/{id}/release", json.object().put("attempt", attempt).finish())
+}
+
 data Report is json.Json { attempt: Int, sequence: Int, stages: List<Reported> }
 
 pub fn send_report(

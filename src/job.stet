@@ -29,7 +29,7 @@ pub type Outcome = succeeded | failed
 // One worker's claim on a job. The number tells apart two claims by the same worker.
 pub data Holder { worker: Text, attempt: Int }
 
-// The latest attempt at a job.
+// The latest attempt at a job, unless it was handed back.
 pub data Run {
   holder: Holder,
   lease: Duration,
@@ -56,6 +56,9 @@ pub type Job {
 
   // The first estimate that was made in each tenth of its progress, for operators to review.
   pub readonly forecasts: List<Forecast> = [],
+
+  // The last attempt that was handed back. Its run is gone, but its number mustn't be used again.
+  pub readonly released: Holder? = none,
 }
   claim (@percent == 100) == (@status is :succeeded)
   claim if @status is :queued { @run is none }
@@ -70,7 +73,7 @@ pub fn Job.new(take kind: Kind, now: Moment, size: JobSize? = none) -> Job {
 pub fn Job.has_ended(self) -> Bool { @status is :succeeded | :failed | :canceled }
 
 // How many times the job has been claimed.
-pub fn Job.attempts(self) -> Int { @run?.holder.attempt else 0 }
+pub fn Job.attempts(self) -> Int { @run?.holder.attempt else @released?.attempt else 0 }
 
 // The number of this attempt's newest report, or 0 before its first.
 pub fn Job.sequence(self) -> Int { @run?.sequence else 0 }
@@ -227,6 +230,18 @@ pub fn Job.finish(
     @run = Run { ..run, tree: run.tree.after_success(run.heard_at, now) }
   }
 
+  true
+}
+
+// Puts the job back in the queue. Returns false if this repeats the call that put it there, so that
+// a worker can safely retry.
+pub fn Job.release(edit self, holder: Holder) -> Bool {
+  if @status is :queued and @released == holder { return false }
+
+  _ = @run_held_by(holder)
+  @status = :queued
+  @run = none
+  @released = holder
   true
 }
 

@@ -176,6 +176,7 @@ pub fn State.remove_member(edit self, edit tx: Tx, _member_id: Str) {
 // just claimed, and an owner's to cancel it.
 fn is_by_right_hands(was: Job, job: Job, owner: Str, user: Str, now: Moment) -> Bool {
   if job.status is :canceled { return user == owner and job.run == was.run }
+  if job.status is :queued { return was.run?.holder.worker == user }
   run = job.run else return false
   earlier = was.run else return run.holder.worker == user
   run.holder.worker == user
@@ -183,9 +184,12 @@ fn is_by_right_hands(was: Job, job: Job, owner: Str, user: Str, now: Moment) -> 
 }
 
 // A job ends with its newest report, and success only closes the stages that were still open.
+// Handing it back drops the report, and the next attempt is still a later one.
 fn keeps_newest_report(was: Job, job: Job) -> Bool {
-  earlier = was.run else return true
-  run = job.run else return false
+  run = job.run
+    else return job.attempts() == was.attempts() and (was.run is none or job.status is :queued)
+
+  earlier = was.run else return run.holder.attempt > was.attempts()
   match job.status {
     :queued | :running => run == earlier
       or run.holder.attempt > earlier.holder.attempt

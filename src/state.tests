@@ -68,6 +68,27 @@ test "only its holder works on a job, and only its owner cancels it" {
   }
 }
 
+fn handed_back(take job: Job) -> Job {
+  holder = job.run?.holder else panic("it has been claimed")
+  _ = job.release(holder) catch _ { panic("it's running") }
+  job
+}
+
+test "only its holder hands a job back, even once the lease has run out" {
+  held = claimed_by("will", queued_job(), each(start, start - 1h))
+  for user in ["will", "wanda", "ann"] {
+    expect may_change(user, held, handed_back(held)) == (user == "will")
+  }
+}
+
+test "a job that's handed back never uses an attempt's number again" {
+  first = claimed_by("will", queued_job())
+  released = handed_back(first)
+  expect may_change("will", released, claimed_by("will", released))
+  expect not may_change("will", released, first)
+  expect not may_change("will", first, queued_job())
+}
+
 // A job on which Will has sent one report.
 fn after_report(sequence: Int, take stages: List<Reported>) -> Job {
   var job = claimed_by("will", queued_job())
@@ -129,6 +150,15 @@ test "failure leaves the newest report as it is" {
   was = reported(2, 5)
   expect may_change("will", was, finished_after(2, [counting("rows", 5, 10)], :failed))
   expect not may_change("will", was, finished_after(each(2, 3), [counting("rows", 6, 10)], :failed))
+}
+
+test "canceling leaves the newest report as it is" {
+  was = reported(2, 0)
+  for (from, is_kept) in [(copy was, true), (handed_back(was), false)] {
+    var canceled = copy from
+    _ = canceled.cancel(start)
+    expect may_change("ann", was, canceled) == is_kept
+  }
 }
 
 test "only its owner deletes a job, and its input goes with it" {

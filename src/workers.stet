@@ -18,6 +18,7 @@ pub fn add_routes(edit router: http.Router<Text>) {
   })
 
   router.write("POST /work/:id/finish", finish)
+  router.write("POST /work/:id/release", release)
 }
 
 // When the server had opened its data and begun to serve. Setting the date doesn't move it.
@@ -102,4 +103,18 @@ fn finish(worker: Worker, request: Request, id: Str, sent: Finish) -> Response {
 
     http.empty(204)
   })
+}
+
+data Release is Json { attempt: Int }
+
+fn release(worker: Worker, request: Request, id: Str, sent: Release) -> Response {
+  database.write(request, worker.caller, (state, tx) => {
+    save_release(edit state, tx, worker, id, sent.attempt)
+    http.empty(204)
+  })
+}
+
+fn save_release(edit state: State, tx: Tx, worker: Worker, id: Str, attempt: Int) {
+  var work = access.work_on(state, worker, id)
+  if work.job.release(Holder { worker: tx.user_id, attempt }) { work.save(edit state) }
 }

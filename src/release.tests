@@ -1,0 +1,106 @@
+// Scenes in which workers hand jobs back.
+import server/scenarios { Reply, TestClient, anonymous, kill, start, wait }
+import ./clients {
+  appoint, claim_job, finish_job, release_job, send_report, sign_up, start_job, with_server,
+}
+import ./runs { counting, running }
+
+with scenarios
+
+// Ann is an owner, and Wes and Xan are workers.
+fn with_people(scene: fn(TestClient, TestClient, TestClient)) {
+  with_server(() => scene(sign_up("ann"), appoint("wes", "worker"), appoint("xan", "worker")))
+}
+
+fn is_conflict(reply: Reply, code: Str) -> Bool {
+  reply.status() == 409 and reply.text_at("error") == code
+}
+
+test "another worker gets a released job at once, with its id, size and input" {
+  with_people((ann, wes, xan) => {
+    id = ann.post("/jobs", `{"kind":"export","size":5000,"input":{"year": 2026}}`).text_at("id")
+    first = wes.post("/work/claim", `{"kinds":["export"],"lease_seconds":86400}`)
+    expect release_job(wes, id, first.int_at("attempt")).status() == 204
+    seen = ann.get("/jobs/{id}")
+    expect seen.text_at("status") == "queued" and seen.json_at("ended_at") == "null"
+
+    second = claim_job(xan)
+    expect second.text_at("id") == id and second.int_at("size") == 5_000
+    expect second.int_at("input.year") == 2026
+    expect finish_job(xan, id, attempt: second.int_at("attempt")).status() == 204
+    expect ann.get("/jobs/{id}").text_at("status") == "succeeded"
+  })
+}
+
+test "a released job keeps its place, and can be claimed just after a start" {
+  with_people((ann, wes, _) => {
+    (a, b) = (start_job(ann), start_job(ann))
+    expect claim_job(wes).text_at("id") == a
+    expect release_job(wes, a).status() == 204
+    c = start_job(ann)
+    kill()
+    start([])
+    expect List.filled_by(3, _ => claim_job(wes).text_at("id")) == [a, b, c]
+    expect claim_job(wes).status() == 204
+  })
+}
+
+test "only the worker that holds a job can release it" {
+  with_people((ann, wes, xan) => {
+    (id, unclaimed) = (start_job(ann), start_job(ann))
+    _ = claim_job(wes)
+    expect is_conflict(release_job(xan, id), "not_yours")
+    expect is_conflict(release_job(wes, id, 7), "not_yours")
+    expect release_job(ann, id).status() == 403
+    expect release_job(anonymous(), id).status() == 401
+    expect wes.post("/work/{id}/release", `{}`).status() == 400
+    expect release_job(wes, "0".repeat(32)).status() == 404
+    expect ann.get("/jobs/{id}").text_at("status") == "running"
+    expect send_report(wes, id, 1, [running("query")]).json_at("applied") == "true"
+
+    for attempt in [0, 1] {
+      expect is_conflict(release_job(wes, unclaimed, attempt), "not_yours")
+    }
+  })
+}
+
+test "a release can be repeated until the job leaves the queue" {
+  with_people((ann, wes, xan) => {
+    id = start_job(ann)
+    _ = claim_job(wes)
+    expect release_job(wes, id).status() == 204
+    bytes = clients.bytes_on_disk()
+    expect release_job(wes, id).status() == 204
+    expect clients.bytes_on_disk() == bytes
+    expect is_conflict(release_job(xan, id), "not_yours")
+    expect is_conflict(ann.delete("/jobs/{id}"), "not_ended")
+
+    expect ann.post("/jobs/{id}/cancel", "").text_at("status") == "canceled"
+    expect claim_job(xan).status() == 204
+    expect is_conflict(release_job(wes, id), "canceled")
+  })
+}
+
+test "a released attempt's late calls can't touch the next one, and the percentage holds" {
+  with_people((ann, wes, _) => {
+    id = start_job(ann)
+    _ = claim_job(wes)
+    _ = send_report(wes, id, 7, [counting("rows", 6, 10)])
+    wait(1h)  // The lease has run out, but nobody has taken over.
+    expect release_job(wes, id).status() == 204
+    queued = ann.get("/jobs/{id}")
+    expect (queued.int_at("percent"), queued.int_at("attempts")) == (60, 1)
+    expect is_conflict(send_report(wes, id, 8, [counting("rows", 9, 10)]), "not_yours")
+    expect is_conflict(finish_job(wes, id), "not_yours")
+
+    expect claim_job(wes).int_at("attempt") == 2
+    expect send_report(wes, id, 1, [counting("rows", 1, 10)], attempt: 2).int_at("percent") == 60
+    expect is_conflict(send_report(wes, id, 8, [counting("rows", 9, 10)]), "not_yours")
+    expect is_conflict(finish_job(wes, id), "not_yours")
+    expect is_conflict(release_job(wes, id), "not_yours")
+    expect ann.get("/jobs/{id}").int_at("stages.0.done") == 1
+
+    expect finish_job(wes, id, each("succeeded", "failed"), attempt: 2).status() == 204
+    expect is_conflict(release_job(wes, id, 2), "ended")
+  })
+}
