@@ -104,3 +104,23 @@ test "a released attempt's late calls can't touch the next one, and the percenta
     expect is_conflict(release_job(wes, id, 2), "ended")
   })
 }
+
+test "a release sends an event, and the stream stays open" {
+  with_people((ann, wes, xan) => {
+    id = start_job(ann)
+    live = ann.stream("/jobs/{id}/events")
+    expect live.next(1s).text_at("status") == "queued"
+    _ = claim_job(wes)
+    expect live.next(1s).text_at("status") == "running"
+    _ = release_job(wes, id)
+    expect live.next(1s).text_at("status") == "queued"
+    _ = release_job(wes, id)
+    expect live.read_for(5s).is_empty()
+
+    attempt = claim_job(xan).int_at("attempt")
+    expect live.next(1s).text_at("status") == "running"
+    _ = finish_job(xan, id, attempt: attempt)
+    expect live.next(1s).text_at("status") == "succeeded"
+    _ = live.wait_for_close(1s)
+  })
+}

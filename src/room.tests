@@ -2,7 +2,7 @@
 import random
 import tasks
 import server/scenarios { Reply, TestClient, kill, start }
-import ./clients { appoint, claim_job, finish_job, send_report, sign_up, with_server }
+import ./clients { appoint, claim_job, finish_job, release_job, send_report, sign_up, with_server }
 import ./main
 import ./runs { counting }
 
@@ -35,6 +35,21 @@ test "a full room refuses only new jobs, until one is deleted" {
 
     expect ann.delete("/jobs/{id}").status() == 204
     expect List.filled_by(4, _ => queue(bob).status()) == [201, 201, 201, 507]
+  })
+}
+
+test "a full room doesn't refuse a release, and the job keeps its share" {
+  with_server(() => {
+    start(["JOB_ROOM=4000"])
+    (ann, wes, xan) = (sign_up("ann"), appoint("wes", "worker"), appoint("xan", "worker"))
+    ids = List.filled_by(2, _ => queue(ann).text_at("id"))
+    expect is_full(queue(ann))
+    expect claim_job(wes).text_at("id") == ids[0]
+    start(["JOB_ROOM={each(4_000, 1)}"])
+
+    expect release_job(wes, ids[0]).status() == 204
+    expect is_full(queue(ann))
+    expect claim_job(xan).text_at("id") == ids[0]
   })
 }
 

@@ -1,7 +1,8 @@
 // Scenes in which owners say how big their jobs are.
 import server/scenarios { Reply, TestClient, power_loss, start, stored_rows }
 import ./clients {
-  claim_job, finish_job, log_in, seconds_until, send_report, sign_up, start_job, with_server,
+  claim_job, finish_job, log_in, release_job, seconds_until, send_report, sign_up, start_job,
+  with_server,
 }
 import ./report { Count, Name, Reported }
 import ./runs { counting, done, in_turn, running, waiting }
@@ -239,5 +240,33 @@ test "a queued job's expected time follows the history, to the millisecond, and 
     expect desk.look(id).json_at("expected_seconds") == "0.667"
     expect desk.olga.stream("/jobs/{id}/events").next(1s).json_at("expected_seconds") == "0.667"
     expect desk.olga.post("/jobs", `{"kind":"export","size":6}`).json_at("expected_seconds") == "2"
+  })
+}
+
+test "a released job looks like any queued one, and its run is reviewed but not learned from" {
+  with_stages(["query"], desk => {
+    xan = clients.appoint("xan", "worker")
+    for _ in 0..6 { desk.succeed(1_000, [20]) }
+    id = desk.begin(1_000)
+    pass(41)
+    expect ["stalled", "overdue"].map(flag => desk.look(id).json_at(flag)) == ["true", "true"]
+    expect release_job(desk.olga, id).status() == 204
+
+    fields = ["status", "estimate", "stalled", "overdue", "expected_seconds"]
+    for seconds in [0, 3_600] {
+      pass(seconds)
+      (seen, listed) = (desk.look(id), desk.olga.get("/jobs"))
+      expect seen.json_at("stages") == "[]"
+      expect fields.map(field => seen.json_at(field))
+        == [`"queued"`, "null", "false", "false", "20"]
+      expect fields.all(field => listed.json_at("jobs.0.{field}") == seen.json_at(field))
+    }
+
+    attempt = claim_job(xan).int_at("attempt")
+    pass(100)
+    expect finish_job(xan, id, attempt: attempt).status() == 204
+    expect desk.expected(1_000) == "20"
+    expect desk.look(desk.claimed(1_000)).int_at("estimate.runs") == 6
+    expect desk.olga.get("/accuracy/export").int_at("runs") == 7
   })
 }
