@@ -1,7 +1,7 @@
 // Scenes in which the server is down while workers hold jobs.
 import random
 import server/scenarios { Reply, TestClient, kill, move_clock, start, wait }
-import ./clients { appoint, claim_job, send_report, sign_up, start_job, with_server }
+import ./clients { appoint, claim_job, release_job, send_report, sign_up, start_job, with_server }
 import ./runs { counting }
 
 with scenarios
@@ -38,7 +38,13 @@ test "after an outage, a job's worker has a lease's length in which to report" {
   })
 }
 
-data Held { id: Text, attempt: Int = 0, lease: Duration = 0s, silent_for: Duration = 0s }
+data Held {
+  id: Text,
+  attempt: Int = 0,
+  is_released: Bool = false,
+  lease: Duration = 0s,
+  silent_for: Duration = 0s,
+}
 
 // Time passes in whole minutes and leases end between them, so the requests' own time can't matter.
 test "a claim gets the oldest job whose worker has had its chance, whatever the outages" (
@@ -48,9 +54,9 @@ test "a claim gets the oldest job whose worker has had its chance, whatever the 
     (ann, wes) = (sign_up("ann"), appoint("wes", "worker"))
     var rng = random.new(seed), uptime = 0s
     var jobs = List.filled_by(4, _ => Held { id: start_job(ann) })
-    for step in 1..=40 {
+    for step in 1..=44 {
       var passed = 0s
-      match rng.below(10) {
+      match rng.below(11) {
         0 | 1 => {
           passed = 1m * rng.below(30)
           kill()
@@ -71,14 +77,27 @@ test "a claim gets the oldest job whose worker has had its chance, whatever the 
         5 => {
           edit job = jobs[rng.below(4)]
           if job.attempt == 0 { continue }
-          expect send_report(wes, job.id, step, [], job.attempt).json_at("applied") == "true"
-          job.silent_for = 0s
+          reply = send_report(wes, job.id, step, [], job.attempt)
+          if job.is_released {
+            expect reply.text_at("error") == "not_yours"
+          } else {
+            expect reply.json_at("applied") == "true"
+            job.silent_for = 0s
+          }
+        }
+        6 => {
+          edit job = jobs[rng.below(4)]
+          expect release_job(wes, job.id, job.attempt - 1).text_at("error") == "not_yours"
+          if job.attempt == 0 { continue }
+          expect release_job(wes, job.id, job.attempt).status() == 204
+          job.is_released = true
         }
         else => {
           lease = 30s + 1m * rng.below(20)
           claimed = claim_for(wes, lease)
           oldest = jobs.find_where(job => {
             job.attempt == 0
+              or job.is_released
               or (job.silent_for > job.lease and (uptime > job.lease or uptime >= 10m))
           })
 

@@ -1,5 +1,6 @@
 // Scenes in which workers hand jobs back.
-import server/scenarios { Reply, TestClient, anonymous, kill, start, wait }
+import tasks
+import server/scenarios { Reply, TestClient, anonymous, day, kill, power_loss, start, wait }
 import ./clients {
   appoint, claim_job, finish_job, release_job, send_report, sign_up, start_job, with_server,
 }
@@ -122,5 +123,79 @@ test "a release sends an event, and the stream stays open" {
     _ = finish_job(xan, id, attempt: attempt)
     expect live.next(1s).text_at("status") == "succeeded"
     _ = live.wait_for_close(1s)
+  })
+}
+
+test "a released job outlasts its worker's account, and goes with its owner's" {
+  with_people((ann, wes, xan) => {
+    id = start_job(ann)
+    _ = claim_job(wes)
+    _ = release_job(wes, id)
+    expect wes.delete("/me").status() == 204
+    power_loss()
+    start([])
+    wait(day)
+    expect ann.get("/jobs/{id}").text_at("status") == "queued"
+
+    expect ann.call("DELETE", "/me", `{"password":"ann password"}`).status() == 204
+    wait(1s)  // A background task deletes her jobs.
+    expect claim_job(xan).status() == 204
+  })
+}
+
+test "whatever fails, a release that was acknowledged stays, and one that wasn't can be retried" {
+  with_people((ann, wes, xan) => {
+    id = ann.post("/jobs", `{"kind":"export","input":2026}`).text_at("id")
+    _ = claim_job(wes)
+    released = simulate(() => release_job(wes, id))
+    if released.end is not :status(204) { expect release_job(wes, id).status() == 204 }
+
+    power_loss()
+    start([])
+    claimed = claim_job(xan)
+    expect claimed.text_at("id") == id and claimed.int_at("input") == 2026
+    expect claimed.int_at("attempt") == 2
+  })
+}
+
+test "when a release races a takeover, the new holder keeps the job" {
+  with_people((ann, wes, xan) => {
+    id = start_job(ann)
+    _ = claim_job(wes)
+    wait(11m)
+    (released, claimed) =
+      simulate(only: [], () => { tasks.all(() => release_job(wes, id), () => claim_job(xan)) })
+
+    expect released.status() == 204 or is_conflict(released, "not_yours")
+    expect claimed.int_at("attempt") == 2 and claim_job(wes).status() == 204
+    expect finish_job(xan, id, attempt: 2).status() == 204
+  })
+}
+
+test "when a release races a finish, just one wins" {
+  with_people((ann, wes, _) => {
+    id = start_job(ann)
+    _ = claim_job(wes)
+    (released, finished) = simulate(only: [], () => {
+      tasks.all(() => release_job(wes, id).status(), () => finish_job(wes, id).status())
+    })
+
+    ending = (released, finished, ann.get("/jobs/{id}").text_at("status"))
+    expect ending == (204, 409, "queued") or ending == (409, 204, "succeeded")
+  })
+}
+
+test "when a release races a cancel, the job stays canceled" {
+  with_people((ann, wes, xan) => {
+    id = start_job(ann)
+    _ = claim_job(wes)
+    (released, canceled) = simulate(only: [], () => {
+      tasks.all(() => release_job(wes, id), () => ann.post("/jobs/{id}/cancel", ""))
+    })
+
+    expect released.status() == 204 or is_conflict(released, "canceled")
+    expect canceled.status() == 200 and claim_job(xan).status() == 204
+    seen = ann.get("/jobs/{id}")
+    expect seen.text_at("status") == "canceled" and seen.int_at("attempts") == 1
   })
 }
