@@ -91,6 +91,9 @@ pub fn Job.is_claimable(self, now: Moment, uptime: Duration) -> Bool {
     run.heard_at + run.lease <= now and (uptime >= run.lease or uptime >= 10m)
   }
 
+  // A queued job waits for neither, even if it was handed back.
+  claim result or @status is not :queued
+
   if @has_ended() { return false }
   run = @run else return true
   run.lease_ends_at() <= now and run.grace() <= uptime
@@ -231,6 +234,11 @@ pub fn Job.finish(
   }
 
   true
+}
+
+// Whether this is `was` back in the queue, with no stages or estimate and nothing else lost.
+pub spec fn Job.is_handed_back(self, was: Job) -> Bool {
+  identical(self, Job { ..was, status: :queued, run: none, released: was.run?.holder })
 }
 
 // Puts the job back in the queue. Returns false if this repeats the call that put it there, so that

@@ -252,6 +252,14 @@ pub State is saved_state.Stored {
       tx.keeps_rule("only its holder works on a job, and only its owner cancels it", right_hands)
     proved require kept_right_hands
 
+    queued_stays = all_edits(before, after, (was, job, _) => {
+      was.status is not :queued or job.status is :running | :canceled
+    })
+
+    kept_queued_stays =
+      tx.keeps_rule("a queued job stays queued until it's claimed or canceled", queued_stays)
+    proved require kept_queued_stays
+
     // A job ends with the stages that it had, so this limits those in the history too.
     stages_fit = all_edits(before, after, (_, job, _) => {
       job.status is not :running or (job.run?.tree.count_substages() else 0) <= max_stages

@@ -89,6 +89,15 @@ test "a job that's handed back never uses an attempt's number again" {
   expect not may_change("will", first, queued_job())
 }
 
+test "a queued job stays queued until it's claimed or canceled" {
+  queued = each(queued_job(), handed_back(claimed_by("will", queued_job())))
+  var job = claimed_by("will", queued)
+  expect may_change("will", queued, job)
+  holder = Holder { worker: "will", attempt: job.attempts() }
+  _ = job.finish(holder, each(Outcome.all), none, start)
+  expect not may_change("will", queued, job)
+}
+
 // A job on which Will has sent one report.
 fn after_report(sequence: Int, take stages: List<Reported>) -> Job {
   var job = claimed_by("will", queued_job())

@@ -115,6 +115,26 @@ fn release(worker: Worker, request: Request, id: Str, sent: Release) -> Response
 }
 
 fn save_release(edit state: State, tx: Tx, worker: Worker, id: Str, attempt: Int) {
+  spec sender = Holder { worker: tx.user_id, attempt }
+
+  // The holder of a running job is never refused, and nor is a repeat while it's queued. Anyone
+  // else is.
+  claim succeeds
+    == ((old state).saved_job(id) is some(was)
+      and ((was.status is :running and was.run?.holder == sender)
+        or (was.status is :queued and was.released == sender)))
+
+  // The job is saved as queued, with its owner and input. A repeat or a refusal changes nothing.
+  claim if succeeds and (old state).saved_job(id) is some(was) and was.status is :running {
+    state.saved_job(id) is some(job)
+      and job.is_handed_back(was)
+      and state.jobs.differs_only_at(old state.jobs, id)
+      and state.jobs.row(id)?.owner == (old state).jobs.row(id)?.owner
+      and identical(state.inputs, (old state).inputs)
+  } else {
+    identical(state, old state)
+  }
+
   var work = access.work_on(state, worker, id)
   if work.job.release(Holder { worker: tx.user_id, attempt }) { work.save(edit state) }
 }
