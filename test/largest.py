@@ -66,6 +66,10 @@ def finish(worker, job):
     call(worker, "POST", f"/work/{job}/finish", body, 204)
 
 
+def release(worker, job, attempt=1):
+    call(worker, "POST", f"/work/{job}/release", {"attempt": attempt}, 204)
+
+
 def check_largest_trees(owner, worker):
     """Fills a kind's history with them, and returns a job that's on its last group."""
     for run in range(22):
@@ -128,6 +132,14 @@ def check_sizes(owner, worker):
         report(worker, claim(worker, "sized")["id"], 1, [{"name": "0" * 100, "state": "running"}])
     assert [each["status"] for each in call(owner, "GET", "/jobs?limit=200")["jobs"]] == ["running"] * 200
 
+    # The job with the largest tree is handed back, over and over.
+    for attempt in range(1, 201):
+        release(worker, job, attempt)
+        claimed = claim(worker, "sized")
+        assert (claimed["id"], claimed["attempt"]) == (job, attempt + 1), claimed
+    again = call(owner, "GET", f"/jobs/{job}")
+    assert again["stages"] == [] and again["percent"] == seen["percent"], again
+
 
 def check_most_jobs(worker):
     """One owner's 1,000 jobs are done by 16 workers at once, and fill a kind's reviews."""
@@ -157,13 +169,13 @@ def check_most_jobs(worker):
 
 
 def check_full_room(worker):
-    """Five accounts try to queue 80 MB on a server of 128 MB, and 20 running jobs still finish."""
-    for _ in range(20):
+    """Five accounts try to queue 80 MB on a server of 128 MB, and running jobs can still be released or finished."""
+    for _ in range(21):
         call(worker, "POST", "/jobs", {"kind": "real"}, 201)
-    running = [claim(worker, "real")["id"] for _ in range(20)]
+    running = [claim(worker, "real")["id"] for _ in range(21)]
 
     junk = {"kind": "junk", "input": "i" * 15_998}
-    fitting = ((128 << 20) // 4 - 20 * 2000) // 18_000
+    fitting = ((128 << 20) // 4 - 21 * 2000) // 18_000
     owners = [call(None, "POST", "/join", {"name": f"junk{i}", "password": PASSWORD})["token"] for i in range(5)]
     for account, owner in enumerate(owners):
         for sent in range(account * 1000, account * 1000 + 1000):
@@ -176,6 +188,7 @@ def check_full_room(worker):
     too_many = {"error": "conflict", "message": "You have 1,000 jobs. Delete some that have ended."}
     assert call(owners[0], "POST", "/jobs", junk, 409) == too_many
 
+    release(worker, running.pop())
     for job in running:
         report(worker, job, 1, [{"name": f"stage {i}", "state": "running"} for i in range(50)])
         finish(worker, job)
