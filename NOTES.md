@@ -98,4 +98,5 @@ None.
 - If a worker claims with an `idempotency-key`, that reply is kept for a day with the job's input,
   even if the job or its owner is deleted. Only that worker can ask for it again.
 - An event stream's last event has the id `end`, and reconnecting with that id gets 410. An owner
-  may have 100 streams open.
+  may have 100 streams open. An event shows the job as it is by then, so one that's claimed just
+  after a release may go from `running` to `running`, with one more attempt.

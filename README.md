@@ -48,7 +48,7 @@ frees its share.
 
 The room doesn't count a job's stages or its worker's message, the history and reviews of earlier
 runs, accounts and sessions, or the replies that are kept for idempotency keys. Those can still fill
-the memory, and once three quarters of it is in use, a report or a finish can get 507 too. So keep
+the memory, and once three quarters of it is in use, a worker's calls can get 507 too. So keep
 the room well under the memory limit. A kind whose jobs have sizes can keep 260 runs and not 20: a
 server with that many of the largest trees took 176 MB.
 
@@ -67,6 +67,7 @@ server with that many of the largest trees took 176 MB.
 | Workers | `POST /work/claim` | Takes `kinds` and `lease_seconds` (600). Returns the oldest job's `id`, `kind`, `attempt` and any `size` and `input`, or 204 |
 | | `POST /work/:id/reports` | Takes `attempt`, `sequence` and `stages` |
 | | `POST /work/:id/finish` | Takes `attempt`, `outcome` (`succeeded` or `failed`) and a `message` for the owner, if any |
+| | `POST /work/:id/release` | Takes `attempt`, and hands the job back to the queue. Returns 204 |
 | Operators | `PUT /members/:name/role` | Sets a `role`: `owner`, `worker` or `operator`. Each includes those before it |
 | | `GET /accuracy` | The kinds that have succeeded |
 | | `GET /accuracy/:kind` | How often jobs finished in range, and the median error and width of range, in all and for each tenth of progress |
@@ -102,6 +103,13 @@ sends no event.
 - If the server is down, keep trying. Once it's back, nobody can take your job for your lease's
   length or ten minutes, whichever is shorter, even if the lease ran out before the outage.
   Meanwhile other workers' claims pass over it.
+- If you have to shut down, stop work and release the job. Failing it would end it for good, and
+  falling silent makes its owner wait out your lease. A released job keeps its place by age, and any
+  worker may claim it at once, so stop claiming first or you may get it back. Nothing limits
+  releases, so fail a job that no worker could do.
+- A released job starts afresh, as a new `attempt` with no stages, and its run isn't learned from.
+  Its percentage holds until the work catches up. It's safe to repeat a release: that gets 204 while
+  the job is still queued, and is otherwise refused as a report would be.
 - Stop at a 403, a 404, or a 409 whose `error` is `canceled`, `ended` or `not_yours`.
 
 ## How the numbers are made
@@ -164,11 +172,14 @@ as a day. No pause is shortened.
 Proved of what's saved, for every route:
 
 - A job's percentage never falls, and is 100 exactly when the job has succeeded.
-- A report is replaced only by one with a higher number, or by a later attempt. Failing or canceling
-  leaves it as it is. Success keeps its stages and marks them done, and takes an open one's count to
-  its total.
+- A report is replaced only by one with a higher number, or by a later attempt, and is dropped only
+  when the job is handed back. Failing or canceling leaves it as it is. Success keeps its stages and
+  marks them done, and takes an open one's count to its total.
 - A job that has ended never changes. Only its owner cancels or deletes it, only the worker who
-  holds it reports on it or finishes it, and nobody takes it over while their lease runs.
+  holds it reports on it, finishes it or hands it back, and nobody takes it over while their lease
+  runs.
+- A queued job, such as one that was handed back, stays queued until it's claimed, or its owner
+  cancels or deletes it. Its next attempt has a higher number than its last.
 - No report or takeover leaves a job with more than 2,000 stages.
 - No new job takes the kept jobs past the room. That uses the store's total of their inputs' sizes,
   and that each input adds its true size to it is only tested.
@@ -179,6 +190,9 @@ Proved of the functions that the routes call:
   job would have over 2,000 stages. A late or repeated one changes nothing. A newer one is saved
   with just the names, states and counts that it sent, in their order. A stage that it calls done,
   with no counts or substages, is closed as at success.
+- A release is accepted just from a running job's holder, or as a repeat of the job's latest release
+  while it's queued. The job is saved as queued, with no stages or estimate, and keeps its owner,
+  kind, size, input and percentage. A repeat or a refusal changes nothing.
 - A report ends the pause of just those stages whose state, counts or substages it changes, so a
   heartbeat or a sibling's progress can't hide a stall. A running stage's pause is recorded when it
   ends. The pause that's recorded for a stage that ran between two reports is only tested.
@@ -233,6 +247,8 @@ Only tested:
   have to hold, with a median error under 10% of the job's length, and a median width under 100%.
 - The accuracy figures, roles and sign-in, event streams, which job a worker gets, that a report
   renews its lease, and surviving races, crashes and disk faults.
+- That a released job is handed out at once and in its place, even after a restart, and that its run
+  is reviewed but not learned from.
 - The settings, the join code, that the room refuses only a new job that doesn't fit, and measuring
   how long the server has been up.
 - The largest sizes, and a full room in 128 MB, at which test/largest.py runs the built server.
