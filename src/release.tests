@@ -161,8 +161,8 @@ test "whatever fails, a release that was acknowledged stays, and one that wasn't
 test "when a release races a takeover, the new holder keeps the job" {
   with_people((ann, wes, xan) => {
     id = start_job(ann)
-    _ = claim_job(wes)
-    wait(11m)
+    _ = wes.post("/work/claim", `{"kinds":["export"],"lease_seconds":1}`)
+    wait(2s)
     (released, claimed) =
       simulate(only: [], () => { tasks.all(() => release_job(wes, id), () => claim_job(xan)) })
 
