@@ -173,53 +173,62 @@ Proved of what's saved, for every route:
 
 - A job's percentage never falls, and is 100 exactly when the job has succeeded.
 - A report is replaced only by one with a higher number, or by a later attempt, and is dropped only
-  when the job is handed back. Failing or canceling leaves it as it is. Success keeps its stages and
-  marks them done, and takes an open one's count to its total.
-- A job that has ended never changes. Only its owner cancels or deletes it, only the worker who
-  holds it reports on it, finishes it or hands it back, and nobody takes it over while their lease
-  runs.
+  when the job is handed back. Failing or canceling leaves it as it is. Success keeps its stages,
+  marks them done, and raises each unfinished one's count to its total.
+- A job that has ended never changes.
+- Only a job's owner cancels or deletes it. Only the worker who holds it reports on it, finishes it
+  or hands it back.
+- Nobody takes a job over while its lease runs. That the lease is as long as the worker asked, and
+  that each new report renews it, is only tested.
 - A queued job, such as one that was handed back, stays queued until it's claimed, or its owner
   cancels or deletes it. Its next attempt has a higher number than its last.
 - No report or takeover leaves a job with more than 2,000 stages.
-- No new job takes the kept jobs past the room. That uses the store's total of their inputs' sizes,
-  and that each input adds its true size to it is only tested.
+- No new job takes the kept jobs past the room. That each job counts as 2,000 bytes plus its input
+  is only tested.
 
-Proved of the functions that the routes call:
+Proved of reports and releases:
 
-- A report that has passed validation isn't refused if it's from a running job's holder, unless the
-  job would have over 2,000 stages. A late or repeated one changes nothing. A newer one is saved
-  with just the names, states and counts that it sent, in their order. A stage that it calls done,
-  with no counts or substages, is closed as at success.
+- A valid report from a running job's holder is accepted, unless the job would have over 2,000
+  stages. A late or repeated one changes nothing. A newer one is saved with just the names, states
+  and counts that it sent, in their order. A stage that it sends as just `done` keeps its counts and
+  substages, and is finished as it would be at success.
 - A release is accepted just from a running job's holder, or as a repeat of the job's latest release
   while it's queued. The job is saved as queued, with no stages or estimate, and keeps its owner,
   kind, size, input and percentage. A repeat or a refusal changes nothing.
-- A report ends the pause of just those stages whose state, counts or substages it changes, so a
-  heartbeat or a sibling's progress can't hide a stall. A running stage's pause is recorded when it
-  ends. The pause that's recorded for a stage that ran between two reports is only tested.
-- The view that's built for an owner has the saved percentage, status and stages. A stage is flagged
-  exactly when it and its job are running, none of its substages is, and its pause is over its
-  limit. The job is flagged exactly when a stage is, or it has stalled in that way itself.
-- That limit is exactly the one that's described above, from the stage's own history as the owner
-  looks: the stages with the same path of names, in the runs that the job goes by, apart from those
-  that are marked as left waiting. For a sized job, that's the nearest band's pauses, stretched. A
-  job with no size has them all, as they were.
-- A job goes by at most 20 runs, all saved under its kind. With no size, or no sized run to go by,
-  they're the last 20. Otherwise they're all sized, and include all of its own band's, so long as
-  that keeps no more than 20. Which other bands' runs fill the rest is only tested, and so is which
-  runs are kept, under which kind and size, and that a size's band is its number of digits.
-- Once a stage's history has a pause from its job's band, its flag is the same with or without all
-  the runs from outside that band.
-- Success marks just the stages that were waiting, and a marked run neither raises nor hides that
-  stage's flag, as long as the job's other earlier runs are the same.
-- So a running job in which every limit has passed is flagged, and no stage is flagged within ten
-  seconds of a change.
-- An owner's lookup finds their own job, and no other. Showing, canceling or deleting a job gives
-  the same reply or refusal whether or not another owner's job exists. That leaves out the history:
-  a job that succeeds shows in the estimates and stalls of everyone's jobs of its kind. It also
-  leaves out the room, whose refusals show how much everyone has stored in all. That the list of
-  jobs and the event stream give nothing away is only tested, and how long a reply takes isn't
-  checked.
-- An estimate that's adjusted for showing has no time in the past.
+
+Proved of stalls:
+
+- A report ends the pause of just those stages whose state, counts or substages it changes. So a
+  report with no news, or a sibling's progress, can't hide a stall. A running stage's pause is
+  recorded when it ends. The pause of a stage that ran wholly between two reports is only tested.
+- A stage is flagged exactly when it and its job are running, none of its substages is, and its
+  pause is over its limit. The job is flagged exactly when a stage is, or when it has paused too
+  long itself with no stage running. So a running job is flagged once every limit has passed, and no
+  stage is flagged within ten seconds of a change.
+- The limit is exactly the one under "How the numbers are made" and "Sizes". It comes from the
+  stages with the same path of names in the job's history, as that is when the owner looks.
+- That history is at most 20 of the runs that are saved for the job's kind. If the job has a size,
+  and its kind has a sized run, they all have sizes. They then include all of its own band's, so
+  long as that band has no more than 20.
+- Once a stage's history has a pause from its job's band, runs from other bands don't change its
+  flag.
+- Success marks just the stages that were still waiting. In a later job, a run with that mark
+  neither raises nor hides the stage's flag, though it still takes one of the 20 places.
+
+These take the saved runs as given. It's only tested that the right runs are saved, with their true
+kind, size, pauses and marks, that the newest runs and the nearest bands are chosen first, and that
+a size's band is its number of digits.
+
+Proved of what an owner sees:
+
+- A job is shown with its saved percentage, status and stages.
+- Looking up a job finds the owner's own, and no other. Showing, canceling or deleting a job gives
+  the same reply or refusal whether or not another owner's job exists. That the list of jobs and the
+  event stream give nothing away is only tested, and how long a reply takes isn't checked. Two
+  things are shared on purpose: a job that succeeds affects the estimates and stalls of everyone's
+  jobs of its kind, and the room's refusals show how much everyone has stored in all.
+- Bringing an estimate up to date leaves none of its finishing times in the past. That this is done
+  each time an owner looks is only tested.
 
 The proofs are about calls that return, so they don't rule out a panic, or a 507 when memory or the
 disk is full, and they take the store's word for what its tables do. They stop at HTTP: reading and
@@ -233,20 +242,21 @@ that check.
 
 Only tested:
 
-- The time that each stage is charged, the weights, the percentage and the estimate. On drawn runs
-  (src/drawn.tests) with up to 20 earlier ones, with sizes and without, they have to agree with
-  slow, plain versions (src/plain_*.tests). That catches a slip in the code, but not a poor
-  formula. For that there are simulated exports: with five or more earlier runs, 85% of ranges have
-  to hold the real finish, and the percentage has to be within 4 points of the time that has passed,
-  on average. And a drawn job that repeats an earlier one has to show its true percentage and
-  likely finish as each of its top stages ends, as does one of equal steps that are renamed or
-  announced one at a time (src/repeat.tests).
+- The time that each stage is charged, the weights, the percentage and the estimate, and which
+  earlier runs they're worked out from. On drawn (randomly made) runs with up to 20 earlier ones,
+  with sizes and without, they have to agree with slow, plain versions (src/drawn.tests and
+  src/plain_*.tests). That catches a slip in the code, but not a poor formula. For that there are
+  simulated exports: with five or more earlier runs, 85% of ranges have to hold the real finish, and
+  the percentage has to be within 4 points of the time that has passed, on average. And a drawn job
+  that repeats an earlier one has to show its true percentage and likely finish as each of its top
+  stages ends, as does one of equal steps that are renamed or announced one at a time
+  (src/repeat.tests).
 - Scaling by size, and `expected_seconds`. Drawn lines have to be learned exactly, even with one
   freak among ten runs, and a drawn job that's repeated at a new size has to show its true
   percentage and finish. Over simulated exports of sizes from 100 to 99,999, 85% of the first ranges
   have to hold, with a median error under 10% of the job's length, and a median width under 100%.
-- The accuracy figures, roles and sign-in, event streams, which job a worker gets, that a report
-  renews its lease, and surviving races, crashes and disk faults.
+- The accuracy figures, roles and sign-in, event streams, which job a worker gets, and surviving
+  races, crashes and disk faults.
 - That a released job is handed out at once and in its place, even after a restart, and that its run
   is reviewed but not learned from.
 - The settings, the join code, that the room refuses only a new job that doesn't fit, and measuring
