@@ -1,0 +1,126 @@
+// Scenes in which a worker sends timed reports, and the owner reads the numbers after each.
+import time
+import server/scenarios { TestClient, power_loss, start }
+import ./clients { claim_job, finish_job, log_in, send_report, start_job, with_server }
+import ./report { Count, Reported }
+import ./runs { counting, done, waiting }
+
+with scenarios
+
+// A worker's reports, and when it succeeds. Times are from the claim.
+data Script { reports: List<(Duration, List<Reported>)>, end: Duration = 10s }
+
+// What the owner sees after a report: the percentage, and the times from then to the finish.
+data Shown { percent: Int, earliest: Duration, left: Duration, latest: Duration }
+
+// Olga owns these jobs and does them too.
+type Desk { olga: TestClient, size: Int? }
+
+// Each scene is tried with sizes and without. The server's clock moves only as a script says.
+fn with_desk(scene: fn(Desk)) {
+  size: Int? = each(none, 1_000)
+  with_server(() => {
+    olga = log_in("olga")
+    scenarios.main_host().set_clock_speed(0)
+    scene(Desk { olga, size })
+  })
+}
+
+// Runs a job, and calls `look` with its id after each report.
+fn Desk.run(self, script: Script, look: fn(Str)) {
+  id = start_job(@olga, size: @size)
+  expect claim_job(@olga).text_at("id") == id
+  var now = 0s
+  for i, (at, stages) in script.reports {
+    scenarios.move_clock(at - now)
+    now = at
+    expect send_report(@olga, id, i + 1, stages).json_at("applied") == "true"
+    look(id)
+  }
+
+  scenarios.move_clock(script.end - now)
+  expect finish_job(@olga, id).status() == 204
+}
+
+fn Desk.learn(self, script: Script, times: Int = 3) {
+  for _ in 0..times {
+    @run(script, _ => {})
+  }
+}
+
+fn Desk.watch(self, script: Script) -> List<Shown> {
+  var shown = List<Shown>()
+  @run(script, id => {
+    seen = @olga.get("/jobs/{id}")
+    times = ["made_at", "earliest", "likely", "latest"].map(field => {
+      time.parse(seen.text_at("estimate.{field}")) else panic("it isn't a time")
+    })
+
+    shown.push(Shown {
+      percent: seen.int_at("percent"),
+      earliest: times[1] - times[0],
+      left: times[2] - times[0],
+      latest: times[3] - times[0],
+    })
+  })
+
+  shown
+}
+
+// Checks the percentage and the likely time left after each report. Each write moves the server's
+// clock by some microseconds, which can round a percentage down.
+fn Desk.expect_numbers(self, script: Script, wanted: [(Int, Duration)]) {
+  shown = @watch(script)
+  expect shown.size == wanted.size
+  for i, (percent, left) in wanted {
+    expect percent - 1 <= shown[i].percent <= percent
+    expect left - 10ms <= shown[i].left <= left + 10ms
+  }
+}
+
+// It scans for a second, with this total for `copy`, and then copies 900 items.
+fn export(first_total: Count) -> Script {
+  to_copy = Reported { ..waiting("copy"), total: first_total }
+  Script {
+    reports: [
+      (0s, [counting("scan", 0, 10), to_copy]),
+      (500ms, [counting("scan", 5, 10), to_copy]),
+      (1s, [done("scan"), counting("copy", 0, first_total)]),
+      (2s, [done("scan"), counting("copy", 100, 900)]),
+      (5s, [done("scan"), counting("copy", 400, 900)]),
+      (9s, [done("scan"), counting("copy", 800, 900)]),
+    ],
+  }
+}
+
+const true_of_export: List<(Int, Duration)> = [
+  (0, 10s),
+  (5, 9500ms),
+  (10, 9s),
+  (20, 8s),
+  (50, 5s),
+  (90, 1s),
+]
+
+fn empty_export() -> Script { Script { reports: export(0).reports[..3], end: 1s } }
+
+test "a total that usually starts at 0 counts as no total, even after a restart" {
+  with_desk(desk => {
+    desk.learn(export(0))
+    power_loss()
+    start([])
+    desk.expect_numbers(export(0), true_of_export)
+
+    var totals = List<Int>()
+    desk.run(export(0), id => totals.push(desk.olga.get("/jobs/{id}").int_at("stages.1.total")))
+    expect totals == [0, 0, 0, 900, 900, 900]
+  })
+}
+
+test "a total of 0 is believed unless most earlier runs started with one" {
+  with_desk(desk => {
+    desk.learn(export(900))
+    desk.learn(export(0), times: each(0, 3))
+    desk.expect_numbers(empty_export(), [(0, 1s), (50, 500ms), (99, 0s)])
+  })
+}
