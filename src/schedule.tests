@@ -1,0 +1,107 @@
+// Draws jobs that count their items, and do them at the same even pace in every run. However the
+// worker reports, the true percentage and finish are then known without any formula.
+import random { Rng }
+import ./drawn
+import ./estimate
+import ./history
+import ./lessons { Lesson }
+import ./progress
+import ./report { Count, Phase, Reported }
+import ./runs { at }
+import ./sizes { JobSize }
+import ./stage
+
+// A stage of one run. Each of its items takes `pace` seconds.
+data Task {
+  items: Count,
+  pace: Int,
+
+  // The total that the worker gives before this second of the job.
+  guess: Count? = none,
+  guessed_until: Int = 0,
+}
+
+fn Task.seconds(self) -> Int { @items * @pace }
+
+// The tasks run in turn.
+fn length(tasks: [Task]) -> Int { tasks.sum(task => task.seconds()) }
+
+fn draw_tasks(edit rng: Rng) -> List<Task> {
+  List.filled_by(1 + rng.below(4), _ => Task { items: 1 + rng.below(6), pace: 1 + rng.below(4) })
+}
+
+fn report_at(tasks: [Task], second: Int) -> List<Reported> {
+  List.filled_by(tasks.size, i => {
+    (task, elapsed) = (tasks[i], second - length(tasks[..i]))
+    state: Phase = if elapsed < 0 {
+      :waiting
+    } else if elapsed < task.seconds() {
+      :running
+    } else {
+      :done
+    }
+
+    Reported {
+      name: "task {i}",
+      state,
+      done: (elapsed / task.pace).clamp(0, task.items),
+      total: if second < task.guessed_until { task.guess } else { task.items },
+    }
+  })
+}
+
+// How many seconds of the job had passed when its latest item was done.
+fn seconds_counted(tasks: [Task], second: Int) -> Int {
+  var seconds = 0
+  for i, sent in report_at(tasks, second) { seconds += sent.done * tasks[i].pace }
+  seconds
+}
+
+// What the owner is told after a report.
+data Told { percent: Int, finish: Moment? }
+
+// Reports each second, and returns what the owner was told each time, and the run.
+fn run(tasks: [Task], size: JobSize?, earlier: [Lesson]) -> (List<Told>, Lesson) {
+  var tree = stage.root(at(0)), percent = 0, told = List<Told>()
+  end = length(tasks)
+  for second in 0..=end {
+    stages = report_at(tasks, second)
+    report.validate(stages)
+    tree = tree.after_report(stages, at(max(second - 1, 0)), at(second))
+    compared = history.compare(tree, size, earlier)
+    percent = progress.steady_percent(percent, progress.fraction_done(compared))
+    told.push(Told { percent, finish: estimate.of_job(compared, at(second))?.likely })
+  }
+
+  (told, Lesson(tree.after_success(at(end), at(end)), size))
+}
+
+fn expect_true_finish(tasks: [Task], told: Told) {
+  finish = told.finish else panic("there's history to go by")
+  expect (finish - at(length(tasks))).float_seconds().abs() < 0.001
+}
+
+// The numbers have to be true at the start, and as each item is done.
+fn expect_truth(tasks: [Task], told: [Told]) {
+  for second, each in told {
+    if seconds_counted(tasks, second) != second { continue }
+    expect each.percent == min(100 * second / length(tasks), 99)
+    expect_true_finish(tasks, each)
+  }
+}
+
+test "a job on schedule gets true numbers, however long its totals usually stay at 0" (seed: u64) {
+  var rng = random.new(seed), earlier = List<Lesson>()
+  var tasks = draw_tasks(edit rng)
+  (size, starts_at_zero) = (drawn.size(edit rng), tasks.map(_ => rng.chance(0.7)))
+  for _ in 0..5 {
+    for i in 0..tasks.size {
+      tasks[i].guess = if starts_at_zero[i] { 0 } else { none }
+      tasks[i].guessed_until = 1 + rng.below(length(tasks[..i]) + tasks[i].pace)
+    }
+
+    (told, lesson) = run(tasks, size, earlier)
+    if not earlier.is_empty() { expect_truth(tasks, told) }
+    earlier.push(lesson)
+  }
+}
