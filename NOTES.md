@@ -21,8 +21,7 @@ None.
 9. A run that succeeds with a stage waiting in its newest report adds no pause to its history.
 10. Once a stage has a pause on record in my job's band, no job outside that band can raise or hide
     its stall flag, however many there are.
-11. A kind whose jobs never have a size gets the same percentages, estimates and stalls as it did
-    before there were sizes.
+11. Sizes play no part in the percentages, estimates and stalls of a kind whose jobs never have one.
 12. Only the worker that holds my job can hand it back.
 13. A job that's handed back is never lost. It stays queued, through restarts, until it's claimed,
     or I cancel it or delete my account.
@@ -57,6 +56,8 @@ None.
   change, it's far too low until half of the runs have the new ones.
 - Stages that run side by side, or between two reports, share that time evenly.
 - A running stage with no total is credited by its history, up to 90% of its weight.
+- A total "usually starts at 0" if it did in over half of the runs that had that stage, even if the
+  stage was first listed with no total.
 - An earlier run's time on stages that are now missing is shared among their siblings that it didn't
   have, and a stage with no history weighs its usual share. If that's nothing, it weighs the average
   of its siblings that have a history.

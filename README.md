@@ -118,6 +118,8 @@ sends no event.
   items. A stage with substages weighs their sum, and the time that it usually spends outside them.
   It allows for stages that most of those runs discovered later, even under other names, and totals
   that grew. If more work turns up anyway, it holds until the work catches up.
+- **A total of 0** counts as no total until its stage is done, if that stage's total usually starts
+  at 0. Otherwise it's believed. Owners always see the total that was sent.
 - **The range** comes from how long the rest would take at each earlier run's pace, blended with
   this run's. For each stage it takes the middle 80%, and adds a margin that shrinks with more runs.
 - **A stall** is a pause of over twice the stage's longest in earlier runs, leaving out the worst

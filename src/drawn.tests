@@ -65,6 +65,7 @@ fn new_stage(edit rng: Rng, take name: Name, level: Int) -> Reported {
 }
 
 fn some_count(edit rng: Rng) -> Count {
+  if rng.chance(0.25) { return 0 }
   if rng.chance(0.02) { 1 << 45 } else { rng.below(30) }
 }
 

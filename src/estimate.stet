@@ -124,8 +124,8 @@ fn idle_time_left(stage: Compared, guess: Guess) -> Span {
 
 fn time_left_of_leaf(stage: Compared, guess: Guess) -> Span? {
   (now, earlier) = (stage.now, stage.precedents(guess))
-  total =
-    now.total else return left_of(try span_of(earlier.map(then => whole_time(now, then))), now)
+  total = stage.believed_total()
+    else return left_of(try span_of(earlier.map(then => whole_time(now, then))), now)
 
   if not earlier.is_empty() {
     return span_of(earlier.map(then => {

@@ -2,6 +2,7 @@
 import sorted
 import ./growth { Guess, Sample }
 import ./lessons { Lesson }
+import ./report { Count }
 import ./sizes { JobSize }
 import ./stage { Stage, Tally }
 
@@ -210,10 +211,19 @@ fn discovered_later(
 // How many items a stage that's done had, or 0 if it didn't count them.
 pub fn items_in(finished: Tally) -> F64 { F64(finished.total else finished.done) }
 
+// The total that the numbers go by. Where most runs start at 0, a 0 says only that the stage hasn't
+// found its items yet.
+pub fn Compared.believed_total(self) -> Count? {
+  if @now.total != 0 or @now.state is :done { return @now.total }
+  is_usual = 2 * @earlier.count(then => then.stage.tally.started_at_zero) > @earlier.size
+  if is_usual { none } else { @now.total }
+}
+
 // How many items a stage will have in the end, if its total grows as it did in an earlier run.
-pub fn expected_items(now: Tally, then: Tally) -> F64? {
+fn Compared.expected_items(self, then: Tally) -> F64? {
+  now = @now
   if now.state is :done and now.done > 0 { return items_in(now) }
-  total = F64(try now.total)
+  total = F64(try @believed_total())
   (first_now, first_then) = (F64(now.first_total else 0), F64(then.first_total else 0))
   if now.state is :done or first_then == 0.0 {
     total
@@ -249,7 +259,7 @@ pub fn Compared.precedents(self, guess: Guess) -> List<Precedent> {
     Precedent {
       seconds: then.spent.float_seconds(),
       items: items_in(then),
-      items_now: expected_items(@now, then),
+      items_now: @expected_items(then),
     }
   })
 

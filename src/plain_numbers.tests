@@ -23,6 +23,22 @@ fn seconds(row: Row) -> F64 { row.spent.float_seconds() }
 
 fn count(row: Row) -> F64 { F64(row.said.total else row.said.done) }
 
+fn first_total(row: Row) -> F64 { F64(row.totals.first_where(total => total > 0) else 0) }
+
+fn started_at_zero(row: Row) -> Bool { row.totals.first() == 0 }
+
+// The run with each 0 that counts as no total taken out.
+fn as_believed(run: PlainRun, earlier: [PlainRun]) -> PlainRun {
+  rows = run.rows.map(row => {
+    same = namesakes(earlier, row.said.path)
+    is_usual = same.count(started_at_zero) > same.count(then => not started_at_zero(then))
+    is_doubted = is_usual and row.said.total == 0 and row.said.state is not :done
+    Row { ..row, said: Said { ..row.said, total: if is_doubted { none } else { row.said.total } } }
+  })
+
+  PlainRun { ..run, rows }
+}
+
 // An amount from each earlier run that has one, at the size of `run`.
 fn at_size(
   run: PlainRun,
@@ -105,8 +121,8 @@ fn parts_of(run: PlainRun, row: Row, earlier: [PlainRun]) -> List<Row> {
 fn items(row: Row, then: Row) -> F64? {
   if row.said.state is :done and row.said.done > 0 { return count(row) }
   total = F64(try row.said.total)
-  if row.said.state is :done or then.first_total == 0 { return total }
-  max(total, F64(row.first_total) * (count(then) / F64(then.first_total)))
+  if row.said.state is :done or first_total(then) == 0.0 { return total }
+  max(total, first_total(row) * (count(then) / first_total(then)))
 }
 
 // The time in a run that's charged to a stage and to none of its substages.
@@ -156,7 +172,12 @@ fn weight(run: PlainRun, row: Row, earlier: [PlainRun]) -> F64? {
   max(try median(times), 0.001)
 }
 
-pub fn fraction_done(run: PlainRun, row: Row, earlier: [PlainRun]) -> F64 {
+pub fn job_fraction_done(reported: PlainRun, earlier: [PlainRun]) -> F64 {
+  run = as_believed(reported, earlier)
+  fraction_done(run, run.rows[0], earlier)
+}
+
+fn fraction_done(run: PlainRun, row: Row, earlier: [PlainRun]) -> F64 {
   parts = parts_of(run, row, earlier)
   if not parts.is_empty() {
     (weights, gap) = (weights_of_parts(run, row, earlier), usual_gap(run, row, earlier))
@@ -236,7 +257,8 @@ fn mean_time(run: PlainRun, parts: [Row], earlier: [PlainRun], lean: Lean) -> F6
   mean(wholes.filter(whole => whole > 0.0))
 }
 
-pub fn job_time_left(run: PlainRun, earlier: [PlainRun]) -> Range? {
+pub fn job_time_left(reported: PlainRun, earlier: [PlainRun]) -> Range? {
+  run = as_believed(reported, earlier)
   likely = try time_left(run, run.rows[0], earlier, :likely)
   early = try time_left(run, run.rows[0], earlier, :early)
   late = try time_left(run, run.rows[0], earlier, :late)

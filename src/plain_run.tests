@@ -15,7 +15,7 @@ pub data Said is Json {
 pub data Row {
   said: Said,
   is_discovered: Bool = false,
-  first_total: Int = 0,
+  totals: List<Int> = [],  // every one that it has given
   spent: Duration = 0s,
   idle: Duration = 0s,
   changed_at: Moment = Moment.epoch(),
@@ -121,7 +121,7 @@ fn PlainRun.after(self, report: List<Said>, now: Moment) -> PlainRun {
       row.changed_at = now
     }
 
-    if row.first_total == 0 { row.first_total = said.total else 0 }
+    if said.total is some(total) { row.totals.push(total) }
     Row { ..row, said }
   })
 

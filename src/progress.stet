@@ -56,7 +56,7 @@ fn fraction_of_leaf(stage: Compared, earlier: [Precedent], usual_seconds: F64?) 
   if now.state is :done { return 1.0 }
   if now.state is :waiting { return 0.0 }
 
-  if now.total is some(total) {
+  if stage.believed_total() is some(total) {
     items = median(earlier.filter_map(then => then.items_now)) else F64(total)
     return if items == 0.0 { 0.0 } else { F64(now.done) / items }
   }

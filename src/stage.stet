@@ -9,8 +9,10 @@ pub data Tally {
   done: Count = 0,
   total: Count? = none,
 
-  // The first total that it gave. Comparing that with the last shows how much work turned up.
+  // The first total that it gave. Comparing that with the last shows how much work turned up. A 0
+  // can't show that, so it gives way to the next.
   first_total: Count? = none,
+  started_at_zero: Bool = false,
 
   // Stages that run side by side share the time, so that their sum is time on the clock.
   spent: Duration = 0s,
@@ -160,6 +162,7 @@ fn advance(
 
   var tally = Tally { ..before, state: sent.state, done: sent.done, total: sent.total }
   if (tally.first_total else 0) == 0 { tally.first_total = sent.total }
+  if tally.first_total == 0 { tally.started_at_zero = true }
   if has_changed { tally.changed_at = now }
   if has_changed and was_at_work {
     // A stage that began after the last report can't have paused for longer than that.

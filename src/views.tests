@@ -81,7 +81,7 @@ test "the weights and the percentage agree with a plain version" (seed: u64, run
     if job.sequence() == 0 {
       highest = 0
     } else {
-      fraction = plain_numbers.fraction_done(plain, plain.rows[0], earlier)
+      fraction = plain_numbers.job_fraction_done(plain, earlier)
       reached = List.filled_by(99, i => F64(i + 1)).count(it => it <= fraction * 100.0 + 1e-9)
       highest = max(highest, reached)
     }
