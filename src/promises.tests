@@ -124,3 +124,29 @@ test "a total of 0 is believed unless most earlier runs started with one" {
     desk.expect_numbers(empty_export(), [(0, 1s), (50, 500ms), (99, 0s)])
   })
 }
+
+test "runs that had nothing to copy don't count for a job that has, but do for one that hasn't" {
+  with_desk(desk => {
+    desk.learn(empty_export())
+    desk.learn(export(900), times: 2)
+    if each(true, false) {
+      desk.expect_numbers(export(900), true_of_export)
+    } else {
+      desk.expect_numbers(empty_export(), [(0, 1s), (50, 500ms), (99, 0s)])
+    }
+  })
+}
+
+test "a stage that has only ever been empty goes as one with no history" {
+  with_desk(desk => {
+    desk.learn(empty_export())
+    desk.expect_numbers(export(900), [
+      (0, 2s),
+      (25, 1500ms),
+      (50, 1s),
+      (55, 8s),
+      (72, 5s),
+      (94, 1s),
+    ])
+  })
+}
