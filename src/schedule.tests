@@ -105,3 +105,47 @@ test "a job on schedule gets true numbers, however long its totals usually stay 
     earlier.push(lesson)
   }
 }
+
+// The same tasks on a night when these have nothing to do.
+fn emptied(tasks: [Task], is_empty: [Bool]) -> List<Task> {
+  List.filled_by(tasks.size, i => if is_empty[i] {
+    Task { ..tasks[i], items: 0 }
+  } else {
+    tasks[i]
+  })
+}
+
+test "a job on schedule gets true numbers, however many earlier runs had empty stages" (seed: u64) {
+  var rng = random.new(seed)
+  tasks = draw_tasks(edit rng)
+  var earlier: List<Lesson> = [run(tasks, drawn.size(edit rng), []).1]
+  for _ in 0..=rng.below(19) {
+    earlier.push(run(emptied(tasks, tasks.map(_ => rng.chance(0.7))), drawn.size(edit rng), []).1)
+  }
+
+  rng.shuffle(edit earlier)
+  expect_truth(tasks, run(tasks, drawn.size(edit rng), earlier).0)
+}
+
+test "a stage with items gets the same numbers after empty runs as after runs without it" (
+  seed: u64,
+) {
+  var rng = random.new(seed)
+  tasks = draw_tasks(edit rng) + draw_tasks(edit rng)
+
+  // The first task always has work. The job may also skip its last, whose time the others inherit.
+  is_empty = List.filled_by(tasks.size, i => i > 0 and rng.chance(0.5))
+  tonight = tasks[..tasks.size - rng.below(2)]
+  with_empty = List.filled_by(1 + rng.below(4), _ => {
+    run(emptied(tasks, is_empty), drawn.size(edit rng), []).1
+  })
+
+  without = with_empty.map(lesson => {
+    var tree = copy lesson.tree.value
+    tree.stages.retain(each => each.tally.total != 0)
+    Lesson(tree, lesson.size)
+  })
+
+  size = drawn.size(edit rng)
+  expect run(tonight, size, with_empty).0 == run(tonight, size, without).0
+}
