@@ -58,6 +58,7 @@ None.
 - A running stage with no total is credited by its history, up to 90% of its weight.
 - A total "usually starts at 0" if it did in over half of the runs that had that stage, even if the
   stage was first listed with no total.
+- A run in which a stage was empty still counts for that stage's stalls, and in an estimate's `runs`.
 - An earlier run's time on stages that are now missing is shared among their siblings that it didn't
   have, and a stage with no history weighs its usual share. If that's nothing, it weighs the average
   of its siblings that have a history.

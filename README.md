@@ -119,7 +119,9 @@ sends no event.
   It allows for stages that most of those runs discovered later, even under other names, and totals
   that grew. If more work turns up anyway, it holds until the work catches up.
 - **A total of 0** counts as no total until its stage is done, if that stage's total usually starts
-  at 0. Otherwise it's believed. Owners always see the total that was sent.
+  at 0. Otherwise it's believed. Owners always see the total that was sent. While a total is above
+  0, runs in which it ended at 0 don't count toward the stage's weight or time left. If no run
+  remains, the stage goes as one with no history.
 - **The range** comes from how long the rest would take at each earlier run's pace, blended with
   this run's. For each stage it takes the middle 80%, and adds a margin that shrinks with more runs.
 - **A stall** is a pause of over twice the stage's longest in earlier runs, leaving out the worst

@@ -99,7 +99,7 @@ fn guess_for_substage(parent: Compared, times_left: [Span?], guess: Guess) -> Sp
     whole = sibling.now.spent.float_seconds() + (times_left[i] else continue).likely
     if whole <= 0.0 { continue }
     wholes.push(whole)
-    if sibling.earlier.is_empty() { new_wholes.push(whole) }
+    if not sibling.has_history() { new_wholes.push(whole) }
   }
 
   of_siblings = try mean(wholes)

@@ -104,11 +104,21 @@ fn compare_stage(stage: Stage, size: JobSize?, take earlier: List<Past>) -> Comp
     )
   }
 
-  has_newcomers = expected.unnamed > 0 or substages.any(substage => not by_name.has(substage.name))
-  shares = if has_newcomers { shares_for(substages, expected.unnamed, earlier) } else { [] }
   stages.grow_by(expected.unnamed, Compared { now: Tally {}, size, earlier: [], stages: [] })
+  has_newcomers = stages.any(substage => not substage.has_history())
+  shares = if has_newcomers { shares_for(substages, stages, earlier) } else { [] }
   Compared { now: stage.tally, size, earlier, stages, shares }
 }
+
+// Whether an earlier run counts toward the stage's weight and time left. One that had no items
+// doesn't show how long some take. It still counts for stalls.
+fn Compared.goes_by(self, then: Past) -> Bool {
+  (@now.total else 0) == 0 or then.stage.tally.total != 0
+}
+
+fn Compared.counted_runs(self) -> List<Past> { @earlier.filter(then => @goes_by(then)) }
+
+pub fn Compared.has_history(self) -> Bool { @earlier.any(then => @goes_by(then)) }
 
 // The time that it usually takes outside its substages, in seconds.
 pub fn Compared.gap(self) -> F64 {
@@ -122,19 +132,21 @@ fn gap_in(then: Stage) -> Duration {
 }
 
 // The seconds for a newcomer. Each earlier run's time on other substages than these is shared among
-// all of these that it didn't have, of which a newcomer is always one.
-fn shares_for(substages: [Stage], unnamed: Int, earlier: [Past]) -> List<Sample> {
-  names = Set.of(substages.map(substage => copy substage.name))
+// all of these that it didn't have, of which a newcomer is always one. `compared` has the same
+// substages, and then the unnamed ones.
+fn shares_for(substages: [Stage], compared: [Compared], earlier: [Past]) -> List<Sample> {
+  var has_history = Map<Text, Bool>()
+  for i, substage in substages { has_history[substage.name] = compared[i].has_history() }
   earlier.map(past => {
     then = past.stage
     replaced = if then.stages.is_empty() {
       then.tally.spent
     } else {
-      then.stages.sum(substage => if names.has(substage.name) { 0s } else { substage.tally.spent })
+      then.stages.sum(it => if has_history.has(it.name) { 0s } else { it.tally.spent })
     }
 
-    in_both = then.stages.count(substage => names.has(substage.name))
-    heirs = F64(substages.size + unnamed - in_both)
+    in_both = then.stages.count(substage => has_history.get(substage.name) == true)
+    heirs = F64(compared.size - in_both)
     Sample { size: past.size, amount: replaced.float_seconds() / heirs }
   })
 }
@@ -233,7 +245,7 @@ fn Compared.expected_items(self, then: Tally) -> F64? {
 }
 
 fn Compared.samples(self, amount: fn(Stage) -> F64) -> List<Sample> {
-  @earlier.map(then => Sample { size: then.size, amount: amount(then.stage) })
+  @counted_runs().map(then => Sample { size: then.size, amount: amount(then.stage) })
 }
 
 // What an amount would have been in each earlier run, had that been of this job's size.
@@ -254,7 +266,7 @@ pub fn Precedent.expected_seconds(self) -> F64 {
 
 // The stage's earlier runs. Each is scaled to this job's size, unless its items will scale it.
 pub fn Compared.precedents(self, guess: Guess) -> List<Precedent> {
-  var precedents = @earlier.map(past => {
+  var precedents = @counted_runs().map(past => {
     then = past.stage.tally
     Precedent {
       seconds: then.spent.float_seconds(),

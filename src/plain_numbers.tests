@@ -57,8 +57,18 @@ fn at_size(
 // A stage in an earlier run, and the time and the count that this run takes it to have had.
 data Then { row: Row, seconds: F64, count: F64 }
 
-fn same_stage(run: PlainRun, row: Row, earlier: [PlainRun], lean: Lean) -> List<Then> {
-  path = row.said.path
+// The runs that had this stage, less those where it ended empty if its total is above 0.
+fn runs_for(row: Row, earlier: [PlainRun]) -> List<PlainRun> {
+  has_items = row.said.total is some(total) and total > 0
+  earlier.filter(run => {
+    run.find(row.said.path) is some(then) and not (has_items and then.said.total == 0)
+  })
+}
+
+fn is_new(row: Row, earlier: [PlainRun]) -> Bool { runs_for(row, earlier).is_empty() }
+
+fn same_stage(run: PlainRun, row: Row, all_earlier: [PlainRun], lean: Lean) -> List<Then> {
+  (path, earlier) = (row.said.path, runs_for(row, all_earlier))
   var times = at_size(run, earlier, lean, then => seconds(try then.find(path)))
   var counts = at_size(run, earlier, lean, then => {
     counted = count(try then.find(path))
@@ -141,11 +151,12 @@ fn usual_gap(run: PlainRun, row: Row, earlier: [PlainRun]) -> F64 {
 
 // Each new part's share of the time that earlier runs gave to parts that this one doesn't have.
 fn inherited(run: PlainRun, row: Row, earlier: [PlainRun], lean: Lean) -> F64? {
-  paths = parts_of(run, row, earlier).map(part => part.said.path)
-  if not paths.any(path => namesakes(earlier, path).is_empty()) { return none }
+  ours = parts_of(run, row, earlier)
+  paths = ours.map(part => part.said.path)
+  if not ours.any(part => is_new(part, earlier)) { return none }
   share = try median(at_size(run, earlier, lean, then => {
     (same, parts) = (try then.find(row.said.path), then.children(row.said.path))
-    heirs = F64(paths.count(path => then.find(path) is none))
+    heirs = F64(ours.count(part => then.find(part.said.path) is none or is_new(part, earlier)))
     if parts.is_empty() { return seconds(same) / heirs }
     parts.filter(part => not paths.has(part.said.path)).sum(seconds) / heirs
   }))
@@ -160,7 +171,7 @@ fn weights_of_parts(run: PlainRun, row: Row, earlier: [PlainRun]) -> List<F64> {
 }
 
 fn weight(run: PlainRun, row: Row, earlier: [PlainRun]) -> F64? {
-  if namesakes(earlier, row.said.path).is_empty() { return none }
+  if is_new(row, earlier) { return none }
   weights = weights_of_parts(run, row, earlier)
   if not weights.is_empty() { return weights.sum() + usual_gap(run, row, earlier) }
 
@@ -189,7 +200,7 @@ fn fraction_done(run: PlainRun, row: Row, earlier: [PlainRun]) -> F64 {
     return 1.0 - left / (weights.sum() + gap)
   }
 
-  (done, same) = (F64(row.said.done), namesakes(earlier, row.said.path))
+  (done, same) = (F64(row.said.done), namesakes(runs_for(row, earlier), row.said.path))
   usual_count = median(same_stage(run, row, earlier, :likely).map(then => then.count)) else 0.0
   match (row.said.state, row.said.total) {
     (:waiting, _) => 0.0
@@ -268,7 +279,7 @@ pub fn job_time_left(reported: PlainRun, earlier: [PlainRun]) -> Range? {
 fn time_left(run: PlainRun, row: Row, earlier: [PlainRun], lean: Lean) -> Range? {
   if row.said.state is :done { return [0.0; 3] }
   (parts, same) = (parts_of(run, row, earlier), same_stage(run, row, earlier, lean))
-  newcomers = parts.filter(part => namesakes(earlier, part.said.path).is_empty())
+  newcomers = parts.filter(part => is_new(part, earlier))
   likely = mean_time(run, parts, earlier, lean).map(of_all => {
     inherited(run, row, earlier, lean)
         .map(share => mean_time(run, newcomers, earlier, lean) else share)

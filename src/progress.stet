@@ -41,7 +41,7 @@ fn weigh(stage: Compared) -> Weighed {
   gap = stage.gap()
   total = parts.sum(part => part.weight else usual) + gap
   done = parts.sum(part => (part.weight else usual) * part.fraction) + gap_passed(stage, gap)
-  Weighed { weight: if stage.earlier.is_empty() { none } else { total }, fraction: done / total }
+  Weighed { weight: if stage.has_history() { total } else { none }, fraction: done / total }
 }
 
 // Only the clock says how much of a stage's time outside its substages is behind it.

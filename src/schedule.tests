@@ -67,7 +67,17 @@ fn run(tasks: [Task], size: JobSize?, earlier: [Lesson]) -> (List<Told>, Lesson)
   for second in 0..=end {
     stages = report_at(tasks, second)
     report.validate(stages)
-    tree = tree.after_report(stages, at(max(second - 1, 0)), at(second))
+
+    // Stages that end in one report share its time, so the empty ones end in a second report.
+    first = stages.map(each => {
+      Reported {
+        ..each,
+        state: if each.state is :done and each.done == 0 { :waiting } else { each.state },
+      }
+    })
+
+    tree = tree.after_report(first, at(max(second - 1, 0)), at(second))
+    tree = tree.after_report(stages, at(second), at(second))
     compared = history.compare(tree, size, earlier)
     percent = progress.steady_percent(percent, progress.fraction_done(compared))
     told.push(Told { percent, finish: estimate.of_job(compared, at(second))?.likely })
