@@ -150,3 +150,40 @@ test "a stage that has only ever been empty goes as one with no history" {
     ])
   })
 }
+
+// It reports each second, and takes `pace` seconds over each file.
+fn files(total: Count, pace: Int) -> Script {
+  Script {
+    reports: List.filled_by(total * pace, i => (1s * i, [counting("files", i / pace, total)])),
+    end: 1s * total * pace,
+  }
+}
+
+test "reports between items don't move the finish of a job that's on schedule" {
+  (total, pace) = each((1, 10), (3, 4))
+  with_desk(desk => {
+    script = files(total, pace)
+    desk.learn(script)
+    for second, shown in desk.watch(script) {
+      left = script.end - 1s * second
+      expect left - 10ms <= shown.left <= left + 10ms
+      expect shown.earliest <= left <= shown.latest
+      expect shown.percent == 100 * (second / pace) / total
+    }
+  })
+}
+
+test "an item that takes too long moves the finish later" {
+  with_desk(desk => {
+    desk.learn(files(1, 10))
+    late = desk.watch(files(1, 21))[20]
+    expect late.percent == 0 and late.left > 1s
+  })
+}
+
+test "a slow item counts in full once it's done" {
+  with_desk(desk => {
+    desk.learn(files(3, 4))
+    expect 12_560ms <= desk.watch(files(3, 8))[8].left <= 12_580ms
+  })
+}
