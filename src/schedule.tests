@@ -159,3 +159,50 @@ test "a stage with items gets the same numbers after empty runs as after runs wi
   size = drawn.size(edit rng)
   expect run(tonight, size, with_empty).0 == run(tonight, size, without).0
 }
+
+// A history in which this pace is the usual one, with as many faster runs as slower.
+fn runs_around(edit rng: Rng, tasks: [Task], size: JobSize?) -> List<Lesson> {
+  var earlier: List<Lesson> = [run(tasks, size, []).1]
+  for _ in 0..rng.below(4) {
+    faster = tasks.map(task => Task { ..task, pace: 1 + rng.below(task.pace) })
+    slower = tasks.map(task => Task { ..task, pace: task.pace + rng.below(9) })
+    earlier.extend([run(faster, size, []).1, run(slower, size, []).1])
+  }
+
+  earlier
+}
+
+test "a job at its usual pace gets its true finish in every report between items" (seed: u64) {
+  var rng = random.new(seed)
+  (tasks, size) = (draw_tasks(edit rng), drawn.size(edit rng))
+  (told, _) = run(tasks, size, runs_around(edit rng, tasks, size))
+  expect_truth(tasks, told)
+  for each in told { expect_true_finish(tasks, each) }
+}
+
+test "with or without totals, reports between items never promise an even pace later" (seed: u64) {
+  var rng = random.new(seed)
+  var tasks = draw_tasks(edit rng)
+  for edit task in tasks {
+    task.guessed_until = if rng.chance(0.7) { Int.max_value() } else { 0 }
+  }
+
+  size = drawn.size(edit rng)
+  (told, _) = run(tasks, size, runs_around(edit rng, tasks, size))
+  for second, each in told {
+    expect (try each.finish) <= (try told[seconds_counted(tasks, second)].finish) + 1ms
+  }
+}
+
+test "an item that hangs is promised later with each report once its time is up" (seed: u64) {
+  var rng = random.new(seed)
+  (usual, size) = (draw_tasks(edit rng), drawn.size(edit rng))
+  var tasks = copy usual
+  hung = rng.below(tasks.size)
+  tasks[hung].pace += 10
+  (told, _) = run(tasks, size, runs_around(edit rng, usual, size))
+  due = length(usual[..hung]) + usual[hung].pace
+  for second in due + 1..due + 10 {
+    expect (try told[second].finish) > max(try told[second - 1].finish, at(second))
+  }
+}
