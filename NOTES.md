@@ -25,6 +25,8 @@ None.
 12. Only the worker that holds my job can hand it back.
 13. A job that's handed back is never lost. It stays queued, through restarts, until it's claimed,
     or I cancel it or delete my account.
+14. A stage that does its items at its usual, even pace is never promised later for reporting between
+    them.
 
 ## Other rules that a user would notice
 
@@ -58,6 +60,9 @@ None.
 - A running stage with no total is credited by its history, up to 90% of its weight.
 - A total "usually starts at 0" if it did in over half of the runs that had that stage, even if the
   stage was first listed with no total.
+- One item is expected to take the median of the earlier runs' paces, each blended with this run's.
+  Its time starts when `done` changes, up or down, and a new total doesn't start it again. A stage
+  that counts with no total is given that time too, once it has counted an item.
 - A run in which a stage was empty still counts for that stage's stalls, and in an estimate's `runs`.
 - An earlier run's time on stages that are now missing is shared among their siblings that it didn't
   have, and a stage with no history weighs its usual share. If that's nothing, it weighs the average

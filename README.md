@@ -124,6 +124,8 @@ sends no event.
   remains, the stage goes as one with no history.
 - **The range** comes from how long the rest would take at each earlier run's pace, blended with
   this run's. For each stage it takes the middle 80%, and adds a margin that shrinks with more runs.
+  In a stage that has a history, a report that repeats the count leaves the finish where it was, until
+  the item under way has taken as long as one is expected to. Only time past that slows the pace.
 - **A stall** is a pause of over twice the stage's longest in earlier runs, leaving out the worst
   tenth of them, and of over ten seconds. A run that succeeded with the stage still waiting doesn't
   count, even toward that tenth. With no run left, it's five minutes.

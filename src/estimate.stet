@@ -3,7 +3,7 @@ import sorted
 import ./growth { Guess }
 import ./history { Compared, Precedent, median }
 import ./progress { max_guessed_fraction }
-import ./stage { Tally }
+import ./report { Count }
 
 // A wait that's longer than a century is no estimate at all.
 const longest_wait = 3_155_760_000.0
@@ -47,6 +47,15 @@ fn Span.plus(self, other: Span) -> Span {
   Span { low: @low + other.low, likely: @likely + other.likely, high: @high + other.high }
 }
 
+// What's left of it once these seconds have passed.
+fn Span.less(self, seconds: F64) -> Span {
+  Span {
+    low: max(@low - seconds, 0.0),
+    likely: max(@likely - seconds, 0.0),
+    high: max(@high - seconds, 0.0),
+  }
+}
+
 // The middle 80% of some predictions, with a margin that shrinks as there are more of them. From
 // just one, it's half to double.
 fn span_of(predictions: [F64]) -> Span? {
@@ -58,8 +67,7 @@ fn span_of(predictions: [F64]) -> Span? {
 
 // What's left of a stage that should take `whole`, when only the clock says how far along it is.
 // The longer that it overruns, the longer it may yet take.
-fn left_of(whole: Span, stage: Tally) -> Span {
-  spent = stage.spent.float_seconds()
+fn left_of(whole: Span, spent: F64) -> Span {
   Span {
     low: max(whole.low - spent, 0.0),
     likely: max(whole.likely, spent / max_guessed_fraction) - spent,
@@ -84,7 +92,7 @@ fn time_left(stage: Compared, guess: Guess) -> Span? {
   rough = guess_for_substage(stage, parts, guess)
   var sum = idle_time_left(stage, guess)
   for i, substage in stage.stages {
-    part = parts[i] else rough.map(whole => left_of(whole, substage.now))
+    part = parts[i] else rough.map(whole => left_of(whole, substage.now.spent.float_seconds()))
     sum = sum.plus(part else return time_left_of_leaf(stage, guess))
   }
 
@@ -122,38 +130,62 @@ fn idle_time_left(stage: Compared, guess: Guess) -> Span {
   span_of(micros.map(whole => max(whole - F64(stage.now.idle.micros()), 0.0) / 1e6)) else no_time
 }
 
+// How many items a stage has done, and the seconds that its pace is judged by.
+data Effort { done: F64, spent: F64 }
+
+// Time on the item under way is no sign of slowness until it's more than that item should take. Up
+// to there it only brings the finish nearer, so the finish stays where the last count put it.
 fn time_left_of_leaf(stage: Compared, guess: Guess) -> Span? {
   (now, earlier) = (stage.now, stage.precedents(guess))
-  total = stage.believed_total()
-    else return left_of(try span_of(earlier.map(then => whole_time(now, then))), now)
+  counted = Effort { done: F64(now.done), spent: (now.spent - now.on_item).float_seconds() }
+
+  // All the earlier runs share one limit, or the fastest would move the median too soon.
+  one_item = median(earlier.map(then => time_for_next(counted, then))) else 0.0
+  on_item = now.on_item.float_seconds()
+  effort = Effort { ..counted, spent: counted.spent + max(on_item - one_item, 0.0) }
+  (try time_left_after(effort, stage.believed_total(), earlier)).less(min(on_item, one_item))
+}
+
+fn time_left_after(effort: Effort, given_total: Count?, earlier: [Precedent]) -> Span? {
+  total = F64(
+    given_total
+      else return left_of(try span_of(earlier.map(then => whole_time(effort, then))), effort.spent)
+  )
 
   if not earlier.is_empty() {
     return span_of(earlier.map(then => {
       items = then.items_now else panic("a stage with a total has items")
-      time_for_rest(now, then, items)
+      time_for_rest(effort, then, items)
     }))
   }
 
-  if now.done == total { return no_time }
-  if now.done == 0 or now.spent == 0s { return none }
-  span_of([now.spent.float_seconds() / F64(now.done) * F64(total - now.done)])
+  if effort.done == total { return no_time }
+  if effort.done == 0.0 or effort.spent == 0.0 { return none }
+  span_of([effort.spent / effort.done * (total - effort.done)])
 }
 
 // How long a stage with no total takes in all, if it has as many items as an earlier run had.
-fn whole_time(now: Tally, then: Precedent) -> F64 {
-  items = then.items
-  if now.done == 0 or items == 0.0 { return then.seconds }
-  now.spent.float_seconds() + time_for_rest(now, then, items)
+fn whole_time(effort: Effort, then: Precedent) -> F64 {
+  if effort.done == 0.0 or then.items == 0.0 { return then.seconds }
+  effort.spent + time_for_rest(effort, then, then.items)
+}
+
+// How long the next item takes, or 0 if none is expected. A stage that has neither a total nor a
+// count may not be counting at all.
+fn time_for_next(effort: Effort, then: Precedent) -> F64 {
+  if then.items_now is none and effort.done == 0.0 { return 0.0 }
+  items = then.items_now else then.items
+  time_for_rest(effort, then, items) / max(items - effort.done, 1.0)
 }
 
 // How long it takes to get to `items`, at a blend of this run's pace and an earlier one's. The two
 // count equally once this run has done a quarter of the items, and this one's more from then on.
-fn time_for_rest(now: Tally, then: Precedent, items: F64) -> F64 {
-  rest = items - F64(now.done)
+fn time_for_rest(effort: Effort, then: Precedent, items: F64) -> F64 {
+  rest = items - effort.done
   if rest <= 0.0 { return 0.0 }
 
   items_then = if then.items > 0.0 { then.items } else { items }
   borrowed_items = min(items, items_then) / 4.0
   borrowed_seconds = then.seconds * borrowed_items / items_then
-  rest * (now.spent.float_seconds() + borrowed_seconds) / (F64(now.done) + borrowed_items)
+  rest * (effort.spent + borrowed_seconds) / (effort.done + borrowed_items)
 }

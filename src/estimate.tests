@@ -3,6 +3,7 @@ import ./lessons { Lesson }
 import ./report { Name, Reported }
 import ./runs { at, counting, done, in_turn, run_of, running, success_of, waiting }
 import ./sizes { JobSize }
+import ./stage
 
 // The seconds left, earliest to latest, for a run that goes from `first` to `second` in `seconds`.
 fn left(

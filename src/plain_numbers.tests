@@ -1,5 +1,6 @@
 // Slow, plain versions of the percentage and the estimate, on plain_run's flat lists. They're here
 // to check history.stet, progress.stet and estimate.stet, so they mustn't share their code.
+import arrays
 import ./plain_growth { Lean, Seen }
 import ./plain_run { PlainRun, Row, Said, namesakes }
 
@@ -223,8 +224,7 @@ fn range_of(predictions: [F64]) -> Range? {
 }
 
 // By the clock alone, a stage is likely no more than 90% done, and may be only two thirds done.
-fn less_time_spent(whole: Range, row: Row) -> Range {
-  spent = seconds(row)
+fn less_time_spent(whole: Range, spent: F64) -> Range {
   [
     max(whole[0] - spent, 0.0),
     max(whole[1] - spent, spent / 9.0),
@@ -233,28 +233,42 @@ fn less_time_spent(whole: Range, row: Row) -> Range {
 }
 
 // The time to get to `goal` items, as if this run had also done a quarter of them at the old pace.
-fn time_to(goal: F64, row: Row, then: Then) -> F64 {
+fn time_to(goal: F64, row: Row, spent: F64, then: Then) -> F64 {
   done = F64(row.said.done)
   if done >= goal { return 0.0 }
   old_count = if then.count == 0.0 { goal } else { then.count }
   (old_pace, quarter) = (then.seconds / old_count, min(goal, old_count) / 4.0)
-  (goal - done) * ((seconds(row) + quarter * old_pace) / (done + quarter))
+  (goal - done) * ((spent + quarter * old_pace) / (done + quarter))
 }
 
-// The time left in a stage, without looking at its substages.
+// The time left in a stage, without looking at its substages. It's what the stage would have been
+// told at its last count, had it been late by as much as its next item is, less the wait since.
 fn own_time_left(row: Row, same: [Then]) -> Range? {
+  (done, at_count) = (F64(row.said.done), row.spent_at_count.float_seconds())
+  next_items = same.map(then => {
+    goal = items(row, then.row) else if done > 0.0 { then.count } else { 0.0 }
+    rest = time_to(goal, row, at_count, then)
+    if goal > done + 1.0 { rest / (goal - done) } else { rest }
+  })
+
+  (waited, due) = ((row.spent - row.spent_at_count).float_seconds(), median(next_items) else 0.0)
+  (late, passed) = if waited > due { (waited - due, due) } else { (0.0, waited) }
+  arrays.map(try told_at_count(row, at_count + late, same), left => max(left - passed, 0.0))
+}
+
+fn told_at_count(row: Row, spent: F64, same: [Then]) -> Range? {
   done = row.said.done
   total = row.said.total else {
     wholes = same.map(then => {
       is_counted = done > 0 and then.count > 0.0
-      if is_counted { seconds(row) + time_to(then.count, row, then) } else { then.seconds }
+      if is_counted { spent + time_to(then.count, row, spent, then) } else { then.seconds }
     })
 
-    return less_time_spent(try range_of(wholes), row)
+    return less_time_spent(try range_of(wholes), spent)
   }
 
   if not same.is_empty() {
-    return range_of(same.filter_map(then => time_to(try items(row, then.row), row, then)))
+    return range_of(same.filter_map(then => time_to(try items(row, then.row), row, spent, then)))
   }
 
   if done == total { return [0.0; 3] }
@@ -288,7 +302,8 @@ fn time_left(run: PlainRun, row: Row, earlier: [PlainRun], lean: Lean) -> Range?
 
   guess: Range? = likely.map(it => [it / 4.0, it, it * 4.0])
   var ranges = parts.filter_map(part => {
-    time_left(run, part, earlier, lean) else guess.map(whole => less_time_spent(whole, part))
+    time_left(run, part, earlier, lean)
+      else guess.map(whole => less_time_spent(whole, seconds(part)))
   })
 
   if parts.is_empty() or ranges.size < parts.size { return own_time_left(row, same) }

@@ -17,6 +17,7 @@ pub data Row {
   is_discovered: Bool = false,
   totals: List<Int> = [],  // every one that it has given
   spent: Duration = 0s,
+  spent_at_count: Duration = 0s,  // what `spent` was when `done` last changed
   idle: Duration = 0s,
   changed_at: Moment = Moment.epoch(),
   longest_pause: Duration = 0s,
@@ -121,6 +122,7 @@ fn PlainRun.after(self, report: List<Said>, now: Moment) -> PlainRun {
       row.changed_at = now
     }
 
+    if said.done != row.said.done { row.spent_at_count = row.spent }
     if said.total is some(total) { row.totals.push(total) }
     Row { ..row, said }
   })

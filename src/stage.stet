@@ -16,7 +16,8 @@ pub data Tally {
 
   // Stages that run side by side share the time, so that their sum is time on the clock.
   spent: Duration = 0s,
-  idle: Duration = 0s,  // the part of that when it had substages, and none was at work
+  idle: Duration = 0s,     // the part of that when it had substages, and none was at work
+  on_item: Duration = 0s,  // the part since `done` last changed
 
   // When it or a substage last changed, and the longest that it has run without changing.
   changed_at: Moment = Moment.epoch(),
@@ -72,7 +73,13 @@ pub fn Stage.after_success(self, since: Moment, now: Moment) -> Stage {
 fn time_between(since: Moment, now: Moment) -> Duration { max(now - since, 0s) }
 
 // A stage as a report leaves it, before the time since the last report has been shared out.
-data Step { stage: Stage, has_changed: Bool, was_at_work: Bool, steps: List<Step> }
+data Step {
+  stage: Stage,
+  has_changed: Bool,
+  has_counted: Bool,
+  was_at_work: Bool,
+  steps: List<Step>,
+}
 
 spec fn outline_of(step: Step) -> Outline {
   Outline { ..outline.without_substages(step.stage), stages: step.steps.map(it => outline_of(it)) }
@@ -171,7 +178,7 @@ fn advance(
   }
 
   stage = Stage { name: was.name, tally, is_discovered: was.is_discovered }
-  Step { stage, has_changed, was_at_work, steps }
+  Step { stage, has_changed, has_counted: sent.done != before.done, was_at_work, steps }
 }
 
 // Adds `time` to a stage, and splits it evenly among the substages that were at work.
@@ -181,6 +188,7 @@ fn charge(step: Step, time: Duration) -> Stage {
   at_work = step.steps.count(each => each.was_at_work)
   var stage = copy step.stage
   stage.tally.spent += time
+  stage.tally.on_item = if step.has_counted { 0s } else { stage.tally.on_item + time }
   if at_work == 0 and not step.steps.is_empty() { stage.tally.idle += time }
   stage.stages =
     step.steps.map(each => charge(each, if each.was_at_work { time / at_work } else { 0s }))
