@@ -1,9 +1,10 @@
 // Scenes in which a worker sends timed reports, and the owner reads the numbers after each.
+import random
 import time
 import server/scenarios { TestClient, power_loss, start }
 import ./clients { claim_job, finish_job, log_in, send_report, start_job, with_server }
-import ./report { Count, Reported }
-import ./runs { counting, done, waiting }
+import ./report { Count, Name, Reported }
+import ./runs { counting, done, running, waiting }
 
 with scenarios
 
@@ -185,5 +186,69 @@ test "a slow item counts in full once it's done" {
   with_desk(desk => {
     desk.learn(files(3, 4))
     expect 12_560ms <= desk.watch(files(3, 8))[8].left <= 12_580ms
+  })
+}
+
+type Listing = oldest_first | newest_first | shuffled
+
+// It does these parts for a second each, and announces each as it gets there.
+fn parts(numbers: [Int], listing: Listing, suffix: Str = "") -> Script {
+  var rng = random.new(1)
+  reports = List.filled_by(numbers.size, i => {
+    names = numbers[..=i].map(number => Name("part{number}{suffix}"))
+    var stages = names[..i].map(name => done(name)) + [running(names[i])]
+    match listing {
+      :oldest_first => {}
+      :newest_first => stages.reverse()
+      :shuffled => rng.shuffle(edit stages)
+    }
+
+    (1s * i, stages)
+  })
+
+  Script { reports, end: 1s * numbers.size }
+}
+
+const ten_parts = [0, 1, 2, 3, 4, 5, 6, 7, 8, 9]
+
+fn true_of_parts() -> List<(Int, Duration)> { List.filled_by(10, i => (10 * i, 10s - 1s * i)) }
+
+test "parts that are announced one at a time are expected, in whatever order they're listed" {
+  (listing, is_renamed) = (each(Listing.all), each(false, true))
+  with_desk(desk => {
+    scripts = ["a", "b", "c", "d"].map(run => {
+      parts(ten_parts, listing, if is_renamed { run } else { "" })
+    })
+
+    for script in scripts[..3] { desk.learn(script, times: 1) }
+    desk.expect_numbers(scripts[3], true_of_parts())
+  })
+}
+
+test "a long stage beside the parts may be listed before them or after" {
+  is_first = each(true, false)
+  with_desk(desk => {
+    var script = parts(ten_parts, :oldest_first)
+    for edit (_, stages) in script.reports {
+      stages.insert(if is_first { 0 } else { stages.size }, running("upload"))
+    }
+
+    desk.learn(script)
+    desk.expect_numbers(script, true_of_parts())
+  })
+}
+
+test "usual parts that the work has passed over are taken as skipped, however they're listed" {
+  listing = each(Listing.all)
+  with_desk(desk => {
+    desk.learn(parts(ten_parts, listing))
+    desk.expect_numbers(parts([0, 5, 6, 7, 8, 9], listing), [
+      (0, 10s),
+      (16, 5s),
+      (33, 4s),
+      (50, 3s),
+      (66, 2s),
+      (83, 1s),
+    ])
   })
 }
