@@ -33,6 +33,13 @@ pub fn next_report(edit rng: Rng, last: [Reported]) -> List<Reported> {
   if rng.chance(0.1) { copy last } else { next_level(edit rng, last, 1) }
 }
 
+// The same report, with each of its lists in a new order.
+pub fn shuffled(edit rng: Rng, stages: [Reported]) -> List<Reported> {
+  var all = stages.map(stage => Reported { ..stage, stages: shuffled(edit rng, stage.stages) })
+  rng.shuffle(edit all)
+  all
+}
+
 fn next_level(edit rng: Rng, last: [Reported], level: Int) -> List<Reported> {
   var stages = List<Reported>()
   for stage in last {

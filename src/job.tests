@@ -1,5 +1,7 @@
 // Drives jobs with generated reports, to try the arithmetic on trees that nobody would think of.
+import random
 import settings
+import ./drawn
 import ./report { Count, Phase }
 import ./room
 import ./state
@@ -65,6 +67,34 @@ test "whatever is reported, the fraction done is from 0 to 1 and history gives a
         expect job.forecasts.size <= 10
       }
     }
+  }
+}
+
+test "the order of any report's lists, in this run or an earlier one, changes no number" (
+  seed: u64,
+) {
+  (holder, has_sizes) = (Holder { worker: "will", attempt: 1 }, each(false, true))
+  var rng = random.new(seed), now = Moment.epoch() + 24h
+  var earlier = List<Lesson>(), twins = List<Lesson>()
+  for _ in 0..6 {
+    size = if has_sizes { drawn.size(edit rng) } else { none }
+    var job = claimed(earlier, now, size), twin = claimed(twins, now, size)
+    var stages = List<Reported>()
+    for sequence in 1..=rng.below(9) {
+      now += drawn.gap(edit rng)
+      stages = drawn.next_report(edit rng, stages)
+      expect job.report(holder, sequence, stages, earlier, now)
+      expect twin.report(holder, sequence, drawn.shuffled(edit rng, stages), twins, now)
+      expect twin.percent == job.percent and twin.run?.estimate == job.run?.estimate
+
+      // Even the last digit could round to another percentage.
+      expect progress.fraction_done(history.compare(try twin.run?.tree, size, twins))
+        == progress.fraction_done(history.compare(try job.run?.tree, size, earlier))
+    }
+
+    expect job.finish(holder, :succeeded, none, now) and twin.finish(holder, :succeeded, none, now)
+    earlier.push(try job.lesson())
+    twins.push(try twin.lesson())
   }
 }
 
