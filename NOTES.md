@@ -27,6 +27,7 @@ None.
     or I cancel it or delete my account.
 14. A stage that does its items at its usual, even pace is never promised later for reporting between
     them.
+15. The order in which a report lists its stages never changes my percentage or estimate.
 
 ## Other rules that a user would notice
 
@@ -70,6 +71,9 @@ None.
 - A run is expected to discover as many more stages as most earlier ones did. One that it has, and
   an earlier run didn't, is taken for that run's next missing one under a new name, unless that name
   was in most runs, and in at least two.
+- A usual stage is taken as skipped once the job begins a sibling that earlier runs began after it.
+  Stages that began in one report are level, except that those already done came first. One that a
+  run left waiting never began. Runs that an earlier release saved go by the order of their lists.
 - A stage that's left waiting at success shows as done, and its time counts toward weights and
   estimates. Its pauses are left out even if it had run and been set back to waiting. Runs that an
   earlier release saved count as they were learned.

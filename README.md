@@ -95,7 +95,8 @@ sends no event.
 - To keep reports short, send a finished stage as just `done`. It keeps its substages, up to 2,000
   stages in the job. To let those go, give it a count instead.
 - List the stages that you know of from the start, and keep their names the same from run to run.
-  A kind's first run can't foresee the others, so it may wait at a high percentage.
+  A kind's first run can't foresee the others, so it may wait at a high percentage. List them in any
+  order: the owner sees that order, and the numbers don't depend on it.
 - Leave out a stage that you skip, since one that's still waiting at success is shown as done, and
   its time counts toward weights and estimates. It adds nothing to its history of pauses.
 - Report as each stage begins and ends, since stages are timed by when reports arrive. Report within

@@ -1,7 +1,7 @@
 // Works out when a job is likely to finish, from earlier runs and from its own pace so far.
 import sorted
 import ./growth { Guess }
-import ./history { Compared, Precedent, median }
+import ./history { Compared, Precedent, add_up, median }
 import ./progress { max_guessed_fraction }
 import ./report { Count }
 
@@ -43,8 +43,12 @@ data Span { low: F64, likely: F64, high: F64 }
 
 const no_time = Span { low: 0.0, likely: 0.0, high: 0.0 }
 
-fn Span.plus(self, other: Span) -> Span {
-  Span { low: @low + other.low, likely: @likely + other.likely, high: @high + other.high }
+fn sum_of(spans: [Span]) -> Span {
+  Span {
+    low: add_up(spans.map(span => span.low)),
+    likely: add_up(spans.map(span => span.likely)),
+    high: add_up(spans.map(span => span.high)),
+  }
 }
 
 // What's left of it once these seconds have passed.
@@ -90,13 +94,13 @@ fn time_left(stage: Compared, guess: Guess) -> Span? {
 
   parts = stage.stages.map(substage => time_left(substage, guess))
   rough = guess_for_substage(stage, parts, guess)
-  var sum = idle_time_left(stage, guess)
+  var spans: List<Span> = [idle_time_left(stage, guess)]
   for i, substage in stage.stages {
     part = parts[i] else rough.map(whole => left_of(whole, substage.now.spent.float_seconds()))
-    sum = sum.plus(part else return time_left_of_leaf(stage, guess))
+    spans.push(part else return time_left_of_leaf(stage, guess))
   }
 
-  sum
+  sum_of(spans)
 }
 
 // A rough time for a substage about which nothing is known: a quarter to four times its siblings'.
@@ -121,7 +125,7 @@ fn guess_for_substage(parent: Compared, times_left: [Span?], guess: Guess) -> Sp
 }
 
 fn mean(values: [F64]) -> F64? {
-  if values.is_empty() { none } else { values.sum() / F64(values.size) }
+  if values.is_empty() { none } else { add_up(values) / F64(values.size) }
 }
 
 // The time that a stage can still be expected to spend between its substages, or after the last.

@@ -190,9 +190,10 @@ fn expected_substages(stage: Stage, earlier: [Past], by_name: Map<Text, List<Pas
   Expected { named: votes.map((name, _) => Stage { name }), unnamed: others[others.size - most] }
 }
 
-// The names of the substages that `then` discovered after the last one that both runs have begun,
-// and that this run hasn't reported. Each that this run has there instead takes the place of the
-// next one whose name isn't a usual one. `places` has the positions of this run's substages.
+// The names of the substages that `then` discovered, and that this run has neither reported nor
+// passed over. It has passed over those that `then` began before one that both runs have begun.
+// Each that this run has there instead takes the place of the next one whose name isn't a usual
+// one. `places` has the positions of this run's substages.
 fn discovered_later(
   stage: Stage,
   places: Map<Text, Size>,
@@ -201,23 +202,42 @@ fn discovered_later(
 ) -> List<Text> {
   var here = 0, there = 0
   for i, substage in then.stages {
-    place = places.get(substage.name) else continue
-    if stage.stages[place].tally.state is :waiting { continue }
-    (here, there) = (max(here, place + 1), i + 1)
+    ours = stage.stages[places.get(substage.name) else continue]
+    if ours.tally.state is :waiting { continue }
+    (here, there) = (max(here, ours.turn else continue), max(there, turn_of(then, i) else continue))
   }
 
-  in_both = then.stages.count(substage => places.get(substage.name) is some(at) and at >= here)
-  var instead = stage.stages.size - here - in_both, names = List<Text>()
-  for substage in then.stages[there..] {
-    if places.has(substage.name) { continue }
-    if instead > 0 and not is_usual(substage.name) {
+  is_ahead = stage.stages.map(ours => (ours.turn else after_all_turns) >= here)
+  var instead = is_ahead.count(it => it), missing = List<(Int, Bool, Str)>()
+  for i, substage in then.stages {
+    turn = turn_of(then, i) else after_all_turns
+    if places.get(substage.name) is some(place) {
+      if is_ahead[place] { instead -= 1 }
+    } else if turn >= there {
+      missing.push((turn, substage.is_discovered, substage.name))
+    }
+  }
+
+  missing.sort()
+  var names = List<Text>()
+  for (_, is_discovered, name) in missing {
+    if instead > 0 and not is_usual(name) {
       instead -= 1
-    } else if substage.is_discovered {
-      names.push(substage.name)
+    } else if is_discovered {
+      names.push(name)
     }
   }
 
   names
+}
+
+// Where a stage that hasn't begun comes among its siblings.
+const after_all_turns = Int.max_value()
+
+// When a substage of an earlier run began, if it did. Earlier releases saved only the list's order.
+fn turn_of(then: Stage, place: Size) -> Int? {
+  substage = then.stages[place]
+  substage.turn else if substage.tally.was_left_waiting { none } else { place }
 }
 
 // How many items a stage that's done had, or 0 if it didn't count them.
@@ -292,3 +312,7 @@ pub fn Compared.precedents(self, guess: Guess) -> List<Precedent> {
 }
 
 pub fn median(values: [F64]) -> F64? { sorted.quantiles(values, [0.5]).map(found => found[0]) }
+
+// Sums an amount over some stages. It goes from the least up, since otherwise the order of a
+// report's list would decide how the sum is rounded.
+pub fn add_up(values: [F64]) -> F64 { values.sorted_by(value => value).sum() }

@@ -86,17 +86,23 @@ fn same_stage(run: PlainRun, row: Row, all_earlier: [PlainRun], lean: Lean) -> L
   })
 }
 
-// The parts that `run` has after the last of `met`, and that `other` doesn't have at all.
+fn began(row: Row) -> (Int, Bool) { row.began else (Int.max_value(), true) }
+
+// The parts of `run` that began before none of `met`, and that `other` doesn't have at all. They're
+// in the order that they began, and on a tie the planned ones come first, and then it's by name.
 fn only_in(run: PlainRun, other: PlainRun, path: [Text], met: [List<Text>]) -> List<Row> {
   parts = run.children(path)
-  reached = parts.find_last_where(part => met.has(part.said.path)) else -1
-  parts[reached + 1..].filter(part => other.find(part.said.path) is none)
+  reached = parts.filter(part => met.has(part.said.path))
+  parts
+    .filter(part => other.find(part.said.path) is none)
+    .filter(part => not reached.any(each => began(part) < began(each)))
+    .sorted_by(part => (began(part), part.is_discovered, copy part.said.path))
 }
 
 // The paths that one earlier run discovered further on, less those that this run has renamed.
 fn found_later(run: PlainRun, path: [Text], then: PlainRun, runs: [PlainRun]) -> List<List<Text>> {
   begun = run.children(path).filter(part => part.said.state is not :waiting)
-  met = begun.map(part => part.said.path).filter(each => then.find(each) is not none)
+  met = begun.map(part => part.said.path).filter(each => then.find(each)?.began is not none)
   missing = only_in(then, run, path, met)
   unusual = missing.filter(part => {
     times = namesakes(runs, part.said.path).size

@@ -15,7 +15,8 @@ pub data Said is Json {
 pub data Row {
   said: Said,
   is_discovered: Bool = false,
-  totals: List<Int> = [],  // every one that it has given
+  began: (Int, Bool)? = none,  // which report first showed that, and whether it was still running
+  totals: List<Int> = [],      // every one that it has given
   spent: Duration = 0s,
   spent_at_count: Duration = 0s,  // what `spent` was when `done` last changed
   idle: Duration = 0s,
@@ -28,6 +29,7 @@ pub data PlainRun {
   size: Int?,
   rows: List<Row>,
   heard_at: Moment,
+  reports: Int = 0,
   skipped: List<List<Text>> = [],  // the paths that were still waiting when it succeeded
 }
 
@@ -83,7 +85,11 @@ pub fn PlainRun.after_report(self, stages: [Reported], now: Moment) -> PlainRun 
 
 pub fn PlainRun.after_success(self, now: Moment) -> PlainRun {
   skipped = @within([]).filter(said => said.state is :waiting).map(said => said.path)
-  PlainRun { ..@after(@within([]).map(said => closed(said)), now), skipped }
+  var run = PlainRun { ..@after(@within([]).map(said => closed(said)), now), skipped }
+
+  // Success begins nothing.
+  for i, edit row in run.rows { row.began = @rows[i].began }
+  run
 }
 
 fn PlainRun.after(self, report: List<Said>, now: Moment) -> PlainRun {
@@ -122,12 +128,16 @@ fn PlainRun.after(self, report: List<Said>, now: Moment) -> PlainRun {
       row.changed_at = now
     }
 
+    if said.state is not :waiting {
+      row.began = row.began else (@reports, said.state is :running)
+    }
+
     if said.done != row.said.done { row.spent_at_count = row.spent }
     if said.total is some(total) { row.totals.push(total) }
     Row { ..row, said }
   })
 
-  PlainRun { size: @size, rows, heard_at: now }
+  PlainRun { size: @size, rows, heard_at: now, reports: @reports + 1 }
 }
 
 fn PlainRun.digits(self) -> Int? { "{try @size}".size }

@@ -1,5 +1,5 @@
 // Combines a tree of stages into one percentage, weighing each by how long it took in earlier runs.
-import ./history { Compared, Precedent, median }
+import ./history { Compared, Precedent, add_up, median }
 
 // Only a total or the worker's word says that a stage is nearly over. By its history alone, it's
 // never taken to be further along than this.
@@ -35,12 +35,13 @@ fn weigh(stage: Compared) -> Weighed {
   // A substage with no history is taken to be like those that it replaced, or else its siblings.
   parts = stage.stages.map(substage => weigh(substage))
   known = parts.filter_map(part => part.weight)
-  like_siblings = if known.is_empty() { min_weight } else { known.sum() / F64(known.size) }
+  like_siblings = if known.is_empty() { min_weight } else { add_up(known) / F64(known.size) }
   usual = stage.stand_in(:in_proportion) else like_siblings
 
   gap = stage.gap()
-  total = parts.sum(part => part.weight else usual) + gap
-  done = parts.sum(part => (part.weight else usual) * part.fraction) + gap_passed(stage, gap)
+  total = add_up(parts.map(part => part.weight else usual)) + gap
+  done =
+    add_up(parts.map(part => (part.weight else usual) * part.fraction)) + gap_passed(stage, gap)
   Weighed { weight: if stage.has_history() { total } else { none }, fraction: done / total }
 }
 

@@ -1,6 +1,6 @@
 import ./lessons { Lesson }
 import ./report { Name, Reported }
-import ./runs { counting, done, run_of, running, success_of, waiting }
+import ./runs { counting, done, in_turn, run_of, running, success_of, waiting }
 
 // The percentage after a run's first report, which came after this many seconds.
 fn percent(earlier: List<Lesson>, stages: List<Reported>, seconds: Int = 0) -> Int {
@@ -100,6 +100,41 @@ test "a stage that earlier runs discovered is expected, until the run has passed
   // It isn't expected if only half of the runs had it.
   short = success_of([(0, [running("a")]), (10, [done("a")])])
   expect percent([earlier, short], [counting("a", 1, 2)]) == 50
+}
+
+// A run that announced `a` to `d` in turn, and spent ten seconds on each.
+fn announced() -> Lesson {
+  names: List<Name> = ["a", "b", "c", "d"]
+  success_of(List.filled_by(5, i => (10 * i, in_turn(names.first_items(i + 1), i))))
+}
+
+test "a run that an earlier release saved is taken to have listed its stages as they began" {
+  var tree = copy announced().tree.value
+  for edit each in tree.stages { each.turn = none }
+  for earlier in [announced(), Lesson(tree, none)] {
+    expect percent([earlier], [running("b"), done("a")]) == 25
+    expect percent([earlier], [running("c"), done("a")]) == 33
+  }
+}
+
+test "of the stages that began in one report, those that were done came before those running" {
+  earlier = success_of([
+    (0, [running("a")]),
+    (30, [running("d"), done("c"), done("b"), done("a")]),
+    (40, [done("d"), done("c"), done("b"), done("a")]),
+  ])
+  expect percent([earlier], [done("a"), running("b")]) == 25
+  expect percent([earlier], [done("a"), running("c")]) == 25
+  expect percent([earlier], [done("a"), running("d")]) == 50
+}
+
+test "beginning a stage that earlier runs left waiting passes over nothing" {
+  earlier = success_of([
+    (0, [running("a"), waiting("extra")]),
+    (10, [done("a"), running("b"), waiting("extra")]),
+    (40, [done("a"), done("b"), waiting("extra")]),
+  ])
+  expect percent([earlier], [done("a"), done("extra")]) == 25
 }
 
 // What a worker reports once it has opened its archive and read some of that day's files.

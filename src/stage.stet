@@ -31,6 +31,10 @@ pub data Stage {
   name: Name,
   tally: Tally = Tally {},
   is_discovered: Bool = false,  // It was missing from its parent's first list of substages.
+
+  // Siblings begin in the order of their turns, and may share one. It's none until the stage
+  // begins.
+  turn: Int? = none,
   stages: List<Stage> = [],
 }
 
@@ -177,11 +181,12 @@ fn advance(
     tally.longest_pause = max(tally.longest_pause, pause)
   }
 
-  stage = Stage { name: was.name, tally, is_discovered: was.is_discovered }
+  stage = Stage { name: was.name, tally, is_discovered: was.is_discovered, turn: was.turn }
   Step { stage, has_changed, has_counted: sent.done != before.done, was_at_work, steps }
 }
 
-// Adds `time` to a stage, and splits it evenly among the substages that were at work.
+// Adds `time` to a stage, and splits it evenly among the substages that were at work. Those that
+// have just begun are given their turns.
 fn charge(step: Step, time: Duration) -> Stage {
   claim outline.of(result) == outline_of(step)
 
@@ -190,7 +195,20 @@ fn charge(step: Step, time: Duration) -> Stage {
   stage.tally.spent += time
   stage.tally.on_item = if step.has_counted { 0s } else { stage.tally.on_item + time }
   if at_work == 0 and not step.steps.is_empty() { stage.tally.idle += time }
-  stage.stages =
-    step.steps.map(each => charge(each, if each.was_at_work { time / at_work } else { 0s }))
+  last_turn = step.steps.filter_map(each => each.stage.turn).max() else 0
+  stage.stages = step.steps.map(each => {
+    substage = charge(each, if each.was_at_work { time / at_work } else { 0s })
+    Stage { ..substage, turn: substage.turn else first_turn(substage.tally, last_turn) }
+  })
+
   stage
+}
+
+// Of the stages that one report shows to have begun, those that are already done came first.
+fn first_turn(tally: Tally, last_turn: Int) -> Int? {
+  match tally.state {
+    :waiting => none
+    :done => if tally.was_left_waiting { none } else { last_turn + 1 }
+    :running => last_turn + 2
+  }
 }
