@@ -252,3 +252,32 @@ test "usual parts that the work has passed over are taken as skipped, however th
     ])
   })
 }
+
+// It does 100 rows, and gives these totals at its first two reports.
+fn rows(first_total: Count, second_total: Count) -> Script {
+  Script {
+    reports: [
+      (0s, [counting("rows", 0, first_total)]),
+      (1s, [counting("rows", 10, second_total)]),
+      (5s, [counting("rows", 50, 100)]),
+      (9s, [counting("rows", 90, 100)]),
+      (9900ms, [counting("rows", 100, 100)]),
+    ],
+  }
+}
+
+test "a total that's corrected downward counts as the first, in this run and in earlier ones" {
+  // Where it's corrected to 50, it's still expected to double.
+  corrected: Count = each(100, 50)
+  earlier_guess: Count = each(corrected, 1_000)
+  with_desk(desk => {
+    desk.learn(rows(earlier_guess, corrected))
+    desk.expect_numbers(rows(1_000, corrected), [
+      (0, 10s * 1_000 / corrected),
+      (10, 9s),
+      (50, 5s),
+      (90, 1s),
+      (99, 0s),
+    ])
+  })
+}
