@@ -19,6 +19,9 @@ data Task {
   // The total that the worker gives before this second of the job.
   guess: Count? = none,
   guessed_until: Int = 0,
+
+  // If it finds its items as it goes, the total that it gives until it has done more than that.
+  found_at_first: Count? = none,
 }
 
 fn Task.seconds(self) -> Int { @items * @pace }
@@ -41,12 +44,10 @@ fn report_at(tasks: [Task], second: Int) -> List<Reported> {
       :done
     }
 
-    Reported {
-      name: "task {i}",
-      state,
-      done: (elapsed / task.pace).clamp(0, task.items),
-      total: if second < task.guessed_until { task.guess } else { task.items },
-    }
+    done = (elapsed / task.pace).clamp(0, task.items)
+    found = max(task.found_at_first else task.items, done)
+    total = if second < task.guessed_until { task.guess } else { found }
+    Reported { name: "task {i}", state, done, total }
   })
 }
 
@@ -91,10 +92,10 @@ fn expect_true_finish(tasks: [Task], told: Told) {
   expect (finish - at(length(tasks))).float_seconds().abs() < 0.001
 }
 
-// The numbers have to be true at the start, and as each item is done.
-fn expect_truth(tasks: [Task], told: [Told]) {
+// From this second on, the numbers have to be true at the start, and as each item is done.
+fn expect_truth(tasks: [Task], told: [Told], since: Int = 0) {
   for second, each in told {
-    if seconds_counted(tasks, second) != second { continue }
+    if second < since or seconds_counted(tasks, second) != second { continue }
     expect each.percent == min(100 * second / length(tasks), 99)
     expect_true_finish(tasks, each)
   }
@@ -204,5 +205,25 @@ test "an item that hangs is promised later with each report once its time is up"
   due = length(usual[..hung]) + usual[hung].pace
   for second in due + 1..due + 10 {
     expect (try told[second].finish) > max(try told[second - 1].finish, at(second))
+  }
+}
+
+test "once its guesses are lowered a job gets true numbers, whatever any run guessed" (seed: u64) {
+  var rng = random.new(seed), earlier = List<Lesson>()
+  var tasks = draw_tasks(edit rng)
+  size = drawn.size(edit rng)
+
+  // A guess may be lowered to 0, or to a total that then grows as it always does.
+  for edit task in tasks { task.found_at_first = rng.below(task.items + 1) }
+  for _ in 0..5 {
+    for i in 0..tasks.size {
+      tasks[i].guess = tasks[i].items + rng.below(1_000)
+      tasks[i].guessed_until = rng.below(length(tasks[..i]) + tasks[i].pace)
+    }
+
+    (told, lesson) = run(tasks, size, earlier)
+    corrected_at = try tasks.map(task => task.guessed_until).max()
+    if not earlier.is_empty() { expect_truth(tasks, told, since: corrected_at) }
+    earlier.push(lesson)
   }
 }
