@@ -60,7 +60,8 @@ None.
 - Stages that run side by side, or between two reports, share that time evenly.
 - A running stage with no total is credited by its history, up to 90% of its weight.
 - A total "usually starts at 0" if it did in over half of the runs that had that stage, even if the
-  stage was first listed with no total.
+  stage was first listed with no total. One that's lowered to 0 counts as having started there. One
+  that starts at 0 grows from, or is corrected against, its first value above 0.
 - One item is expected to take the median of the earlier runs' paces, each blended with this run's.
   Its time starts when `done` changes, up or down, and a new total doesn't start it again. A stage
   that counts with no total is given that time too, once it has counted an item.

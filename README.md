@@ -91,7 +91,8 @@ sends no event.
 - Send the whole tree in each report, with a `sequence` that starts at 1 and rises. One that's no
   higher than an earlier one gets `"applied": false`.
 - A stage is `waiting`, `running` or `done`. It may have counts (`done`, and `total` if you know it)
-  or `stages`, but not both. Add stages and raise totals as you find more work.
+  or `stages`, but not both. Add stages and raise totals as you find more work. A total that you
+  lower below its first value counts from then on as if it had been the first.
 - To keep reports short, send a finished stage as just `done`. It keeps its substages, up to 2,000
   stages in the job. To let those go, give it a count instead.
 - List the stages that you know of from the start, and keep their names the same from run to run.

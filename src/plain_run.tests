@@ -16,7 +16,7 @@ pub data Row {
   said: Said,
   is_discovered: Bool = false,
   began: (Int, Bool)? = none,  // which report first showed that, and whether it was still running
-  totals: List<Int> = [],      // every one that it has given
+  totals: List<Int> = [],      // those that it has given, less any that it has corrected
   spent: Duration = 0s,
   spent_at_count: Duration = 0s,  // what `spent` was when `done` last changed
   idle: Duration = 0s,
@@ -133,7 +133,12 @@ fn PlainRun.after(self, report: List<Said>, now: Moment) -> PlainRun {
     }
 
     if said.done != row.said.done { row.spent_at_count = row.spent }
-    if said.total is some(total) { row.totals.push(total) }
+    if said.total is some(total) {
+      is_lowered = total < (row.totals.first_where(it => it > 0) else 0)
+      if is_lowered { row.totals.retain(it => it == 0) }
+      row.totals.push(total)
+    }
+
     Row { ..row, said }
   })
 

@@ -9,8 +9,8 @@ pub data Tally {
   done: Count = 0,
   total: Count? = none,
 
-  // The first total that it gave. Comparing that with the last shows how much work turned up. A 0
-  // can't show that, so it gives way to the next.
+  // The first total that it gave, or a lower one that corrected it. Comparing that with the last
+  // shows how much work turned up. A 0 can't show that, so it gives way to the next.
   first_total: Count? = none,
   started_at_zero: Bool = false,
 
@@ -172,7 +172,8 @@ fn advance(
     or steps.any(step => step.was_at_work)
 
   var tally = Tally { ..before, state: sent.state, done: sent.done, total: sent.total }
-  if (tally.first_total else 0) == 0 { tally.first_total = sent.total }
+  first = before.first_total else 0
+  if first == 0 or (sent.total else first) < first { tally.first_total = sent.total }
   if tally.first_total == 0 { tally.started_at_zero = true }
   if has_changed { tally.changed_at = now }
   if has_changed and was_at_work {
