@@ -2,7 +2,12 @@
 
 ## Open questions about the spec
 
-None.
+- Rule 14 clashes with leaving two other things as they were. Should either change?
+  - Stages that run side by side share their time, so a stage whose sibling stops seems to slow
+    down. Its count then gets a finish that's too soon, and a report between items can move that
+    later, toward the true one.
+  - A stage that has neither a total nor a count goes by the clock, and is never taken to be over
+    90% done. So one with a single item and no total is promised later in its last tenth.
 
 ## Rules that must always hold
 
@@ -25,8 +30,8 @@ None.
 12. Only the worker that holds my job can hand it back.
 13. A job that's handed back is never lost. It stays queued, through restarts, until it's claimed,
     or I cancel it or delete my account.
-14. A stage that does its items at its usual, even pace is never promised later for reporting between
-    them.
+14. A stage that does its items at its usual, even pace is never promised later for reporting
+    between them. The open question above has two exceptions.
 15. The order in which a report lists its stages never changes my percentage or estimate.
 
 ## Other rules that a user would notice
@@ -54,9 +59,8 @@ None.
 - A size can't be changed once the job is queued. An empty `size=` on an accuracy route means none.
 - An earlier run that didn't count a stage's items is scaled by size, even if this one has a total.
 - A stage with no history, such as one that's named anew in each run, stalls after five minutes.
-- The percentage is poor in two cases. A kind's first run can wait at 99 if its stages are listed
-  late. And if stages that are announced one at a time have long kept their names, and those all
-  change, it's far too low until half of the runs have the new ones.
+- If stages that are announced one at a time have long kept their names, and those all change, the
+  percentage is far too low until half of the runs have the new ones.
 - Stages that run side by side, or between two reports, share that time evenly.
 - A running stage with no total is credited by its history, up to 90% of its weight.
 - A total "usually starts at 0" if it did in over half of the runs that had that stage, even if the
@@ -65,7 +69,7 @@ None.
 - One item is expected to take the median of the earlier runs' paces, each blended with this run's.
   Its time starts when `done` changes, up or down, and a new total doesn't start it again. A stage
   that counts with no total is given that time too, once it has counted an item.
-- A run in which a stage was empty still counts for that stage's stalls, and in an estimate's `runs`.
+- A run in which a stage was empty still counts for its stalls, and in an estimate's `runs`.
 - An earlier run's time on stages that are now missing is shared among their siblings that it didn't
   have, and a stage with no history weighs its usual share. If that's nothing, it weighs the average
   of its siblings that have a history.

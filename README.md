@@ -50,7 +50,7 @@ The room doesn't count a job's stages or its worker's message, the history and r
 runs, accounts and sessions, or the replies that are kept for idempotency keys. Those can still fill
 the memory, and once three quarters of it is in use, a worker's calls can get 507 too. So keep
 the room well under the memory limit. A kind whose jobs have sizes can keep 260 runs and not 20: a
-server with that many of the largest trees took 176 MB.
+server with that many of the largest trees took 196 MB.
 
 ## Routes
 
@@ -126,8 +126,9 @@ sends no event.
   remains, the stage goes as one with no history.
 - **The range** comes from how long the rest would take at each earlier run's pace, blended with
   this run's. For each stage it takes the middle 80%, and adds a margin that shrinks with more runs.
-  In a stage that has a history, a report that repeats the count leaves the finish where it was, until
-  the item under way has taken as long as one is expected to. Only time past that slows the pace.
+  In a counted stage that has a history, a report that repeats the count leaves the finish where it
+  was, until the item under way has taken as long as one is expected to. Time past that slows the
+  pace, and all of it counts once the item is done. The percentage goes by whole items.
 - **A stall** is a pause of over twice the stage's longest in earlier runs, leaving out the worst
   tenth of them, and of over ten seconds. A run that succeeded with the stage still waiting doesn't
   count, even toward that tenth. With no run left, it's five minutes.
@@ -259,6 +260,10 @@ Only tested:
   that repeats an earlier one has to show its true percentage and likely finish as each of its top
   stages ends, as does one of equal steps that are renamed or announced one at a time
   (src/repeat.tests).
+- That the order of a report's lists changes no number. A drawn job's shuffled twin has to get
+  exactly the same ones (src/job.tests).
+- Totals that start at 0 or are lowered, empty runs, and reports between items. Drawn jobs that do
+  their items at an even pace have to show their true percentage and finish (src/schedule.tests).
 - Scaling by size, and `expected_seconds`. Drawn lines have to be learned exactly, even with one
   freak among ten runs, and a drawn job that's repeated at a new size has to show its true
   percentage and finish. Over simulated exports of sizes from 100 to 99,999, 85% of the first ranges
