@@ -52,6 +52,15 @@ the memory, and once three quarters of it is in use, a worker's calls can get 50
 the room well under the memory limit. A kind whose jobs have sizes can keep 260 runs and not 20: a
 server with that many of the largest trees took 196 MB.
 
+### Other limits
+
+- Appoint a second operator. If the only one deletes their account, a restart doesn't bring it back,
+  and anyone may join under that name, as an owner. Give `OPERATOR_NAME` a new name to make another.
+- A deleted account's jobs, with their inputs, can still be claimed for a moment afterward.
+- An event stream may last 30 seconds after its session is logged out.
+- After a kill, a journal that has been cut short still opens, with only a line in the log to say
+  that its end is lost. After a clean stop it's refused.
+
 ## Routes
 
 | Who | Route | What it does |
@@ -77,6 +86,8 @@ A list takes `limit`, and `from`, which is the last page's `next`. A write to a 
 `idempotency-key` header within a day gets the first reply. A cancel needs no key, and ignores one.
 
 Both of a kind's accuracy routes take a `size`, and then cover only the kept reviews in its band.
+Only the first estimate in each tenth of a job's progress is scored, so accuracy can look perfect
+while the estimates that came later in a long tenth missed.
 
 A job has a `status` (`queued`, `running`, `succeeded`, `failed` or `canceled`), a `percent`, the
 flags `stalled` and `overdue`, and an `estimate` with `earliest`, `likely`, `latest` and the number
@@ -94,12 +105,14 @@ sends no event.
   or `stages`, but not both. Add stages and raise totals as you find more work. A total that you
   lower below its first value counts from then on as if it had been the first.
 - To keep reports short, send a finished stage as just `done`. It keeps its substages, up to 2,000
-  stages in the job. To let those go, give it a count instead.
+  stages in the job. To let those go, give it a count instead, but later runs can't then learn from
+  them.
 - List the stages that you know of from the start, and keep their names the same from run to run.
   A kind's first run can't foresee the others, so it may wait at a high percentage. List them in any
   order: the owner sees that order, and the numbers don't depend on it.
 - Leave out a stage that you skip, since one that's still waiting at success is shown as done, and
-  its time counts toward weights and estimates. It adds nothing to its history of pauses.
+  its time counts toward weights and estimates. It adds nothing to its history of pauses. One that
+  you send as `done` takes a share of the time since your last report from the stage that had it.
 - Report as each stage begins and ends, since stages are timed by when reports arrive. Report within
   your lease even if nothing has changed. That keeps the job yours, and doesn't hide a stall.
 - If the server is down, keep trying. Once it's back, nobody can take your job for your lease's
@@ -112,6 +125,9 @@ sends no event.
 - A released job starts afresh, as a new `attempt` with no stages, and its run isn't learned from.
   Its percentage holds until the work catches up. It's safe to repeat a release: that gets 204 while
   the job is still queued, and is otherwise refused as a report would be.
+- Use a new `idempotency-key` for each poll, since a claim that found no job is kept under its key.
+- At a 401, log in again and carry on. A session lasts 30 days, and an account keeps only 20, so its
+  21st login ends another.
 - Stop at a 403, a 404, or a 409 whose `error` is `canceled`, `ended` or `not_yours`.
 
 ## How the numbers are made
@@ -132,6 +148,22 @@ sends no event.
 - **A stall** is a pause of over twice the stage's longest in earlier runs, leaving out the worst
   tenth of them, and of over ten seconds. A run that succeeded with the stage still waiting doesn't
   count, even toward that tenth. With no run left, it's five minutes.
+
+**Limits.**
+
+- A stage that spends long before its first item looks slow once it has a total, and is promised far
+  too late. Report that preparation as a stage of its own.
+- A report that comes while a stage is running, and hasn't yet listed its substages, can add the
+  time until then to every later estimate. List them as it begins.
+- Stages that are announced one at a time have to be done in their usual order. Beginning a late one
+  early makes those before it look skipped, and the percentage runs ahead. Or list them all at
+  first.
+- Stages that run side by side share the time, and are promised too soon if they end far apart.
+- A stage's time is scaled by its total with no limit. That misleads if the time hardly depends on
+  the items, if the total grows by a very different factor in each run, or if a run ended the stage
+  far short of its total. Lower the total when you stop early.
+- Until a total is above 0, nothing shows that this run has work. If the stage is usually empty too,
+  the percentage can reach 99 and stay there. Give the total from the start if you can.
 
 ## Sizes
 
@@ -171,10 +203,14 @@ as a day. No pause is shortened.
   ones is then promised too soon, and a first large run may be taken for a freak.
 - A learned range doesn't widen with the distance from the known sizes, so trust it less far outside
   them. There, a little noise in a stage that takes a fixed time can look like growth.
+- A stage with a total is scaled by its items, from runs of every size, and not by the line. A fixed
+  time in small runs is then multiplied, and a large job can be promised far too late. Leave out the
+  total of such a stage.
 - The number of stages that are still to be discovered doesn't follow size.
 - Pauses are stretched even in a stage that doesn't grow, so a band's first job may be flagged late.
 - Sizes are taken on trust. A false one affects the weights and estimates of any job that goes by
-  that run, and the stalls of its own band, of bands that have no pause yet and of jobs with no size.
+  that run, and the stalls of its own band, of bands that have no pause yet and of jobs with no
+  size.
 
 ## What's proved, and what's tested
 

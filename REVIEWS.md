@@ -1,5 +1,8 @@
 # Reviews
 
+Bugs 1 to 5 have since been fixed. The owner left the other findings as built, and README.md gives
+them as limits or advice.
+
 ## 2027-01-07, at fd9d1cb
 
 Three bugs, all in the percentage and the estimate. None was found in releases, access or storage.
