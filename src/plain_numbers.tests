@@ -1,6 +1,5 @@
 // Slow, plain versions of the percentage and the estimate, on plain_run's flat lists. They're here
 // to check history.stet, progress.stet and estimate.stet, so they mustn't share their code.
-import arrays
 import ./plain_growth { Lean, Seen }
 import ./plain_run { PlainRun, Row, Said, namesakes }
 
@@ -259,7 +258,9 @@ fn own_time_left(row: Row, same: [Then]) -> Range? {
 
   (waited, due) = ((row.spent - row.spent_at_count).float_seconds(), median(next_items) else 0.0)
   (late, passed) = if waited > due { (waited - due, due) } else { (0.0, waited) }
-  arrays.map(try told_at_count(row, at_count + late, same), left => max(left - passed, 0.0))
+  var range = try told_at_count(row, at_count + late, same)
+  for edit left in range { left = max(left - passed, 0.0) }
+  range
 }
 
 fn told_at_count(row: Row, spent: F64, same: [Then]) -> Range? {
