@@ -1,14 +1,5 @@
 # Notes
 
-## Open questions about the spec
-
-- Rule 14 clashes with leaving two other things as they were. Should either change?
-  - Stages that run side by side share their time, so a stage whose sibling stops seems to slow
-    down. Its count then gets a finish that's too soon, and a report between items can move that
-    later, toward the true one.
-  - A stage that has neither a total nor a count goes by the clock, and is never taken to be over
-    90% done. So one with a single item and no total is promised later in its last tenth.
-
 ## Rules that must always hold
 
 1. My job's percentage never falls, whatever the sizes, even when more work turns up, it's handed
@@ -31,7 +22,9 @@
 13. A job that's handed back is never lost. It stays queued, through restarts, until it's claimed,
     or I cancel it or delete my account.
 14. A stage that does its items at its usual, even pace is never promised later for reporting
-    between them. The open question above has two exceptions.
+    between them, with two exceptions. If a sibling that ran beside it stops, its next count is
+    promised too soon, and a report between items may move that later. And a stage with one item and
+    no total goes by the clock, so it's promised later in its last tenth.
 15. The order in which a report lists its stages never changes my percentage or estimate.
 
 ## Other rules that a user would notice

@@ -158,7 +158,11 @@ sends no event.
 - Stages that are announced one at a time have to be done in their usual order. Beginning a late one
   early makes those before it look skipped, and the percentage runs ahead. Or list them all at
   first.
-- Stages that run side by side share the time, and are promised too soon if they end far apart.
+- Stages that run side by side share the time, and are promised too soon if they end far apart. When
+  one stops, the other's next count is promised too soon, and a report between items can then move
+  the finish later.
+- A stage with neither a total nor a count goes by the clock, and is never taken to be over 90%
+  done. So one that has a single item and no total is promised later in its last tenth.
 - A stage's time is scaled by its total with no limit. That misleads if the time hardly depends on
   the items, if the total grows by a very different factor in each run, or if a run ended the stage
   far short of its total. Lower the total when you stop early.
