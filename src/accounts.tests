@@ -36,3 +36,10 @@ test "a JOIN_CODE that's too short, or that nobody could send, stops the start" 
     expect ended.exit_code == 2 and ended.stderr.contains("JOIN_CODE")
   })
 }
+
+test "an empty JOIN_CODE or JOB_ROOM counts as unset" {
+  scenarios.run(main.main, settings: ["JOIN_CODE=", "JOB_ROOM="], () => {
+    created = clients.sign_up("ann").post("/jobs", `{"kind":"export"}`)
+    expect created.status() == 201 and created.text_at("status") == "queued"
+  })
+}

@@ -18,6 +18,14 @@ test "an owner's jobs are listed newest first, a page at a time" {
   })
 }
 
+test "a page has from 1 to 200 jobs" {
+  with_server(() => {
+    ann = sign_up("ann")
+    expect [0, 1, 200, 201].map(limit => ann.get("/jobs?limit={limit}").status())
+      == [400, 200, 200, 400]
+  })
+}
+
 test "a job can be canceled, twice, and only then deleted" {
   with_server(() => {
     ann = sign_up("ann")

@@ -152,6 +152,20 @@ test "a stage that has only ever been empty goes as one with no history" {
   })
 }
 
+test "runs in which a stage was empty still count for its stalls, and in an estimate's runs" {
+  with_desk(desk => {
+    desk.learn(empty_export())
+    id = start_job(desk.olga, size: desk.size)
+    _ = claim_job(desk.olga)
+    _ = send_report(desk.olga, id, 1, [done("scan"), counting("copy", 0, 900)])
+    expect desk.olga.get("/jobs/{id}").int_at("estimate.runs") == 3
+    for (pause, is_stalled) in [(9s, "false"), (2s, "true")] {
+      scenarios.move_clock(pause)
+      expect desk.olga.get("/jobs/{id}").json_at("stages.1.stalled") == is_stalled
+    }
+  })
+}
+
 // It reports each second, and takes `pace` seconds over each file.
 fn files(total: Count, pace: Int) -> Script {
   Script {
@@ -186,6 +200,14 @@ test "a slow item counts in full once it's done" {
   with_desk(desk => {
     desk.learn(files(3, 4))
     expect 12_560ms <= desk.watch(files(3, 8))[8].left <= 12_580ms
+  })
+}
+
+test "a stage with no counts goes by the clock, and is promised later in its last tenth" {
+  with_desk(desk => {
+    script = Script { reports: [0s, 5s, 9s, 9900ms].map(time => (time, [running("files")])) }
+    desk.learn(script)
+    desk.expect_numbers(script, [(0, 10s), (50, 5s), (90, 1s), (90, 1100ms)])
   })
 }
 

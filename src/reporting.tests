@@ -317,6 +317,25 @@ test "runs that left a stage waiting don't count toward its worst tenth" {
   })
 }
 
+test "a waiting substage whose parent is then just called done has its pause learned" {
+  with_server(() => {
+    (ann, will) = (sign_up("ann"), appoint("will", "worker"))
+    first = begin_run(ann, will, [running("render", [running("pages"), waiting("index")])])
+    wait(20s)
+    _ = send_report(will, first, 2, [done("render")])
+    _ = finish_job(will, first)
+
+    id = begin_run(ann, will, [running("render", [done("pages"), running("index")])])
+    for (pause, is_stalled) in [(39s, "false"), (2s, "true")] {
+      wait(pause)
+      seen = ann.get("/jobs/{id}")
+      expect seen.json_at("stalled") == is_stalled
+      expect [0, 1, 2].map(i => seen.json_at("stages.{i}.stalled"))
+        == ["false", "false", is_stalled]
+    }
+  })
+}
+
 test "a job is flagged if its worker never reports, but not while it's queued" {
   with_server(() => {
     (ann, _, claimed) = claimed_job()

@@ -93,3 +93,28 @@ test "an owner may have 100 streams open, and one that's closed frees its place"
     expect ann.stream(path).response.status() == 200
   })
 }
+
+test "a job whose worker is silent sends one event as it's overdue, and one as it stalls" {
+  with_server(() => {
+    (ann, will) = (sign_up("ann"), appoint("will", "worker"))
+    first = start_job(ann)
+    _ = claim_job(will)
+    wait(2s)
+    _ = finish_job(will, first)
+
+    id = start_job(ann)
+    _ = claim_job(will)
+    claimed_at = Clock.now()
+    live = ann.stream("/jobs/{id}/events")
+    expect live.next(1s).json_at("estimate") != "null"
+
+    for (due, stalled) in [(5s, "false"), (10s, "true")] {
+      event = live.next(7s)
+      expect due <= Clock.now() - claimed_at <= due + 2s
+      expect ["estimate", "overdue", "stalled"].map(field => event.json_at(field))
+        == ["null", "true", stalled]
+    }
+
+    expect live.read_for(claimed_at + 15s - Clock.now()).is_empty()
+  })
+}

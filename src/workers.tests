@@ -1,6 +1,10 @@
+import json
 import tasks
 import server/scenarios { wait }
-import ./clients { appoint, claim_job, finish_job, sign_up, start_job, with_server }
+import ./clients {
+  appoint, claim_job, finish_job, log_in, send_report, sign_up, start_job, with_server,
+}
+import ./runs { running }
 
 with scenarios
 
@@ -120,5 +124,63 @@ test "a worker whose lease has run out may carry on if nobody took over" {
     _ = claim_job(will)
     wait(1h)
     expect finish_job(will, id).status() == 204
+  })
+}
+
+test "a claim, a report or a finish that's past a limit is refused, and changes nothing" {
+  with_server(() => {
+    (ann, will) = (sign_up("ann"), appoint("will", "worker"))
+    id = start_job(ann)
+    for count in [0, 101] {
+      kinds = List.filled_by(count, i => if i == 0 { "export" } else { "kind{i}" })
+      expect will.post("/work/claim", json.object().put("kinds", kinds).finish()).status() == 400
+    }
+
+    for seconds in [0, 86_401] {
+      wanted = "\{\"kinds\":[\"export\"],\"lease_seconds\":{seconds}}"
+      expect will.post("/work/claim", wanted).status() == 400
+    }
+
+    expect claim_job(will).int_at("attempt") == 1
+    expect send_report(will, id, 0, [running("query")]).status() == 400
+
+    // The limit on a message is in bytes, and this letter takes two.
+    for (letters, reply, status) in [(2_001, 400, "running"), (2_000, 204, "succeeded")] {
+      body = "\{\"attempt\":1,\"outcome\":\"succeeded\",\"message\":\"{"é".repeat(letters)}\"}"
+      expect will.post("/work/{id}/finish", body).status() == reply
+      expect ann.get("/jobs/{id}").text_at("status") == status
+    }
+  })
+}
+
+test "a claim that found no job is kept under its idempotency key" {
+  with_server(() => {
+    (ann, will) = (sign_up("ann"), appoint("will", "worker"))
+    expect claim_job(will.with_header("idempotency-key", "a")).status() == 204
+    id = start_job(ann)
+    expect claim_job(will.with_header("idempotency-key", "a")).status() == 204
+    expect claim_job(will.with_header("idempotency-key", "b")).text_at("id") == id
+  })
+}
+
+test "a worker carries on after logging in again, and once demoted its job waits out the lease" {
+  with_server(() => {
+    (ann, will, wanda) = (sign_up("ann"), appoint("will", "worker"), appoint("wanda", "worker"))
+    id = start_job(ann)
+    _ = will.post("/work/claim", `{"kinds":["export"],"lease_seconds":8}`)
+    _ = will.post("/logout", "")
+    expect send_report(will, id, 1, [running("query")]).status() == 401
+
+    wait(3s)  // So the lease from the claim would end before the renewed one.
+    will_again = log_in("will")
+    expect send_report(will_again, id, 1, [running("query")]).json_at("applied") == "true"
+    reported_at = Clock.now()
+    expect log_in("olga").put("/members/will/role", `{"role":"owner"}`).status() == 204
+    expect send_report(will_again, id, 2, [running("query")]).status() == 403
+
+    wait(reported_at + 7s - Clock.now())
+    expect claim_job(wanda).status() == 204
+    wait(2s)
+    expect claim_job(wanda).int_at("attempt") == 2
   })
 }
