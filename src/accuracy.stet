@@ -1,8 +1,8 @@
 // Compares the estimates that jobs were given with when they really finished.
 import json { Json }
 import ./estimate { Estimate }
-import ./history { median }
 import ./sizes { JobSize }
+import ./stats { median }
 
 // An estimate as it was made, and the percentage that the job showed then.
 pub data Forecast { percent: Int, estimate: Estimate }

@@ -1,9 +1,10 @@
 // Works out when a job is likely to finish, from earlier runs and from its own pace so far.
 import sorted
 import ./growth { Guess }
-import ./history { Compared, Precedent, add_up, median }
+import ./history { Compared, Precedent }
 import ./progress { max_guessed_fraction }
 import ./report { Count }
+import ./stats { add_up, mean, median }
 
 // A wait that's longer than a century is no estimate at all.
 const longest_wait = 3_155_760_000.0
@@ -122,10 +123,6 @@ fn guess_for_substage(parent: Compared, times_left: [Span?], guess: Guess) -> Sp
   }
 
   Span { low: likely / 4.0, likely, high: likely * 4.0 }
-}
-
-fn mean(values: [F64]) -> F64? {
-  if values.is_empty() { none } else { add_up(values) / F64(values.size) }
 }
 
 // The time that a stage can still be expected to spend between its substages, or after the last.

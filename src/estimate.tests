@@ -4,6 +4,7 @@ import ./report { Name, Reported }
 import ./runs { at, counting, done, in_turn, run_of, running, success_of, waiting }
 import ./sizes { JobSize }
 import ./stage
+import ./stats
 
 // The seconds left, earliest to latest, for a run that goes from `first` to `second` in `seconds`.
 fn left(
@@ -181,7 +182,7 @@ test "over exports of sizes from 100 to 99,999, the first estimates are close an
     widths.push((found.latest - found.earliest).float_seconds() / length)
   }
 
-  expect hits >= 170 and (try median(errors)) < 0.1 and (try median(widths)) < 1.0
+  expect hits >= 170 and (try stats.median(errors)) < 0.1 and (try stats.median(widths)) < 1.0
 }
 
 test "a run that counted nothing isn't given the items of those that did" {

@@ -1,6 +1,6 @@
 // Learns how an amount, such as a stage's time or its items, grows with the size of its job.
-import ./history { median }
 import ./sizes { JobSize }
+import ./stats { median }
 
 // An amount in an earlier run, which is never negative, and the size of that run's job.
 pub data Sample { size: JobSize?, amount: F64 }

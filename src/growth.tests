@@ -1,4 +1,5 @@
 import random { Rng }
+import ./stats
 
 // What each run, given as its size and amount, would have been at this size.
 fn resized(runs: List<(JobSize, F64)>, size: JobSize?, guess: Guess = :in_proportion) -> List<F64> {
@@ -6,7 +7,7 @@ fn resized(runs: List<(JobSize, F64)>, size: JobSize?, guess: Guess = :in_propor
 }
 
 fn is_about(amounts: [F64], wanted: F64) -> Bool {
-  median(amounts) is some(found) and (found - wanted).abs() <= wanted * 1e-9
+  stats.median(amounts) is some(found) and (found - wanted).abs() <= wanted * 1e-9
 }
 
 test "with sizes that are under twice one another, growth is a guess" {
@@ -81,6 +82,6 @@ test "a freak is left out even if a line through it nearly suits the others" {
 }
 
 test "of three runs, two that are close together don't overrule the other" {
-  likely = try median(resized([(1_000, 10.0), (1_100, 10.5), (4_000, 43.0)], 8_000))
+  likely = try stats.median(resized([(1_000, 10.0), (1_100, 10.5), (4_000, 43.0)], 8_000))
   expect 75.0 < likely < 90.0
 }

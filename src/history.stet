@@ -1,10 +1,10 @@
 // Sets each stage of a run beside the same stage in earlier runs of that kind of job.
-import sorted
 import ./growth { Guess, Sample }
 import ./lessons { Lesson }
 import ./report { Count }
 import ./sizes { JobSize }
 import ./stage { Stage, Tally }
+import ./stats { median }
 
 // A stage in an earlier run, and the size of that run's job.
 pub data Past { size: JobSize?, stage: read Stage }
@@ -310,9 +310,3 @@ pub fn Compared.precedents(self, guess: Guess) -> List<Precedent> {
 
   precedents
 }
-
-pub fn median(values: [F64]) -> F64? { sorted.quantiles(values, [0.5]).map(found => found[0]) }
-
-// Sums an amount over some stages. It goes from the least up, since otherwise the order of a
-// report's list would decide how the sum is rounded.
-pub fn add_up(values: [F64]) -> F64 { values.sorted_by(value => value).sum() }

@@ -1,5 +1,6 @@
 // Combines a tree of stages into one percentage, weighing each by how long it took in earlier runs.
-import ./history { Compared, Precedent, add_up, median }
+import ./history { Compared, Precedent }
+import ./stats { add_up, mean, median }
 
 // Only a total or the worker's word says that a stage is nearly over. By its history alone, it's
 // never taken to be further along than this.
@@ -34,8 +35,7 @@ fn weigh(stage: Compared) -> Weighed {
 
   // A substage with no history is taken to be like those that it replaced, or else its siblings.
   parts = stage.stages.map(substage => weigh(substage))
-  known = parts.filter_map(part => part.weight)
-  like_siblings = if known.is_empty() { min_weight } else { add_up(known) / F64(known.size) }
+  like_siblings = mean(parts.filter_map(part => part.weight)) else min_weight
   usual = stage.stand_in(:in_proportion) else like_siblings
 
   gap = stage.gap()
