@@ -1,13 +1,11 @@
 // Sets each stage of a run beside the same stage in earlier runs of that kind of job.
 import ./growth { Guess, Sample }
-import ./lessons { Lesson }
+import ./lessons { Lesson, Past }
 import ./report { Count }
 import ./sizes { JobSize }
 import ./stage { Stage, Tally }
 import ./stats { median }
-
-// A stage in an earlier run, and the size of that run's job.
-pub data Past { size: JobSize?, stage: read Stage }
+import ./upcoming
 
 pub data Compared {
   now: Tally,
@@ -87,7 +85,7 @@ fn compare_stage(stage: Stage, size: JobSize?, take earlier: List<Past>) -> Comp
   }
 
   var stages = List<Compared>()
-  expected = expected_substages(stage, earlier, by_name)
+  expected = upcoming.substages(stage, earlier, by_name)
   substages = stage.stages + expected.named
   for at, substage in substages {
     invariant stages.size == at
@@ -155,89 +153,6 @@ fn shares_for(substages: [Stage], compared: [Compared], earlier: [Past]) -> List
 pub fn Compared.stand_in(self, guess: Guess) -> F64? {
   usual = try median(growth.resize_all(@shares, @size, guess))
   if usual > 0.0 { usual } else { none }
-}
-
-// Substages that have yet to turn up. The unnamed ones have other names in each run, as files may.
-data Expected { named: List<Stage> = [], unnamed: Int = 0 }
-
-// The substages that haven't been reported, but that most earlier runs discovered later than the
-// point that this one has reached. Without them, a worker that only announces each stage as it gets
-// there would seem nearly finished at the end of its first.
-fn expected_substages(stage: Stage, earlier: [Past], by_name: Map<Text, List<Past>>) -> Expected {
-  if stage.tally.state is :done or earlier.is_empty() { return Expected {} }
-
-  var places = Map<Text, Size>()
-  for place, substage in stage.stages { places[substage.name] = place }
-
-  // One run alone doesn't show that a name comes back.
-  most = earlier.size / 2 + 1
-  to_come = earlier.map(then => {
-    discovered_later(
-      stage,
-      places,
-      then.stage,
-      name => (by_name.get(name)?.size else 0) >= max(most, 2),
-    )
-  })
-
-  var votes = Map<Text, Int>()
-  for names in to_come {
-    for name in names { votes.increment(name) }
-  }
-
-  votes.retain((_, count) => count >= most)
-  others = to_come.map(names => names.count(name => not votes.has(name))).sorted()
-  Expected { named: votes.map((name, _) => Stage { name }), unnamed: others[others.size - most] }
-}
-
-// The names of the substages that `then` discovered, and that this run has neither reported nor
-// passed over. It has passed over those that `then` began before one that both runs have begun.
-// Each that this run has there instead takes the place of the next one whose name isn't a usual
-// one. `places` has the positions of this run's substages.
-fn discovered_later(
-  stage: Stage,
-  places: Map<Text, Size>,
-  then: Stage,
-  is_usual: fn(Str) -> Bool,
-) -> List<Text> {
-  var here = 0, there = 0
-  for i, substage in then.stages {
-    ours = stage.stages[places.get(substage.name) else continue]
-    if ours.tally.state is :waiting { continue }
-    (here, there) = (max(here, ours.turn else continue), max(there, turn_of(then, i) else continue))
-  }
-
-  is_ahead = stage.stages.map(ours => (ours.turn else after_all_turns) >= here)
-  var instead = is_ahead.count(it => it), missing = List<(Int, Bool, Str)>()
-  for i, substage in then.stages {
-    turn = turn_of(then, i) else after_all_turns
-    if places.get(substage.name) is some(place) {
-      if is_ahead[place] { instead -= 1 }
-    } else if turn >= there {
-      missing.push((turn, substage.is_discovered, substage.name))
-    }
-  }
-
-  missing.sort()
-  var names = List<Text>()
-  for (_, is_discovered, name) in missing {
-    if instead > 0 and not is_usual(name) {
-      instead -= 1
-    } else if is_discovered {
-      names.push(name)
-    }
-  }
-
-  names
-}
-
-// Where a stage that hasn't begun comes among its siblings.
-const after_all_turns = Int.max_value()
-
-// When a substage of an earlier run began, if it did. Earlier releases saved only the list's order.
-fn turn_of(then: Stage, place: Size) -> Int? {
-  substage = then.stages[place]
-  substage.turn else if substage.tally.was_left_waiting { none } else { place }
 }
 
 // How many items a stage that's done had, or 0 if it didn't count them.

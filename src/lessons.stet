@@ -19,6 +19,9 @@ pub fn Lesson.new(take tree: Stage, size: JobSize?) -> Lesson {
   Lesson { size, tree: Frozen.of(tree) }
 }
 
+// A stage in an earlier run, and the size of that run's job.
+pub data Past { size: JobSize?, stage: read Stage }
+
 // The history of a job of this size. `kept` has its kind's runs, oldest first.
 pub fn choose(kept: [Lesson], size: JobSize?) -> List<Lesson> {
   claim result.size <= 20 and every run in result { kept.has(run) }

@@ -1,5 +1,6 @@
 // Decides when a stage has gone without progress for too long.
-import ./history { Compared, Past }
+import ./history { Compared }
+import ./lessons { Past }
 import ./sizes { JobSize }
 import ./stage { Stage }
 

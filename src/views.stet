@@ -2,8 +2,9 @@
 import json { Json }
 import server/http
 import ./estimate { Estimate }
-import ./history { Compared, Past }
+import ./history { Compared }
 import ./job { Job, Status }
+import ./lessons { Past }
 import ./report { Phase }
 import ./sizes { JobSize }
 import ./stage { Stage }
