@@ -1,7 +1,8 @@
 // Works out when a job is likely to finish, from earlier runs and from its own pace so far.
 import sorted
+import ./amounts { Precedent }
 import ./growth { Guess }
-import ./history { Compared, Precedent }
+import ./history { Compared }
 import ./progress { max_guessed_fraction }
 import ./report { Count }
 import ./stats { add_up, mean, median }
@@ -94,7 +95,8 @@ fn time_left(stage: Compared, guess: Guess) -> Span? {
   if stage.stages.is_empty() { return time_left_of_leaf(stage, guess) }
 
   parts = stage.stages.map(substage => time_left(substage, guess))
-  rough = guess_for_substage(stage, parts, guess)
+  is_foreseen = parts.all(part => part is not none)
+  rough = if is_foreseen { none } else { guess_for_substage(stage, parts, guess) }
   var spans: List<Span> = [idle_time_left(stage, guess)]
   for i, substage in stage.stages {
     part = parts[i] else rough.map(whole => left_of(whole, substage.now.spent.float_seconds()))
@@ -112,11 +114,11 @@ fn guess_for_substage(parent: Compared, times_left: [Span?], guess: Guess) -> Sp
     whole = sibling.now.spent.float_seconds() + (times_left[i] else continue).likely
     if whole <= 0.0 { continue }
     wholes.push(whole)
-    if not sibling.has_history() { new_wholes.push(whole) }
+    if not amounts.has_history(sibling) { new_wholes.push(whole) }
   }
 
   of_siblings = try mean(wholes)
-  likely = if parent.stand_in(guess) is some(seconds) {
+  likely = if amounts.stand_in(parent, guess) is some(seconds) {
     mean(new_wholes) else seconds
   } else {
     of_siblings
@@ -127,7 +129,7 @@ fn guess_for_substage(parent: Compared, times_left: [Span?], guess: Guess) -> Sp
 
 // The time that a stage can still be expected to spend between its substages, or after the last.
 fn idle_time_left(stage: Compared, guess: Guess) -> Span {
-  micros = stage.resized(guess, then => F64(then.tally.idle.micros()))
+  micros = amounts.resized(stage, guess, then => F64(then.tally.idle.micros()))
   span_of(micros.map(whole => max(whole - F64(stage.now.idle.micros()), 0.0) / 1e6)) else no_time
 }
 
@@ -137,14 +139,14 @@ data Effort { done: F64, spent: F64 }
 // Time on the item under way is no sign of slowness until it's more than that item should take. Up
 // to there it only brings the finish nearer, so the finish stays where the last count put it.
 fn time_left_of_leaf(stage: Compared, guess: Guess) -> Span? {
-  (now, earlier) = (stage.now, stage.precedents(guess))
+  (now, earlier) = (stage.now, amounts.precedents(stage, guess))
   counted = Effort { done: F64(now.done), spent: (now.spent - now.on_item).float_seconds() }
 
   // All the earlier runs share one limit, or the fastest would move the median too soon.
   one_item = median(earlier.map(then => time_for_next(counted, then))) else 0.0
   on_item = now.on_item.float_seconds()
   effort = Effort { ..counted, spent: counted.spent + max(on_item - one_item, 0.0) }
-  (try time_left_after(effort, stage.believed_total(), earlier)).less(min(on_item, one_item))
+  (try time_left_after(effort, amounts.believed_total(stage), earlier)).less(min(on_item, one_item))
 }
 
 fn time_left_after(effort: Effort, given_total: Count?, earlier: [Precedent]) -> Span? {

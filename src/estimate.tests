@@ -192,5 +192,5 @@ test "a run that counted nothing isn't given the items of those that did" {
 
   earlier = [one_stage("rows", 10, 100)] + counted
   compared = history.compare(run_of([(0, rows(0))]), 100, earlier)
-  expect compared.stages[0].precedents(:in_proportion)[0].items == 0.0
+  expect amounts.precedents(compared.stages[0], :in_proportion)[0].items == 0.0
 }

@@ -1,5 +1,6 @@
 // Slow, plain versions of the percentage and the estimate, on plain_run's flat lists. They're here
-// to check history.stet, progress.stet and estimate.stet, so they mustn't share their code.
+// to check history.stet, upcoming.stet, amounts.stet, progress.stet and estimate.stet, so they
+// mustn't share their code.
 import ./plain_growth { Lean, Seen }
 import ./plain_run { PlainRun, Row, Said, namesakes }
 

@@ -1,5 +1,6 @@
 // Combines a tree of stages into one percentage, weighing each by how long it took in earlier runs.
-import ./history { Compared, Precedent }
+import ./amounts { Precedent }
+import ./history { Compared }
 import ./stats { add_up, mean, median }
 
 // Only a total or the worker's word says that a stage is nearly over. By its history alone, it's
@@ -27,7 +28,7 @@ data Weighed { weight: F64?, fraction: F64 }
 
 fn weigh(stage: Compared) -> Weighed {
   if stage.stages.is_empty() {
-    earlier = stage.precedents(:in_proportion)
+    earlier = amounts.precedents(stage, :in_proportion)
     weight =
       median(earlier.map(then => then.expected_seconds())).map(seconds => max(seconds, min_weight))
     return Weighed { weight, fraction: fraction_of_leaf(stage, earlier, weight) }
@@ -36,13 +37,13 @@ fn weigh(stage: Compared) -> Weighed {
   // A substage with no history is taken to be like those that it replaced, or else its siblings.
   parts = stage.stages.map(substage => weigh(substage))
   like_siblings = mean(parts.filter_map(part => part.weight)) else min_weight
-  usual = stage.stand_in(:in_proportion) else like_siblings
+  usual = amounts.stand_in(stage, :in_proportion) else like_siblings
 
-  gap = stage.gap()
+  gap = amounts.gap(stage)
   total = add_up(parts.map(part => part.weight else usual)) + gap
   done =
     add_up(parts.map(part => (part.weight else usual) * part.fraction)) + gap_passed(stage, gap)
-  Weighed { weight: if stage.has_history() { total } else { none }, fraction: done / total }
+  Weighed { weight: if amounts.has_history(stage) { total } else { none }, fraction: done / total }
 }
 
 // Only the clock says how much of a stage's time outside its substages is behind it.
@@ -57,7 +58,7 @@ fn fraction_of_leaf(stage: Compared, earlier: [Precedent], usual_seconds: F64?) 
   if now.state is :done { return 1.0 }
   if now.state is :waiting { return 0.0 }
 
-  if stage.believed_total() is some(total) {
+  if amounts.believed_total(stage) is some(total) {
     items = median(earlier.filter_map(then => then.items_now)) else F64(total)
     return if items == 0.0 { 0.0 } else { F64(now.done) / items }
   }

@@ -4,7 +4,7 @@ import ./lessons { Past }
 import ./stage { Stage }
 
 // The unnamed ones have other names in each run, as files may.
-pub data Upcoming { named: List<Stage> = [], unnamed: Int = 0 }
+pub data Upcoming { names: List<Text> = [], unnamed: Int = 0 }
 
 // The substages that most earlier runs discovered later than the point that this one has reached.
 // `earlier` is the stage's history, and `by_name` has the substages in it.
@@ -31,10 +31,7 @@ pub fn substages(stage: Stage, earlier: [Past], by_name: Map<Text, List<Past>>) 
 
   votes.retain((_, count) => count >= majority)
   unnamed_counts = to_come.map(names => names.count(name => not votes.has(name)))
-  Upcoming {
-    named: votes.map((name, _) => Stage { name }),
-    unnamed: highest_reached(unnamed_counts, majority),
-  }
+  Upcoming { names: votes.keys(), unnamed: highest_reached(unnamed_counts, majority) }
 }
 
 // The highest number that at least this many of the runs' counts reach. In rising order, that's the

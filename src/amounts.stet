@@ -1,0 +1,134 @@
+// Turns a stage's earlier runs into the seconds and items that its weight and time left go by.
+import ./growth { Guess, Sample }
+import ./history { Compared }
+import ./lessons { Past }
+import ./report { Count }
+import ./stage { Stage, Tally }
+import ./stats { median }
+
+// Whether an earlier run counts toward the stage's weight and time left. One that had no items
+// doesn't show how long some take. It still counts for stalls.
+fn goes_by(stage: Compared, then: Past) -> Bool {
+  (stage.now.total else 0) == 0 or then.stage.tally.total != 0
+}
+
+fn counted_runs(stage: Compared) -> List<Past> {
+  stage.earlier.filter(then => goes_by(stage, then))
+}
+
+pub fn has_history(stage: Compared) -> Bool { stage.earlier.any(then => goes_by(stage, then)) }
+
+fn samples(stage: Compared, amount: fn(Stage) -> F64) -> List<Sample> {
+  counted_runs(stage).map(then => Sample { size: then.size, amount: amount(then.stage) })
+}
+
+// What an amount would have been in each earlier run, had that been of this job's size.
+pub fn resized(stage: Compared, guess: Guess, amount: fn(Stage) -> F64) -> List<F64> {
+  growth.resize_all(samples(stage, amount), stage.size, guess)
+}
+
+// The time that a stage usually takes outside its substages, in seconds.
+pub fn gap(stage: Compared) -> F64 {
+  median(resized(stage, :in_proportion, then => gap_in(then).float_seconds())) else 0.0
+}
+
+// If a run had no substages, its time counts as replaced by this one's.
+fn gap_in(then: Stage) -> Duration {
+  if then.stages.is_empty() { return 0s }
+  then.tally.spent - then.stages.sum(substage => substage.tally.spent)
+}
+
+// The seconds for each substage that has no history, if those have taken the place of others.
+pub fn stand_in(parent: Compared, guess: Guess) -> F64? {
+  if parent.stages.all(has_history) { return none }
+  usual = try median(growth.resize_all(newcomer_shares(parent), parent.size, guess))
+  if usual > 0.0 { usual } else { none }
+}
+
+// Each earlier run's time on substages that this run doesn't have, shared among those of this run's
+// that it didn't have. A substage with no history is always one of those.
+fn newcomer_shares(parent: Compared) -> List<Sample> {
+  // This has the name of each substage that an earlier run had too, and whether it has a history.
+  var kept = Map<Str, Bool>()
+  for substage in parent.stages {
+    if substage.earlier.first() is some(then) { kept[then.stage.name] = has_history(substage) }
+  }
+
+  parent.earlier.map(past => {
+    then = past.stage
+    var replaced = if then.stages.is_empty() { then.tally.spent } else { 0s }
+    var heirs = parent.stages.size
+    for substage in then.stages {
+      match kept.get(substage.name) {
+        none => replaced += substage.tally.spent
+        some(true) => heirs -= 1
+        some(false) => {}
+      }
+    }
+
+    Sample { size: past.size, amount: replaced.float_seconds() / F64(heirs) }
+  })
+}
+
+// How many items a stage that's done had, or 0 if it didn't count them.
+fn items_in(finished: Tally) -> F64 { F64(finished.total else finished.done) }
+
+// The total that the numbers go by. Where most runs start at 0, a 0 says only that the stage hasn't
+// found its items yet.
+pub fn believed_total(stage: Compared) -> Count? {
+  (now, earlier) = (stage.now, stage.earlier[..])
+  if now.total != 0 or now.state is :done { return now.total }
+  is_usual = 2 * earlier.count(then => then.stage.tally.started_at_zero) > earlier.size
+  if is_usual { none } else { now.total }
+}
+
+// How many items a stage will have in the end, if its total grows as it did in an earlier run.
+fn expected_items(stage: Compared, then: Tally) -> F64? {
+  now = stage.now
+  if now.state is :done and now.done > 0 { return items_in(now) }
+  total = F64(try believed_total(stage))
+  (first_now, first_then) = (F64(now.first_total else 0), F64(then.first_total else 0))
+  if now.state is :done or first_then == 0.0 {
+    total
+  } else {
+    max(total, first_now * items_in(then) / first_then)
+  }
+}
+
+// An earlier run's time and items, and how many items this run will have, if its reports say.
+pub data Precedent { seconds: F64, items: F64, items_now: F64? }
+
+fn Precedent.goes_by_items(self) -> Bool { @items_now is not none and @items > 0.0 }
+
+// How many seconds the stage takes in all, if it goes at that earlier run's pace.
+pub fn Precedent.expected_seconds(self) -> F64 {
+  items_now = @items_now else return @seconds
+  if @items == 0.0 { @seconds } else { @seconds * items_now / @items }
+}
+
+// The stage's earlier runs. Each is scaled to this job's size, unless its items will scale it.
+pub fn precedents(stage: Compared, guess: Guess) -> List<Precedent> {
+  var runs = counted_runs(stage).map(past => {
+    then = past.stage.tally
+    Precedent {
+      seconds: then.spent.float_seconds(),
+      items: items_in(then),
+      items_now: expected_items(stage, then),
+    }
+  })
+
+  if stage.size is none or runs.all(then => then.goes_by_items()) { return runs }
+
+  seconds = resized(stage, guess, then => then.tally.spent.float_seconds())
+  items = samples(stage, then => items_in(then.tally))
+
+  // A run that didn't count its items doesn't show how they grow.
+  item_growth = growth.learn(items.filter(then => then.amount > 0.0), stage.size, guess)
+  for i, edit then in runs {
+    if then.goes_by_items() { continue }
+    then.seconds = seconds[i]
+    if then.items > 0.0 { then.items = item_growth.resize(items[i]) }
+  }
+
+  runs
+}
