@@ -75,11 +75,19 @@ fn items_in(finished: Tally) -> F64 { F64(finished.total else finished.done) }
 
 // The total that the numbers go by. Where most runs start at 0, a 0 says only that the stage hasn't
 // found its items yet.
-pub fn believed_total(stage: Compared) -> Count? {
+fn believed_total(stage: Compared) -> Count? {
   (now, earlier) = (stage.now, stage.earlier[..])
   if now.total != 0 or now.state is :done { return now.total }
   is_usual = 2 * earlier.count(then => then.stage.tally.started_at_zero) > earlier.size
   if is_usual { none } else { now.total }
+}
+
+// What shows how far along a stage is: its count out of a total, just its count, or only the clock.
+pub type Measure = total(Count) | count | clock
+
+pub fn measure(stage: Compared) -> Measure {
+  if believed_total(stage) is some(total) { return :total(total) }
+  if stage.now.done > 0 { :count } else { :clock }
 }
 
 // How many items a stage will have in the end, if its total grows as it did in an earlier run.
@@ -99,6 +107,9 @@ fn expected_items(stage: Compared, then: Tally) -> F64? {
 pub data Precedent { seconds: F64, items: F64, items_now: F64? }
 
 fn Precedent.goes_by_items(self) -> Bool { @items_now is not none and @items > 0.0 }
+
+// How many items this run has to do: what its reports say, or else as many as that run had.
+pub fn Precedent.goal(self) -> F64 { @items_now else @items }
 
 // How many seconds the stage takes in all, if it goes at that earlier run's pace.
 pub fn Precedent.expected_seconds(self) -> F64 {

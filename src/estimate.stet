@@ -62,6 +62,16 @@ fn Span.less(self, seconds: F64) -> Span {
   }
 }
 
+// What's left of a stage whose whole time should be this, when no total says that it's nearly over.
+// The longer that it overruns, the longer it may yet take.
+fn Span.open_ended_after(self, spent: F64) -> Span {
+  Span {
+    low: max(@low - spent, 0.0),
+    likely: max(@likely, spent / max_guessed_fraction) - spent,
+    high: max(@high, spent * 1.5) - spent,
+  }
+}
+
 // The middle 80% of some predictions, with a margin that shrinks as there are more of them. From
 // just one, it's half to double.
 fn span_of(predictions: [F64]) -> Span? {
@@ -69,16 +79,6 @@ fn span_of(predictions: [F64]) -> Span? {
   (low, likely, high) = (found[0], found[1], found[2])
   margin = 1.1 + 0.9 / F64(predictions.size)
   Span { low: low / margin, likely, high: high * margin }
-}
-
-// What's left of a stage that should take `whole`, when only the clock says how far along it is.
-// The longer that it overruns, the longer it may yet take.
-fn left_of(whole: Span, spent: F64) -> Span {
-  Span {
-    low: max(whole.low - spent, 0.0),
-    likely: max(whole.likely, spent / max_guessed_fraction) - spent,
-    high: max(whole.high, spent * 1.5) - spent,
-  }
 }
 
 // Where it's only a guess that time is in proportion to size, the range also allows for size making
@@ -92,15 +92,19 @@ fn time_left_in_job(job: Compared) -> Span? {
 
 fn time_left(stage: Compared, guess: Guess) -> Span? {
   if stage.now.state is :done { return no_time }
-  if stage.stages.is_empty() { return time_left_of_leaf(stage, guess) }
+  time_left_in_substages(stage, guess) else own_time_left(stage, guess)
+}
+
+// Returns none if the stage has no substages, or if one of them can't even be guessed.
+fn time_left_in_substages(stage: Compared, guess: Guess) -> Span? {
+  if stage.stages.is_empty() { return none }
 
   parts = stage.stages.map(substage => time_left(substage, guess))
   is_foreseen = parts.all(part => part is not none)
   rough = if is_foreseen { none } else { guess_for_substage(stage, parts, guess) }
   var spans: List<Span> = [idle_time_left(stage, guess)]
   for i, substage in stage.stages {
-    part = parts[i] else rough.map(whole => left_of(whole, substage.now.spent.float_seconds()))
-    spans.push(part else return time_left_of_leaf(stage, guess))
+    spans.push(parts[i] else (try rough).open_ended_after(substage.now.spent.float_seconds()))
   }
 
   sum_of(spans)
@@ -136,59 +140,70 @@ fn idle_time_left(stage: Compared, guess: Guess) -> Span {
 // How many items a stage has done, and the seconds that its pace is judged by.
 data Effort { done: F64, spent: F64 }
 
+// What's left of a stage by its own counts and history, without looking at its substages.
+//
 // Time on the item under way is no sign of slowness until it's more than that item should take. Up
 // to there it only brings the finish nearer, so the finish stays where the last count put it.
-fn time_left_of_leaf(stage: Compared, guess: Guess) -> Span? {
-  (now, earlier) = (stage.now, amounts.precedents(stage, guess))
+fn own_time_left(stage: Compared, guess: Guess) -> Span? {
+  (now, measure, earlier) = (stage.now, amounts.measure(stage), amounts.precedents(stage, guess))
   counted = Effort { done: F64(now.done), spent: (now.spent - now.on_item).float_seconds() }
-
-  // All the earlier runs share one limit, or the fastest would move the median too soon.
-  one_item = median(earlier.map(then => time_for_next(counted, then))) else 0.0
-  on_item = now.on_item.float_seconds()
-  effort = Effort { ..counted, spent: counted.spent + max(on_item - one_item, 0.0) }
-  (try time_left_after(effort, amounts.believed_total(stage), earlier)).less(min(on_item, one_item))
-}
-
-fn time_left_after(effort: Effort, given_total: Count?, earlier: [Precedent]) -> Span? {
-  total = F64(
-    given_total
-      else return left_of(try span_of(earlier.map(then => whole_time(effort, then))), effort.spent)
-  )
-
-  if not earlier.is_empty() {
-    return span_of(earlier.map(then => {
-      items = then.items_now else panic("a stage with a total has items")
-      time_for_rest(effort, then, items)
-    }))
+  one_item = match measure {
+    :total(_) | :count => seconds_for_next_item(counted, earlier)
+    :clock => 0.0  // It may not be counting at all.
   }
 
-  if effort.done == total { return no_time }
+  on_item = now.on_item.float_seconds()
+  effort = Effort { ..counted, spent: counted.spent + max(on_item - one_item, 0.0) }
+  left = match measure {
+    :total(total) => left_by_total(effort, total, earlier)
+    :count => left_by_count(effort, earlier)
+    :clock => left_by_clock(effort, earlier)
+  }
+
+  left?.less(min(on_item, one_item))
+}
+
+// The rest of its items, at this run's pace alone if there's no earlier one.
+fn left_by_total(effort: Effort, total: Count, earlier: [Precedent]) -> Span? {
+  if not earlier.is_empty() {
+    return span_of(earlier.map(then => seconds_to_goal(effort, then)))
+  }
+
+  if effort.done == F64(total) { return no_time }
   if effort.done == 0.0 or effort.spent == 0.0 { return none }
-  span_of([effort.spent / effort.done * (total - effort.done)])
+  span_of([effort.spent / effort.done * (F64(total) - effort.done)])
 }
 
-// How long a stage with no total takes in all, if it has as many items as an earlier run had.
-fn whole_time(effort: Effort, then: Precedent) -> F64 {
-  if effort.done == 0.0 or then.items == 0.0 { return then.seconds }
-  effort.spent + time_for_rest(effort, then, then.items)
+// It's taken to have as many items as each earlier run had, or the time of one that counted none.
+fn left_by_count(effort: Effort, earlier: [Precedent]) -> Span? {
+  wholes = earlier.map(then => {
+    if then.items > 0.0 { effort.spent + seconds_to_goal(effort, then) } else { then.seconds }
+  })
+
+  span_of(wholes)?.open_ended_after(effort.spent)
 }
 
-// How long the next item takes, or 0 if none is expected. A stage that has neither a total nor a
-// count may not be counting at all.
-fn time_for_next(effort: Effort, then: Precedent) -> F64 {
-  if then.items_now is none and effort.done == 0.0 { return 0.0 }
-  items = then.items_now else then.items
-  time_for_rest(effort, then, items) / max(items - effort.done, 1.0)
+// It's taken to last as long as each earlier run did.
+fn left_by_clock(effort: Effort, earlier: [Precedent]) -> Span? {
+  span_of(earlier.map(then => then.seconds))?.open_ended_after(effort.spent)
 }
 
-// How long it takes to get to `items`, at a blend of this run's pace and an earlier one's. The two
+// It's 0 if no item is expected, or there's no history. All the earlier runs share this one limit,
+// or the fastest would move the median too soon.
+fn seconds_for_next_item(effort: Effort, earlier: [Precedent]) -> F64 {
+  paces = earlier.map(then => seconds_to_goal(effort, then) / max(then.goal() - effort.done, 1.0))
+  median(paces) else 0.0
+}
+
+// How long the rest of the items take, at a blend of this run's pace and an earlier one's. The two
 // count equally once this run has done a quarter of the items, and this one's more from then on.
-fn time_for_rest(effort: Effort, then: Precedent, items: F64) -> F64 {
-  rest = items - effort.done
+fn seconds_to_goal(effort: Effort, then: Precedent) -> F64 {
+  goal = then.goal()
+  rest = goal - effort.done
   if rest <= 0.0 { return 0.0 }
 
-  items_then = if then.items > 0.0 { then.items } else { items }
-  borrowed_items = min(items, items_then) / 4.0
+  items_then = if then.items > 0.0 { then.items } else { goal }
+  borrowed_items = min(goal, items_then) / 4.0
   borrowed_seconds = then.seconds * borrowed_items / items_then
   rest * (effort.spent + borrowed_seconds) / (effort.done + borrowed_items)
 }

@@ -58,15 +58,18 @@ fn fraction_of_leaf(stage: Compared, earlier: [Precedent], usual_seconds: F64?) 
   if now.state is :done { return 1.0 }
   if now.state is :waiting { return 0.0 }
 
-  if amounts.believed_total(stage) is some(total) {
-    items = median(earlier.filter_map(then => then.items_now)) else F64(total)
-    return if items == 0.0 { 0.0 } else { F64(now.done) / items }
+  by_clock = usual_seconds.map(usual => now.spent.float_seconds() / usual) else 0.0
+  match amounts.measure(stage) {
+    :total(total) => {
+      items = usual_goal(earlier) else F64(total)
+      if items == 0.0 { 0.0 } else { F64(now.done) / items }
+    }
+    :count => {
+      items = usual_goal(earlier) else 0.0
+      min(if items > 0.0 { F64(now.done) / items } else { by_clock }, max_guessed_fraction)
+    }
+    :clock => min(by_clock, max_guessed_fraction)
   }
-
-  usual_items = median(earlier.map(then => then.items)) else 0.0
-  if now.done > 0 and usual_items > 0.0 {
-    return min(F64(now.done) / usual_items, max_guessed_fraction)
-  }
-
-  min(now.spent.float_seconds() / (usual_seconds else return 0.0), max_guessed_fraction)
 }
+
+fn usual_goal(earlier: [Precedent]) -> F64? { median(earlier.map(then => then.goal())) }
