@@ -9,8 +9,7 @@ pub data Tally {
   done: Count = 0,
   total: Count? = none,
 
-  // The first total that it gave, or a lower one that corrected it. Comparing that with the last
-  // shows how much work turned up. A 0 can't show that, so it gives way to the next.
+  // The total that it started from, as `first_total_after` keeps it, and whether that was ever 0.
   first_total: Count? = none,
   started_at_zero: Bool = false,
 
@@ -60,7 +59,10 @@ pub fn Stage.after_report(self, take stages: List<Reported>, since: Moment, now:
   claim outline.of(result).times_report(old stages, outline.of(self), now)
 
   interval = time_between(since, now)
-  charge(compare(self, Reported { name: @name, state: :running, stages }, interval, now), interval)
+  step = apply(self, Reported { name: @name, state: :running, stages }, interval, now)
+  var tree = charge(step, interval)
+  give_turns(edit tree)
+  tree
 }
 
 // Returns the tree of a job that has succeeded, where everything counts as done.
@@ -70,7 +72,9 @@ pub fn Stage.after_success(self, since: Moment, now: Moment) -> Stage {
   claim outline.of(result).marks_waiting(outline.of(self))
 
   interval = time_between(since, now)
-  charge(close(self, interval, now, is_success: true), interval)
+  var tree = charge(close(self, interval, now, is_success: true), interval)
+  give_turns(edit tree)
+  tree
 }
 
 // No time has passed if the clock was set back.
@@ -89,7 +93,8 @@ spec fn outline_of(step: Step) -> Outline {
   Outline { ..outline.without_substages(step.stage), stages: step.steps.map(it => outline_of(it)) }
 }
 
-fn compare(was: Stage, sent: Reported, interval: Duration, now: Moment) -> Step {
+// Applies what was sent of a stage to it, and to those under it.
+fn apply(was: Stage, sent: Reported, interval: Duration, now: Moment) -> Step {
   proved require was.name == sent.name
   claim outline_of(result).shows(sent, outline.of(was))
   claim outline_of(result).times(sent, outline.of(was), now)
@@ -125,12 +130,12 @@ fn compare(was: Stage, sent: Reported, interval: Duration, now: Moment) -> Step 
     if positions.get(substage.name) is some(i) {
       prove before.substage(substage.name) == outline.of(was.stages[i])
       prove before.has_substage(substage.name)
-      steps.push(compare(was.stages[i], substage, interval, now))
+      steps.push(apply(was.stages[i], substage, interval, now))
     } else {
       new = Stage { name: substage.name, is_discovered: not was.stages.is_empty() }
       prove before.substage(substage.name) == outline.of(new)
       prove not before.has_substage(substage.name)
-      steps.push(Step { ..compare(new, substage, interval, now), has_changed: true })
+      steps.push(Step { ..apply(new, substage, interval, now), has_changed: true })
     }
   }
 
@@ -171,10 +176,16 @@ fn advance(
     or sent.done > before.done
     or steps.any(step => step.was_at_work)
 
-  var tally = Tally { ..before, state: sent.state, done: sent.done, total: sent.total }
-  first = before.first_total else 0
-  if first == 0 or (sent.total else first) < first { tally.first_total = sent.total }
-  if tally.first_total == 0 { tally.started_at_zero = true }
+  first_total = first_total_after(before.first_total, sent.total)
+  var tally = Tally {
+    ..before,
+    state: sent.state,
+    done: sent.done,
+    total: sent.total,
+    first_total,
+    started_at_zero: before.started_at_zero or first_total == 0,
+  }
+
   if has_changed { tally.changed_at = now }
   if has_changed and was_at_work {
     // A stage that began after the last report can't have paused for longer than that.
@@ -186,8 +197,17 @@ fn advance(
   Step { stage, has_changed, has_counted: sent.done != before.done, was_at_work, steps }
 }
 
-// Adds `time` to a stage, and splits it evenly among the substages that were at work. Those that
-// have just begun are given their turns.
+// Comparing a stage's first total with its last shows how much work turned up. A 0 can't show that,
+// so it gives way to whatever is sent next. A lower total corrects the first, and takes its place.
+fn first_total_after(first: Count?, sent: Count?) -> Count? {
+  match (first, sent) {
+    (none | some(0), _) => sent
+    (some(kept), some(total)) => min(kept, total)
+    (some(kept), none) => kept
+  }
+}
+
+// Adds `time` to a stage, and splits it evenly among the substages that were at work.
 fn charge(step: Step, time: Duration) -> Stage {
   claim outline.of(result) == outline_of(step)
 
@@ -196,13 +216,23 @@ fn charge(step: Step, time: Duration) -> Stage {
   stage.tally.spent += time
   stage.tally.on_item = if step.has_counted { 0s } else { stage.tally.on_item + time }
   if at_work == 0 and not step.steps.is_empty() { stage.tally.idle += time }
-  last_turn = step.steps.filter_map(each => each.stage.turn).max() else 0
   stage.stages = step.steps.map(each => {
-    substage = charge(each, if each.was_at_work { time / at_work } else { 0s })
-    Stage { ..substage, turn: substage.turn else first_turn(substage.tally, last_turn) }
+    charge(each, if each.was_at_work { time / at_work } else { 0s })
   })
 
   stage
+}
+
+// Gives a turn to each stage in the tree that has just begun, after those of its siblings.
+// allow(may-not-terminate): it goes down a tree, whose depth a report limits.
+fn give_turns(edit parent: Stage) {
+  claim outline.of(parent) == outline.of(old parent)
+
+  last_turn = parent.stages.filter_map(substage => substage.turn).max() else 0
+  for edit substage in parent.stages {
+    substage.turn = substage.turn else first_turn(substage.tally, last_turn)
+    give_turns(edit substage)
+  }
 }
 
 // Of the stages that one report shows to have begun, those that are already done came first.

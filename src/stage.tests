@@ -50,6 +50,16 @@ test "a stage that's just called done keeps its counts and substages" {
   expect pages.spent == 9s
 }
 
+test first_total_after {
+  none, 10 => 10
+  0, 10    => 10
+  0, none  => none
+  10, 50   => 10
+  10, 4    => 4
+  10, 0    => 0
+  10, none => 10
+}
+
 test "success closes the stages that were still open" {
   cut_short = Reported { ..counting("a", 3, 4), state: :done }
   tree = run_of([(0, [cut_short, counting("b", 0, 4)])]).after_success(at(0), at(7))
