@@ -7,7 +7,10 @@ import ./stats { median }
 // An estimate as it was made, and the percentage that the job showed then.
 pub data Forecast { percent: Int, estimate: Estimate }
 
-pub fn Forecast.tenth(self) -> Int { @percent / 10 }
+// Which tenth of a job's progress a percentage is in.
+fn tenth_of(percent: Int) -> Int { percent / 10 }
+
+pub fn Forecast.tenth(self) -> Int { tenth_of(@percent) }
 
 // The record of one job that succeeded. It has no owner or input, so it outlasts the job.
 pub data Review {
@@ -78,7 +81,8 @@ pub Summary is Json { writes_null = true }
 pub fn summarize(reviews: [Review]) -> Summary {
   all = reviews.flat_map(review => review.scored())
   by_progress = List.filled_by(10, tenth => {
-    Tenth { from_percent: tenth * 10, score: score(all.filter(each => each.percent / 10 == tenth)) }
+    within = all.filter(each => tenth_of(each.percent) == tenth)
+    Tenth { from_percent: tenth * 10, score: score(within) }
   })
 
   Summary { runs: reviews.size, overall: score(all), by_progress }

@@ -52,15 +52,7 @@ fn list_kinds(_: Staff<Text>, request: Request, wanted: WantedPage) -> KindList 
 data WantedBand is http.Query { size: JobSize? }
 
 fn summarize(_: Staff<Text>, request: Request, kind: Kind, like: WantedBand) -> Summary {
-  database.read(request, state => {
-    reviews = if like.size is some(size) {
-      state.reviews.all_with_key(it => it.band, (kind, sizes.band(size))).values()
-    } else {
-      state.reviews.all().under(kind).values()
-    }
-
-    accuracy.summarize(reviews)
-  })
+  database.read(request, state => accuracy.summarize(state.review_page(kind, like.size).items))
 }
 
 data RunView { job_id: Text, size: JobSize?, finished_at: Moment, estimates: List<Scored> }
@@ -87,14 +79,7 @@ fn list_runs(
   wanted: WantedPage,
 ) -> RunList {
   database.read(request, state => {
-    page = if like.size is some(size) {
-      rows = state.reviews.all_with_key(it => it.band, (kind, sizes.band(size))).reversed()
-      rows.page(wanted.from, wanted.limit, (_, review) => view_of(review))
-    } else {
-      rows = state.reviews.all().under(kind).reversed()
-      rows.page(wanted.from, wanted.limit, (_, review) => view_of(review))
-    }
-
-    RunList { runs: page.items, next: page.next }
+    page = state.review_page(kind, like.size, wanted.from, wanted.limit)
+    RunList { runs: page.items.map(view_of), next: page.next }
   })
 }

@@ -33,7 +33,10 @@ fn create(caller: SignedIn<Text>, request: Request, new: NewJob) -> Response {
     (id, job) = (tx.new_id(), Job(new.kind, tx.now, new.size))
     state.jobs.insert(id, Private(tx.user_id, job))
     if input is some(text) { state.inputs.insert(id, Private(tx.user_id, text)) }
-    state.check_room(tx.user_id)
+
+    // The rules hold an owner to their limit too, but that refusal has to come before the room's.
+    state.check_job_limit(tx.user_id)
+    state.check_room()
     Created(views.of_job(state, id, job, tx.now)).respond()
   })
 }

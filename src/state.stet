@@ -1,5 +1,6 @@
 // The stored data, and the rules that every change to it follows.
 import error
+import system
 import server/private_rows { Private }
 import server/saved_state { Tx }
 import server/store
@@ -12,6 +13,7 @@ import ./sizes { JobSize }
 import ./stage { Stage }
 
 const max_jobs_per_owner = 1_000
+const too_many_jobs: Literal = "You have 1,000 jobs. Delete some that have ended."
 const runs_to_review = 1_000
 
 pub data JobIndexes {
@@ -57,7 +59,7 @@ pub data ReviewIndexes { band: store.Index<(Text, Int)> }  // by kind, and its s
 
 pub ReviewIndexes is store.Indexes<(Text, Text), Review> {
   fn add_keys(edit self, key: (Text, Text), review: Review) {
-    if review.size is some(size) { @band.add((key.0, sizes.band(size))) }
+    if review.size is not none { @band.add(band_key(key.0, review.size)) }
   }
 }
 
@@ -90,13 +92,17 @@ fn State.room_taken(self) -> Int {
   @jobs.size() * room.bytes_per_job + @inputs.sum_by(it => it.bytes, all_inputs)
 }
 
-// Call this after adding a job of `owner`'s. It fails if the job didn't fit, so it isn't saved.
-pub fn State.check_room(self, owner: Str) {
-  // The rules would refuse this too, but it has to come before the room's refusal.
-  if @jobs.count_by(it => it.owner, owner) > max_jobs_per_owner {
-    fail error.conflict("You have 1,000 jobs. Delete some that have ended.")
-  }
+fn State.is_within_job_limit(self, owner: Str) -> Bool {
+  @jobs.count_by(it => it.owner, owner) <= max_jobs_per_owner
+}
 
+// Call this after adding a job of `owner`'s. It fails if they have too many, so it isn't saved.
+pub fn State.check_job_limit(self, owner: Str) {
+  if not @is_within_job_limit(owner) { fail error.conflict("{too_many_jobs}") }
+}
+
+// Call this after adding a job. It fails if the job didn't fit, so it isn't saved.
+pub fn State.check_room(self) {
   if @room_taken() > room.bytes() {
     full = error.new(507, "The kept jobs would be over JOB_ROOM.", code: "full")
     fail error.with_client_message(full, "The server has no room for this job.")
@@ -137,6 +143,24 @@ fn State.kept_runs(self, kind: Str) -> List<Lesson> {
   claim result.size == @history.count_in(:under(kind))
 
   @history.all().under(kind).values()
+}
+
+// A page of a kind's reviews, newest first. With a size, it has only those in that size's band.
+pub fn State.review_page(
+  self,
+  kind: Str,
+  size: JobSize?,
+  cursor: Str = "",
+  limit: Int = runs_to_review,
+) -> store.Page<Review> {
+  // Only the limit ends a page, so by default it has all that are kept.
+  max_bytes = system.no_limit
+  if size is none {
+    @reviews.all().under(kind).reversed().page(cursor, limit, (_, review) => review, max_bytes)
+  } else {
+    in_band = @reviews.all_with_key(it => it.band, band_key(kind, size))
+    in_band.reversed().page(cursor, limit, (_, review) => review, max_bytes)
+  }
 }
 
 // Call this once for each job that a worker finishes.
@@ -279,16 +303,9 @@ pub State is saved_state.Stored {
     true_owner = jobs.all_new_values(before.jobs, row => row.owner, id => id == tx.user_id)
     tx.guard_rule("a job belongs to the member who started it", true_owner)
 
-    within_limit = jobs.all_new_values(
-      before.jobs,
-      row => row.owner,
-      owner => jobs.count_by(it => it.owner, owner) <= max_jobs_per_owner,
-    )
-    tx.guard_rule(
-      "a member has at most 1,000 jobs",
-      within_limit,
-      message: "You have 1,000 jobs. Delete some that have ended.",
-    )
+    within_limit =
+      jobs.all_new_values(before.jobs, row => row.owner, owner => after.is_within_job_limit(owner))
+    tx.guard_rule("a member has at most 1,000 jobs", within_limit, message: too_many_jobs)
 
     // Only a new job is held to this, since the room may be smaller than when the others came.
     none_is_new = jobs.all_changes(before.jobs, (_, old_row, _) => old_row is not none)

@@ -90,9 +90,8 @@ pub fn of_job(state: State, id: Str, job: Job, now: Moment) -> JobView {
   run = job.run else return JobView { ..summary(state, id, job, now), stages: some(some([])) }
   earlier_runs = state.earlier_runs(job)
   compared = history.compare(run.tree, job.size, earlier_runs)
-  stalled = job.status is :running and stall.any_is_stalled(run.tree, compared, now)
   stages = stages_under(run.tree, compared, [], job.status, now)
-  JobView { ..unflagged(id, job, now), stalled, stages: some(some(stages)) }
+  JobView { ..flagged(id, job, run.tree, compared, now), stages: some(some(stages)) }
 }
 
 // Lists each stage, followed by its substages.
@@ -130,17 +129,25 @@ pub fn summary(state: State, id: Str, job: Job, now: Moment) -> JobView {
   claim result.percent == job.percent and result.status == job.status
   claim result.stalled == is_flagged(job, history.roots(state.earlier_runs(job)), now)
 
-  view = unflagged(id, job, now)
   if job.status is :queued {
-    first = job.estimate_at_claim(state.earlier_runs(job), now) else return view
-    return JobView { ..view, expected_seconds: (first.likely - now).float_seconds().round_to(3) }
+    first = job.estimate_at_claim(state.earlier_runs(job), now)
+    expected_seconds = first.map(it => (it.likely - now).float_seconds().round_to(3))
+    return JobView { ..unflagged(id, job, now), expected_seconds }
   }
 
-  if job.status is not :running { return view }
-  tree = job.run?.tree else return view
+  // A job that has ended is never flagged, so its history isn't looked up.
+  if job.has_ended() { return unflagged(id, job, now) }
+  tree = job.run?.tree else return unflagged(id, job, now)
   earlier_runs = state.earlier_runs(job)
-  compared = history.compare(tree, job.size, earlier_runs)
-  JobView { ..view, stalled: stall.any_is_stalled(tree, compared, now) }
+  flagged(id, job, tree, history.compare(tree, job.size, earlier_runs), now)
+}
+
+// A job with its flag for a stall. `compared` is its tree beside its history.
+fn flagged(id: Str, job: Job, tree: Stage, compared: Compared, now: Moment) -> JobView {
+  proved require compared.is_for(tree, compared.size, compared.earlier)
+
+  stalled = job.status is :running and stall.any_is_stalled(tree, compared, now)
+  JobView { ..unflagged(id, job, now), stalled }
 }
 
 fn unflagged(id: Str, job: Job, now: Moment) -> JobView {
