@@ -1,25 +1,12 @@
 // Turns a stage's earlier runs into the seconds and items that its weight and time left go by.
 import ./growth { Guess, Sample }
 import ./history { Compared }
-import ./lessons { Past }
 import ./report { Count }
 import ./stage { Stage, Tally }
 import ./stats { median }
 
-// Whether an earlier run counts toward the stage's weight and time left. One that had no items
-// doesn't show how long some take. It still counts for stalls.
-fn goes_by(stage: Compared, then: Past) -> Bool {
-  (stage.now.total else 0) == 0 or then.stage.tally.total != 0
-}
-
-fn counted_runs(stage: Compared) -> List<Past> {
-  stage.earlier.filter(then => goes_by(stage, then))
-}
-
-pub fn has_history(stage: Compared) -> Bool { stage.earlier.any(then => goes_by(stage, then)) }
-
 fn samples(stage: Compared, amount: fn(Stage) -> F64) -> List<Sample> {
-  counted_runs(stage).map(then => Sample { size: then.size, amount: amount(then.stage) })
+  stage.counted_runs().map(then => Sample { size: then.size, amount: amount(then.stage) })
 }
 
 // What an amount would have been in each earlier run, had that been of this job's size.
@@ -40,34 +27,12 @@ fn gap_in(then: Stage) -> Duration {
 
 // The seconds for each substage that has no history, if those have taken the place of others.
 pub fn stand_in(parent: Compared, guess: Guess) -> F64? {
-  if parent.stages.all(has_history) { return none }
-  usual = try median(growth.resize_all(newcomer_shares(parent), parent.size, guess))
-  if usual > 0.0 { usual } else { none }
-}
-
-// Each earlier run's time on substages that this run doesn't have, shared among those of this run's
-// that it didn't have. A substage with no history is always one of those.
-fn newcomer_shares(parent: Compared) -> List<Sample> {
-  // This has the name of each substage that an earlier run had too, and whether it has a history.
-  var kept = Map<Str, Bool>()
-  for substage in parent.stages {
-    if substage.earlier.first() is some(then) { kept[then.stage.name] = has_history(substage) }
-  }
-
-  parent.earlier.map(past => {
-    then = past.stage
-    var replaced = if then.stages.is_empty() { then.tally.spent } else { 0s }
-    var heirs = parent.stages.size
-    for substage in then.stages {
-      match kept.get(substage.name) {
-        none => replaced += substage.tally.spent
-        some(true) => heirs -= 1
-        some(false) => {}
-      }
-    }
-
-    Sample { size: past.size, amount: replaced.float_seconds() / F64(heirs) }
+  shares = parent.replaced.map(then => {
+    Sample { size: then.size, amount: then.spent.float_seconds() / F64(then.heirs) }
   })
+
+  usual = try median(growth.resize_all(shares, parent.size, guess))
+  if usual > 0.0 { usual } else { none }
 }
 
 // How many items a stage that's done had, or 0 if it didn't count them.
@@ -119,7 +84,7 @@ pub fn Precedent.expected_seconds(self) -> F64 {
 
 // The stage's earlier runs. Each is scaled to this job's size, unless its items will scale it.
 pub fn precedents(stage: Compared, guess: Guess) -> List<Precedent> {
-  var runs = counted_runs(stage).map(past => {
+  var runs = stage.counted_runs().map(past => {
     then = past.stage.tally
     Precedent {
       seconds: then.spent.float_seconds(),

@@ -100,8 +100,7 @@ fn time_left_in_substages(stage: Compared, guess: Guess) -> Span? {
   if stage.stages.is_empty() { return none }
 
   parts = stage.stages.map(substage => time_left(substage, guess))
-  is_foreseen = parts.all(part => part is not none)
-  rough = if is_foreseen { none } else { guess_for_substage(stage, parts, guess) }
+  rough = guess_for_substage(stage, parts, guess)
   var spans: List<Span> = [idle_time_left(stage, guess)]
   for i, substage in stage.stages {
     spans.push(parts[i] else (try rough).open_ended_after(substage.now.spent.float_seconds()))
@@ -118,7 +117,7 @@ fn guess_for_substage(parent: Compared, times_left: [Span?], guess: Guess) -> Sp
     whole = sibling.now.spent.float_seconds() + (times_left[i] else continue).likely
     if whole <= 0.0 { continue }
     wholes.push(whole)
-    if not amounts.has_history(sibling) { new_wholes.push(whole) }
+    if not sibling.has_history() { new_wholes.push(whole) }
   }
 
   of_siblings = try mean(wholes)

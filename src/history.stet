@@ -12,7 +12,24 @@ pub data Compared {
 
   // The reported substages in their order, and then any that are expected to turn up.
   stages: List<Compared>,
+
+  // If a substage has no history, what such newcomers have taken the place of in each earlier run.
+  replaced: List<Replaced> = [],
 }
+
+// An earlier run's time on substages that this run doesn't have. Its heirs are the substages of
+// this run that it didn't have, and those with no history.
+pub data Replaced { size: JobSize?, spent: Duration, heirs: Int }
+
+// Whether an earlier run counts toward the stage's weight and time left. One that had no items
+// doesn't show how long some take. It still counts for stalls.
+fn Compared.goes_by(self, then: Past) -> Bool {
+  (@now.total else 0) == 0 or then.stage.tally.total != 0
+}
+
+pub fn Compared.counted_runs(self) -> List<Past> { @earlier.filter(then => @goes_by(then)) }
+
+pub fn Compared.has_history(self) -> Bool { @earlier.any(then => @goes_by(then)) }
 
 // A substage's history, given its parent's: the substages of those that have its name.
 pub spec fn namesakes(parents: [Past], name: Str) -> [Past] {
@@ -91,9 +108,35 @@ fn compare_stage(stage: Stage, size: JobSize?, take earlier: List<Past>) -> Comp
   expected = upcoming.substages(stage, earlier, by_name)
   stages.append(expected.names.map(name => unreported(size, by_name[name])))
   stages.grow_by(expected.unnamed, unreported(size, []))
-  Compared { now: stage.tally, size, earlier, stages }
+  replaced = find_replaced(stages, earlier)
+  Compared { now: stage.tally, size, earlier, stages, replaced }
 }
 
 fn unreported(size: JobSize?, take earlier: List<Past>) -> Compared {
   Compared { now: Tally {}, size, earlier, stages: [] }
+}
+
+// `earlier` is the history of these substages' parent.
+fn find_replaced(substages: [Compared], earlier: [Past]) -> List<Replaced> {
+  if substages.all(substage => substage.has_history()) { return [] }
+
+  // This has the name of each substage that an earlier run had too, and whether it has a history.
+  var kept = Map<Str, Bool>()
+  for substage in substages {
+    if substage.earlier.first() is some(then) { kept[then.stage.name] = substage.has_history() }
+  }
+
+  earlier.map(past => {
+    then = past.stage
+    var spent = if then.stages.is_empty() { then.tally.spent } else { 0s }, heirs = substages.size
+    for substage in then.stages {
+      match kept.get(substage.name) {
+        none => spent += substage.tally.spent
+        some(true) => heirs -= 1
+        some(false) => {}
+      }
+    }
+
+    Replaced { size: past.size, spent, heirs }
+  })
 }

@@ -43,7 +43,7 @@ fn weigh(stage: Compared) -> Weighed {
   total = add_up(parts.map(part => part.weight else usual)) + gap
   done =
     add_up(parts.map(part => (part.weight else usual) * part.fraction)) + gap_passed(stage, gap)
-  Weighed { weight: if amounts.has_history(stage) { total } else { none }, fraction: done / total }
+  Weighed { weight: if stage.has_history() { total } else { none }, fraction: done / total }
 }
 
 // Only the clock says how much of a stage's time outside its substages is behind it.
