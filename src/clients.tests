@@ -1,4 +1,5 @@
-// The people who call the server in scenes.
+// The people who call the server in scenes. Ann and Bo own jobs, Will and Wanda are workers, and
+// Olga is the first operator.
 import json
 import time
 import server/scenarios { Reply, TestClient, anonymous, as_user, wait }
@@ -6,13 +7,17 @@ import ./main
 import ./report { Reported }
 import ./runs { counting }
 
-// Olga is the first operator.
 pub fn with_server(scene: fn()) {
   scenarios.run(
     main.main,
     settings: ["OPERATOR_NAME=olga", "OPERATOR_PASSWORD=olga password"],
     scene,
   )
+}
+
+// A scene with Ann and Will.
+pub fn with_people(scene: fn(TestClient, TestClient)) {
+  with_server(() => scene(sign_up("ann"), appoint("will", "worker")))
 }
 
 // What the server has written, leaving out the zeros that it keeps in reserve.
@@ -45,8 +50,35 @@ pub fn start_job(owner: TestClient, kind: Str = "export", size: Int? = none) -> 
   owner.post("/jobs", json.encode(NewJob { kind, size })).text_at("id")
 }
 
-pub fn claim_job(worker: TestClient, kind: Str = "export") -> Reply {
-  worker.post("/work/claim", "\{\"kinds\":[\"{kind}\"]}")
+data Wanted is json.Json { kinds: List<Text>, lease_seconds: Int? }
+
+// With no lease, it leaves that to the server.
+pub fn claim_job(worker: TestClient, kind: Str = "export", lease: Duration? = none) -> Reply {
+  worker.post("/work/claim", json.encode(Wanted { kinds: [kind], lease_seconds: lease?.seconds() }))
+}
+
+// Returns the id of a new job that the worker has claimed.
+pub fn claimed_job(
+  owner: TestClient,
+  worker: TestClient,
+  kind: Str = "export",
+  size: Int? = none,
+) -> Text {
+  id = start_job(owner, kind, size)
+  expect claim_job(worker, kind).text_at("id") == id
+  id
+}
+
+// The same for a job that it has also sent one report on.
+pub fn begin_run(
+  owner: TestClient,
+  worker: TestClient,
+  take stages: List<Reported>,
+  size: Int? = none,
+) -> Text {
+  id = claimed_job(owner, worker, size: size)
+  expect send_report(worker, id, 1, stages).json_at("applied") == "true"
+  id
 }
 
 pub fn finish_job(
@@ -86,8 +118,7 @@ pub fn seconds_until(seen: Reply, field: Str) -> Int {
 
 // Runs a job of 100 rows that does ten of them in each `step`.
 pub fn run_to_success(owner: TestClient, worker: TestClient, step: Duration) {
-  id = start_job(owner)
-  _ = claim_job(worker)
+  id = claimed_job(owner, worker)
   for i in 0..10 {
     _ = send_report(worker, id, i + 1, [counting("rows", i * 10, 100)])
     wait(step)

@@ -4,7 +4,8 @@ import server/request_search
 import server/scenarios { anonymous, day, kill, start, stored_rows, wait }
 import server/two_worlds
 import ./clients {
-  bytes_on_disk, claim_job, finish_job, log_in, send_report, sign_up, start_job, with_server,
+  bytes_on_disk, claim_job, claimed_job, finish_job, log_in, send_report, sign_up, start_job,
+  with_server,
 }
 import ./runs { counting, running }
 
@@ -93,8 +94,7 @@ test "no other owner can tell that Ann has a job that's running or has failed" w
       created
     })
 
-    id = start_job(bo)
-    _ = claim_job(olga)
+    id = claimed_job(bo, olga)
     _ = send_report(olga, id, 1, [running("query")])
   })
 }

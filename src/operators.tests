@@ -1,13 +1,11 @@
 import server/scenarios
-import ./clients {
-  appoint, claim_job, finish_job, log_in, run_to_success, sign_up, start_job, with_server,
-}
+import ./clients { claimed_job, finish_job, log_in, run_to_success, with_people, with_server }
 
 with scenarios
 
 test "only an operator gives out roles" {
-  with_server(() => {
-    (operator, ann, will) = (log_in("olga"), sign_up("ann"), appoint("will", "worker"))
+  with_people((ann, will) => {
+    operator = log_in("olga")
     for caller in [ann, will] {
       expect caller.put("/members/ann/role", `{"role":"operator"}`).status() == 403
     }
@@ -21,11 +19,10 @@ test "only an operator gives out roles" {
 }
 
 test "an operator reviews how the estimates of successful jobs turned out" {
-  with_server(() => {
-    (operator, ann, will) = (log_in("olga"), sign_up("ann"), appoint("will", "worker"))
+  with_people((ann, will) => {
+    operator = log_in("olga")
     for step in [10s, 10s, 60s] { run_to_success(ann, will, step) }
-    failed = start_job(ann)
-    _ = claim_job(will)
+    failed = claimed_job(ann, will)
     _ = finish_job(will, failed, "failed")
 
     // The reviews outlast the owner's account.
@@ -56,8 +53,7 @@ test "the kinds that have succeeded are listed a page at a time" {
   with_server(() => {
     operator = log_in("olga")
     for kind in ["b", "a", "ab", "a"] {
-      id = start_job(operator, kind)
-      _ = claim_job(operator, kind)
+      id = claimed_job(operator, operator, kind)
       _ = finish_job(operator, id)
     }
 
@@ -81,8 +77,7 @@ test "with a size, the accuracy routes cover only that band of that kind" {
       ("a", 10_000),
     ]
     for (kind, size) in jobs {
-      id = start_job(olga, kind, size)
-      _ = claim_job(olga, kind)
+      id = claimed_job(olga, olga, kind, size)
       _ = finish_job(olga, id)
     }
 

@@ -1,34 +1,30 @@
 // Scenes in which the server is down while workers hold jobs.
 import random
 import server/scenarios { Reply, TestClient, kill, move_clock, start, wait }
-import ./clients { appoint, claim_job, release_job, send_report, sign_up, start_job, with_server }
+import ./clients { appoint, claim_job, release_job, send_report, start_job, with_people }
 import ./runs { counting }
 
 with scenarios
 
-fn claim_for(worker: TestClient, lease: Duration) -> Reply {
-  worker.post("/work/claim", "\{\"kinds\":[\"export\"],\"lease_seconds\":{lease.seconds()}}")
-}
-
 test "after an outage, a job's worker has a lease's length in which to report" {
   is_alive = each(true, false)
-  with_server(() => {
-    (ann, wes, xan) = (sign_up("ann"), appoint("wes", "worker"), appoint("xan", "worker"))
+  with_people((ann, will) => {
+    wanda = appoint("wanda", "worker")
     held = start_job(ann)
-    _ = claim_for(wes, 3s)
-    _ = send_report(wes, held, 1, [counting("rows", 90, 100)])
+    _ = claim_job(will, lease: 3s)
+    _ = send_report(will, held, 1, [counting("rows", 90, 100)])
     newer = start_job(ann)
     kill()
     wait(4s)
     start([])
 
-    expect claim_job(xan).text_at("id") == newer
-    expect claim_job(xan).status() == 204
+    expect claim_job(wanda).text_at("id") == newer
+    expect claim_job(wanda).status() == 204
     if is_alive {
-      expect send_report(wes, held, 2, [counting("rows", 95, 100)]).json_at("applied") == "true"
+      expect send_report(will, held, 2, [counting("rows", 95, 100)]).json_at("applied") == "true"
     } else {
       wait(4s)
-      claimed = claim_job(xan)
+      claimed = claim_job(wanda)
       expect claimed.text_at("id") == held and claimed.int_at("attempt") == 2
     }
 
@@ -50,8 +46,7 @@ data Held {
 test "a claim gets the oldest job whose worker has had its chance, whatever the outages" (
   seed: u64,
 ) {
-  with_server(() => {
-    (ann, wes) = (sign_up("ann"), appoint("wes", "worker"))
+  with_people((ann, will) => {
     var rng = random.new(seed), uptime = 0s
     var jobs = List.filled_by(4, _ => Held { id: start_job(ann) })
     for step in 1..=44 {
@@ -77,7 +72,7 @@ test "a claim gets the oldest job whose worker has had its chance, whatever the 
         5 => {
           edit job = jobs[rng.below(4)]
           if job.attempt == 0 { continue }
-          reply = send_report(wes, job.id, step, [], job.attempt)
+          reply = send_report(will, job.id, step, [], job.attempt)
           if job.is_released {
             expect reply.text_at("error") == "not_yours"
           } else {
@@ -87,14 +82,14 @@ test "a claim gets the oldest job whose worker has had its chance, whatever the 
         }
         6 => {
           edit job = jobs[rng.below(4)]
-          expect release_job(wes, job.id, job.attempt - 1).text_at("error") == "not_yours"
+          expect release_job(will, job.id, job.attempt - 1).text_at("error") == "not_yours"
           if job.attempt == 0 { continue }
-          expect release_job(wes, job.id, job.attempt).status() == 204
+          expect release_job(will, job.id, job.attempt).status() == 204
           job.is_released = true
         }
         else => {
           lease = 30s + 1m * rng.below(20)
-          claimed = claim_for(wes, lease)
+          claimed = claim_job(will, lease: lease)
           oldest = jobs.find_where(job => {
             job.attempt == 0
               or job.is_released

@@ -1,5 +1,7 @@
 import server/scenarios
-import ./clients { appoint, bytes_on_disk, claim_job, send_report, sign_up, start_job, with_server }
+import ./clients {
+  bytes_on_disk, claimed_job, send_report, sign_up, start_job, with_people, with_server,
+}
 import ./runs { running }
 
 with scenarios
@@ -43,10 +45,8 @@ test "a job can be canceled, twice, and only then deleted" {
 }
 
 test "canceling a job again stores nothing, even under a new idempotency key" {
-  with_server(() => {
-    (ann, will) = (sign_up("ann"), appoint("will", "worker"))
-    id = start_job(ann)
-    _ = claim_job(will)
+  with_people((ann, will) => {
+    id = claimed_job(ann, will)
     _ = send_report(will, id, 1, [running("query")])
     canceled = ann.post("/jobs/{id}/cancel", "")
     (rows, bytes) = (scenarios.stored_rows().size, bytes_on_disk())

@@ -4,8 +4,8 @@ import random
 import tasks
 import server/scenarios { TestClient, power_loss, start, wait }
 import ./clients {
-  appoint, claim_job, finish_job, run_to_success, seconds_until, send_report, sign_up, start_job,
-  with_server,
+  begin_run, claim_job, claimed_job, finish_job, run_to_success, seconds_until, send_report,
+  sign_up, start_job, with_people,
 }
 import ./drawn
 import ./plain_run { Said }
@@ -14,17 +14,9 @@ import ./runs { counting, done, running, waiting }
 
 with scenarios
 
-// Returns Ann, Will, and the id of a job of hers that he has claimed.
-fn claimed_job() -> (TestClient, TestClient, Text) {
-  (ann, will) = (sign_up("ann"), appoint("will", "worker"))
-  id = start_job(ann)
-  _ = claim_job(will)
-  (ann, will, id)
-}
-
 test "the percentage holds when more work turns up, and waits at 99 for success" {
-  with_server(() => {
-    (ann, will, id) = claimed_job()
+  with_people((ann, will) => {
+    id = claimed_job(ann, will)
     percents = List.filled_by(5, i => {
       (so_far, total) = [(29, 100), (40, 400), (100, 400), (200, 400), (400, 400)][i]
       _ = send_report(will, id, i + 1, [counting("rows", so_far, total)])
@@ -40,8 +32,8 @@ test "the percentage holds when more work turns up, and waits at 99 for success"
 }
 
 test "the owner sees the nested stages" {
-  with_server(() => {
-    (ann, will, id) = claimed_job()
+  with_people((ann, will) => {
+    id = claimed_job(ann, will)
     _ = send_report(will, id, 1, [
       done("query"),
       running("render", [counting("pages", 1, 2), waiting("index")]),
@@ -54,8 +46,8 @@ test "the owner sees the nested stages" {
 }
 
 test "a late or repeated report changes nothing, even after a power failure" {
-  with_server(() => {
-    (ann, will, id) = claimed_job()
+  with_people((ann, will) => {
+    id = claimed_job(ann, will)
     wait(1m)  // At this pace, the estimate is still ahead after the restart.
     expect send_report(will, id, 5, [counting("rows", 5, 10)]).json_at("applied") == "true"
     seen = ann.get("/jobs/{id}")
@@ -73,8 +65,8 @@ test "a late or repeated report changes nothing, even after a power failure" {
 
 // This runs many times, with the reports in other orders and a crash or a disk fault among them.
 test "whatever fails, the newest report that was acknowledged is never lost" {
-  with_server(() => {
-    (ann, will, id) = claimed_job()
+  with_people((ann, will) => {
+    id = claimed_job(ann, will)
     replies = simulate(() => {
       tasks.map_index(3, i => send_report(will, id, i + 1, [counting("rows", i + 1, 10)]))
     })
@@ -94,8 +86,8 @@ test "whatever fails, the newest report that was acknowledged is never lost" {
 }
 
 test "new reports renew the lease, and after a takeover the old attempt's are refused" {
-  with_server(() => {
-    (ann, will, id) = claimed_job()
+  with_people((ann, will) => {
+    id = claimed_job(ann, will)
     wait(9m)
     _ = send_report(will, id, 7, [counting("rows", 6, 10)])
     wait(9m)
@@ -112,8 +104,8 @@ test "new reports renew the lease, and after a takeover the old attempt's are re
 }
 
 test "a report on a job that has ended tells the worker to stop" {
-  with_server(() => {
-    (ann, will, id) = claimed_job()
+  with_people((ann, will) => {
+    id = claimed_job(ann, will)
     _ = send_report(will, id, 1, [counting("rows", 3, 10)])
     if each(true, false) {
       _ = ann.post("/jobs/{id}/cancel", "")
@@ -129,8 +121,8 @@ test "a report on a job that has ended tells the worker to stop" {
 }
 
 test "a report that contradicts itself is refused, and doesn't use up its number" {
-  with_server(() => {
-    (_, will, id) = claimed_job()
+  with_people((ann, will) => {
+    id = claimed_job(ann, will)
     expect send_report(will, id, 1, [counting("rows", 11, 10)]).status() == 400
     expect send_report(will, id, 1, [counting("rows", 1, 10)]).json_at("applied") == "true"
   })
@@ -143,8 +135,8 @@ fn tables(finished: Int, parts_of_next: Int) -> List<Reported> {
 }
 
 test "a job may have 2,000 stages, counting those that are kept under one that's done" {
-  with_server(() => {
-    (ann, will, id) = claimed_job()
+  with_people((ann, will) => {
+    id = claimed_job(ann, will)
     for i in 0..5 {
       expect send_report(will, id, i + 1, tables(i, 399)).status() == 200
     }
@@ -165,8 +157,8 @@ test "a job may have 2,000 stages, counting those that are kept under one that's
 }
 
 test "a stage weighs as much as it took in other owners' jobs of the same kind" {
-  with_server(() => {
-    (_, will, first) = claimed_job()
+  with_people((ann, will) => {
+    first = claimed_job(ann, will)
     _ = send_report(will, first, 1, [running("query"), waiting("render")])
     wait(85s)
     _ = send_report(will, first, 2, [done("query"), running("render")])
@@ -175,8 +167,7 @@ test "a stage weighs as much as it took in other owners' jobs of the same kind" 
 
     bo = sign_up("bo")
     for (kind, percent) in [("export", 80), ("backup", 50)] {
-      id = start_job(bo, kind)
-      _ = claim_job(will, kind)
+      id = claimed_job(bo, will, kind)
       _ = send_report(will, id, 1, [done("query"), running("render")])
       expect bo.get("/jobs/{id}").int_at("percent") == percent
     }
@@ -184,8 +175,8 @@ test "a stage weighs as much as it took in other owners' jobs of the same kind" 
 }
 
 test "an estimate is learned, outlasts a restart, and is never in the past" {
-  with_server(() => {
-    (ann, will, first) = claimed_job()
+  with_people((ann, will) => {
+    first = claimed_job(ann, will)
     expect ann.get("/jobs/{first}").json_at("estimate") == "null"
     _ = finish_job(will, first, "failed")
     run_to_success(ann, will, 10s)
@@ -218,11 +209,9 @@ test "an estimate is learned, outlasts a restart, and is never in the past" {
 }
 
 test "a stall is flagged despite heartbeats, and clears with progress or the job's end" {
-  with_server(() => {
-    (ann, will) = (sign_up("ann"), appoint("will", "worker"))
+  with_people((ann, will) => {
     run_to_success(ann, will, 10s)
-    id = start_job(ann)
-    _ = claim_job(will)
+    id = claimed_job(ann, will)
     _ = send_report(will, id, 1, [counting("rows", 1, 100)])
     wait(15s)
     _ = send_report(will, id, 2, [counting("rows", 1, 100)])
@@ -249,10 +238,9 @@ fn stall_flags(owner: TestClient, id: Str) -> List<Text> {
 test "a stage is judged by history that it gained after its last report" {
   // The first run's pause, and whether six minutes or half a minute is then a stall.
   (usual, waited, is_stalled) = each((4m, 6m, "false"), (1s, 30s, "true"))
-  with_server(() => {
-    (ann, will, first) = claimed_job()
-    second = start_job(ann)
-    _ = claim_job(will)
+  with_people((ann, will) => {
+    first = claimed_job(ann, will)
+    second = claimed_job(ann, will)
     for id in [first, second] { _ = send_report(will, id, 1, [running("query")]) }
     wait(usual)
     _ = finish_job(will, first)
@@ -261,14 +249,6 @@ test "a stage is judged by history that it gained after its last report" {
     expect stall_flags(ann, second) == [is_stalled, is_stalled]
     expect ann.get("/jobs").json_at("jobs.0.stalled") == is_stalled
   })
-}
-
-// Returns the id of a new job that the worker has claimed, and sent one report on.
-fn begin_run(owner: TestClient, worker: TestClient, take stages: List<Reported>) -> Text {
-  id = start_job(owner)
-  _ = claim_job(worker)
-  _ = send_report(worker, id, 1, stages)
-  id
 }
 
 fn succeed_without_upload(owner: TestClient, worker: TestClient) -> Text {
@@ -292,8 +272,7 @@ fn upload_stalls(owner: TestClient, worker: TestClient, pauses: [Duration]) -> L
 }
 
 test "a stage that was only ever left waiting is given five minutes" {
-  with_server(() => {
-    (ann, will) = (sign_up("ann"), appoint("will", "worker"))
+  with_people((ann, will) => {
     first = ann.get("/jobs/{succeed_without_upload(ann, will)}")
     expect first.text_at("stages.0.state") == "done" and first.text_at("stages.1.state") == "done"
     power_loss()
@@ -307,8 +286,7 @@ test "a stage that was only ever left waiting is given five minutes" {
 }
 
 test "runs that left a stage waiting don't count toward its worst tenth" {
-  with_server(() => {
-    (ann, will) = (sign_up("ann"), appoint("will", "worker"))
+  with_people((ann, will) => {
     for _ in 0..9 { _ = succeed_without_upload(ann, will) }
     id = begin_run(ann, will, [done("query"), running("upload")])
     wait(20s)
@@ -318,8 +296,7 @@ test "runs that left a stage waiting don't count toward its worst tenth" {
 }
 
 test "a waiting substage whose parent is then just called done has its pause learned" {
-  with_server(() => {
-    (ann, will) = (sign_up("ann"), appoint("will", "worker"))
+  with_people((ann, will) => {
     first = begin_run(ann, will, [running("render", [running("pages"), waiting("index")])])
     wait(20s)
     _ = send_report(will, first, 2, [done("render")])
@@ -337,8 +314,8 @@ test "a waiting substage whose parent is then just called done has its pause lea
 }
 
 test "a job is flagged if its worker never reports, but not while it's queued" {
-  with_server(() => {
-    (ann, _, claimed) = claimed_job()
+  with_people((ann, will) => {
+    claimed = claimed_job(ann, will)
     queued = start_job(ann)
     wait(6m)
     expect ann.get("/jobs/{claimed}").json_at("stalled") == "true"
@@ -347,8 +324,8 @@ test "a job is flagged if its worker never reports, but not while it's queued" {
 }
 
 test "stages that share a name or a parent are each judged by their own history, after a restart" {
-  with_server(() => {
-    (ann, will, first) = claimed_job()
+  with_people((ann, will) => {
+    first = claimed_job(ann, will)
     begun: List<Reported> = [
       running("load", [running("rows")]),
       running("save", [running("rows"), running("index")]),
@@ -364,8 +341,7 @@ test "stages that share a name or a parent are each judged by their own history,
     wait(240s)
     _ = finish_job(will, first)
 
-    id = start_job(ann)
-    _ = claim_job(will)
+    id = claimed_job(ann, will)
     _ = send_report(will, id, 1, begun.reversed())
     reported_at = Clock.now()
     power_loss()
@@ -382,8 +358,8 @@ test "stages that share a name or a parent are each judged by their own history,
 }
 
 test "the owner is sent the newest report's stages, in whatever order reports come" (seed: u64) {
-  with_server(() => {
-    (ann, will, id) = claimed_job()
+  with_people((ann, will) => {
+    id = claimed_job(ann, will)
     var rng = random.new(seed), stages = List<Reported>(), newest = 0
     var plain = plain_run.begun(Moment.epoch())
     for _ in 0..8 {
@@ -408,8 +384,8 @@ fn stages_sent(owner: TestClient, id: Str) -> List<Said> {
 }
 
 test "whatever fails, a percentage that the owner has seen is never taken back" {
-  with_server(() => {
-    (ann, will, id) = claimed_job()
+  with_people((ann, will) => {
+    id = claimed_job(ann, will)
     (_, looks) = simulate(() => {
       tasks.all(
         () => tasks.map_index(2, i => send_report(will, id, i + 1, [counting("rows", i + 1, 4)])),

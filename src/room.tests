@@ -19,44 +19,44 @@ fn is_full(reply: Reply) -> Bool { reply.status() == 507 and reply.text_at("erro
 test "a full room refuses only new jobs, until one is deleted" {
   with_server(() => {
     start(["JOB_ROOM=10000"])
-    (ann, bob, will) = (sign_up("ann"), sign_up("bob"), appoint("will", "worker"))
+    (ann, bo, will) = (sign_up("ann"), sign_up("bo"), appoint("will", "worker"))
     id = queue(ann, 4_000).text_at("id")
-    for _ in 0..2 { expect queue(bob).status() == 201 }
-    expect is_full(queue(bob))
-    expect bob.get("/jobs").int_at("jobs.size") == 2
+    for _ in 0..2 { expect queue(bo).status() == 201 }
+    expect is_full(queue(bo))
+    expect bo.get("/jobs").int_at("jobs.size") == 2
 
     expect claim_job(will).text_at("id") == id
     expect send_report(will, id, 1, [counting("rows", 1, 2)]).status() == 200
     expect finish_job(will, id).status() == 204
-    expect is_full(queue(bob))
+    expect is_full(queue(bo))
     kill()
     start([])
-    expect is_full(queue(bob))
+    expect is_full(queue(bo))
 
     expect ann.delete("/jobs/{id}").status() == 204
-    expect List.filled_by(4, _ => queue(bob).status()) == [201, 201, 201, 507]
+    expect List.filled_by(4, _ => queue(bo).status()) == [201, 201, 201, 507]
   })
 }
 
 test "a full room doesn't refuse a release, and the job keeps its share" {
   with_server(() => {
     start(["JOB_ROOM=4000"])
-    (ann, wes, xan) = (sign_up("ann"), appoint("wes", "worker"), appoint("xan", "worker"))
+    (ann, will, wanda) = (sign_up("ann"), appoint("will", "worker"), appoint("wanda", "worker"))
     ids = List.filled_by(2, _ => queue(ann).text_at("id"))
     expect is_full(queue(ann))
-    expect claim_job(wes).text_at("id") == ids[0]
+    expect claim_job(will).text_at("id") == ids[0]
     start(["JOB_ROOM={each(4_000, 1)}"])
 
-    expect release_job(wes, ids[0]).status() == 204
+    expect release_job(will, ids[0]).status() == 204
     expect is_full(queue(ann))
-    expect claim_job(xan).text_at("id") == ids[0]
+    expect claim_job(wanda).text_at("id") == ids[0]
   })
 }
 
 test "jobs that arrive at once never overfill the room, and outlast its shrinking" {
   with_server(() => {
     start(["JOB_ROOM=10000"])
-    (owners, will) = ([sign_up("ann"), sign_up("bob")], appoint("will", "worker"))
+    (owners, will) = ([sign_up("ann"), sign_up("bo")], appoint("will", "worker"))
     senders = List.filled_by(20, i => owners[i % 2].with_header("idempotency-key", "key-{i}"))
     replies = simulate(only: [], () => tasks.map_index(20, i => queue(senders[i])))
     expect replies.count(reply => reply.status() == 201) == 5 and replies.count(is_full) == 15
@@ -80,7 +80,7 @@ test "jobs that arrive at once never overfill the room, and outlast its shrinkin
 test "when two jobs race for the last of the room, just one gets it" {
   with_server(() => {
     start(["JOB_ROOM=3999"])
-    owners = [sign_up("ann"), sign_up("bob")]
+    owners = [sign_up("ann"), sign_up("bo")]
     statuses = simulate(only: [], () => tasks.map_index(2, i => queue(owners[i]).status()))
     expect statuses.sorted() == [201, 507]
   })
@@ -110,7 +110,7 @@ test "a job is refused exactly when it doesn't fit, and nothing else is" (seed: 
   with_server(() => {
     var rng = random.new(seed), room_bytes = 7_000, kept = List<Kept>()
     start(["JOB_ROOM={room_bytes}"])
-    var owners = [sign_up("ann"), sign_up("bob")]
+    var owners = [sign_up("ann"), sign_up("bo")]
     will = appoint("will", "worker")
     for step in 0..25 {
       (owner, free) = (rng.below(2), room_bytes - kept.sum(job => job.bytes))

@@ -245,7 +245,7 @@ test "a queued job's expected time follows the history, to the millisecond, and 
 
 test "a released job looks like any queued one, and its run is reviewed but not learned from" {
   with_stages(["query"], desk => {
-    xan = clients.appoint("xan", "worker")
+    wanda = clients.appoint("wanda", "worker")
     for _ in 0..6 { desk.succeed(1_000, [20]) }
     id = desk.begin(1_000)
     pass(41)
@@ -262,9 +262,9 @@ test "a released job looks like any queued one, and its run is reviewed but not 
       expect fields.all(field => listed.json_at("jobs.0.{field}") == seen.json_at(field))
     }
 
-    attempt = claim_job(xan).int_at("attempt")
+    attempt = claim_job(wanda).int_at("attempt")
     pass(100)
-    expect finish_job(xan, id, attempt: attempt).status() == 204
+    expect finish_job(wanda, id, attempt: attempt).status() == 204
     expect desk.expected(1_000) == "20"
     expect desk.look(desk.claimed(1_000)).int_at("estimate.runs") == 6
     expect desk.olga.get("/accuracy/export").int_at("runs") == 7

@@ -1,12 +1,13 @@
 import server/scenarios { wait }
-import ./clients { appoint, claim_job, finish_job, send_report, sign_up, start_job, with_server }
+import ./clients {
+  claim_job, claimed_job, finish_job, send_report, sign_up, start_job, with_people, with_server,
+}
 import ./runs { counting, done, running }
 
 with scenarios
 
 test "an owner is sent each change, and a stall, until the job ends" {
-  with_server(() => {
-    (ann, will) = (sign_up("ann"), appoint("will", "worker"))
+  with_people((ann, will) => {
     id = start_job(ann)
     live = ann.stream("/jobs/{id}/events")
     expect live.next(1s).text_at("status") == "queued"
@@ -29,8 +30,7 @@ test "an owner is sent each change, and a stall, until the job ends" {
 }
 
 test "an owner is told when new history ends one stall and starts another" {
-  with_server(() => {
-    (ann, will) = (sign_up("ann"), appoint("will", "worker"))
+  with_people((ann, will) => {
     (first, second) = (start_job(ann), start_job(ann))
     for id in [first, second] {
       _ = claim_job(will)
@@ -95,15 +95,12 @@ test "an owner may have 100 streams open, and one that's closed frees its place"
 }
 
 test "a job whose worker is silent sends one event as it's overdue, and one as it stalls" {
-  with_server(() => {
-    (ann, will) = (sign_up("ann"), appoint("will", "worker"))
-    first = start_job(ann)
-    _ = claim_job(will)
+  with_people((ann, will) => {
+    first = claimed_job(ann, will)
     wait(2s)
     _ = finish_job(will, first)
 
-    id = start_job(ann)
-    _ = claim_job(will)
+    id = claimed_job(ann, will)
     claimed_at = Clock.now()
     live = ann.stream("/jobs/{id}/events")
     expect live.next(1s).json_at("estimate") != "null"

@@ -2,15 +2,15 @@ import json
 import tasks
 import server/scenarios { wait }
 import ./clients {
-  appoint, claim_job, finish_job, log_in, send_report, sign_up, start_job, with_server,
+  appoint, claim_job, claimed_job, finish_job, log_in, send_report, sign_up, start_job, with_people,
+  with_server,
 }
 import ./runs { running }
 
 with scenarios
 
 test "a worker is given the oldest job of its kinds, with its input" {
-  with_server(() => {
-    (ann, will) = (sign_up("ann"), appoint("will", "worker"))
+  with_people((ann, will) => {
     _ = start_job(ann, "backup")
     first = ann.post("/jobs", `{"kind":"import","input":{"year":2026}}`).text_at("id")
     second = start_job(ann, "export")
@@ -37,8 +37,7 @@ test "workers who claim at the same time never get the same job" {
 }
 
 test "only success gives 100, and a repeated finish changes nothing" {
-  with_server(() => {
-    (ann, will) = (sign_up("ann"), appoint("will", "worker"))
+  with_people((ann, will) => {
     for (outcome, other, percent) in [("succeeded", "failed", 100), ("failed", "succeeded", 0)] {
       id = start_job(ann)
       expect finish_job(will, id, outcome).text_at("error") == "not_yours"
@@ -59,8 +58,7 @@ test "only success gives 100, and a repeated finish changes nothing" {
 }
 
 test "a canceled job isn't handed out, and can't be finished" {
-  with_server(() => {
-    (ann, will) = (sign_up("ann"), appoint("will", "worker"))
+  with_people((ann, will) => {
     ids = [start_job(ann), start_job(ann)]
     _ = claim_job(will)
     for id in ids { _ = ann.post("/jobs/{id}/cancel", "") }
@@ -71,10 +69,8 @@ test "a canceled job isn't handed out, and can't be finished" {
 }
 
 test "when a cancel and a finish race, one wins and the other is told" {
-  with_server(() => {
-    (ann, will) = (sign_up("ann"), appoint("will", "worker"))
-    id = start_job(ann)
-    _ = claim_job(will)
+  with_people((ann, will) => {
+    id = claimed_job(ann, will)
     (canceled, finished) = simulate(only: [], () => {
       tasks.all(
         () => ann.post("/jobs/{id}/cancel", "").status(),
@@ -88,10 +84,10 @@ test "when a cancel and a finish race, one wins and the other is told" {
 }
 
 test "another worker takes a job over once its lease has run out, and not before" {
-  with_server(() => {
-    (ann, will, wanda) = (sign_up("ann"), appoint("will", "worker"), appoint("wanda", "worker"))
+  with_people((ann, will) => {
+    wanda = appoint("wanda", "worker")
     id = start_job(ann)
-    _ = will.post("/work/claim", `{"kinds":["export"],"lease_seconds":60}`)
+    _ = claim_job(will, lease: 60s)
     wait(58s)
     expect claim_job(wanda).status() == 204
     expect finish_job(wanda, id).text_at("error") == "not_yours"
@@ -105,12 +101,9 @@ test "another worker takes a job over once its lease has run out, and not before
 }
 
 test "jobs whose leases have run out are handed out oldest first too" {
-  with_server(() => {
-    (ann, will) = (sign_up("ann"), appoint("will", "worker"))
+  with_people((ann, will) => {
     ids = List.filled_by(3, _ => start_job(ann))
-    for seconds in [60, 10] {
-      _ = will.post("/work/claim", "\{\"kinds\":[\"export\"],\"lease_seconds\":{seconds}}")
-    }
+    for lease in [60s, 10s] { _ = claim_job(will, lease: lease) }
 
     wait(2m)
     expect List.filled_by(3, _ => claim_job(will).text_at("id")) == ids
@@ -118,29 +111,22 @@ test "jobs whose leases have run out are handed out oldest first too" {
 }
 
 test "a worker whose lease has run out may carry on if nobody took over" {
-  with_server(() => {
-    (ann, will) = (sign_up("ann"), appoint("will", "worker"))
-    id = start_job(ann)
-    _ = claim_job(will)
+  with_people((ann, will) => {
+    id = claimed_job(ann, will)
     wait(1h)
     expect finish_job(will, id).status() == 204
   })
 }
 
 test "a claim, a report or a finish that's past a limit is refused, and changes nothing" {
-  with_server(() => {
-    (ann, will) = (sign_up("ann"), appoint("will", "worker"))
+  with_people((ann, will) => {
     id = start_job(ann)
     for count in [0, 101] {
       kinds = List.filled_by(count, i => if i == 0 { "export" } else { "kind{i}" })
       expect will.post("/work/claim", json.object().put("kinds", kinds).finish()).status() == 400
     }
 
-    for seconds in [0, 86_401] {
-      wanted = "\{\"kinds\":[\"export\"],\"lease_seconds\":{seconds}}"
-      expect will.post("/work/claim", wanted).status() == 400
-    }
-
+    for lease in [0s, 24h + 1s] { expect claim_job(will, lease: lease).status() == 400 }
     expect claim_job(will).int_at("attempt") == 1
     expect send_report(will, id, 0, [running("query")]).status() == 400
 
@@ -154,8 +140,7 @@ test "a claim, a report or a finish that's past a limit is refused, and changes 
 }
 
 test "a claim that found no job is kept under its idempotency key" {
-  with_server(() => {
-    (ann, will) = (sign_up("ann"), appoint("will", "worker"))
+  with_people((ann, will) => {
     expect claim_job(will.with_header("idempotency-key", "a")).status() == 204
     id = start_job(ann)
     expect claim_job(will.with_header("idempotency-key", "a")).status() == 204
@@ -164,10 +149,10 @@ test "a claim that found no job is kept under its idempotency key" {
 }
 
 test "a worker carries on after logging in again, and once demoted its job waits out the lease" {
-  with_server(() => {
-    (ann, will, wanda) = (sign_up("ann"), appoint("will", "worker"), appoint("wanda", "worker"))
+  with_people((ann, will) => {
+    wanda = appoint("wanda", "worker")
     id = start_job(ann)
-    _ = will.post("/work/claim", `{"kinds":["export"],"lease_seconds":8}`)
+    _ = claim_job(will, lease: 8s)
     _ = will.post("/logout", "")
     expect send_report(will, id, 1, [running("query")]).status() == 401
 

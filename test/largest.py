@@ -220,9 +220,9 @@ server = start(STET_MEMORY="128M")
 try:
     # The store lets an operator's changes through when memory is short, so this takes a worker.
     olga = call(None, "POST", "/login", {"name": "olga", "password": PASSWORD})["token"]
-    wes = call(None, "POST", "/join", {"name": "wes", "password": PASSWORD})["token"]
-    call(olga, "PUT", "/members/wes/role", {"role": "worker"}, 204)
-    check_full_room(wes)
+    will = call(None, "POST", "/join", {"name": "will", "password": PASSWORD})["token"]
+    call(olga, "PUT", "/members/will/role", {"role": "worker"}, 204)
+    check_full_room(will)
 finally:
     server.kill()
 
