@@ -1,6 +1,6 @@
 // Scenes in which the server is down while workers hold jobs.
 import random
-import server/scenarios { Reply, TestClient, kill, move_clock, start, wait }
+import server/scenarios { kill, move_clock, start, wait }
 import ./clients { appoint, claim_job, release_job, send_report, start_job, with_people }
 import ./runs { counting }
 

@@ -1,58 +1,26 @@
 // Scenes in which a worker sends timed reports, and the owner reads the numbers after each.
 import random
 import time
-import server/scenarios { TestClient, power_loss, start }
-import ./clients { claim_job, finish_job, log_in, send_report, start_job, with_server }
+import server/scenarios { power_loss, start }
+import ./desk { Desk, pass, with_desk }
 import ./report { Count, Name, Reported }
-import ./runs { counting, done, running, waiting }
+import ./runs { Script, counting, done, running, waiting }
 
 with scenarios
 
-// A worker's reports, and when it succeeds. Times are from the claim.
-data Script { reports: List<(Duration, List<Reported>)>, end: Duration = 10s }
+// Each scene is tried with sizes and without.
+fn with_each_size(scene: fn(Desk, Int?)) {
+  size: Int? = each(none, 1_000)
+  with_desk(desk => scene(desk, size))
+}
 
 // What the owner sees after a report: the percentage, and the times from then to the finish.
 data Shown { percent: Int, earliest: Duration, left: Duration, latest: Duration }
 
-// Olga owns these jobs and does them too.
-type Desk { olga: TestClient, size: Int? }
-
-// Each scene is tried with sizes and without. The server's clock moves only as a script says.
-fn with_desk(scene: fn(Desk)) {
-  size: Int? = each(none, 1_000)
-  with_server(() => {
-    olga = log_in("olga")
-    scenarios.main_host().set_clock_speed(0)
-    scene(Desk { olga, size })
-  })
-}
-
-// Runs a job, and calls `look` with its id after each report.
-fn Desk.run(self, script: Script, look: fn(Str)) {
-  id = start_job(@olga, size: @size)
-  expect claim_job(@olga).text_at("id") == id
-  var now = 0s
-  for i, (at, stages) in script.reports {
-    scenarios.move_clock(at - now)
-    now = at
-    expect send_report(@olga, id, i + 1, stages).json_at("applied") == "true"
-    look(id)
-  }
-
-  scenarios.move_clock(script.end - now)
-  expect finish_job(@olga, id).status() == 204
-}
-
-fn Desk.learn(self, script: Script, times: Int = 3) {
-  for _ in 0..times {
-    @run(script, _ => {})
-  }
-}
-
-fn Desk.watch(self, script: Script) -> List<Shown> {
+fn Desk.watch(self, size: Int?, script: Script) -> List<Shown> {
   var shown = List<Shown>()
-  @run(script, id => {
-    seen = @olga.get("/jobs/{id}")
+  @run(size, script, id => {
+    seen = @look(id)
     times = ["made_at", "earliest", "likely", "latest"].map(field => {
       time.parse(seen.text_at("estimate.{field}")) else panic("it isn't a time")
     })
@@ -70,8 +38,8 @@ fn Desk.watch(self, script: Script) -> List<Shown> {
 
 // Checks the percentage and the likely time left after each report. Each write moves the server's
 // clock by some microseconds, which can round a percentage down.
-fn Desk.expect_numbers(self, script: Script, wanted: [(Int, Duration)]) {
-  shown = @watch(script)
+fn Desk.expect_numbers(self, size: Int?, script: Script, wanted: [(Int, Duration)]) {
+  shown = @watch(size, script)
   expect shown.size == wanted.size
   for i, (percent, left) in wanted {
     expect percent - 1 <= shown[i].percent <= percent
@@ -106,42 +74,42 @@ const true_of_export: List<(Int, Duration)> = [
 fn empty_export() -> Script { Script { reports: export(0).reports[..3], end: 1s } }
 
 test "a total that usually starts at 0 counts as no total, even after a restart" {
-  with_desk(desk => {
-    desk.learn(export(0))
+  with_each_size((desk, size) => {
+    desk.learn(size, export(0), times: 3)
     power_loss()
     start([])
-    desk.expect_numbers(export(0), true_of_export)
+    desk.expect_numbers(size, export(0), true_of_export)
 
     var totals = List<Int>()
-    desk.run(export(0), id => totals.push(desk.olga.get("/jobs/{id}").int_at("stages.1.total")))
+    desk.run(size, export(0), id => totals.push(desk.look(id).int_at("stages.1.total")))
     expect totals == [0, 0, 0, 900, 900, 900]
   })
 }
 
 test "a total of 0 is believed unless most earlier runs started with one" {
-  with_desk(desk => {
-    desk.learn(export(900))
-    desk.learn(export(0), times: each(0, 3))
-    desk.expect_numbers(empty_export(), [(0, 1s), (50, 500ms), (99, 0s)])
+  with_each_size((desk, size) => {
+    desk.learn(size, export(900), times: 3)
+    desk.learn(size, export(0), times: each(0, 3))
+    desk.expect_numbers(size, empty_export(), [(0, 1s), (50, 500ms), (99, 0s)])
   })
 }
 
 test "runs that had nothing to copy don't count for a job that has, but do for one that hasn't" {
-  with_desk(desk => {
-    desk.learn(empty_export())
-    desk.learn(export(900), times: 2)
+  with_each_size((desk, size) => {
+    desk.learn(size, empty_export(), times: 3)
+    desk.learn(size, export(900), times: 2)
     if each(true, false) {
-      desk.expect_numbers(export(900), true_of_export)
+      desk.expect_numbers(size, export(900), true_of_export)
     } else {
-      desk.expect_numbers(empty_export(), [(0, 1s), (50, 500ms), (99, 0s)])
+      desk.expect_numbers(size, empty_export(), [(0, 1s), (50, 500ms), (99, 0s)])
     }
   })
 }
 
 test "a stage that has only ever been empty goes as one with no history" {
-  with_desk(desk => {
-    desk.learn(empty_export())
-    desk.expect_numbers(export(900), [
+  with_each_size((desk, size) => {
+    desk.learn(size, empty_export(), times: 3)
+    desk.expect_numbers(size, export(900), [
       (0, 2s),
       (25, 1500ms),
       (50, 1s),
@@ -153,15 +121,13 @@ test "a stage that has only ever been empty goes as one with no history" {
 }
 
 test "runs in which a stage was empty still count for its stalls, and in an estimate's runs" {
-  with_desk(desk => {
-    desk.learn(empty_export())
-    id = start_job(desk.olga, size: desk.size)
-    _ = claim_job(desk.olga)
-    _ = send_report(desk.olga, id, 1, [done("scan"), counting("copy", 0, 900)])
-    expect desk.olga.get("/jobs/{id}").int_at("estimate.runs") == 3
+  with_each_size((desk, size) => {
+    desk.learn(size, empty_export(), times: 3)
+    id = desk.begin(size, [done("scan"), counting("copy", 0, 900)])
+    expect desk.look(id).int_at("estimate.runs") == 3
     for (pause, is_stalled) in [(9s, "false"), (2s, "true")] {
-      scenarios.move_clock(pause)
-      expect desk.olga.get("/jobs/{id}").json_at("stages.1.stalled") == is_stalled
+      pass(pause)
+      expect desk.look(id).json_at("stages.1.stalled") == is_stalled
     }
   })
 }
@@ -176,10 +142,10 @@ fn files(total: Count, pace: Int) -> Script {
 
 test "reports between items don't move the finish of a job that's on schedule" {
   (total, pace) = each((1, 10), (3, 4))
-  with_desk(desk => {
+  with_each_size((desk, size) => {
     script = files(total, pace)
-    desk.learn(script)
-    for second, shown in desk.watch(script) {
+    desk.learn(size, script, times: 3)
+    for second, shown in desk.watch(size, script) {
       left = script.end - 1s * second
       expect left - 10ms <= shown.left <= left + 10ms
       expect shown.earliest <= left <= shown.latest
@@ -189,25 +155,25 @@ test "reports between items don't move the finish of a job that's on schedule" {
 }
 
 test "an item that takes too long moves the finish later" {
-  with_desk(desk => {
-    desk.learn(files(1, 10))
-    late = desk.watch(files(1, 21))[20]
+  with_each_size((desk, size) => {
+    desk.learn(size, files(1, 10), times: 3)
+    late = desk.watch(size, files(1, 21))[20]
     expect late.percent == 0 and late.left > 1s
   })
 }
 
 test "a slow item counts in full once it's done" {
-  with_desk(desk => {
-    desk.learn(files(3, 4))
-    expect 12_560ms <= desk.watch(files(3, 8))[8].left <= 12_580ms
+  with_each_size((desk, size) => {
+    desk.learn(size, files(3, 4), times: 3)
+    expect 12_560ms <= desk.watch(size, files(3, 8))[8].left <= 12_580ms
   })
 }
 
 test "a stage with no counts goes by the clock, and is promised later in its last tenth" {
-  with_desk(desk => {
+  with_each_size((desk, size) => {
     script = Script { reports: [0s, 5s, 9s, 9900ms].map(time => (time, [running("files")])) }
-    desk.learn(script)
-    desk.expect_numbers(script, [(0, 10s), (50, 5s), (90, 1s), (90, 1100ms)])
+    desk.learn(size, script, times: 3)
+    desk.expect_numbers(size, script, [(0, 10s), (50, 5s), (90, 1s), (90, 1100ms)])
   })
 }
 
@@ -237,34 +203,34 @@ fn true_of_parts() -> List<(Int, Duration)> { List.filled_by(10, i => (10 * i, 1
 
 test "parts that are announced one at a time are expected, in whatever order they're listed" {
   (listing, is_renamed) = (each(Listing.all), each(false, true))
-  with_desk(desk => {
+  with_each_size((desk, size) => {
     scripts = ["a", "b", "c", "d"].map(run => {
       parts(ten_parts, listing, if is_renamed { run } else { "" })
     })
 
-    for script in scripts[..3] { desk.learn(script, times: 1) }
-    desk.expect_numbers(scripts[3], true_of_parts())
+    for script in scripts[..3] { desk.learn(size, script) }
+    desk.expect_numbers(size, scripts[3], true_of_parts())
   })
 }
 
 test "a long stage beside the parts may be listed before them or after" {
   is_first = each(true, false)
-  with_desk(desk => {
+  with_each_size((desk, size) => {
     var script = parts(ten_parts, :oldest_first)
     for edit (_, stages) in script.reports {
       stages.insert(if is_first { 0 } else { stages.size }, running("upload"))
     }
 
-    desk.learn(script)
-    desk.expect_numbers(script, true_of_parts())
+    desk.learn(size, script, times: 3)
+    desk.expect_numbers(size, script, true_of_parts())
   })
 }
 
 test "usual parts that the work has passed over are taken as skipped, however they're listed" {
   listing = each(Listing.all)
-  with_desk(desk => {
-    desk.learn(parts(ten_parts, listing))
-    desk.expect_numbers(parts([0, 5, 6, 7, 8, 9], listing), [
+  with_each_size((desk, size) => {
+    desk.learn(size, parts(ten_parts, listing), times: 3)
+    desk.expect_numbers(size, parts([0, 5, 6, 7, 8, 9], listing), [
       (0, 10s),
       (16, 5s),
       (33, 4s),
@@ -292,9 +258,9 @@ test "a total that's corrected downward counts as the first, in this run and in 
   // Where it's corrected to 50, it's still expected to double.
   corrected: Count = each(100, 50)
   earlier_guess: Count = each(corrected, 1_000)
-  with_desk(desk => {
-    desk.learn(rows(earlier_guess, corrected))
-    desk.expect_numbers(rows(1_000, corrected), [
+  with_each_size((desk, size) => {
+    desk.learn(size, rows(earlier_guess, corrected), times: 3)
+    desk.expect_numbers(size, rows(1_000, corrected), [
       (0, 10s * 1_000 / corrected),
       (10, 9s),
       (50, 5s),

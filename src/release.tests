@@ -1,10 +1,11 @@
 // Scenes in which workers hand jobs back.
 import tasks
-import server/scenarios { Reply, TestClient, anonymous, day, kill, power_loss, start, wait }
+import server/scenarios { Reply, anonymous, day, kill, power_loss, start, wait }
 import ./clients {
   appoint, claim_job, claimed_job, finish_job, release_job, send_report, start_job, with_people,
 }
-import ./runs { counting, running }
+import ./desk { pass, with_desk }
+import ./runs { counting, one_by_one, running }
 
 with scenarios
 
@@ -99,6 +100,34 @@ test "a released attempt's late calls can't touch the next one, and the percenta
 
     expect finish_job(will, id, each("succeeded", "failed"), attempt: 2).status() == 204
     expect is_conflict(release_job(will, id, 2), "ended")
+  })
+}
+
+test "a released job looks like any queued one, and its run is reviewed but not learned from" {
+  with_desk(desk => {
+    wanda = appoint("wanda", "worker")
+    desk.learn(1_000, one_by_one(["query"], [20s]), times: 6)
+    id = desk.begin(1_000, [running("query")])
+    pass(41s)
+    expect ["stalled", "overdue"].map(flag => desk.look(id).json_at(flag)) == ["true", "true"]
+    expect release_job(desk.olga, id).status() == 204
+
+    fields = ["status", "estimate", "stalled", "overdue", "expected_seconds"]
+    for time in [0s, 1h] {
+      pass(time)
+      (seen, listed) = (desk.look(id), desk.olga.get("/jobs"))
+      expect seen.json_at("stages") == "[]"
+      expect fields.map(field => seen.json_at(field))
+        == [`"queued"`, "null", "false", "false", "20"]
+      expect fields.all(field => listed.json_at("jobs.0.{field}") == seen.json_at(field))
+    }
+
+    attempt = claim_job(wanda).int_at("attempt")
+    pass(100s)
+    expect finish_job(wanda, id, attempt: attempt).status() == 204
+    expect desk.expected(1_000) == "20"
+    expect desk.look(desk.claimed(1_000)).int_at("estimate.runs") == 6
+    expect desk.olga.get("/accuracy/export").int_at("runs") == 7
   })
 }
 

@@ -47,3 +47,14 @@ pub fn success_of(reports: List<(Int, List<Reported>)>, size: JobSize? = none) -
   end = at(reports.last()?.0 else 0)
   Lesson(run_of(reports).after_success(end, end), size)
 }
+
+// A worker's reports, and when it succeeds. Times are from the claim.
+pub data Script { reports: List<(Duration, List<Reported>)>, end: Duration = 10s }
+
+// Stages that run in turn, and take these times. Any that's left over stays waiting.
+pub fn one_by_one(names: [Name], times: [Duration]) -> Script {
+  Script {
+    reports: List.filled_by(times.size, i => (times[..i].sum(), in_turn(names, i))),
+    end: times.sum(),
+  }
+}
