@@ -1,9 +1,10 @@
 import random
 import ./lessons { Lesson }
 import ./report { Name, Reported }
-import ./runs { at, counting, done, in_turn, run_of, running, success_of, waiting }
+import ./runs {
+  Script, at, counting, done, in_turn, one_by_one, percent_of, run_of, running, success_of, waiting,
+}
 import ./sizes { JobSize }
-import ./stage
 import ./stats
 
 // The seconds left, earliest to latest, for a run that goes from `first` to `second` in `seconds`.
@@ -89,24 +90,23 @@ test "over exports of varied size and speed, the range holds and the percentage 
   for run in 0..30 {
     (pages, slowness) = (200 + rng.below(1_800), 70 + rng.below(60))
     times = [30 + rng.below(40), pages * slowness / 400, 60 + rng.below(60)]
-    end = times.sum()
+    end = 1s * times.sum()
+    reports =
+      List.filled_by(times.sum().ceil_div(10), i => (10s * i, export_at(10 * i, times, pages)))
 
-    var tree = stage.root(at(0)), since = at(0), percent = 0
-    for elapsed in 0..end by 10 {
-      tree = tree.after_report(export_at(elapsed, times, pages), since, at(elapsed))
-      since = at(elapsed)
-      if run < 5 { continue }
+    var percent = 0
+    lesson = Script { reports, end }.replay(none, earlier.last_items(20), (time, job) => {
+      if run < 5 { return }
 
-      compared = history.compare(tree, none, earlier.last_items(20))
-      found = of_job(compared, since) else panic("there's history to go by")
-      percent = progress.steady_percent(percent, progress.fraction_done(compared))
+      found = of_job(job, at(0) + time) else panic("there's history to go by")
+      percent = percent_of(job, shown: percent)
       looks += 1
-      if found.earliest <= at(end) <= found.latest { hits += 1 }
-      points_off += (percent - 100 * elapsed / end).abs()
-      if end - elapsed > 100 { expect found.latest - found.earliest < at(end) - since + 60s }
-    }
+      if found.earliest <= at(0) + end <= found.latest { hits += 1 }
+      points_off += (percent - 100 * time.seconds() / end.seconds()).abs()
+      if end - time > 100s { expect found.latest - found.earliest < end - time + 60s }
+    })
 
-    earlier.push(Lesson(tree.after_success(since, at(end)), none))
+    earlier.push(lesson)
   }
 
   expect 100 * hits >= 85 * looks
@@ -154,7 +154,7 @@ test "a stage that counts with no total expects as many items as its job's size 
 
   tree = run_of([(0, [running("rows")]), (250, [counting("rows", 2_500, none)])])
   compared = history.compare(tree, 9_500, earlier)
-  expect progress.steady_percent(0, progress.fraction_done(compared)) == 25
+  expect percent_of(compared) == 25
   expect of_job(compared, at(250))?.likely == at(1_000)
 }
 
@@ -164,21 +164,23 @@ test "over exports of sizes from 100 to 99,999, the first estimates are close an
   names: List<Name> = ["connect", "query", "upload"]
   for run in 0..240 {
     size = JobSize(try F64(10.0).pow(2.0 + 3.0 * rng.float()).floor().to_int())
-    var tree = run_of([(0, in_turn(names, 0))]), now = at(0)
-    earlier = lessons.choose(kept, size)
-    first = of_job(history.compare(tree, size, earlier), now)
-    for i, usual in [5.0, 2.0 + 0.01 * F64(size), 0.005 * F64(size)] {
-      end = now + try Duration.from_float_seconds(usual * (0.85 + 0.3 * rng.float()))
-      tree = tree.after_report(in_turn(names, i + 1), now, end)
-      now = end
-    }
+    times = [5.0, 2.0 + 0.01 * F64(size), 0.005 * F64(size)].map(usual => {
+      Duration.from_float_seconds(usual * (0.85 + 0.3 * rng.float())) else panic("it's a time")
+    })
 
-    kept.push(Lesson(tree.after_success(now, now), size))
+    // Its last report calls every stage done.
+    script = one_by_one(names, times + [0s])
+    var first: Estimate? = none
+    lesson = script.replay(size, lessons.choose(kept, size), (time, job) => {
+      if time == 0s { first = of_job(job, at(0)) }
+    })
+
+    kept.push(lesson)
     if run < 40 { continue }
 
-    (found, length) = (try first, (now - at(0)).float_seconds())
-    if found.earliest <= now <= found.latest { hits += 1 }
-    errors.push((found.likely - now).float_seconds().abs() / length)
+    (found, end, length) = (try first, at(0) + script.end, script.end.float_seconds())
+    if found.earliest <= end <= found.latest { hits += 1 }
+    errors.push((found.likely - end).float_seconds().abs() / length)
     widths.push((found.latest - found.earliest).float_seconds() / length)
   }
 

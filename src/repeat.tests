@@ -1,13 +1,10 @@
 // A job that goes just as an earlier one did is the one case with a right answer that needs no
 // formula. These tests draw such jobs.
 import random { Rng }
-import ./estimate
-import ./history
+import ./history { Compared }
 import ./lessons { Lesson }
-import ./progress
 import ./report { Name, Phase, Reported }
-import ./runs { at, done, running, waiting }
-import ./stage
+import ./runs { Script, done, is_true_finish, likely_finish, percent_of, run_of, running, waiting }
 import ./sizes
 
 // A stage runs from `start` until `end`, in seconds. Its substages run in turn, and may leave gaps.
@@ -58,51 +55,52 @@ fn report_at(plans: [Plan], second: Int, run: Int) -> List<Reported> {
   })
 }
 
+// It reports at each second of the plan, and `times` says when each of those really comes.
+fn Plan.script(self, run: Int, times: [Duration]) -> Script {
+  Script {
+    reports: List.filled_by(@end + 1, second => (times[second], report_at(@parts, second, run))),
+    end: times[@end],
+  }
+}
+
+fn expect_truth(job: Compared, time: Duration, end: Duration) {
+  expect percent_of(job) == min(100 * time.ms() / end.ms(), 99)
+  expect is_true_finish(likely_finish(job, time), end)
+}
+
 test "as each stage of a repeated job ends, the percentage and the likely finish are true" (
   seed: u64,
 ) {
   var rng = random.new(seed), earlier = List<Lesson>()
   job = draw(edit rng, "job", 0, 0)
+  times = List.filled_by(job.end + 1, second => 1s * second)
   for run in 0..3 {
-    var tree = stage.root(at(0))
-    for second in 0..=job.end {
-      stages = report_at(job.parts, second, run)
-      report.validate(stages)
-      tree = tree.after_report(stages, at(max(second - 1, 0)), at(second))
-      if run == 0 or not job.parts.any(part => part.end == second) { continue }
+    script = job.script(run, times)
+    lesson = script.replay(none, earlier, (time, compared) => {
+      if run > 0 and job.parts.any(part => times[part.end] == time) {
+        expect_truth(compared, time, script.end)
+      }
+    })
 
-      compared = history.compare(tree, none, earlier)
-      expect progress.steady_percent(0, progress.fraction_done(compared))
-        == min(100 * second / job.end, 99)
-      found = estimate.of_job(compared, at(second)) else panic("there's history to go by")
-      expect (found.likely - at(job.end)).float_seconds().abs() < 0.001
-    }
-
-    earlier.push(Lesson(tree.after_success(at(job.end), at(job.end)), none))
+    earlier.push(lesson)
   }
 }
 
-// Runs a job whose steps have these names and take ten seconds each, and returns its tree. It lists
+// Runs a job whose steps have these names and take ten seconds each, and returns the run. It lists
 // the first `planned` from the start, and each of the others as it gets there. As each step ends,
 // the percentage and the likely finish have to be true, if there's history to go by.
 fn run_steps(names: [Name], planned: Int, earlier: [Lesson]) -> Lesson {
-  end = at(10 * names.size)
-  var tree = stage.root(at(0))
-  for step, name in names {
-    now = at(10 * step)
+  reports = List.filled_by(names.size, step => {
     stages = names[..step].map(it => done(it))
-      + [running(name)]
+      + [running(names[step])]
       + names[step + 1..max(planned, step + 1)].map(it => waiting(it))
-    tree = tree.after_report(stages, max(now - 10s, at(0)), now)
-    if earlier.is_empty() or step == 0 { continue }
+    (10s * step, stages)
+  })
 
-    compared = history.compare(tree, none, earlier)
-    expect progress.steady_percent(0, progress.fraction_done(compared)) == 100 * step / names.size
-    found = estimate.of_job(compared, now) else panic("there's history to go by")
-    expect (found.likely - end).float_seconds().abs() < 0.001
-  }
-
-  Lesson(tree.after_success(end - 10s, end), none)
+  script = Script { reports, end: 10s * names.size }
+  script.replay(none, earlier, (time, compared) => {
+    if not earlier.is_empty() and time > 0s { expect_truth(compared, time, script.end) }
+  })
 }
 
 test "steps that take equally long count the same, however often their names come back" (
@@ -146,30 +144,20 @@ test "a job that repeats others at a new size shows its true percentage and like
 
   for run in 0..4 {
     size = sizes.JobSize(if run < 2 { 1_000 << run } else { 1 + rng.below(100_000) })
-    times =
-      List.filled_by(job.end + 1, i => at(0) + paces[..i].sum(it => it.fixed + it.per_unit * size))
-    end = times[job.end]
-    var tree = stage.root(at(0))
+    times = List.filled_by(job.end + 1, i => paces[..i].sum(it => it.fixed + it.per_unit * size))
+    script = job.script(run, times)
     is_known = run >= if has_fixed { 2 } else { 1 }
     if is_known {
-      expect_finish(history.compare(tree, size, earlier), at(0), end)
+      at_claim = history.compare(run_of([]), size, earlier)
+      expect is_true_finish(likely_finish(at_claim, 0s), script.end)
     }
 
-    for second, now in times {
-      tree = tree.after_report(report_at(job.parts, second, run), times[max(second - 1, 0)], now)
-      if not is_known or not job.parts.any(part => part.end == second) { continue }
+    lesson = script.replay(size, earlier, (time, compared) => {
+      if is_known and job.parts.any(part => times[part.end] == time) {
+        expect_truth(compared, time, script.end)
+      }
+    })
 
-      compared = history.compare(tree, size, earlier)
-      expect progress.steady_percent(0, progress.fraction_done(compared))
-        == min(100 * now.ms() / end.ms(), 99)
-      expect_finish(compared, now, end)
-    }
-
-    earlier.push(Lesson(tree.after_success(end, end), size))
+    earlier.push(lesson)
   }
-}
-
-fn expect_finish(job: history.Compared, now: Moment, end: Moment) {
-  found = estimate.of_job(job, now) else panic("there's history to go by")
-  expect (found.likely - end).float_seconds().abs() < 0.001
 }

@@ -2,14 +2,10 @@
 // worker reports, the true percentage and finish are then known without any formula.
 import random { Rng }
 import ./drawn
-import ./estimate
-import ./history
 import ./lessons { Lesson }
-import ./progress
 import ./report { Count, Phase, Reported }
-import ./runs { at }
+import ./runs { Script, is_true_finish, likely_finish, percent_of }
 import ./sizes { JobSize }
-import ./stage
 
 // A stage of one run. Each of its items takes `pace` seconds.
 data Task {
@@ -58,18 +54,12 @@ fn seconds_counted(tasks: [Task], second: Int) -> Int {
   seconds
 }
 
-// What the owner is told after a report.
-data Told { percent: Int, finish: Moment? }
-
-// Reports each second, and returns what the owner was told each time, and the run.
-fn run(tasks: [Task], size: JobSize?, earlier: [Lesson]) -> (List<Told>, Lesson) {
-  var tree = stage.root(at(0)), percent = 0, told = List<Told>()
-  end = length(tasks)
-  for second in 0..=end {
+// It reports each second. Stages that end in one report share its time, so the empty ones end in a
+// second report.
+fn script_of(tasks: [Task]) -> Script {
+  var reports = List<(Duration, List<Reported>)>()
+  for second in 0..=length(tasks) {
     stages = report_at(tasks, second)
-    report.validate(stages)
-
-    // Stages that end in one report share its time, so the empty ones end in a second report.
     first = stages.map(each => {
       Reported {
         ..each,
@@ -77,19 +67,24 @@ fn run(tasks: [Task], size: JobSize?, earlier: [Lesson]) -> (List<Told>, Lesson)
       }
     })
 
-    tree = tree.after_report(first, at(max(second - 1, 0)), at(second))
-    tree = tree.after_report(stages, at(second), at(second))
-    compared = history.compare(tree, size, earlier)
-    percent = progress.steady_percent(percent, progress.fraction_done(compared))
-    told.push(Told { percent, finish: estimate.of_job(compared, at(second))?.likely })
+    reports.extend([(1s * second, first), (1s * second, stages)])
   }
 
-  (told, Lesson(tree.after_success(at(end), at(end)), size))
+  Script { reports, end: 1s * length(tasks) }
 }
 
-fn expect_true_finish(tasks: [Task], told: Told) {
-  finish = told.finish else panic("there's history to go by")
-  expect (finish - at(length(tasks))).float_seconds().abs() < 0.001
+// What the owner is told after a report. The finish is from the claim.
+data Told { percent: Int, finish: Duration? }
+
+// Returns what the owner was told at each second, and the run.
+fn run(tasks: [Task], size: JobSize?, earlier: [Lesson]) -> (List<Told>, Lesson) {
+  var told = List<Told>()
+  lesson = script_of(tasks).replay(size, earlier, (time, job) => {
+    percent = percent_of(job, shown: told.last()?.percent else 0)
+    told.push(Told { percent, finish: likely_finish(job, time) })
+  })
+
+  (told, lesson)
 }
 
 // From this second on, the numbers have to be true at the start, and as each item is done.
@@ -97,7 +92,7 @@ fn expect_truth(tasks: [Task], told: [Told], since: Int = 0) {
   for second, each in told {
     if second < since or seconds_counted(tasks, second) != second { continue }
     expect each.percent == min(100 * second / length(tasks), 99)
-    expect_true_finish(tasks, each)
+    expect is_true_finish(each.finish, 1s * length(tasks))
   }
 }
 
@@ -178,7 +173,7 @@ test "a job at its usual pace gets its true finish in every report between items
   (tasks, size) = (draw_tasks(edit rng), drawn.size(edit rng))
   (told, _) = run(tasks, size, runs_around(edit rng, tasks, size))
   expect_truth(tasks, told)
-  for each in told { expect_true_finish(tasks, each) }
+  for each in told { expect is_true_finish(each.finish, 1s * length(tasks)) }
 }
 
 test "with or without totals, reports between items never promise an even pace later" (seed: u64) {
@@ -204,7 +199,7 @@ test "an item that hangs is promised later with each report once its time is up"
   (told, _) = run(tasks, size, runs_around(edit rng, usual, size))
   due = length(usual[..hung]) + usual[hung].pace
   for second in due + 1..due + 10 {
-    expect (try told[second].finish) > max(try told[second - 1].finish, at(second))
+    expect (try told[second].finish) > max(try told[second - 1].finish, 1s * second)
   }
 }
 
