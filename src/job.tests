@@ -2,6 +2,7 @@
 import random
 import settings
 import ./drawn
+import ./held { claimed, will }
 import ./report { Count, Phase }
 import ./room
 import ./state
@@ -27,26 +28,20 @@ fn without_repeats(stages: List<Reported>) -> List<Reported> {
   Map.of(stages, each => (copy each.name, copy each)).values()
 }
 
-fn claimed(earlier: [Lesson], now: Moment, size: JobSize? = none) -> Job {
-  var job = Job("export", now, size)
-  _ = job.start("will", 10m, earlier, now, uptime: 1h)
-  job
-}
-
 test "whatever is reported, the fraction done is from 0 to 1 and history gives an estimate" (
   events: List<Event>,
 ) {
-  holder = Holder { worker: "will", attempt: 1 }
-  var now = Moment.epoch(), kept = List<Lesson>(), earlier = List<Lesson>(), job = claimed([], now)
+  var now = Moment.epoch(), kept = List<Lesson>(), earlier = List<Lesson>()
+  var job = claimed(Job("export", now))
   for event in events {
     match event {
       :pass(ms) => now += Duration.from_ms(ms)
       :succeed(next) => {
-        expect job.finish(holder, :succeeded, none, now)
+        expect job.finish(will, :succeeded, none, now)
         kept.push(job.lesson() else panic("it succeeded at its first attempt"))
-        expect claimed(kept, now).run?.estimate is not none
+        expect claimed(Job("export", now), kept).run?.estimate is not none
         earlier = lessons.choose(kept, next)
-        job = claimed(earlier, now, next)
+        job = claimed(Job("export", now, next), earlier)
       }
       :report(leaves, groups) => {
         parents = groups.map(group => {
@@ -59,7 +54,7 @@ test "whatever is reported, the fraction done is from 0 to 1 and history gives a
 
         stages = without_repeats(leaf_stages(leaves) + parents)
         report.validate(stages)
-        expect job.report(holder, job.sequence() + 1, stages, earlier, now)
+        expect job.report(will, job.sequence() + 1, stages, earlier, now)
 
         tree = job.run?.tree else panic("it's running")
         expect 0.0 <= progress.fraction_done(history.compare(tree, job.size, earlier)) <= 1.0
@@ -73,18 +68,19 @@ test "whatever is reported, the fraction done is from 0 to 1 and history gives a
 test "the order of any report's lists, in this run or an earlier one, changes no number" (
   seed: u64,
 ) {
-  (holder, has_sizes) = (Holder { worker: "will", attempt: 1 }, each(false, true))
+  has_sizes = each(false, true)
   var rng = random.new(seed), now = Moment.epoch() + 24h
   var earlier = List<Lesson>(), twins = List<Lesson>()
   for _ in 0..6 {
     size = if has_sizes { drawn.size(edit rng) } else { none }
-    var job = claimed(earlier, now, size), twin = claimed(twins, now, size)
+    var job = claimed(Job("export", now, size), earlier)
+    var twin = claimed(Job("export", now, size), twins)
     var stages = List<Reported>()
     for sequence in 1..=rng.below(9) {
       now += drawn.gap(edit rng)
       stages = drawn.next_report(edit rng, stages)
-      expect job.report(holder, sequence, stages, earlier, now)
-      expect twin.report(holder, sequence, drawn.shuffled(edit rng, stages), twins, now)
+      expect job.report(will, sequence, stages, earlier, now)
+      expect twin.report(will, sequence, drawn.shuffled(edit rng, stages), twins, now)
       expect twin.percent == job.percent and twin.run?.estimate == job.run?.estimate
 
       // Even the last digit could round to another percentage.
@@ -92,7 +88,7 @@ test "the order of any report's lists, in this run or an earlier one, changes no
         == progress.fraction_done(history.compare(try job.run?.tree, size, earlier))
     }
 
-    expect job.finish(holder, :succeeded, none, now) and twin.finish(holder, :succeeded, none, now)
+    expect job.finish(will, :succeeded, none, now) and twin.finish(will, :succeeded, none, now)
     earlier.push(try job.lesson())
     twins.push(try twin.lesson())
   }
@@ -102,7 +98,7 @@ test "the order of any report's lists, in this run or an earlier one, changes no
 test "the rules refuse a job with over 2,000 stages"
     with settings.Given = settings.give(room.Room { bytes: 2_000 }) {
   (count, now) = (each(2_000, 2_001), Moment.epoch())
-  was = claimed([], now)
+  was = claimed(Job("export", now))
   var run = was.run else panic("it has been claimed")
   run.sequence = 1
   parts = List.filled_by(count - 1, i => Stage { name: "{i}" })

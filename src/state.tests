@@ -2,7 +2,8 @@
 // would notice if a rule were weakened or removed.
 
 import settings
-import ./job { Holder, Outcome }
+import ./held { claimed, will, with_report }
+import ./job { Outcome }
 import ./report { Count, Reported }
 import ./runs { counting, running, waiting }
 
@@ -45,26 +46,21 @@ test "a job that has ended never changes" {
   expect is_allowed("ann", canceled_job(), state => state.jobs.remove("0"))
 }
 
-fn claimed_by(worker: Str, take job: Job, now: Moment = start) -> Job {
-  _ = job.start(worker, 1m, [], now, uptime: 1h)
-  job
-}
-
 test "only its holder works on a job, and only its owner cancels it" {
-  held = claimed_by("will", queued_job())
-  expect may_change("will", queued_job(), held)
-  expect not may_change("wanda", queued_job(), held)
+  begun = claimed(queued_job())
+  expect may_change("will", queued_job(), begun)
+  expect not may_change("wanda", queued_job(), begun)
   expect not may_change("bo", queued_job(), canceled_job())
 
-  var finished = copy held
-  _ = finished.finish(Holder { worker: "will", attempt: 1 }, :succeeded, none, start)
-  expect may_change("will", held, finished)
-  expect not may_change("ann", held, finished)
+  var finished = copy begun
+  _ = finished.finish(will, :succeeded, none, start)
+  expect may_change("will", begun, finished)
+  expect not may_change("ann", begun, finished)
 
   // The rules are run at `start`, when only the first of these leases has run out.
   for (claimed_at, is_free) in [(start - 1m, true), (start - 59s, false)] {
-    was = claimed_by("will", queued_job(), claimed_at)
-    expect may_change("wanda", was, claimed_by("wanda", was, start + 1h)) == is_free
+    was = claimed(queued_job(), now: claimed_at)
+    expect may_change("wanda", was, claimed(was, worker: "wanda", now: start + 1h)) == is_free
   }
 }
 
@@ -75,40 +71,31 @@ fn handed_back(take job: Job) -> Job {
 }
 
 test "only its holder hands a job back, even once the lease has run out" {
-  held = claimed_by("will", queued_job(), each(start, start - 1h))
+  begun = claimed(queued_job(), now: each(start, start - 1h))
   for user in ["will", "wanda", "ann"] {
-    expect may_change(user, held, handed_back(held)) == (user == "will")
+    expect may_change(user, begun, handed_back(begun)) == (user == "will")
   }
 }
 
 test "a job that's handed back never uses an attempt's number again" {
-  first = claimed_by("will", queued_job())
+  first = claimed(queued_job())
   released = handed_back(first)
-  expect may_change("will", released, claimed_by("will", released))
+  expect may_change("will", released, claimed(released))
   expect not may_change("will", released, first)
   expect not may_change("will", first, queued_job())
 }
 
 test "a queued job stays queued until it's claimed or canceled" {
-  queued = each(queued_job(), handed_back(claimed_by("will", queued_job())))
-  var job = claimed_by("will", queued)
+  queued = each(queued_job(), handed_back(claimed(queued_job())))
+  var job = claimed(queued)
   expect may_change("will", queued, job)
-  holder = Holder { worker: "will", attempt: job.attempts() }
-  _ = job.finish(holder, each(Outcome.all), none, start)
+  _ = job.finish(try job.run?.holder, each(Outcome.all), none, start)
   expect not may_change("will", queued, job)
 }
 
-// A job on which Will has sent one report.
-fn after_report(sequence: Int, take stages: List<Reported>) -> Job {
-  var job = claimed_by("will", queued_job())
-  holder = Holder { worker: "will", attempt: 1 }
-  _ = job.report(holder, sequence, stages, [], start) catch _ { panic("Will holds it") }
-  job
-}
-
-// The same for a report of so many rows out of ten.
+// A job on which Will has sent one report, of so many rows out of ten.
 fn reported(sequence: Int, rows: Count) -> Job {
-  after_report(sequence, [counting("rows", rows, 10)])
+  with_report(queued_job(), sequence, [counting("rows", rows, 10)])
 }
 
 test "a job's percentage never falls" {
@@ -128,8 +115,8 @@ fn finished_after(
   take stages: List<Reported>,
   outcome: Outcome = :succeeded,
 ) -> Job {
-  var job = after_report(sequence, stages)
-  _ = job.finish(Holder { worker: "will", attempt: 1 }, outcome, none, start + 5s)
+  var job = with_report(queued_job(), sequence, stages)
+  _ = job.finish(will, outcome, none, start + 5s)
   job
 }
 
@@ -139,7 +126,7 @@ fn rendering(take pages: Reported) -> List<Reported> {
 
 test "success only closes the newest report's stages" {
   sent = rendering(counting("pages", 5, 10))
-  was = after_report(2, sent)
+  was = with_report(queued_job(), 2, sent)
   expect may_change("will", was, finished_after(2, sent))
   expect not may_change("will", was, finished_after(each(1, 3), sent))
 
@@ -210,15 +197,10 @@ test "a removed member's jobs are deleted, and nobody else's are" {
 test "only a kind's latest 20 runs that succeeded at once are learned from" {
   var state = State {}, tx = saved_state.fake_tx("will", start)
   for seconds in 1..=30 {
-    var job = claimed_by("will", Job(if seconds == 28 { "export2" } else { "export" }, start))
-    if seconds == 29 { job = claimed_by("will", job, start + 1h) }
+    var job = claimed(Job(if seconds == 28 { "export2" } else { "export" }, start))
+    if seconds == 29 { job = claimed(job, now: start + 1h) }
     outcome: Outcome = if seconds == 30 { :failed } else { :succeeded }
-    _ = job.finish(
-      Holder { worker: "will", attempt: job.attempts() },
-      outcome,
-      none,
-      start + 1s * seconds,
-    )
+    _ = job.finish(try job.run?.holder, outcome, none, start + 1s * seconds)
     state.learn_from(edit tx, "{seconds}", job)
   }
 
@@ -230,8 +212,8 @@ test "a kind keeps its latest 20 runs in each band, and 20 with no size" {
   var state = State {}, tx = saved_state.fake_tx("will", start), all = List<(JobSize?, Int)>()
   for seconds in 1..=25 {
     for size in [0, 1_000 - seconds, 999 + seconds].map(it => JobSize.of(it)) {
-      var job = claimed_by("will", Job("export", start, size))
-      _ = job.finish(Holder { worker: "will", attempt: 1 }, :succeeded, none, start + 1s * seconds)
+      var job = claimed(Job("export", start, size))
+      _ = job.finish(will, :succeeded, none, start + 1s * seconds)
       state.learn_from(edit tx, "0", job)
       all.push((size, seconds))
     }

@@ -2,10 +2,11 @@
 import random
 import server/saved_state
 import ./drawn
-import ./job { Holder }
+import ./held { claimed, will, with_report }
 import ./plain_numbers
 import ./plain_run { PlainRun }
 import ./report { Reported }
+import ./runs { running }
 import ./state
 
 type Runs = Int where 1 <= it <= 21
@@ -13,7 +14,7 @@ type Runs = Int where 1 <= it <= 21
 // Calls `check` after each claim and report, with the saved history, the job and their plain
 // versions.
 fn each_step(seed: u64, runs: Runs, check: fn(State, Job, PlainRun, [PlainRun])) {
-  (holder, has_sizes) = (Holder { worker: "will", attempt: 1 }, each(false, true))
+  has_sizes = each(false, true)
   var rng = random.new(seed), now = Moment.epoch() + 24h
   var saved = state.empty(), succeeded = List<PlainRun>()
   var tx = saved_state.fake_tx("will", now)
@@ -23,20 +24,20 @@ fn each_step(seed: u64, runs: Runs, check: fn(State, Job, PlainRun, [PlainRun]))
     var plain = plain_run.begun(now, size)
     var stages = List<Reported>()
     (earlier, plain_earlier) = (saved.earlier_runs(job), plain.history(succeeded))
-    _ = job.start("will", 10m, earlier, now, uptime: 1h)
+    job = claimed(job, earlier)
     check(saved, job, plain, plain_earlier)
 
     for sequence in 1..=rng.below(7) {
       now += drawn.gap(edit rng)
       stages = drawn.next_report(edit rng, stages)
       report.validate(stages)
-      expect job.report(holder, sequence, stages, earlier, now)
+      expect job.report(will, sequence, stages, earlier, now)
       plain = plain.after_report(stages, now)
       check(saved, job, plain, plain_earlier)
     }
 
     now += drawn.gap(edit rng)
-    expect job.finish(holder, :succeeded, none, now)
+    expect job.finish(will, :succeeded, none, now)
     plain = plain.after_success(now)
     expect stages_shown(saved, job, now + 24h) == plain_stages(plain, plain_earlier, now + 24h)[1..]
     saved.learn_from(edit tx, "0", job)
@@ -112,16 +113,12 @@ test "the estimate agrees with a plain version" (seed: u64, runs: Runs) {
 
 // Returns a job of this size whose only stage is running, as of the epoch.
 fn querying(size: JobSize?) -> Job {
-  (now, holder) = (Moment.epoch(), Holder { worker: "will", attempt: 1 })
-  var job = Job("export", now, size)
-  _ = job.start("will", 10m, [], now, uptime: 1h)
-  expect job.report(holder, 1, [Reported { name: "query", state: :running }], [], now)
-  job
+  with_report(Job("export", Moment.epoch(), size), 1, [running("query")])
 }
 
 fn learn(edit saved: State, edit tx: saved_state.Tx, size: JobSize?, pause: Duration) {
   var job = querying(size)
-  expect job.finish(Holder { worker: "will", attempt: 1 }, :succeeded, none, Moment.epoch() + pause)
+  expect job.finish(will, :succeeded, none, Moment.epoch() + pause)
   saved.learn_from(edit tx, "0", job)
 }
 
