@@ -293,17 +293,16 @@ Only tested:
 
 - The time that each stage is charged, the weights, the percentage and the estimate, and which
   earlier runs they're worked out from. On drawn (randomly made) runs with up to 20 earlier ones,
-  with sizes and without, they have to agree with slow, plain versions (src/drawn.tests and
-  src/plain_*.tests). That catches a slip in the code, but not a poor formula. For that there are
+  with sizes and without, they have to agree with slow, plain versions (src/against_plain.tests). That catches a slip in the code, but not a poor formula. For that there are
   simulated exports: with five or more earlier runs, 85% of ranges have to hold the real finish, and
   the percentage has to be within 4 points of the time that has passed, on average. And a drawn job
   that repeats an earlier one has to show its true percentage and likely finish as each of its top
   stages ends, as does one of equal steps that are renamed or announced one at a time
-  (src/repeat.tests).
+  (src/repeated_jobs.tests).
 - That the order of a report's lists changes no number. A drawn job's shuffled twin has to get
   exactly the same ones (src/job.tests).
 - Totals that start at 0 or are lowered, empty runs, and reports between items. Drawn jobs that do
-  their items at an even pace have to show their true percentage and finish (src/schedule.tests).
+  their items at an even pace have to show their true percentage and finish (src/even_pace.tests).
 - Scaling by size, and `expected_seconds`. Drawn lines have to be learned exactly, even with one
   freak among ten runs, and a drawn job that's repeated at a new size has to show its true
   percentage and finish. Over simulated exports of sizes from 100 to 99,999, 85% of the first ranges

@@ -1,4 +1,5 @@
-// Scenes in which a worker sends timed reports, and the owner reads the numbers after each.
+// Scenes whose numbers were worked out by hand. A worker sends timed reports, and the owner reads
+// the percentage and the estimate after each.
 import random
 import time
 import server/scenarios { power_loss, start }
