@@ -52,7 +52,7 @@ fn list_kinds(_: Staff<Text>, request: Request, wanted: WantedPage) -> KindList 
 data WantedBand is http.Query { size: JobSize? }
 
 fn summarize(_: Staff<Text>, request: Request, kind: Kind, like: WantedBand) -> Summary {
-  database.read(request, state => accuracy.summarize(state.review_page(kind, like.size).items))
+  database.read(request, state => accuracy.summarize(state.all_reviews(kind, like.size)))
 }
 
 data RunView { job_id: Text, size: JobSize?, finished_at: Moment, estimates: List<Scored> }
@@ -79,7 +79,7 @@ fn list_runs(
   wanted: WantedPage,
 ) -> RunList {
   database.read(request, state => {
-    page = state.review_page(kind, like.size, wanted.from, wanted.limit)
-    RunList { runs: page.items.map(view_of), next: page.next }
+    page = state.review_page(kind, like.size, wanted.from, wanted.limit, view_of)
+    RunList { runs: page.items, next: page.next }
   })
 }

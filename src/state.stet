@@ -1,6 +1,5 @@
 // The stored data, and the rules that every change to it follows.
 import error
-import system
 import server/private_rows { Private }
 import server/saved_state { Tx }
 import server/store
@@ -145,21 +144,38 @@ fn State.kept_runs(self, kind: Str) -> List<Lesson> {
   @history.all().under(kind).values()
 }
 
-// A page of a kind's reviews, newest first. With a size, it has only those in that size's band.
-pub fn State.review_page(
+fn State.reviews_in_band(
+  self,
+  kind: Str,
+  size: JobSize,
+) -> store.Iter<(Text, Text), Review, store.InMemory, store.ByIndex<(Text, Text)>> {
+  from self
+
+  @reviews.all_with_key(it => it.band, band_key(kind, size))
+}
+
+// A kind's reviews. With a size, it's only those in that size's band.
+pub fn State.all_reviews(self, kind: Str, size: JobSize?) -> List<Review> {
+  if size is some(own) {
+    @reviews_in_band(kind, own).values()
+  } else {
+    @reviews.all().under(kind).values()
+  }
+}
+
+// A page of the same, newest first.
+pub fn State.review_page<Item: Owned>(
   self,
   kind: Str,
   size: JobSize?,
-  cursor: Str = "",
-  limit: Int = runs_to_review,
-) -> store.Page<Review> {
-  // Only the limit ends a page, so by default it has all that are kept.
-  max_bytes = system.no_limit
-  if size is none {
-    @reviews.all().under(kind).reversed().page(cursor, limit, (_, review) => review, max_bytes)
+  cursor: Str,
+  limit: Int,
+  to_item: fn(Review) -> Item,
+) -> store.Page<Item> {
+  if size is some(own) {
+    @reviews_in_band(kind, own).reversed().page(cursor, limit, (_, review) => to_item(review))
   } else {
-    in_band = @reviews.all_with_key(it => it.band, band_key(kind, size))
-    in_band.reversed().page(cursor, limit, (_, review) => review, max_bytes)
+    @reviews.all().under(kind).reversed().page(cursor, limit, (_, review) => to_item(review))
   }
 }
 
