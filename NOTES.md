@@ -5,57 +5,72 @@
 1. My job's percentage never falls, whatever the sizes, even when more work turns up, it's handed
    back or another worker takes over.
 2. It says 100 when my job has succeeded, and at no other time.
-3. A late or repeated report never overwrites a newer one. I see the stages that the newest one sent,
-   until the job is handed back or taken over, and success only closes them.
-4. A stage is called stalled by comparison with its own history, when it has one.
+3. A late or repeated report never overwrites a newer one. I see the stages that the newest one
+   sent, until the job is handed back or taken over, and success only closes them.
+4. A stage is called stalled by comparison with its own history, when it has one. A run that
+   succeeds with the stage waiting in its newest report adds no pause to that history. Once the
+   stage has a pause on record in my job's band, no job outside that band can raise or hide its
+   flag, however many there are.
 5. Once my job has ended, it stays as it ended. If I canceled it, no worker brings it back.
-6. Only the worker that holds my job can report on it, and nobody takes it while their lease runs,
-   or before the server has been up for that lease's length or ten minutes, whichever is shorter.
-   Once they hand it back, nobody holds it.
+6. Only the worker that holds my job can report on it or hand it back, and once they hand it back,
+   nobody holds it. Nobody takes it while their lease runs, or before the server has been up for
+   that lease's length or ten minutes, whichever is shorter.
 7. No other owner can see or cancel my job.
 8. No new job takes the kept jobs past the room, even when many arrive at once.
-9. A run that succeeds with a stage waiting in its newest report adds no pause to its history.
-10. Once a stage has a pause on record in my job's band, no job outside that band can raise or hide
-    its stall flag, however many there are.
-11. Sizes play no part in the percentages, estimates and stalls of a kind whose jobs never have one.
-12. Only the worker that holds my job can hand it back.
-13. A job that's handed back is never lost. It stays queued, through restarts, until it's claimed,
+9. Sizes play no part in the percentages, estimates and stalls of a kind whose jobs never have one.
+10. A job that's handed back is never lost. It stays queued, through restarts, until it's claimed,
     or I cancel it or delete my account.
-14. A stage that does its items at its usual, even pace is never promised later for reporting
+11. The order in which a report lists its stages never changes my percentage or estimate.
+12. A stage that does its items at its usual, even pace is never promised later for reporting
     between them, with two exceptions. If a sibling that ran beside it stops, its next count is
     promised too soon, and a report between items may move that later. And a stage with one item and
     no total goes by the clock, so it's promised later in its last tenth.
-15. The order in which a report lists its stages never changes my percentage or estimate.
 
 ## Other rules that a user would notice
 
-- Whoever joins may own jobs. The first operator comes from the settings, and operators appoint
-  workers. A worker may claim any owner's job. Nobody can demote an operator.
-- A missing or wrong join code gets 403 before the name or the password is looked at. Guesses at it
-  aren't limited, and setting or changing it leaves the existing accounts as they are.
-- A kind is 1 to 64 ASCII letters, digits, dashes or underscores, and needn't be registered.
-- An owner may keep 1,000 jobs, and deletes ended ones to make room. Nothing expires by itself.
-- The oldest job goes first, so one owner's 1,000 jobs go ahead of any that come later.
-- An input may have 16,384 bytes, and a worker's message 4,000. A lease is 1 second to 24 hours.
-- A report may have 500 stages, 8 deep, in 256 KiB. A name has up to 100 bytes, and differs from its
-  siblings'. A count is below 2^53, and `done` can't be over `total`.
-- A job may have 2,000 stages, counting the substages that are kept under one that's done. A report
-  that would take it past that gets 400, and the job can still be finished or canceled.
-- The substages of a stage that's waiting or done have to be so too. A stage that's reported as done
-  with no counts or substages keeps those that it had, and any that was still open is taken to have
-  reached its total. Success does that to every stage. A stage that a report leaves out is dropped.
-- A newer report may take a count or a state back. The stages show that, and the percentage holds.
-- All owners share one history: the stages with the same path of names in the same kind of job, in
-  up to 20 runs that succeeded at their first attempt. A kind keeps 20 in each band of sizes, and 20
-  with no size. Nothing checks that a size is true, so one owner's tiny jobs shorten the limits for
-  a stall in the band that they name, and for jobs with no size.
-- A size can't be changed once the job is queued. An empty `size=` on an accuracy route means none.
-- An earlier run that didn't count a stage's items is scaled by size, even if this one has a total.
-- A stage with no history, such as one that's named anew in each run, stalls after five minutes.
-- If stages that are announced one at a time have long kept their names, and those all change, the
-  percentage is far too low until half of the runs have the new ones.
+### Accounts and jobs
+
+- A worker may claim any owner's job. Nobody can demote an operator.
+- A join code is checked before the name or the password is looked at. Guesses at it aren't limited,
+  and setting or changing it leaves the existing accounts as they are.
+- A size can't be changed once the job is queued.
+- Canceling twice, or repeating a finish, succeeds and changes nothing. A cancel that's repeated
+  after a delete gets 404.
+- An event stream's last event has the id `end`, and reconnecting with that id gets 410. An event
+  shows the job as it is by then, so one that's claimed just after a release may go from `running`
+  to `running`, with one more attempt.
+- Stage names, timings and sizes, and reviews with their job's id, outlast a deleted job or account.
+  They have no owner, input or message, and owners never see another job's stage names.
+- A claim's reply is kept under its idempotency key with the job's input, even if the job or its
+  owner is deleted. Only that worker can ask for it again.
+
+### Leases and attempts
+
+- Owners don't take turns, so one owner's 1,000 jobs go ahead of any that come later.
+- A worker whose lease has run out may carry on, or release the job, until another claims it.
+- A takeover starts the job again, with no stages. Nothing limits the attempts: the owner sees their
+  number, and can cancel.
+- A job that's handed back keeps its number of attempts, so a queued job can show more than 0. Its
+  stages are gone for good, even if it's then canceled.
+- A report or a finish for an attempt that was released gets 409 `not_yours`, or `canceled` if the
+  job has been.
+- An outage counts as a pause, and leases run during it. Each start begins rule 6's wait afresh.
+- A demoted or deleted worker's jobs wait out their leases, which may take a day.
+
+### Reports
+
+- The substages of a stage that's waiting or done have to be so too.
+- A stage that a report leaves out is dropped.
+- A newer report may take a count or a state back, and the stages show that.
 - Stages that run side by side, or between two reports, share that time evenly.
-- A running stage with no total is credited by its history, up to 90% of its weight.
+
+### The percentage and the estimate
+
+- Only a run that succeeded at its first attempt is learned from.
+- The percentage and the estimate are worked out at each report, from the runs that had succeeded by
+  then. `expected_seconds` is worked out as you look, from those that have by now.
+- No estimate is given for a wait of over a century.
+- A running stage that counts with no total is credited by its history, up to 90% of its weight.
 - A total "usually starts at 0" if it did in over half of the runs that had that stage, even if the
   stage was first listed with no total. One that's lowered to 0 counts as having started there. One
   that starts at 0 grows from, or is corrected against, its first value above 0.
@@ -63,49 +78,31 @@
   Its time starts when `done` changes, up or down, and a new total doesn't start it again. A stage
   that counts with no total is given that time too, once it has counted an item.
 - A run in which a stage was empty still counts for its stalls, and in an estimate's `runs`.
+- An earlier run that didn't count a stage's items is scaled by size, even if this one has a total.
 - An earlier run's time on stages that are now missing is shared among their siblings that it didn't
   have, and a stage with no history weighs its usual share. If that's nothing, it weighs the average
   of its siblings that have a history.
 - A run is expected to discover as many more stages as most earlier ones did. One that it has, and
   an earlier run didn't, is taken for that run's next missing one under a new name, unless that name
-  was in most runs, and in at least two.
+  was in most runs, and in at least two. So if stages that are announced one at a time have long
+  kept their names, and those all change, the percentage is far too low until half of the runs have
+  the new ones.
 - A usual stage is taken as skipped once the job begins a sibling that earlier runs began after it.
   Stages that began in one report are level, except that those already done came first. One that a
   run left waiting never began. Runs that an earlier release saved go by the order of their lists.
-- A stage that's left waiting at success shows as done, and its time counts toward weights and
-  estimates. Its pauses are left out even if it had run and been set back to waiting. Runs that an
-  earlier release saved count as they were learned.
-- A waiting substage whose parent is later called just `done` did run, so its pause is learned. The
-  owner has settled that.
-- The percentage and the estimate are worked out at each report, from the runs that had succeeded by
-  then. Stalls and `expected_seconds` are worked out as you look, from those that have by now.
-- Any change to a stage's state, counts or substages ends its pause, but putting its substages in
-  another order doesn't. While a substage is running, it's judged in place of its parent. A job can
-  also stall before or between its stages.
-- No estimate is given for the wait in the queue, or for a wait of over a century.
-- A worker whose lease has run out may carry on until another claims the job. A takeover clears the
-  stages and keeps the percentage. A job that a worker reports as failed isn't tried again.
-- Each new report renews the lease. A takeover starts the job again, and nothing limits the
-  attempts: the owner sees their number, and can cancel.
-- A job that's handed back keeps its percentage and its number of attempts, so a queued job can show
-  more than 0 of each. Its next claim is a new attempt, even by the same worker. Its stages are gone
-  for good, even if it's then canceled.
-- A report or a finish for an attempt that was released gets 409 `not_yours`, or `canceled` if the
-  job has been. So does a repeated release once the job has left the queue, unless it repeats an
-  idempotency key. A worker whose lease has run out may release the job until another claims it.
-- An outage counts as a pause, and leases run during it. Each start begins rule 6's wait afresh.
-- A demoted or deleted worker's jobs wait out their leases, which may take a day.
-- Canceling twice, or repeating a finish, succeeds and changes nothing. A cancel ignores idempotency
-  keys, so one that's repeated after a delete gets 404.
-- Accuracy covers each kind's latest 1,000 successful jobs, and the first estimate in each tenth of
-  their progress. Failed and canceled jobs have no true finishing time, so they aren't scored.
-  Asking for a `size` picks that band's reviews from those 1,000, so a rare band may have none left.
-  An estimate from before a release or a takeover is scored against the job's real finish, so the
+
+### Stalls
+
+- Putting a stage's substages in another order doesn't end its pause.
+- A stage that's left waiting at success has its pauses left out even if it had run and been set
+  back to waiting. Runs that an earlier release saved count as they were learned.
+- A waiting substage whose parent is later called just `done` did run, so its pause is learned.
+
+### Accuracy
+
+- Accuracy covers each kind's latest 1,000 successful jobs. Failed and canceled jobs have no true
+  finishing time, so they aren't scored.
+- Asking for a `size` picks that band's reviews from those 1,000, so a rare band may have none left.
+  An empty `size=` means none.
+- An estimate from before a release or a takeover is scored against the job's real finish, so the
   wait for the next worker counts against it.
-- Stage names, timings and sizes, and reviews with their job's id, outlast a deleted job or account.
-  They have no owner, input or message, and owners never see another job's stage names.
-- If a worker claims with an `idempotency-key`, that reply is kept for a day with the job's input,
-  even if the job or its owner is deleted. Only that worker can ask for it again.
-- An event stream's last event has the id `end`, and reconnecting with that id gets 410. An owner
-  may have 100 streams open. An event shows the job as it is by then, so one that's claimed just
-  after a release may go from `running` to `running`, with one more attempt.
