@@ -70,7 +70,7 @@
 - The percentage and the estimate are worked out at each report, from the runs that had succeeded by
   then. `expected_seconds` is worked out as you look, from those that have by now.
 - No estimate is given for a wait of over a century.
-- A running stage that counts with no total is credited by its history, up to 90% of its weight.
+- A running stage with no total is credited by its history, up to 90% of its weight.
 - A total "usually starts at 0" if it did in over half of the runs that had that stage, even if the
   stage was first listed with no total. One that's lowered to 0 counts as having started there. One
   that starts at 0 grows from, or is corrected against, its first value above 0.
