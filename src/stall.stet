@@ -166,9 +166,11 @@ pub proof fn other_bands_change_no_flag(stage: Stage, size: JobSize, earlier: [P
   claim has_stalled(stage, size, earlier, now)
     == has_stalled(stage, size, earlier.filter(then => sizes.is_in_band(then.size, size)), now)
 
-  // With the others or without them, the pauses are the band's own.
-  own = earlier.filter(then => sizes.is_in_band(then.size, size))
+  // With the others, the pauses are the band's own.
   goes_by_own_band(earlier, size)
+
+  // They are without the others too.
+  own = earlier.filter(then => sizes.is_in_band(then.size, size))
   goes_by_own_band(own, size)
   filter_all(own, then => sizes.is_in_band(then.size, size))
 }
